@@ -1,0 +1,1 @@
+// Directs the download of one large file from several mirrors.
