@@ -1,0 +1,131 @@
+// Ranges of a file's bytes, and sets of bytes that are kept as ranges.
+
+// A position in the file, or a number of bytes.
+pub type Offset = Int where it >= 0
+
+// The bytes from `start` up to but not including `end`.
+pub data Range { start: Offset, end: Offset } where start <= end
+
+pub fn Range.size(self) -> Offset { @end - @start }
+
+pub fn Range.is_empty(self) -> Bool { @start == @end }
+
+pub spec fn Range.has(self, byte: Int) -> Bool { @start <= byte < @end }
+
+// A set's memory depends on how many gaps it has, and not on how many bytes.
+pub type ByteSet { pub readonly runs: List<Range> = [] }
+  // The runs are in order, none is empty, and no two touch.
+  claim every run in @runs { run.start < run.end }
+  claim every i in 0..@runs.size {
+    every j in i + 1..@runs.size { @runs[i].end < @runs[j].start }
+  }
+
+pub spec fn ByteSet.has(self, byte: Int) -> Bool {
+  any run in @runs { run.has(byte) }
+}
+
+pub fn ByteSet.new() -> ByteSet {
+  claim every byte: Int { not result.has(byte) }
+
+  ByteSet {}
+}
+
+pub fn ByteSet.of(range: Range) -> ByteSet {
+  claim every byte: Int { result.has(byte) == range.has(byte) }
+
+  var set = ByteSet()
+  set.add(range)
+  set
+}
+
+pub fn ByteSet.is_empty(self) -> Bool {
+  claim result == every byte: Int { not @has(byte) }
+
+  prove if @runs.size > 0 { @has(@runs[0].start) }
+  @runs.is_empty()
+}
+
+pub fn ByteSet.size(self) -> Int { @runs.sum(run => run.size()) }
+
+// Whether the set has every byte of the range.
+pub fn ByteSet.covers(self, range: Range) -> Bool {
+  claim result == every byte: Int {
+    if range.has(byte) { @has(byte) }
+  }
+
+  if range.is_empty() { return true }
+  prove range.has(range.start)
+  run = @runs.get(@count_ending_by(range.start)) else return false
+  prove not @has(run.end)
+  run.start <= range.start and range.end <= run.end
+}
+
+// Whether the set has any byte of the range.
+pub fn ByteSet.overlaps(self, range: Range) -> Bool {
+  claim result == any byte: Int { range.has(byte) and @has(byte) }
+
+  if range.is_empty() { return false }
+  run = @runs.get(@count_ending_by(range.start)) else return false
+  prove @has(max(run.start, range.start))
+  run.start < range.end
+}
+
+pub fn ByteSet.add(edit self, range: Range) {
+  claim every byte: Int { @has(byte) == ((old self).has(byte) or range.has(byte)) }
+
+  if range.is_empty() { return }
+
+  // The runs that the range overlaps or touches all become one.
+  first = @count_ending_by(range.start - 1)
+  after = @count_starting_by(range.end)
+  merged = if first < after {
+    Range { start: min(range.start, @runs[first].start), end: max(range.end, @runs[after - 1].end) }
+  } else {
+    range
+  }
+
+  splice(edit @runs, first, after, [merged])
+}
+
+pub fn ByteSet.remove(edit self, range: Range) {
+  claim every byte: Int { @has(byte) == ((old self).has(byte) and not range.has(byte)) }
+
+  if range.is_empty() { return }
+  first = @count_ending_by(range.start)
+  after = @count_starting_by(range.end - 1)
+  if first >= after { return }
+
+  // Of the runs that the range overlaps, only the first and the last can stick out of it.
+  var kept = List<Range>()
+  if @runs[first].start < range.start { kept.push(Range { ..@runs[first], end: range.start }) }
+  if range.end < @runs[after - 1].end { kept.push(Range { ..@runs[after - 1], start: range.end }) }
+  splice(edit @runs, first, after, kept)
+}
+
+fn ByteSet.count_ending_by(self, limit: Int) -> Size {
+  claim result <= @runs.size
+  claim every i in 0..@runs.size { (i < result) == (@runs[i].end <= limit) }
+
+  @runs.partition_point(run => run.end <= limit)
+}
+
+fn ByteSet.count_starting_by(self, limit: Int) -> Size {
+  claim result <= @runs.size
+  claim every i in 0..@runs.size { (i < result) == (@runs[i].start <= limit) }
+
+  @runs.partition_point(run => run.start <= limit)
+}
+
+// Replaces runs[first..after]. It overwrites where it can, so that later runs seldom have to move.
+fn splice(edit runs: List<Range>, first: Size, after: Size, new: [Range]) {
+  require first <= after <= runs.size
+  claim runs == (old runs)[..first] + new + (old runs)[after..]
+
+  for i, run in new {
+    invariant runs == (old runs)[..first] + new[..i] + (old runs)[min(first + i, after)..]
+
+    if first + i < after { runs[first + i] = run } else { runs.insert(first + i, run) }
+  }
+
+  if first + new.size < after { runs.remove_range(first + new.size, after) }
+}
