@@ -1,0 +1,36 @@
+// The file to download, and how it divides into blocks.
+
+import ./byte_set { Offset, Range }
+
+pub type Positive = Int where it >= 1
+
+// One version of the file to download.
+pub data File {
+  // The number of bytes.
+  size: Offset,
+  // The number of bytes that each check covers. The last block may be shorter.
+  block_size: Positive,
+  // The label that a mirror has to give for its bytes to be used. It's compared exactly.
+  version: Text,
+}
+
+pub fn File.whole(self) -> Range { Range { start: 0, end: @size } }
+
+// Returns the block that a byte is in.
+pub fn File.block_at(self, byte: Offset) -> Range {
+  require byte < @size
+  claim result.has(byte) and @is_block(result)
+
+  start = byte - byte % @block_size
+  Range { start, end: start + min(@block_size, @size - start) }
+}
+
+pub spec fn File.is_block(self, range: Range) -> Bool {
+  range.start < @size
+    and range.start % @block_size == 0
+    and range.end == min(range.start + @block_size, @size)
+}
+
+pub proof fn blocks_are_apart(file: File, a: Range, b: Range) {
+  claim if file.is_block(a) and file.is_block(b) { a == b or a.end <= b.start or b.end <= a.start }
+}

@@ -1,0 +1,152 @@
+// Records which bytes are on the installer's disk, who supplied them, and which are verified.
+// Completion and blame are decided here alone, so they don't depend on how work is scheduled.
+
+import ./byte_set { ByteSet, Offset, Range }
+import ./file { File, blocks_are_apart }
+import ./history { Event, MirrorId, Source, has_passed, is_from, is_of_version }
+
+// Asks the installer to check a block, all of whose bytes it has now been told to write.
+pub data Check {
+  // Tells this check from earlier ones of the same block.
+  id: Int,
+  // The block's bytes. Its index is `block.start / block_size`.
+  block: Range,
+}
+
+// What the result of a check means.
+pub type Verdict =
+  // The block is good.
+  | verified
+  // The block is bad, and this mirror supplied all of it.
+  | blamed(MirrorId)
+  // The block is bad, and each of these mirrors supplied only a part of it, so none is blamed.
+  | suspected(List<MirrorId>)
+  // The check was already answered, or its bytes have been discarded. Nothing has changed.
+  | outdated
+
+pub type Ledger {
+  pub readonly file: File,
+  pub readonly missing: ByteSet,
+  pub readonly unverified: ByteSet,
+  // Who supplied the bytes that are neither missing nor verified.
+  supplied: Map<MirrorId, ByteSet> = Map(),
+  // The id of each full block's check, until it's answered.
+  pub readonly pending: Map<Range, Int> = Map(),
+  next_check: Int = 0,
+  pub readonly history: ProofOnly<List<Event>> = proof_only([]),
+}
+  // Every byte that's kept is of the wanted version.
+  claim every byte in 0..@file.size {
+    @missing.has(byte) or is_of_version(@history, byte, @file.version)
+  }
+  // A byte only counts as verified if it's kept, and has passed a check since it was written.
+  claim every byte in 0..@file.size {
+    @unverified.has(byte) or (not @missing.has(byte) and has_passed(@history, byte))
+  }
+  // A mirror is only credited with bytes that it was the last to write.
+  claim every mirror, bytes in @supplied {
+    every byte: Int {
+      if bytes.has(byte) { not @missing.has(byte) and is_from(@history, byte, mirror) }
+    }
+  }
+  // Only full blocks are checked.
+  claim every block, _ in @pending {
+    @file.is_block(block) and every byte in block.start..block.end { not @missing.has(byte) }
+  }
+  claim every byte: Int {
+    if @missing.has(byte) or @unverified.has(byte) { 0 <= byte < @file.size }
+  }
+
+pub fn Ledger.new(file: File) -> Ledger {
+  claim result.file == file and result.history.is_empty()
+
+  Ledger { file, missing: ByteSet.of(file.whole()), unverified: ByteSet.of(file.whole()) }
+}
+
+pub fn Ledger.is_complete(self) -> Bool {
+  claim if result {
+    every byte in 0..@file.size {
+      has_passed(@history, byte) and is_of_version(@history, byte, @file.version)
+    }
+  }
+
+  @unverified.is_empty()
+}
+
+// Records a write, and returns a check for each block that it fills.
+pub fn Ledger.store(edit self, range: Range, source: Source) -> List<Check> {
+  proved require source.version == @file.version
+  claim @history == old @history + [:wrote(range, source)] and @file == old @file
+  claim every byte in range.start..range.end { (old @missing).has(byte) and not @missing.has(byte) }
+
+  if not @missing.covers(range) { panic("only missing bytes are requested") }
+  @missing.remove(range)
+  @supplied.get_or_insert(source.mirror, ByteSet()).add(range)
+  @history = proof_only(@history + [:wrote(range, source)])
+
+  var checks = List<Check>(), at = range.start
+  while at < range.end {
+    block = @file.block_at(at)
+    if not @missing.overlaps(block) {
+      @pending[block] = @next_check
+      checks.push(Check { id: @next_check, block })
+      @next_check += 1
+    }
+
+    at = block.end
+  }
+
+  checks
+}
+
+// Records the result of a check. The bytes of a bad block become missing again.
+pub fn Ledger.settle(edit self, check: Check, passed: Bool) -> Verdict {
+  claim @file == old @file
+  claim (result is :outdated) == ((old @pending).get(check.block) != check.id)
+  claim (result is :verified) == (passed and result is not :outdated)
+  claim @history
+    == if result is :verified { old @history + [:passed(check.block)] } else { old @history }
+  claim if result is :blamed(mirror) {
+    @file.is_block(check.block)
+      and every byte in check.block.start..check.block.end { is_from(@history, byte, mirror) }
+  }
+
+  if @pending.get(check.block) != check.id { return :outdated }
+  if not passed {
+    verdict = @trace(check.block)
+    @discard(check.block)
+    return verdict
+  }
+
+  _ = @pending.swap_remove(check.block)
+  @unverified.remove(check.block)
+  for _, edit bytes in @supplied { bytes.remove(check.block) }
+  @history = proof_only(@history + [:passed(check.block)])
+  :verified
+}
+
+// Forgets whatever has been written to a block.
+pub fn Ledger.discard(edit self, block: Range) {
+  proved require @file.is_block(block)
+  claim @history == old @history and @file == old @file
+
+  _ = @pending.swap_remove(block)
+  prove every other, _ in @pending { other.end <= block.start or block.end <= other.start } by {
+    blocks_are_apart(@file, block, other)
+  }
+
+  for _, edit bytes in @supplied { bytes.remove(block) }
+  @missing.add(block)
+  @unverified.add(block)
+}
+
+// Says who is behind a bad block.
+fn Ledger.trace(self, block: Range) -> Verdict {
+  var suspects = List<MirrorId>()
+  for mirror, bytes in @supplied {
+    if bytes.covers(block) { return :blamed(mirror) }
+    if bytes.overlaps(block) { suspects.push(mirror) }
+  }
+
+  :suspected(suspects.sorted())
+}

@@ -1,0 +1,58 @@
+const ann = MirrorId(0)
+const bob = MirrorId(1)
+
+// Its blocks are 0..10, 10..20 and 20..25.
+fn small_ledger() -> Ledger { Ledger(File { size: 25, block_size: 10, version: "v1" }) }
+
+fn Ledger.write(edit self, mirror: MirrorId, start: Offset, end: Offset) -> List<Check> {
+  @store(Range { start, end }, Source { mirror, version: "v1" })
+}
+
+test "a block is checked once its last byte arrives, in whatever order" {
+  var ledger = small_ledger()
+  expect ledger.write(ann, 5, 12).is_empty()
+  expect ledger.write(bob, 12, 25).map(check => check.block.end) == [20, 25]
+  expect ledger.write(bob, 0, 4).is_empty()
+  expect ledger.write(bob, 4, 5).map(check => check.block) == [Range { start: 0, end: 10 }]
+}
+
+test "the file is complete when its last block passes, and not before" {
+  var ledger = small_ledger()
+  for check in reverse ledger.write(ann, 0, 25) {
+    expect not ledger.is_complete()
+    expect ledger.settle(check, true) == :verified
+  }
+
+  expect ledger.is_complete()
+}
+
+test "a mirror is blamed for a block that it supplied in several pieces" {
+  var ledger = small_ledger()
+  _ = ledger.write(ann, 6, 10)
+  _ = ledger.write(bob, 10, 11)
+  expect ledger.settle(ledger.write(ann, 0, 6)[0], false) == :blamed(ann)
+  expect ledger.missing.runs == [Range { start: 0, end: 10 }, Range { start: 11, end: 25 }]
+}
+
+test "one byte from another mirror prevents blame, until the block is fetched again" {
+  var ledger = small_ledger()
+  _ = ledger.write(bob, 9, 10)
+  expect ledger.settle(ledger.write(ann, 0, 9)[0], false) == :suspected([ann, bob])
+  expect ledger.settle(ledger.write(bob, 0, 10)[0], false) == :blamed(bob)
+}
+
+test "a late answer doesn't count for the block's new bytes" {
+  var ledger = small_ledger()
+  first = ledger.write(ann, 0, 10)[0]
+  _ = ledger.settle(first, false)
+  second = ledger.write(bob, 0, 10)[0]
+  expect ledger.settle(first, each(true, false)) == :outdated
+  expect ledger.settle(second, true) == :verified
+  expect ledger.settle(second, false) == :outdated
+}
+
+test "the last block of the largest file doesn't overflow" {
+  size = Int.max_value()
+  var ledger = Ledger(File { size, block_size: 1 << 62, version: "v1" })
+  expect ledger.write(ann, 0, size).map(check => check.block.end) == [1 << 62, size]
+}
