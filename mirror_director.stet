@@ -1,1 +1,116 @@
-// Directs the download of one large file from several mirrors.
+// Directs the download of one large file from several mirrors. The installer does the networking,
+// the writing and the checking, and reports what happens. The Director says what to do next.
+
+import ./src/byte_set { Range }
+import ./src/file { File }
+import ./src/history { MirrorId, Source, has_passed, is_from, is_of_version }
+import ./src/ledger { Check, Ledger, Verdict }
+import ./src/mirror { RequestId }
+import ./src/options { Options }
+import ./src/schedule { Order, Refusal, Schedule }
+
+// What to do about some bytes that have arrived.
+pub data Receipt {
+  // The only part of them that may be written. Write it before any later receipt's.
+  write: Range? = none,
+  // The blocks to check once that's written.
+  checks: List<Check> = [],
+  // Whether to go on reading from this request.
+  wants_more: Bool = false,
+}
+
+// How a download stands.
+pub type Status =
+  // There are bytes to fetch, or checks to answer.
+  | downloading
+  // Every byte of the file is verified.
+  | complete
+
+// The state of one download.
+pub type Director { ledger: Ledger, schedule: Schedule }
+
+// Starts a download, with no mirrors yet.
+export fn Director.new(file: File, options: Options) -> Director {
+  claim result.ledger.file == file and result.ledger.history.is_empty()
+
+  Director { ledger: Ledger(file), schedule: Schedule(file, options) }
+}
+
+// Adds a mirror, at any time. It's given one request at a time.
+export fn Director.add_mirror(edit self) -> MirrorId { @schedule.add_mirror() }
+
+// Returns what to do now, in order. Call it after each report.
+export fn Director.plan(edit self) -> List<Order> { @schedule.plan(edit @ledger) }
+
+// Reports that a range has arrived, and the version label that came with it. Don't write it until
+// the receipt says so. A request that's over is ignored, as are bytes that it already delivered.
+export fn Director.received(edit self, request: RequestId, version: Str, range: Range) -> Receipt
+    fails Refusal {
+  // The history records exactly the writes that the installer is told to make.
+  claim @ledger.history
+    == if succeeds and result.write is some(write) {
+      old @ledger.history + [:wrote(write, Source { mirror: request.mirror, version })]
+    } else {
+      old @ledger.history
+    }
+
+  // Those are bytes that arrived, that are of the wanted version, and that were missing.
+  claim if succeeds and result.write is some(write) {
+    range.start <= write.start
+      and write.end <= range.end
+      and version == @ledger.file.version
+      and every byte in write.start..write.end { (old @ledger).missing.has(byte) }
+  }
+
+  @schedule.check_id(request.mirror)
+  if not @schedule.is_open(request) or version != @ledger.file.version { return Receipt {} }
+
+  write = @schedule.advance(request.mirror, range) else return Receipt { wants_more: true }
+  checks = @ledger.store(write, Source { mirror: request.mirror, version })
+  Receipt { write, checks, wants_more: @schedule.is_open(request) }
+}
+
+// Reports whether a block passed its check. Checks may be answered late, and in any order.
+export fn Director.checked(edit self, check: Check, passed: Bool) -> Verdict {
+  // The history only records a pass that the installer reported.
+  claim @ledger.history
+    == if result is :verified {
+      old @ledger.history + [:passed(check.block)]
+    } else {
+      old @ledger.history
+    }
+
+  claim (result is :outdated) == ((old @ledger).pending.get(check.block) != check.id)
+  claim (result is :verified) == (passed and result is not :outdated)
+
+  // A mirror is only blamed for a block if it supplied every byte that's in it.
+  claim if result is :blamed(mirror) {
+    @ledger.file.is_block(check.block) and every byte in check.block.start..check.block.end {
+      is_from(@ledger.history, byte, mirror)
+    }
+  }
+
+  verdict = @ledger.settle(check, passed)
+  match verdict {
+    :verified | :outdated => {}
+    :blamed(_) | :suspected(_) => @schedule.refetch(check.block)
+  }
+
+  verdict
+}
+
+// Says whether the download is complete.
+export fn Director.status(self) -> Status {
+  // Every byte of a complete file is of one version, and has passed a check since it was written.
+  claim if result is :complete {
+    every byte in 0..@ledger.file.size {
+      has_passed(@ledger.history, byte)
+        and is_of_version(@ledger.history, byte, @ledger.file.version)
+    }
+  }
+
+  if @ledger.is_complete() { :complete } else { :downloading }
+}
+
+// The number of bytes that have passed their checks.
+export fn Director.verified_bytes(self) -> Int { @ledger.file.size - @ledger.unverified.size() }

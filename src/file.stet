@@ -25,6 +25,18 @@ pub fn File.block_at(self, byte: Offset) -> Range {
   Range { start, end: start + min(@block_size, @size - start) }
 }
 
+// Returns at most `limit` bytes from the start of a run. It stops at the end of a block if it can,
+// so that fewer blocks have several sources.
+pub fn File.first_part(self, run: Range, limit: Positive) -> Range {
+  require not run.is_empty()
+  claim result.start == run.start and result.end <= run.end and 1 <= result.size() <= limit
+
+  if run.size() <= limit { return run }
+  end = run.start + limit
+  boundary = end - end % @block_size
+  Range { start: run.start, end: if boundary > run.start { boundary } else { end } }
+}
+
 pub spec fn File.is_block(self, range: Range) -> Bool {
   range.start < @size
     and range.start % @block_size == 0
