@@ -5,6 +5,7 @@ import ./src/byte_set { Range }
 import ./src/file { File }
 import ./src/history { MirrorId, Source, has_passed, is_from, is_of_version }
 import ./src/ledger { Check, Ledger, Verdict }
+import ./src/meter { Time }
 import ./src/mirror { RequestId }
 import ./src/options { Options }
 import ./src/schedule { Order, Refusal, Schedule }
@@ -40,12 +41,17 @@ export fn Director.new(file: File, options: Options) -> Director {
 export fn Director.add_mirror(edit self) -> MirrorId { @schedule.add_mirror() }
 
 // Returns what to do now, in order. Call it after each report.
-export fn Director.plan(edit self) -> List<Order> { @schedule.plan(edit @ledger) }
+export fn Director.plan(edit self, now: Time) -> List<Order> { @schedule.plan(edit @ledger, now) }
 
 // Reports that a range has arrived, and the version label that came with it. Don't write it until
 // the receipt says so. A request that's over is ignored, as are bytes that it already delivered.
-export fn Director.received(edit self, request: RequestId, version: Str, range: Range) -> Receipt
-    fails Refusal {
+export fn Director.received(
+  edit self,
+  request: RequestId,
+  version: Str,
+  range: Range,
+  now: Time,
+) -> Receipt fails Refusal {
   // The history records exactly the writes that the installer is told to make.
   claim @ledger.history
     == if succeeds and result.write is some(write) {
@@ -65,7 +71,7 @@ export fn Director.received(edit self, request: RequestId, version: Str, range: 
   @schedule.check_id(request.mirror)
   if not @schedule.is_open(request) or version != @ledger.file.version { return Receipt {} }
 
-  write = @schedule.advance(request.mirror, range) else return Receipt { wants_more: true }
+  write = @schedule.advance(request.mirror, range, now) else return Receipt { wants_more: true }
   checks = @ledger.store(write, Source { mirror: request.mirror, version })
   Receipt { write, checks, wants_more: @schedule.is_open(request) }
 }

@@ -10,13 +10,14 @@ fn span(start: Offset, end: Offset) -> Range { Range { start, end } }
 
 // A download of version "v1", in blocks of 100 bytes.
 fn download(size: Offset, mirrors: Int, min_request: Positive = 100) -> Director {
-  var director = Director(File { size, block_size: 100, version: "v1" }, Options { min_request })
+  options = Options { min_request, max_request: 5000 }
+  var director = Director(File { size, block_size: 100, version: "v1" }, options)
   for _ in 0..mirrors { _ = director.add_mirror() }
   director
 }
 
-fn Director.fetches(edit self) -> List<Fetch> {
-  @plan().filter_map(order => if order is :fetch(request, range) {
+fn Director.fetches(edit self, now: Time = 0s) -> List<Fetch> {
+  @plan(now).filter_map(order => if order is :fetch(request, range) {
     Fetch { request, range }
   } else {
     none
@@ -24,8 +25,8 @@ fn Director.fetches(edit self) -> List<Fetch> {
 }
 
 // Delivers all of a request, and returns the checks that follow.
-fn Director.deliver(edit self, fetch: Fetch) -> List<Check> {
-  @received(fetch.request, "v1", fetch.range).checks
+fn Director.deliver(edit self, fetch: Fetch, now: Time = 0s) -> List<Check> {
+  @received(fetch.request, "v1", fetch.range, now).checks
 }
 
 fn summary(fetches: [Fetch]) -> List<(MirrorId, Int, Int)> {
@@ -36,14 +37,14 @@ test "each mirror gets one range at a time, which ends with a block" {
   var director = download(1000, 2, min_request: 250)
   fetches = director.fetches()
   expect summary(fetches) == [(ann, 0, 200), (bob, 200, 400)]
-  expect director.plan().is_empty()
+  expect director.plan(0s).is_empty()
 }
 
 test "a file is only complete once its last check passes" {
   var director = download(150, 2)
   [first, second] = director.fetches() else panic("two mirrors")
   checks = director.deliver(second) + director.deliver(first)
-  expect director.status() == :downloading and director.plan().is_empty()
+  expect director.status() == :downloading and director.plan(0s).is_empty()
   expect director.checked(checks[0], true) == :verified
   expect director.status() == :downloading and director.verified_bytes() == 50
   expect director.checked(checks[1], true) == :verified
@@ -52,24 +53,49 @@ test "a file is only complete once its last check passes" {
 
 test "an empty file is complete from the start" {
   var director = download(0, each(0, 1))
-  expect director.status() == :complete and director.plan().is_empty()
+  expect director.status() == :complete and director.plan(0s).is_empty()
 }
 
 test "bytes that are repeated, or weren't asked for, aren't written" {
   var director = download(1000, 2)
   request = director.fetches()[1].request
-  expect director.received(request, "v1", span(0, 100)) == Receipt { wants_more: true }
-  expect director.received(request, "v1", span(0, 130)).write == span(100, 130)
-  last = director.received(request, "v1", span(120, 999))
+  expect director.received(request, "v1", span(0, 100), 0s) == Receipt { wants_more: true }
+  expect director.received(request, "v1", span(0, 130), 0s).write == span(100, 130)
+  last = director.received(request, "v1", span(120, 999), 0s)
   expect last.write == span(130, 200) and not last.wants_more
-  expect director.received(request, "v1", span(100, 200)) == Receipt {}
+  expect director.received(request, "v1", span(100, 200), 0s) == Receipt {}
 }
 
 test "a report that skips bytes, or names an unknown mirror, is refused" {
   var director = download(1000, 1)
   request = director.fetches()[0].request
-  expect director.received(request, "v1", span(1, 9)) fails :skipped_bytes(0)
+  expect director.received(request, "v1", span(1, 9), 0s) fails :skipped_bytes(0)
   stranger = RequestId { ..request, mirror: each(bob, MirrorId(-1)) }
-  expect director.received(stranger, "v1", span(0, 9)) fails :unknown_mirror(_)
-  expect director.received(request, "v1", span(0, 9)).write == span(0, 9)
+  expect director.received(stranger, "v1", span(0, 9), 0s) fails :unknown_mirror(_)
+  expect director.received(request, "v1", span(0, 9), 0s).write == span(0, 9)
+}
+
+test "a request holds two seconds of its mirror's work, within the limits" {
+  var director = download(100_000, 3)
+  fetches = director.fetches()
+  _ = director.deliver(fetches[0], 1ms)
+  _ = director.deliver(fetches[1], 250ms)
+  _ = director.deliver(fetches[2], 10s)
+  expect director.fetches(10s).map(fetch => fetch.range.size()) == [5000, 800, 100]
+}
+
+test "the last range goes to the fastest mirror" {
+  var director = download(300, 2)
+  fetches = director.fetches()
+  _ = director.deliver(fetches[1], 1s)
+  _ = director.deliver(fetches[0], 2s)
+  expect summary(director.fetches(2s)) == [(bob, 200, 300)]
+}
+
+test "a time that's earlier than the last one counts as the last one" {
+  var director = download(100_000, 1)
+  fetch = director.fetches(10s)[0]
+  _ = director.plan(10.25s)
+  _ = director.deliver(fetch, 0s)
+  expect director.fetches()[0].range.size() == 800
 }

@@ -2,8 +2,19 @@
 
 import ./file { Positive }
 
+pub type Interval = Duration where it > 0s
+
 // Settings that tune a download.
 pub data Options {
-  // The size in bytes of a mirror's requests.
+  // How long a request should take, at its mirror's pace.
+  request_time: Interval = 2s,
+  // The size in bytes of a mirror's first request, and the least that its pace can earn it.
   min_request: Positive = 256 * 1024,
+  // The most bytes that a mirror's pace can earn it.
+  max_request: Positive = 256 * 1024 * 1024,
+} where min_request <= max_request
+
+// How many bytes to ask of a mirror with this pace, in bytes per second.
+pub fn Options.request_size(self, pace: F64) -> Positive {
+  (pace * @request_time.float_seconds()).to_int_clamped(@min_request, @max_request)
 }

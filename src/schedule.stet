@@ -5,6 +5,7 @@ import ./byte_set { ByteSet, Offset, Range }
 import ./file { File }
 import ./history { MirrorId }
 import ./ledger { Ledger }
+import ./meter { Time }
 import ./mirror { Job, Mirror, RequestId }
 import ./options { Options }
 
@@ -36,6 +37,7 @@ pub type Schedule {
   // The orders that the installer hasn't been given yet.
   orders: List<Order> = [],
   next_request: Int = 0,
+  now: Time = 0s,
 }
 
 pub fn Schedule.new(file: File, options: Options) -> Schedule {
@@ -61,40 +63,50 @@ pub fn Schedule.is_open(self, request: RequestId) -> Bool {
 }
 
 // Finds work for each idle mirror, and returns all the orders that are waiting.
-pub fn Schedule.plan(edit self, edit ledger: Ledger) -> List<Order> {
-  for id in @mirrors.filter(mirror => mirror.job is none).map(mirror => mirror.id) {
-    run = @unassigned.runs.first() else break
-    range = ledger.file.first_part(run, @options.min_request)
-    @unassigned.remove(range)
-    @start_job(id, range)
-  }
+pub fn Schedule.plan(edit self, edit ledger: Ledger, now: Time) -> List<Order> {
+  @set_time(now)
+
+  // There may not be work for all of them, so the fastest go first.
+  var idle = @mirrors.filter(mirror => mirror.job is none)
+  idle.sort_by(mirror => -mirror.meter.pace())
+  for mirror in idle { _ = @assign_range(mirror, ledger.file) }
 
   replace(edit @orders, [])
 }
 
 // Moves a mirror's job on, and returns the part of the received range that it was waiting for.
-pub fn Schedule.advance(edit self, id: MirrorId, received: Range) -> Range? {
+pub fn Schedule.advance(edit self, id: MirrorId, received: Range, now: Time) -> Range? {
   claim if succeeds and result is some(new) {
     received.start <= new.start < new.end <= received.end
   }
 
-  edit mirror = @mirror(id)
-  edit job = mirror.job else panic("only an open request advances")
-  next = job.remaining.start
-  if received.start > next { fail Refusal.skipped_bytes(next) }
-  end = min(received.end, job.remaining.end)
-  if end <= next { return none }
+  remaining = @mirror(id).open_job().remaining
+  if received.start > remaining.start { fail Refusal.skipped_bytes(remaining.start) }
+  end = min(received.end, remaining.end)
+  if end <= remaining.start { return none }
 
-  job.remaining.start = end
-  if job.remaining.is_empty() { mirror.job = none }
-  Range { start: next, end }
+  @set_time(now)
+  @mirror(id).deliver(end, @now)
+  Range { start: remaining.start, end }
 }
 
 pub fn Schedule.refetch(edit self, block: Range) { @unassigned.add(block) }
 
+// Reports from several threads can arrive a little out of order, so time never moves back.
+fn Schedule.set_time(edit self, now: Time) { @now = max(@now, now) }
+
+// Gives a mirror as many of the first unassigned bytes as suit its pace, if there are any.
+fn Schedule.assign_range(edit self, mirror: Mirror, file: File) -> Bool {
+  run = @unassigned.runs.first() else return false
+  range = file.first_part(run, @options.request_size(mirror.meter.pace()))
+  @unassigned.remove(range)
+  @start_job(mirror.id, range)
+  true
+}
+
 fn Schedule.start_job(edit self, id: MirrorId, range: Range) {
   request = RequestId { mirror: id, number: @next_request }
   @next_request += 1
-  @mirror(id).job = Job { request, remaining: range }
+  @mirror(id).start(Job { request, remaining: range }, @now)
   @orders.push(:fetch(request, range))
 }
