@@ -6,7 +6,7 @@ import ./src/file { File }
 import ./src/history { MirrorId, Source, has_passed, is_from, is_of_version }
 import ./src/ledger { Check, Ledger, Verdict }
 import ./src/meter { Time }
-import ./src/mirror { RequestId }
+import ./src/mirror { RequestId, Standing }
 import ./src/options { Options }
 import ./src/schedule { Order, Refusal, Schedule }
 
@@ -26,6 +26,8 @@ pub type Status =
   | downloading
   // Every byte of the file is verified.
   | complete
+  // Bytes are missing, and no mirror is active. Add or reinstate one to go on.
+  | stuck
 
 // The state of one download.
 pub type Director { ledger: Ledger, schedule: Schedule }
@@ -40,7 +42,7 @@ export fn Director.new(file: File, options: Options) -> Director {
 // Adds a mirror, at any time. It's given one request at a time.
 export fn Director.add_mirror(edit self) -> MirrorId { @schedule.add_mirror() }
 
-// Returns what to do now, in order. Call it after each report.
+// Returns what to do now, in order. Call it after each report, and a few times a second in between.
 export fn Director.plan(edit self, now: Time) -> List<Order> { @schedule.plan(edit @ledger, now) }
 
 // Reports that a range has arrived, and the version label that came with it. Don't write it until
@@ -74,6 +76,13 @@ export fn Director.received(
   write = @schedule.advance(request.mirror, range, now) else return Receipt { wants_more: true }
   checks = @ledger.store(write, Source { mirror: request.mirror, version })
   Receipt { write, checks, wants_more: @schedule.is_open(request) }
+}
+
+// Reports that a request has timed out, failed or ended early, and that you've closed it. The bytes
+// that it delivered are kept. A request that was already over is ignored.
+export fn Director.stalled(edit self, request: RequestId, now: Time) fails Refusal {
+  @schedule.check_id(request.mirror)
+  if @schedule.is_open(request) { @schedule.stall(request.mirror, now) }
 }
 
 // Reports whether a block passed its check. Checks may be answered late, and in any order.
@@ -115,7 +124,20 @@ export fn Director.status(self) -> Status {
     }
   }
 
-  if @ledger.is_complete() { :complete } else { :downloading }
+  if @ledger.is_complete() { return :complete }
+  if @ledger.missing.is_empty() or @schedule.has_active_mirror() { :downloading } else { :stuck }
+}
+
+// Says whether a mirror is given work, or else why not.
+export fn Director.standing(self, mirror: MirrorId) -> Standing fails Refusal {
+  @schedule.check_id(mirror)
+  @schedule.mirror(mirror).standing
+}
+
+// Puts a mirror back to work, whatever it was set aside for.
+export fn Director.reinstate(edit self, mirror: MirrorId) fails Refusal {
+  @schedule.check_id(mirror)
+  @schedule.mirror(mirror).reinstate()
 }
 
 // The number of bytes that have passed their checks.

@@ -99,3 +99,50 @@ test "a time that's earlier than the last one counts as the last one" {
   _ = director.deliver(fetch, 0s)
   expect director.fetches()[0].range.size() == 800
 }
+
+test "after a stall, another mirror gets the rest of the range, and late bytes aren't written" {
+  var director = download(100, 2)
+  request = director.fetches()[0].request
+  _ = director.received(request, "v1", span(0, 40), 1s)
+  director.stalled(request, 5s)
+  expect summary(director.fetches(5s)) == [(bob, 40, 100)]
+  expect director.received(request, "v1", span(40, 100), 6s) == Receipt {}
+}
+
+test "a mirror rests for longer after each stall, and is set aside after the fifth" {
+  var director = download(100, 1), request = director.fetches()[0].request
+  for (stall, retry) in [(0s, 1s), (1s, 3s), (3s, 7s), (7s, 15s)] {
+    director.stalled(request, stall)
+    director.stalled(request, stall)  // A second report of the same stall doesn't count.
+    expect director.plan(retry - 1us).is_empty() and director.status() == :downloading
+    request = director.fetches(retry)[0].request
+  }
+
+  director.stalled(request, 15s)
+  expect director.standing(ann) == :unresponsive
+  expect director.plan(1h).is_empty() and director.status() == :stuck
+
+  director.reinstate(ann)
+  expect director.status() == :downloading and summary(director.fetches(1h)) == [(ann, 0, 100)]
+}
+
+test "a mirror that delivers something between its stalls stays active" {
+  var director = download(100, 1)
+  for byte in 0..20 {
+    now = 1s * byte
+    request = director.fetches(now)[0].request
+    expect director.received(request, "v1", span(byte, byte + 1), now).write is not none
+    director.stalled(request, now)
+  }
+
+  expect director.standing(ann) == :active
+}
+
+test "a download with no mirrors is stuck until one is added" {
+  var director = download(100, 0)
+  expect director.status() == :stuck
+  expect director.standing(ann) fails :unknown_mirror(_)
+  expect director.reinstate(ann) fails :unknown_mirror(_)
+  expect director.stalled(RequestId { mirror: ann, number: 0 }, 0s) fails :unknown_mirror(_)
+  expect director.add_mirror() == ann and director.status() == :downloading
+}

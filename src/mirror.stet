@@ -3,6 +3,7 @@
 import ./byte_set { Offset, Range }
 import ./history { MirrorId }
 import ./meter { Meter, Time }
+import ./options { Options }
 
 // Names a request. No two of a Director's requests have the same number.
 pub data RequestId { mirror: MirrorId, number: Int }
@@ -13,7 +14,30 @@ pub data Job {
   remaining: Range,
 }
 
-pub data Mirror { id: MirrorId, job: Job? = none, meter: Meter = Meter() }
+// Whether a mirror is given work, or else why it was set aside.
+pub type Standing =
+  // It's given work, though it may be resting after a stall.
+  | active
+  // It stalled too many times in a row.
+  | unresponsive
+
+pub data Mirror {
+  id: MirrorId,
+  standing: Standing = :active,
+  job: Job? = none,
+  meter: Meter = Meter(),
+  // The number of stalls since its last new byte.
+  stalls: Int = 0,
+  // The length of its latest rest, and when that ends.
+  rest: Duration = 0s,
+  rests_until: Duration = 0s,
+}
+
+pub fn Mirror.is_active(self) -> Bool { @standing is :active }
+
+pub fn Mirror.is_ready(self, now: Time) -> Bool {
+  @is_active() and @job is none and @rests_until <= now
+}
 
 pub fn Mirror.is_working_on(self, request: RequestId) -> Bool { @job?.request == request }
 
@@ -28,5 +52,20 @@ pub fn Mirror.start(edit self, job: Job, now: Time) {
 pub fn Mirror.deliver(edit self, end: Offset, now: Time) {
   remaining = @open_job().remaining
   @meter.record(end - remaining.start, now)
+  @stalls = 0
   if end < remaining.end { @open_job().remaining.start = end } else { @job = none }
+}
+
+pub fn Mirror.record_stall(edit self, options: Options, now: Time) {
+  @meter.record(0, now)
+  @stalls += 1
+  @rest = if @stalls == 1 { options.first_rest } else { @rest * 2 }
+  @rests_until = now + @rest
+  if @stalls >= options.max_stalls { @standing = :unresponsive }
+}
+
+pub fn Mirror.reinstate(edit self) {
+  @standing = :active
+  @stalls = 0
+  @rests_until = 0s
 }

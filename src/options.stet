@@ -12,6 +12,10 @@ pub data Options {
   min_request: Positive = 256 * 1024,
   // The most bytes that a mirror's pace can earn it.
   max_request: Positive = 256 * 1024 * 1024,
+  // How long a mirror rests after a stall. It doubles with each stall in a row.
+  first_rest: Interval = 1s,
+  // A mirror is set aside after this many stalls in a row, with no new byte between them.
+  max_stalls: Positive = 5,
 } where min_request <= max_request
 
 // How many bytes to ask of a mirror with this pace, in bytes per second.

@@ -62,12 +62,14 @@ pub fn Schedule.is_open(self, request: RequestId) -> Bool {
   @mirror(request.mirror).is_working_on(request)
 }
 
+pub fn Schedule.has_active_mirror(self) -> Bool { @mirrors.any(mirror => mirror.is_active()) }
+
 // Finds work for each idle mirror, and returns all the orders that are waiting.
 pub fn Schedule.plan(edit self, edit ledger: Ledger, now: Time) -> List<Order> {
   @set_time(now)
 
   // There may not be work for all of them, so the fastest go first.
-  var idle = @mirrors.filter(mirror => mirror.job is none)
+  var idle = @mirrors.filter(mirror => mirror.is_ready(@now))
   idle.sort_by(mirror => -mirror.meter.pace())
   for mirror in idle { _ = @assign_range(mirror, ledger.file) }
 
@@ -90,6 +92,12 @@ pub fn Schedule.advance(edit self, id: MirrorId, received: Range, now: Time) -> 
   Range { start: remaining.start, end }
 }
 
+pub fn Schedule.stall(edit self, id: MirrorId, now: Time) {
+  @set_time(now)
+  @mirror(id).record_stall(@options, @now)
+  @release_job(id)
+}
+
 pub fn Schedule.refetch(edit self, block: Range) { @unassigned.add(block) }
 
 // Reports from several threads can arrive a little out of order, so time never moves back.
@@ -109,4 +117,10 @@ fn Schedule.start_job(edit self, id: MirrorId, range: Range) {
   @next_request += 1
   @mirror(id).start(Job { request, remaining: range }, @now)
   @orders.push(:fetch(request, range))
+}
+
+// Takes a mirror's job away, so that others can be given what remains of it.
+fn Schedule.release_job(edit self, id: MirrorId) {
+  job = @mirror(id).job.take() else return
+  @unassigned.add(job.remaining)
 }
