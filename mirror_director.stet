@@ -31,6 +31,11 @@ pub type Status =
 
 // The state of one download.
 pub type Director { ledger: Ledger, schedule: Schedule }
+  // No other call changes the wanted version, or adds to the history.
+  claim every method except [start_over] { @ledger.file == (old self).ledger.file }
+  claim every method except [start_over, received, checked] {
+    @ledger.history == (old self).ledger.history
+  }
 
 // Starts a download, with no mirrors yet.
 export fn Director.new(file: File, options: Options) -> Director {
@@ -47,6 +52,7 @@ export fn Director.plan(edit self, now: Time) -> List<Order> { @schedule.plan(ed
 
 // Reports that a range has arrived, and the version label that came with it. Don't write it until
 // the receipt says so. A request that's over is ignored, as are bytes that it already delivered.
+// To report a label before any bytes have come, pass the range 0..0.
 export fn Director.received(
   edit self,
   request: RequestId,
@@ -71,7 +77,11 @@ export fn Director.received(
   }
 
   @schedule.check_id(request.mirror)
-  if not @schedule.is_open(request) or version != @ledger.file.version { return Receipt {} }
+  if not @schedule.is_open(request) { return Receipt {} }
+  if version != @ledger.file.version {
+    @schedule.set_aside(request.mirror, :other_version(version))
+    return Receipt {}
+  }
 
   write = @schedule.advance(request.mirror, range, now) else return Receipt { wants_more: true }
   checks = @ledger.store(write, Source { mirror: request.mirror, version })
@@ -112,6 +122,15 @@ export fn Director.checked(edit self, check: Check, passed: Bool) -> Verdict {
   }
 
   verdict
+}
+
+// Discards every byte, verified or not, and downloads this version instead. Open requests are
+// canceled, checks become outdated, and mirrors that had another version are tried again.
+export fn Director.start_over(edit self, file: File) {
+  claim @ledger.file == file and @ledger.history.is_empty()
+
+  @ledger.start_over(file)
+  @schedule.start_over(file)
 }
 
 // Says whether the download is complete.

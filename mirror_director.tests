@@ -146,3 +146,34 @@ test "a download with no mirrors is stuck until one is added" {
   expect director.stalled(RequestId { mirror: ann, number: 0 }, 0s) fails :unknown_mirror(_)
   expect director.add_mirror() == ann and director.status() == :downloading
 }
+
+test "a mirror that changes version is set aside, and only its earlier bytes are kept" {
+  var director = download(100, 2)
+  request = director.fetches()[0].request
+  _ = director.received(request, "v1", span(0, 40), 0s)
+  label = each("v2", "V1", "v1 ", "")
+  expect director.received(request, label, each(span(40, 100), span(0, 0)), 0s) == Receipt {}
+  expect director.standing(ann) == :other_version(label)
+  [:cancel(canceled), :fetch(next, range)] = director.plan(0s) else panic("a cancel and a fetch")
+  expect canceled == request and next.mirror == bob and range == span(40, 100)
+}
+
+test "starting over leaves nothing of the old version" {
+  var director = download(400, 4)
+  before = director.fetches()
+  expect director.checked(director.deliver(before[0])[0], true) == :verified
+  late_check = director.deliver(before[1])[0]
+  _ = director.received(before[2].request, "v2", span(0, 0), 0s)
+  expect director.plan(0s).has(:cancel(before[2].request))
+
+  director.start_over(File { size: 200, block_size: 100, version: "v2" })
+  expect director.verified_bytes() == 0 and director.standing(MirrorId(2)) == :active
+  orders = director.plan(0s)
+  expect orders.has(:cancel(before[3].request))
+  expect director.received(before[3].request, "v1", before[3].range, 0s) == Receipt {}
+  expect director.standing(MirrorId(3)) == :active
+
+  :fetch(request, range) = orders[orders.size - 1] else panic("a fetch comes last")
+  checks = director.received(request, "v2", range, 0s).checks
+  expect checks[1].block == late_check.block and director.checked(late_check, true) == :outdated
+}

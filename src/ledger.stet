@@ -63,6 +63,13 @@ pub fn Ledger.new(file: File) -> Ledger {
   Ledger { file, missing: ByteSet.of(file.whole()), unverified: ByteSet.of(file.whole()) }
 }
 
+// Forgets every byte. Ids aren't reused, so that a late answer can't pass for a new block's.
+pub fn Ledger.start_over(edit self, file: File) {
+  claim @file == file and @history.is_empty()
+
+  self = Ledger { ..Ledger(file), next_check: @next_check }
+}
+
 pub fn Ledger.is_complete(self) -> Bool {
   claim if result {
     every byte in 0..@file.size {

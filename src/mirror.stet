@@ -20,6 +20,8 @@ pub type Standing =
   | active
   // It stalled too many times in a row.
   | unresponsive
+  // It gave this label, which isn't the wanted version's.
+  | other_version(Text)
 
 pub data Mirror {
   id: MirrorId,

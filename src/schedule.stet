@@ -6,13 +6,15 @@ import ./file { File }
 import ./history { MirrorId }
 import ./ledger { Ledger }
 import ./meter { Time }
-import ./mirror { Job, Mirror, RequestId }
+import ./mirror { Job, Mirror, RequestId, Standing }
 import ./options { Options }
 
 // Something for the installer to do.
 pub type Order =
   // Request this range from the mirror `request.mirror`.
   | fetch(request: RequestId, range: Range)
+  // Close this request. Anything more that it delivers is ignored.
+  | cancel(RequestId)
 
 // Why a call was refused. It has changed nothing.
 pub type Refusal =
@@ -98,6 +100,20 @@ pub fn Schedule.stall(edit self, id: MirrorId, now: Time) {
   @release_job(id)
 }
 
+pub fn Schedule.set_aside(edit self, id: MirrorId, reason: Standing) {
+  @mirror(id).standing = reason
+  @cancel_job(id)
+}
+
+pub fn Schedule.start_over(edit self, file: File) {
+  for i in 0..@mirrors.size {
+    @cancel_job(MirrorId(i))
+    if @mirror(MirrorId(i)).standing is :other_version(_) { @mirror(MirrorId(i)).reinstate() }
+  }
+
+  @unassigned = ByteSet.of(file.whole())
+}
+
 pub fn Schedule.refetch(edit self, block: Range) { @unassigned.add(block) }
 
 // Reports from several threads can arrive a little out of order, so time never moves back.
@@ -123,4 +139,9 @@ fn Schedule.start_job(edit self, id: MirrorId, range: Range) {
 fn Schedule.release_job(edit self, id: MirrorId) {
   job = @mirror(id).job.take() else return
   @unassigned.add(job.remaining)
+}
+
+fn Schedule.cancel_job(edit self, id: MirrorId) {
+  if @mirror(id).job is some(job) { @orders.push(:cancel(job.request)) }
+  @release_job(id)
 }
