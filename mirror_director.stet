@@ -88,14 +88,15 @@ export fn Director.received(
   Receipt { write, checks, wants_more: @schedule.is_open(request) }
 }
 
-// Reports that a request has timed out, failed or ended early, and that you've closed it. The bytes
-// that it delivered are kept. A request that was already over is ignored.
+// Reports that a request has timed out, failed or ended early, and that you've closed it. A request
+// that was already over is ignored.
 export fn Director.stalled(edit self, request: RequestId, now: Time) fails Refusal {
   @schedule.check_id(request.mirror)
   if @schedule.is_open(request) { @schedule.stall(request.mirror, now) }
 }
 
 // Reports whether a block passed its check. Checks may be answered late, and in any order.
+// A bad block is fetched again from a single mirror, and a mirror that's blamed is set aside.
 export fn Director.checked(edit self, check: Check, passed: Bool) -> Verdict {
   // The history only records a pass that the installer reported.
   claim @ledger.history
@@ -118,7 +119,14 @@ export fn Director.checked(edit self, check: Check, passed: Bool) -> Verdict {
   verdict = @ledger.settle(check, passed)
   match verdict {
     :verified | :outdated => {}
-    :blamed(_) | :suspected(_) => @schedule.refetch(check.block)
+    :blamed(mirror) => {
+      @schedule.refetch(check.block)
+      @schedule.set_aside(mirror, :blamed)
+    }
+    :suspected(mirrors) => {
+      @schedule.refetch(check.block)
+      for mirror in mirrors { @schedule.suspect(mirror) }
+    }
   }
 
   verdict

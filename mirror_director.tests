@@ -177,3 +177,58 @@ test "starting over leaves nothing of the old version" {
   checks = director.received(request, "v2", range, 0s).checks
   expect checks[1].block == late_check.block and director.checked(late_check, true) == :outdated
 }
+
+// Has ann and bob each supply half of the first block, which then fails its check.
+fn after_mixed_failure(size: Offset, mirrors: Int) -> Director {
+  var director = download(size, 2, min_request: 50)
+  [first, second] = director.fetches() else panic("two mirrors")
+  checks = director.deliver(first, 2s) + director.deliver(second, 2s)
+  expect director.checked(checks[0], false) == :suspected([ann, bob])
+  for _ in 2..mirrors { _ = director.add_mirror() }
+  director
+}
+
+test "a mirror that supplied a whole bad block is blamed, and its other work is reassigned" {
+  var director = download(300, 2, min_request: 300)
+  request = director.fetches()[0].request
+  check = director.received(request, "v1", span(0, 150), 0s).checks[0]
+  expect director.checked(check, false) == :blamed(ann) and director.standing(ann) == :blamed
+  [:cancel(canceled), :fetch(next, range)] = director.plan(0s) else panic("a cancel and a fetch")
+  expect canceled == request and next.mirror == bob and range == span(0, 100)
+}
+
+test "a mixed bad block is refetched whole by a suspect, who's blamed if it fails again" {
+  var director = after_mixed_failure(1000, 3)
+  expect director.standing(ann) == :active and director.standing(bob) == :active
+  fetches = director.fetches(2s)
+  expect summary(fetches) == [(ann, 0, 100), (bob, 100, 200), (MirrorId(2), 200, 250)]
+  expect director.checked(director.deliver(fetches[0], 3s)[0], false) == :blamed(ann)
+}
+
+test "if the refetch passes, the other suspect is judged on a block of its own" {
+  var director = after_mixed_failure(1000, 2)
+  [refetch, trial] = director.fetches(2s) else panic("two mirrors")
+  expect director.checked(director.deliver(refetch, 6s)[0], true) == :verified
+  expect director.standing(bob) == :active
+  expect director.checked(director.deliver(trial, 6s)[0], false) == :blamed(bob)
+}
+
+test "a refetch that's cut off is resumed by its mirror, or else begun again by another" {
+  var director = after_mixed_failure(100, 2)
+  request = director.fetches(2s)[0].request
+  _ = director.received(request, "v1", span(0, 30), 2s)
+  director.stalled(request, 2s)
+  resumed = director.fetches(2s)
+  expect summary(resumed) == [(ann, 30, 100)]
+
+  director.stalled(resumed[0].request, 2s)
+  again = director.fetches(2s)
+  expect summary(again) == [(bob, 0, 100)]
+  expect director.checked(director.deliver(again[0], 3s)[0], false) == :blamed(bob)
+}
+
+test "bad blocks that are side by side are refetched in one request" {
+  var director = download(350, 2, min_request: 400)
+  for check in director.deliver(director.fetches()[0]) { _ = director.checked(check, false) }
+  expect summary(director.fetches()) == [(bob, 0, 350)]
+}

@@ -16,12 +16,14 @@ pub data File {
 
 pub fn File.whole(self) -> Range { Range { start: 0, end: @size } }
 
+pub fn File.block_start(self, byte: Offset) -> Offset { byte - byte % @block_size }
+
 // Returns the block that a byte is in.
 pub fn File.block_at(self, byte: Offset) -> Range {
   require byte < @size
   claim result.has(byte) and @is_block(result)
 
-  start = byte - byte % @block_size
+  start = @block_start(byte)
   Range { start, end: start + min(@block_size, @size - start) }
 }
 
@@ -33,8 +35,17 @@ pub fn File.first_part(self, run: Range, limit: Positive) -> Range {
 
   if run.size() <= limit { return run }
   end = run.start + limit
-  boundary = end - end % @block_size
+  boundary = @block_start(end)
   Range { start: run.start, end: if boundary > run.start { boundary } else { end } }
+}
+
+// Returns the first block that lies wholly within a run.
+pub fn File.first_block_in(self, run: Range) -> Range? {
+  require not run.is_empty() and run.end <= @size
+
+  var block = @block_at(run.start)
+  if block.start < run.start and block.end < run.end { block = @block_at(block.end) }
+  if run.start <= block.start and block.end <= run.end { block } else { none }
 }
 
 pub spec fn File.is_block(self, range: Range) -> Bool {

@@ -132,8 +132,19 @@ pub fn Ledger.settle(edit self, check: Check, passed: Bool) -> Verdict {
   :verified
 }
 
-// Forgets whatever has been written to a block.
-pub fn Ledger.discard(edit self, block: Range) {
+// Forgets whatever has been written to the blocks that a range touches.
+pub fn Ledger.discard_blocks(edit self, range: Range) {
+  claim @history == old @history and @file == old @file
+
+  var at = range.start
+  while at < range.end {
+    block = @file.block_at(at)
+    @discard(block)
+    at = block.end
+  }
+}
+
+fn Ledger.discard(edit self, block: Range) {
   proved require @file.is_block(block)
   claim @history == old @history and @file == old @file
 

@@ -1,6 +1,7 @@
 // One mirror, and the request that it's working on.
 
 import ./byte_set { Offset, Range }
+import ./file { File }
 import ./history { MirrorId }
 import ./meter { Meter, Time }
 import ./options { Options }
@@ -12,6 +13,8 @@ pub data Job {
   request: RequestId,
   // The bytes that are still to come.
   remaining: Range,
+  // Each of its blocks has to come from one mirror, so it can't change hands within a block.
+  is_single_source: Bool,
 }
 
 // Whether a mirror is given work, or else why it was set aside.
@@ -22,12 +25,16 @@ pub type Standing =
   | unresponsive
   // It gave this label, which isn't the wanted version's.
   | other_version(Text)
+  // It supplied the whole of a block that failed its check.
+  | blamed
 
 pub data Mirror {
   id: MirrorId,
   standing: Standing = :active,
   job: Job? = none,
   meter: Meter = Meter(),
+  // It supplied a part of a bad block, and hasn't finished a single-source job since.
+  is_suspect: Bool = false,
   // The number of stalls since its last new byte.
   stalls: Int = 0,
   // The length of its latest rest, and when that ends.
@@ -52,10 +59,15 @@ pub fn Mirror.start(edit self, job: Job, now: Time) {
 
 // Records that the job's bytes have arrived as far as `end`.
 pub fn Mirror.deliver(edit self, end: Offset, now: Time) {
-  remaining = @open_job().remaining
-  @meter.record(end - remaining.start, now)
+  job = @open_job()
+  @meter.record(end - job.remaining.start, now)
   @stalls = 0
-  if end < remaining.end { @open_job().remaining.start = end } else { @job = none }
+  if end < job.remaining.end {
+    @open_job().remaining.start = end
+  } else {
+    if job.is_single_source { @is_suspect = false }
+    @job = none
+  }
 }
 
 pub fn Mirror.record_stall(edit self, options: Options, now: Time) {
@@ -64,6 +76,14 @@ pub fn Mirror.record_stall(edit self, options: Options, now: Time) {
   @rest = if @stalls == 1 { options.first_rest } else { @rest * 2 }
   @rests_until = now + @rest
   if @stalls >= options.max_stalls { @standing = :unresponsive }
+}
+
+// Whether it should be asked at once for the rest of a block that it was cut off in. Another mirror
+// would have to begin the block again, and mirrors that often drop connections might never finish.
+pub fn Mirror.should_resume(self, file: File) -> Bool {
+  job = @open_job()
+  is_mid_block = file.block_start(job.remaining.start) < job.remaining.start
+  job.is_single_source and is_mid_block and @stalls == 1 and @is_active()
 }
 
 pub fn Mirror.reinstate(edit self) {

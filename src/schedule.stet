@@ -1,5 +1,5 @@
-// Decides which mirror fetches what. Each missing byte is either unassigned, or in one mirror's
-// job.
+// Decides which mirror fetches what. Each missing byte is in exactly one place: `unassigned`,
+// `refetches`, or one mirror's job.
 
 import ./byte_set { ByteSet, Offset, Range }
 import ./file { File }
@@ -33,9 +33,12 @@ Refusal is Shown {
 }
 
 pub type Schedule {
+  file: File,
   options: Options,
   mirrors: List<Mirror> = [],
   unassigned: ByteSet,
+  // Whole blocks that are each waiting to be fetched from a single source.
+  refetches: ByteSet = ByteSet(),
   // The orders that the installer hasn't been given yet.
   orders: List<Order> = [],
   next_request: Int = 0,
@@ -43,7 +46,7 @@ pub type Schedule {
 }
 
 pub fn Schedule.new(file: File, options: Options) -> Schedule {
-  Schedule { options, unassigned: ByteSet.of(file.whole()) }
+  Schedule { file, options, unassigned: ByteSet.of(file.whole()) }
 }
 
 pub fn Schedule.add_mirror(edit self) -> MirrorId {
@@ -70,10 +73,10 @@ pub fn Schedule.has_active_mirror(self) -> Bool { @mirrors.any(mirror => mirror.
 pub fn Schedule.plan(edit self, edit ledger: Ledger, now: Time) -> List<Order> {
   @set_time(now)
 
-  // There may not be work for all of them, so the fastest go first.
+  // There may not be work for all of them, so suspects go first, and then the fastest.
   var idle = @mirrors.filter(mirror => mirror.is_ready(@now))
-  idle.sort_by(mirror => -mirror.meter.pace())
-  for mirror in idle { _ = @assign_range(mirror, ledger.file) }
+  idle.sort_by(mirror => (not mirror.is_suspect, -mirror.meter.pace()))
+  for mirror in idle { _ = @assign_work(mirror, edit ledger) }
 
   replace(edit @orders, [])
 }
@@ -97,7 +100,12 @@ pub fn Schedule.advance(edit self, id: MirrorId, received: Range, now: Time) -> 
 pub fn Schedule.stall(edit self, id: MirrorId, now: Time) {
   @set_time(now)
   @mirror(id).record_stall(@options, @now)
-  @release_job(id)
+  if @mirror(id).should_resume(@file) {
+    request = @order_fetch(id, @mirror(id).open_job().remaining)
+    @mirror(id).open_job().request = request
+  } else {
+    @release_job(id)
+  }
 }
 
 pub fn Schedule.set_aside(edit self, id: MirrorId, reason: Standing) {
@@ -111,34 +119,82 @@ pub fn Schedule.start_over(edit self, file: File) {
     if @mirror(MirrorId(i)).standing is :other_version(_) { @mirror(MirrorId(i)).reinstate() }
   }
 
+  @file = file
   @unassigned = ByteSet.of(file.whole())
+  @refetches = ByteSet()
 }
 
-pub fn Schedule.refetch(edit self, block: Range) { @unassigned.add(block) }
+pub fn Schedule.refetch(edit self, block: Range) { @refetches.add(block) }
+
+pub fn Schedule.suspect(edit self, id: MirrorId) { @mirror(id).is_suspect = true }
 
 // Reports from several threads can arrive a little out of order, so time never moves back.
 fn Schedule.set_time(edit self, now: Time) { @now = max(@now, now) }
 
-// Gives a mirror as many of the first unassigned bytes as suit its pace, if there are any.
-fn Schedule.assign_range(edit self, mirror: Mirror, file: File) -> Bool {
+// Gives a mirror work that nobody has, and returns whether there was any.
+fn Schedule.assign_work(edit self, mirror: Mirror, edit ledger: Ledger) -> Bool {
+  if mirror.is_suspect {
+    @assign_refetch(mirror, edit ledger) or @assign_trial(mirror) or @assign_range(mirror)
+  } else if @mirrors.any(other => other.is_suspect and other.is_active()) {
+    // Refetches are left to the suspects for now, as only their copies can show who's at fault.
+    @assign_range(mirror) or @assign_refetch(mirror, edit ledger)
+  } else {
+    @assign_refetch(mirror, edit ledger) or @assign_range(mirror)
+  }
+}
+
+// Gives a mirror as many of the first unassigned bytes as suit its pace.
+fn Schedule.assign_range(edit self, mirror: Mirror) -> Bool {
   run = @unassigned.runs.first() else return false
-  range = file.first_part(run, @options.request_size(mirror.meter.pace()))
+  range = @file.first_part(run, @options.request_size(mirror.meter.pace()))
   @unassigned.remove(range)
-  @start_job(mirror.id, range)
+  @start_job(mirror.id, range, is_single_source: false)
   true
 }
 
-fn Schedule.start_job(edit self, id: MirrorId, range: Range) {
+// Gives a mirror as many refetches as suit its pace, and at least one.
+fn Schedule.assign_refetch(edit self, mirror: Mirror, edit ledger: Ledger) -> Bool {
+  run = @refetches.runs.first() else return false
+  range = @file.first_part(run, max(@options.request_size(mirror.meter.pace()), @file.block_size))
+  @refetches.remove(range)
+  ledger.discard_blocks(range)  // An earlier attempt may have left a part of one.
+  @start_job(mirror.id, range, is_single_source: true)
+  true
+}
+
+// Gives a suspect a fresh block to itself. Otherwise a liar whose requests are smaller than a block
+// could spoil one block after another, and never be blamed.
+fn Schedule.assign_trial(edit self, mirror: Mirror) -> Bool {
+  for run in @unassigned.runs {
+    block = @file.first_block_in(run) else continue
+    @unassigned.remove(block)
+    @start_job(mirror.id, block, is_single_source: true)
+    return true
+  }
+
+  false
+}
+
+fn Schedule.start_job(edit self, id: MirrorId, range: Range, is_single_source: Bool) {
+  request = @order_fetch(id, range)
+  @mirror(id).start(Job { request, remaining: range, is_single_source }, @now)
+}
+
+fn Schedule.order_fetch(edit self, id: MirrorId, range: Range) -> RequestId {
   request = RequestId { mirror: id, number: @next_request }
   @next_request += 1
-  @mirror(id).start(Job { request, remaining: range }, @now)
   @orders.push(:fetch(request, range))
+  request
 }
 
 // Takes a mirror's job away, so that others can be given what remains of it.
 fn Schedule.release_job(edit self, id: MirrorId) {
   job = @mirror(id).job.take() else return
-  @unassigned.add(job.remaining)
+  if job.is_single_source {
+    @refetches.add(Range { ..job.remaining, start: @file.block_start(job.remaining.start) })
+  } else {
+    @unassigned.add(job.remaining)
+  }
 }
 
 fn Schedule.cancel_job(edit self, id: MirrorId) {
