@@ -232,3 +232,70 @@ test "bad blocks that are side by side are refetched in one request" {
   for check in director.deliver(director.fetches()[0]) { _ = director.checked(check, false) }
   expect summary(director.fetches()) == [(bob, 0, 350)]
 }
+
+// After 10 s, ann is idle and has shown this pace. Bob has delivered 1000..1100 of 1000..2000.
+fn with_slow_bob(ann_pace: Int) -> (Director, RequestId) {
+  var director = download(2000, 2, min_request: 1000)
+  [first, second] = director.fetches() else panic("two mirrors")
+  _ = director.deliver(first, 1000s / ann_pace)
+  _ = director.received(second.request, "v1", span(1000, 1100), 10s)
+  (director, second.request)
+}
+
+test "a faster mirror takes a tail that lets both finish together" {
+  var (director, slow) = with_slow_bob(200)
+  [:shorten(request, end), :fetch(next, tail)] = director.plan(10s) else panic("a split")
+
+  // 42 bytes at 10 a second, and 858 at 200 a second.
+  expect request == slow and end == 1142 and next.mirror == ann and tail == span(1142, 2000)
+  receipt = director.received(slow, "v1", span(1100, 1200), 11s)
+  expect receipt.write == span(1100, 1142) and not receipt.wants_more
+}
+
+test "a slower mirror takes nothing" {
+  var director = download(1100, 2, min_request: 1000)
+  [long, short] = director.fetches() else panic("two mirrors")
+  _ = director.deliver(short, 10s)
+  _ = director.received(long.request, "v1", span(0, 110), 10s)
+  expect director.plan(10s).is_empty()
+}
+
+test "a range that's nearly done isn't split" {
+  var (director, slow) = with_slow_bob(1000)
+  _ = director.received(slow, "v1", span(1100, 1990), 10s)
+  expect director.plan(10s).is_empty()
+}
+
+test "a silent mirror loses its whole range to an untried one, once it has had its time" {
+  var director = download(100, 2)
+  request = director.fetches()[0].request
+  expect director.plan(499ms).is_empty()
+  [:cancel(canceled), :fetch(next, range)] = director.plan(500ms) else panic("a takeover")
+  expect canceled == request and next.mirror == bob and range == span(0, 100)
+}
+
+test "a mirror that was once slow is tried again after half a minute" {
+  var director = download(100, 2)
+  director.stalled(director.fetches()[0].request, 1s)
+  request = director.fetches(1s)[0].request
+  _ = director.received(request, "v1", span(0, 10), 30s)
+  expect director.plan(30s).is_empty()
+  expect director.fetches(31s).map(fetch => fetch.request.mirror) == [ann]
+}
+
+test "a slow refetch is never split within its block, but is begun again" {
+  var director = after_mixed_failure(100, 2)
+  request = director.fetches(2s)[0].request
+  _ = director.received(request, "v1", span(0, 10), 12s)
+  again = director.fetches(12s)
+  expect summary(again) == [(bob, 0, 100)]
+  expect director.received(request, "v1", span(10, 100), 13s) == Receipt {}
+  expect director.checked(director.deliver(again[0], 13s)[0], false) == :blamed(bob)
+}
+
+test "a refetch that's well under way isn't thrown away on a guess" {
+  var director = after_mixed_failure(100, 2)
+  request = director.fetches(2s)[0].request
+  _ = director.received(request, "v1", span(0, 30), 40s)
+  expect director.plan(40s).is_empty()
+}

@@ -11,6 +11,9 @@ const half_life = 1s
 // A reply can arrive within one tick of the installer's clock. It's taken to have needed this long.
 const shortest_time = 1ms
 
+// A pace that was measured longer ago than this may no longer hold.
+const shelf_life = 30s
+
 // The bytes that a mirror delivered lately, and the time that it took, including each reply's
 // delay.
 pub type Meter { bytes: F64 = 0.0, seconds: F64 = 0.0, pub readonly read_at: Time = 0s }
@@ -31,3 +34,14 @@ pub fn Meter.record(edit self, bytes: Offset, now: Time) {
 
 // The bytes per second at the last reading. It's 0 until a byte has arrived.
 pub fn Meter.pace(self) -> F64 { @bytes / max(@seconds, shortest_time.float_seconds()) }
+
+// The pace of a mirror that has been working since the last reading, and has delivered nothing.
+pub fn Meter.pace_at(self, now: Time) -> F64 {
+  var meter = copy self
+  meter.record(0, now)
+  meter.pace()
+}
+
+pub fn Meter.is_recent(self, now: Time) -> Bool {
+  (@bytes > 0.0 or @seconds > 0.0) and now - @read_at < shelf_life
+}

@@ -15,7 +15,10 @@ pub data Job {
   remaining: Range,
   // Each of its blocks has to come from one mirror, so it can't change hands within a block.
   is_single_source: Bool,
+  started: Time,
 }
+
+pub fn Job.age(self, now: Time) -> F64 { (now - @started).float_seconds() }
 
 // Whether a mirror is given work, or else why it was set aside.
 pub type Standing =
@@ -37,6 +40,8 @@ pub data Mirror {
   is_suspect: Bool = false,
   // The number of stalls since its last new byte.
   stalls: Int = 0,
+  // The number of jobs that have been taken from it whole, since it last finished one.
+  times_outrun: Int = 0,
   // The length of its latest rest, and when that ends.
   rest: Duration = 0s,
   rests_until: Duration = 0s,
@@ -66,6 +71,7 @@ pub fn Mirror.deliver(edit self, end: Offset, now: Time) {
     @open_job().remaining.start = end
   } else {
     if job.is_single_source { @is_suspect = false }
+    @times_outrun = 0
     @job = none
   }
 }
@@ -84,6 +90,28 @@ pub fn Mirror.should_resume(self, file: File) -> Bool {
   job = @open_job()
   is_mid_block = file.block_start(job.remaining.start) < job.remaining.start
   job.is_single_source and is_mid_block and @stalls == 1 and @is_active()
+}
+
+// Whether its job has run for long enough to judge. That doubles each time it's outrun, or mirrors
+// that are slow to answer could take one range from each other forever.
+pub fn Mirror.has_had_time(self, options: Options, now: Time) -> Bool {
+  @open_job().age(now) >= options.patience.float_seconds() * F64(2.0).pow(F64(@times_outrun))
+}
+
+// How long its job should still take. That's infinite if its pace is 0.
+pub fn Mirror.seconds_left(self, now: Time) -> F64 {
+  F64(@open_job().remaining.size()) / @meter.pace_at(now)
+}
+
+// Gives up the part of its job from `cut` on, which may be all of it.
+pub fn Mirror.give_up(edit self, cut: Offset, now: Time) {
+  if cut > @open_job().remaining.start {
+    @open_job().remaining.end = cut
+  } else {
+    @meter.record(0, now)
+    @times_outrun += 1
+    @job = none
+  }
 }
 
 pub fn Mirror.reinstate(edit self) {

@@ -12,6 +12,8 @@ pub data Options {
   min_request: Positive = 256 * 1024,
   // The most bytes that a mirror's pace can earn it.
   max_request: Positive = 256 * 1024 * 1024,
+  // How long a request runs before it can be split, and the least time that a split has to save.
+  patience: Interval = 500ms,
   // How long a mirror rests after a stall. It doubles with each stall in a row.
   first_rest: Interval = 1s,
   // A mirror is set aside after this many stalls in a row, with no new byte between them.
@@ -22,3 +24,6 @@ pub data Options {
 pub fn Options.request_size(self, pace: F64) -> Positive {
   (pace * @request_time.float_seconds()).to_int_clamped(@min_request, @max_request)
 }
+
+// The pace that a first request suits.
+pub fn Options.starting_pace(self) -> F64 { F64(@min_request) / @request_time.float_seconds() }

@@ -8,11 +8,14 @@ import ./ledger { Ledger }
 import ./meter { Time }
 import ./mirror { Job, Mirror, RequestId, Standing }
 import ./options { Options }
+import ./split { tail_to_move }
 
 // Something for the installer to do.
 pub type Order =
   // Request this range from the mirror `request.mirror`.
   | fetch(request: RequestId, range: Range)
+  // Stop this request at `end`, since another mirror will fetch the rest. Its receipts follow suit.
+  | shorten(request: RequestId, end: Offset)
   // Close this request. Anything more that it delivers is ignored.
   | cancel(RequestId)
 
@@ -76,7 +79,9 @@ pub fn Schedule.plan(edit self, edit ledger: Ledger, now: Time) -> List<Order> {
   // There may not be work for all of them, so suspects go first, and then the fastest.
   var idle = @mirrors.filter(mirror => mirror.is_ready(@now))
   idle.sort_by(mirror => (not mirror.is_suspect, -mirror.meter.pace()))
-  for mirror in idle { _ = @assign_work(mirror, edit ledger) }
+  for mirror in idle {
+    if not @assign_work(mirror, edit ledger) { @assign_tail(mirror, edit ledger) }
+  }
 
   replace(edit @orders, [])
 }
@@ -175,9 +180,25 @@ fn Schedule.assign_trial(edit self, mirror: Mirror) -> Bool {
   false
 }
 
+// Has a mirror help with the job that would finish last, of those that it can speed up.
+fn Schedule.assign_tail(edit self, taker: Mirror, edit ledger: Ledger) {
+  offers = @mirrors.filter_map(
+    holder => (holder.id, try tail_to_move(holder, taker, @file, @options, @now))
+  )
+  (holder, tail) = offers.max_by(((id, _)) => @mirror(id).seconds_left(@now)) else return
+
+  job = @mirror(holder).open_job()
+  @mirror(holder).give_up(tail.start, @now)
+  @orders.push(
+    if @is_open(job.request) { :shorten(job.request, tail.start) } else { :cancel(job.request) }
+  )
+  if job.is_single_source { ledger.discard_blocks(tail) }
+  @start_job(taker.id, tail, job.is_single_source)
+}
+
 fn Schedule.start_job(edit self, id: MirrorId, range: Range, is_single_source: Bool) {
   request = @order_fetch(id, range)
-  @mirror(id).start(Job { request, remaining: range, is_single_source }, @now)
+  @mirror(id).start(Job { request, remaining: range, is_single_source, started: @now }, @now)
 }
 
 fn Schedule.order_fetch(edit self, id: MirrorId, range: Range) -> RequestId {

@@ -1,0 +1,50 @@
+// Decides how much of a slow mirror's job an idle mirror should take.
+
+import ./byte_set { Range }
+import ./file { File }
+import ./meter { Time }
+import ./mirror { Mirror }
+import ./options { Options }
+
+// A mirror of unknown pace only begins a block again if the holder still needs this many times as
+// long as it has had. A wrong guess then wastes little.
+const odds_for_a_guess = 8.0
+
+// Returns the tail of the holder's job that the taker should fetch, if that would save time.
+// It starts before the job's next byte if a single-source block has to be begun again.
+pub fn tail_to_move(
+  holder: Mirror,
+  taker: Mirror,
+  file: File,
+  options: Options,
+  now: Time,
+) -> Range? {
+  job = try holder.job
+  if not holder.has_had_time(options, now) { return none }
+
+  // A mirror that hasn't been measured lately gets the benefit of the doubt, or it might never be
+  // tried. How much it may take still depends on the pace that it has shown.
+  is_guess = not taker.meter.is_recent(now)
+  slow = holder.meter.pace_at(now)
+  var fast = taker.meter.pace()
+  if is_guess { fast = max(fast, max(2.0 * slow, options.starting_pace())) }
+  if fast <= slow { return none }
+
+  // The holder keeps what it can fetch in the time that the taker needs for the rest.
+  size = job.remaining.size()
+  if size == 0 { panic("a job ends with its last byte") }
+  kept = (F64(size) * slow / (slow + fast)).to_int_clamped(0, size - 1)
+  var cut = job.remaining.end - min(size - kept, options.request_size(taker.meter.pace()))
+  if job.is_single_source { cut = file.block_start(cut) }
+  tail = Range { start: cut, end: job.remaining.end }
+
+  // Both mirrors have to finish well before the holder would have alone.
+  alone = holder.seconds_left(now)
+  spared = F64(min(tail.size(), size)) / slow
+  saving = min(spared, alone - F64(tail.size()) / fast)
+  if saving < options.patience.float_seconds() { return none }
+
+  wastes_bytes = cut < job.remaining.start
+  if is_guess and wastes_bytes and alone < odds_for_a_guess * job.age(now) { return none }
+  tail
+}
