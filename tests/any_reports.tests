@@ -1,0 +1,79 @@
+// Sends the Director reports in any order, including late, repeated and false ones.
+
+import random
+import /src/byte_set { Range }
+import /src/file { File }
+import /src/history { MirrorId }
+import /src/options { Options }
+import ./installer { Installer }
+
+const mirrors = 3
+
+type FileSize = Int where 0 <= it <= 90
+type Small = Int where 1 <= it <= 16
+
+fn take_step(edit installer: Installer, edit rng: random.Rng) {
+  connection = rng.choice(copy installer.open)
+  version = copy installer.file.version
+  match rng.below(100) {
+    0..=44 => if connection is some(open) {
+      range = Range { start: open.next, end: open.next + rng.below(9) }
+      installer.receive(open.request, version, range, is_good: rng.below(8) > 0)
+    }
+    45..=49 => if connection is some(open) { installer.stall(open.request) }
+    50..=51 => if connection is some(open) {
+      installer.receive(open.request, "other", Range { start: open.next, end: open.end }, true)
+    }
+    // Any range at all, for a request that's probably over.
+    52..=57 => if rng.choice(copy installer.requests) is some((request, asked)) {
+      start = rng.below(asked.end)
+      range = Range { start, end: start + rng.below(30) }
+      installer.receive(request, if rng.below(4) == 0 { "v0" } else { version }, range, false)
+    }
+    58 => if rng.choice(copy installer.requests) is some((request, _)) { installer.stall(request) }
+    59..=64 => if rng.choice(copy installer.checks) is some(check) {
+      installer.answer(check, late_answer: rng.below(2) == 0)
+    }
+    65..=74 => installer.answer_all()
+    75..=82 => installer.director.reinstate(MirrorId(rng.below(mirrors)))
+    83 => if rng.below(3) == 0 {
+      size = rng.below(90)
+      installer.start_over(File { size, block_size: 1 + rng.below(16), version: "{version}+" })
+    }
+    else => installer.now += 100ms * (1 << rng.below(10))
+  }
+
+  if rng.below(4) > 0 { installer.plan() }
+}
+
+test "the rules hold whatever is reported, and one honest mirror can then finish" (
+  size: FileSize,
+  block_size: Small,
+  min_request: Small,
+  steps: u8,
+  seed: u32,
+) {
+  var rng = random.new(seed)
+  options = Options { min_request, max_request: 40, max_stalls: 3 }
+  var installer = Installer(File { size, block_size, version: "v0" }, options, mirrors)
+  for _ in 0..steps { take_step(edit installer, edit rng) }
+
+  // From here on, the first mirrors only stall.
+  honest = installer.director.add_mirror()
+  for _ in 0..300 {
+    installer.answer_all()
+    installer.plan()
+    if installer.director.status() == :complete { break }
+    installer.now += 1s
+    for open in copy installer.open {
+      if open.request.mirror == honest {
+        range = Range { start: open.next, end: open.end }
+        installer.receive(open.request, copy installer.file.version, range, true)
+      } else {
+        installer.stall(open.request)
+      }
+    }
+  }
+
+  expect installer.ended_well(liars: List.filled_by(mirrors, i => MirrorId(i)))
+}

@@ -1,0 +1,168 @@
+// An installer that knows the origin of each byte on its disk. It checks every answer from the
+// Director against the rules in NOTES.md, and shares no logic with it.
+
+import /mirror_director { Director }
+import /src/byte_set { Offset, Range }
+import /src/file { File }
+import /src/history { MirrorId }
+import /src/ledger { Check }
+import /src/meter { Time }
+import /src/mirror { RequestId }
+import /src/options { Options }
+
+data Byte { mirror: MirrorId, version: Text, is_good: Bool }
+
+// `next` and `end` bound the bytes that the Director is still waiting for.
+pub data Connection { request: RequestId, next: Offset, end: Offset, opened: Time, sent: Int = 0 }
+
+type Block = unchecked | awaited(Check) | failed | passed
+
+pub type Installer {
+  pub director: Director,
+  pub now: Time = 0s,
+  pub readonly file: File,
+  pub readonly open: List<Connection> = [],
+  // Every request and check that it has been given, so that a test can report them again.
+  pub readonly requests: List<(RequestId, Range)> = [],
+  pub readonly checks: List<Check> = [],
+  pub readonly blamed: List<MirrorId> = [],
+  disk: List<Byte?>,
+  blocks: List<Block>,
+  ever_failed: Set<Int> = Set(),
+}
+
+pub fn Installer.new(file: File, options: Options, mirrors: Int) -> Installer {
+  var director = Director(file, options)
+  for _ in 0..mirrors { _ = director.add_mirror() }
+  Installer { director, file, disk: List.filled(file.size, none), blocks: new_blocks(file) }
+}
+
+fn new_blocks(file: File) -> List<Block> {
+  List.filled(file.size.ceil_div(file.block_size), :unchecked)
+}
+
+pub fn Installer.start_over(edit self, file: File) {
+  @director.start_over(file)
+  @file = file
+  @disk = List.filled(file.size, none)
+  @blocks = new_blocks(file)
+  @ever_failed = Set()
+}
+
+pub fn Installer.plan(edit self) {
+  for order in @director.plan(@now) {
+    match order {
+      :fetch(request, range) => {
+        expect range.start < range.end
+          and not @requests.any(((id, _)) => id.number == request.number)
+        @requests.push((request, range))
+        @open.push(Connection { request, next: range.start, end: range.end, opened: @now })
+      }
+      :shorten(request, end) => {
+        edit connection = @open.first_where(it => it.request == request) else panic("it's open")
+        expect connection.next < end < connection.end
+        connection.end = end
+      }
+      :cancel(request) => @close(request)
+    }
+  }
+
+  for i, a in @open {
+    expect a.end <= @file.size and @director.standing(a.request.mirror) == :active
+    for b in @open[..i] {
+      expect a.request.mirror != b.request.mirror and (a.end <= b.next or b.end <= a.next)
+    }
+  }
+
+  expect (@director.status() == :complete) == @blocks.all(block => block is :passed)
+}
+
+pub fn Installer.receive(edit self, request: RequestId, version: Str, range: Range, is_good: Bool) {
+  receipt = @director.received(request, version, range, @now) catch :skipped_bytes(next) {
+    expect next < range.start
+    return
+  }
+
+  if receipt.write is some(write) {
+    edit connection = @open.first_where(it => it.request == request) else panic("it's open")
+    expect write == Range { start: connection.next, end: min(range.end, connection.end) }
+    expect receipt.wants_more == (write.end < connection.end)
+    connection.next = write.end
+    connection.sent += write.end - write.start
+    for at in write.start..write.end {
+      expect @blocks[at / @file.block_size] is :unchecked | :failed
+      @disk[at] = Byte { mirror: request.mirror, version, is_good }
+    }
+
+    expect @disk.all(byte => byte is none or byte?.version == @file.version)
+  }
+
+  for check in receipt.checks { @begin_check(check) }
+  if not receipt.wants_more { @close(request) }
+}
+
+pub fn Installer.stall(edit self, request: RequestId) {
+  @director.stalled(request, @now)
+  @close(request)
+}
+
+// Answers a check truthfully. One that it no longer awaits is given the answer that it once had.
+pub fn Installer.answer(edit self, check: Check, late_answer: Bool = true) {
+  index = @blocks.find(:awaited(check)) else {
+    expect @director.checked(check, late_answer) == :outdated
+    return
+  }
+
+  passed = @bytes_of(check).all(byte => byte.is_good)
+  verdict = @director.checked(check, passed)
+  @blocks[index] = if passed { :passed } else { :failed }
+  if passed {
+    expect verdict == :verified
+    return
+  }
+
+  @ever_failed.add(index)
+  suppliers = @suppliers_of(check)
+  if suppliers is [only] {
+    expect verdict == :blamed(only)
+    @blamed.push(only)
+  } else {
+    expect verdict == :suspected(suppliers)
+  }
+
+  for at in check.block.start..check.block.end { @disk[at] = none }
+}
+
+pub fn Installer.answer_all(edit self) {
+  for block in copy @blocks {
+    if block is :awaited(check) { @answer(check) }
+  }
+}
+
+// Whether the file is whole and right, and only mirrors that lied were blamed.
+pub fn Installer.ended_well(self, liars: [MirrorId]) -> Bool {
+  @director.status() == :complete
+    and @director.verified_bytes() == @file.size
+    and @disk.all(byte => byte?.is_good == true)
+    and @blamed.all(mirror => liars.has(mirror))
+}
+
+fn Installer.begin_check(edit self, check: Check) {
+  index = check.block.start / @file.block_size
+  expect check.block.start == index * @file.block_size
+  expect check.block.end == min((index + 1) * @file.block_size, @file.size)
+  expect @blocks[index] is :unchecked | :failed
+  expect @suppliers_of(check).size == 1 or not @ever_failed.has(index)
+  @blocks[index] = :awaited(check)
+  @checks.push(check)
+}
+
+fn Installer.bytes_of(self, check: Check) -> List<Byte> {
+  @disk[check.block.start..check.block.end].map(byte => byte else panic("a checked block is full"))
+}
+
+fn Installer.suppliers_of(self, check: Check) -> List<MirrorId> {
+  Set.of(@bytes_of(check).map(byte => byte.mirror)).keys().sorted()
+}
+
+fn Installer.close(edit self, request: RequestId) { @open.retain(it => it.request != request) }
