@@ -1,0 +1,147 @@
+//! A small installer. Each request has a thread that reads it, and one loop talks to the Director
+//! and writes the file, so that the writes happen in the order of their receipts.
+
+pub mod simulated;
+
+use std::collections::HashMap;
+use std::error::Error;
+use std::io::{self, Read, Seek, SeekFrom, Write};
+use std::sync::atomic::{AtomicBool, Ordering};
+use std::sync::mpsc::{sync_channel, SyncSender};
+use std::sync::Arc;
+use std::thread;
+use std::time::{Duration, Instant};
+
+use stet_mirror_director::{
+    Director, File, Options, Order, Range, RequestId, Standing, Status, Verdict,
+};
+
+const CHUNK_SIZE: usize = 16 * 1024;
+const TICK: Duration = Duration::from_millis(50);
+
+pub trait Mirror: Send + Sync {
+    /// Requests a range. This and the reply's reads have to time out by themselves.
+    fn get(&self, range: Range) -> io::Result<Reply>;
+}
+
+pub struct Reply {
+    pub version: String,
+    /// The bytes from the start of the range on.
+    pub body: Box<dyn Read>,
+}
+
+#[derive(Debug)]
+pub struct Outcome {
+    /// Either complete or stuck.
+    pub status: Status,
+    pub standings: Vec<Standing>,
+    pub bytes_written: Vec<usize>,
+}
+
+enum Event {
+    Chunk { version: String, start: i64, bytes: Vec<u8> },
+    Ended,
+}
+
+/// Dropping this stops the thread that's reading a request.
+struct Connection(Arc<AtomicBool>);
+
+impl Drop for Connection {
+    fn drop(&mut self) {
+        self.0.store(true, Ordering::Relaxed);
+    }
+}
+
+/// Downloads a file to `disk`. `is_good` checks a block, given its index and its bytes.
+pub fn download(
+    file: &File,
+    options: &Options,
+    mirrors: &[Arc<dyn Mirror>],
+    disk: &mut (impl Read + Write + Seek),
+    is_good: impl Fn(usize, &[u8]) -> bool,
+    mut log: impl FnMut(String),
+) -> Result<Outcome, Box<dyn Error>> {
+    let mut director = Director::new(file, options)?;
+    let ids = mirrors.iter().map(|_| director.add_mirror()).collect::<Result<Vec<_>, _>>()?;
+    let mut bytes_written = vec![0; mirrors.len()];
+    let mut connections = HashMap::new();
+    let (sender, events) = sync_channel(64);
+    let started = Instant::now();
+
+    while director.status()? == Status::Downloading {
+        for order in director.plan(started.elapsed().into())? {
+            match order {
+                Order::Fetch { request, range } => {
+                    let mirror = mirrors[request.mirror.0 as usize].clone();
+                    connections.insert(request, connect(mirror, request, range, sender.clone()));
+                }
+                // The request's receipts will say when to stop reading.
+                Order::Shorten { request, end } => {
+                    log(format!("mirror {} is slow, and will stop at {end}", request.mirror.0));
+                }
+                Order::Cancel(request) => drop(connections.remove(&request)),
+            }
+        }
+
+        let Ok((request, event)) = events.recv_timeout(TICK) else { continue };
+        let now = started.elapsed().into();
+        let Event::Chunk { version, start, bytes } = event else {
+            connections.remove(&request);
+            director.stalled(&request, now)?; // This is ignored if the request was over anyway.
+            continue;
+        };
+
+        let range = Range { start, end: start + bytes.len() as i64 };
+        let receipt = director.received(&request, &version, &range, now)?;
+        if !receipt.wants_more {
+            connections.remove(&request);
+        }
+
+        if let Some(write) = receipt.write {
+            let part = &bytes[(write.start - start) as usize..(write.end - start) as usize];
+            disk.seek(SeekFrom::Start(write.start as u64))?;
+            disk.write_all(part)?;
+            bytes_written[request.mirror.0 as usize] += part.len();
+        }
+
+        for check in receipt.checks {
+            let index = (check.block.start / file.block_size) as usize;
+            let mut block = vec![0; (check.block.end - check.block.start) as usize];
+            disk.seek(SeekFrom::Start(check.block.start as u64))?;
+            disk.read_exact(&mut block)?;
+            match director.checked(&check, is_good(index, &block))? {
+                Verdict::Verified | Verdict::Outdated => {}
+                verdict => log(format!("block {index} is bad: {verdict:?}")),
+            }
+        }
+    }
+
+    let standings = ids.iter().map(|&id| director.standing(id)).collect::<Result<_, _>>()?;
+    Ok(Outcome { status: director.status()?, standings, bytes_written })
+}
+
+fn connect(
+    mirror: Arc<dyn Mirror>,
+    request: RequestId,
+    range: Range,
+    events: SyncSender<(RequestId, Event)>,
+) -> Connection {
+    let is_closed = Arc::new(AtomicBool::new(false));
+    let connection = Connection(is_closed.clone());
+    thread::spawn(move || {
+        // An error is reported as an early end. A send only fails once the download is over.
+        if let Ok(Reply { version, mut body }) = mirror.get(range) {
+            let mut start = range.start;
+            while !is_closed.load(Ordering::Relaxed) && start < range.end {
+                let mut bytes = vec![0; CHUNK_SIZE];
+                let Ok(size @ 1..) = body.read(&mut bytes) else { break };
+                bytes.truncate(size);
+                let chunk = Event::Chunk { version: version.clone(), start, bytes };
+                let _ = events.send((request, chunk));
+                start += size as i64;
+            }
+        }
+        let _ = events.send((request, Event::Ended));
+    });
+    connection
+}
