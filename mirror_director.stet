@@ -3,7 +3,9 @@
 
 import ./src/byte_set { Range }
 import ./src/file { File }
-import ./src/history { MirrorId, Source, has_passed, is_from, is_of_version }
+import ./src/history {
+  MirrorId, Source, Write, has_passed, is_from, is_of_version, is_older_than_check,
+}
 import ./src/ledger { Check, Ledger, Verdict }
 import ./src/meter { Time }
 import ./src/mirror { RequestId, Standing }
@@ -31,6 +33,8 @@ pub type Status =
 
 // The state of one download.
 pub type Director { ledger: Ledger, schedule: Schedule }
+  // The checks that have been handed out stay below `next_check`, even after starting over.
+  claim every method { @ledger.next_check >= (old self).ledger.next_check }
   // No other call changes the wanted version, or adds to the history.
   claim every method except [start_over] { @ledger.file == (old self).ledger.file }
   claim every method except [start_over, received, checked] {
@@ -61,12 +65,13 @@ export fn Director.received(
   now: Time,
 ) -> Receipt fails Refusal {
   // The history records exactly the writes that the installer is told to make.
-  claim @ledger.history
-    == if succeeds and result.write is some(write) {
-      old @ledger.history + [:wrote(write, Source { mirror: request.mirror, version })]
-    } else {
-      old @ledger.history
-    }
+  spec source = Source { mirror: request.mirror, version }
+  spec next_check = old @ledger.next_check
+  claim if succeeds and result.write is some(write) {
+    @ledger.history == old @ledger.history + [:wrote(Write { range: write, source, next_check })]
+  } else {
+    @ledger.history == old @ledger.history
+  }
 
   // Those are bytes that arrived, that are of the wanted version, and that were missing.
   claim if succeeds and result.write is some(write) {
@@ -74,6 +79,10 @@ export fn Director.received(
       and write.end <= range.end
       and version == @ledger.file.version
       and every byte in write.start..write.end { (old @ledger).missing.has(byte) }
+  }
+
+  claim if succeeds {
+    every check in result.checks { check.id < @ledger.next_check }
   }
 
   @schedule.check_id(request.mirror)
@@ -99,12 +108,11 @@ export fn Director.stalled(edit self, request: RequestId, now: Time) fails Refus
 // A bad block is fetched again from a single mirror, and a mirror that's blamed is set aside.
 export fn Director.checked(edit self, check: Check, passed: Bool) -> Verdict {
   // The history only records a pass that the installer reported.
-  claim @ledger.history
-    == if result is :verified {
-      old @ledger.history + [:passed(check.block)]
-    } else {
-      old @ledger.history
-    }
+  claim if result is :verified {
+    @ledger.history == old @ledger.history + [:passed(check.block, check.id)]
+  } else {
+    @ledger.history == old @ledger.history
+  }
 
   claim (result is :outdated) == ((old @ledger).pending.get(check.block) != check.id)
   claim (result is :verified) == (passed and result is not :outdated)
@@ -113,6 +121,7 @@ export fn Director.checked(edit self, check: Check, passed: Bool) -> Verdict {
   claim if result is :blamed(mirror) {
     @ledger.file.is_block(check.block) and every byte in check.block.start..check.block.end {
       is_from(@ledger.history, byte, mirror)
+        and is_older_than_check(@ledger.history, byte, check.id)
     }
   }
 

@@ -8,27 +8,39 @@ pub type MirrorId = distinct Int
 
 pub data Source { mirror: MirrorId, version: Text }
 
-pub type Event = wrote(Range, Source) | passed(Range)
+// Checks are numbered in the order that they're asked for, so one whose id is below a write's
+// `next_check` was asked for before that write, and says nothing about its bytes.
+pub data Write { range: Range, source: Source, next_check: Int }
 
-// Where the byte that's now on disk came from.
-pub spec fn source_of(history: [Event], byte: Int) -> Source? {
+pub type Event = wrote(Write) | passed(block: Range, check_id: Int)
+
+// The write that put a byte on disk.
+pub spec fn last_write(history: [Event], byte: Int) -> Write? {
   last = try history.last()
-  if last is :wrote(range, source) and range.has(byte) { return source }
-  source_of(history[..history.size - 1], byte)
+  if last is :wrote(write) and write.range.has(byte) { return write }
+  last_write(history[..history.size - 1], byte)
 }
 
-// Whether the byte has passed a check since it was last written.
+pub spec fn is_older_than_check(history: [Event], byte: Int, check_id: Int) -> Bool {
+  last_write(history, byte) is some(write) and write.next_check <= check_id
+}
+
+// Whether the byte has passed a check that was asked for after it was last written.
 pub spec fn has_passed(history: [Event], byte: Int) -> Bool {
   last = history.last() else return false
-  if last is :wrote(range, _) and range.has(byte) { return false }
-  if last is :passed(range) and range.has(byte) { return true }
-  has_passed(history[..history.size - 1], byte)
+  earlier = history[..history.size - 1]
+  if last is :wrote(write) and write.range.has(byte) { return false }
+  if last is :passed(block, id) and block.has(byte) {
+    return is_older_than_check(earlier, byte, id)
+  }
+
+  has_passed(earlier, byte)
 }
 
 pub spec fn is_from(history: [Event], byte: Int, mirror: MirrorId) -> Bool {
-  source_of(history, byte) is some(source) and source.mirror == mirror
+  last_write(history, byte) is some(write) and write.source.mirror == mirror
 }
 
 pub spec fn is_of_version(history: [Event], byte: Int, version: Str) -> Bool {
-  source_of(history, byte) is some(source) and source.version == version
+  last_write(history, byte) is some(write) and write.source.version == version
 }

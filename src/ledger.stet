@@ -3,7 +3,9 @@
 
 import ./byte_set { ByteSet, Offset, Range }
 import ./file { File, blocks_are_apart }
-import ./history { Event, MirrorId, Source, has_passed, is_from, is_of_version }
+import ./history {
+  Event, MirrorId, Source, Write, has_passed, is_from, is_of_version, is_older_than_check,
+}
 
 // Asks the installer to check a block, all of whose bytes it has now been told to write.
 pub data Check {
@@ -32,7 +34,7 @@ pub type Ledger {
   supplied: Map<MirrorId, ByteSet> = Map(),
   // The id of each full block's check, until it's answered.
   pub readonly pending: Map<Range, Int> = Map(),
-  next_check: Int = 0,
+  pub readonly next_check: Int = 0,
   pub readonly history: ProofOnly<List<Event>> = proof_only([]),
 }
   // Every byte that's kept is of the wanted version.
@@ -49,9 +51,14 @@ pub type Ledger {
       if bytes.has(byte) { not @missing.has(byte) and is_from(@history, byte, mirror) }
     }
   }
-  // Only full blocks are checked.
-  claim every block, _ in @pending {
-    @file.is_block(block) and every byte in block.start..block.end { not @missing.has(byte) }
+  // A pending check is of a full block, which hasn't been written to since it was asked for.
+  claim every block, id in @pending {
+    @file.is_block(block) and every byte in block.start..block.end {
+      not @missing.has(byte) and is_older_than_check(@history, byte, id)
+    }
+  }
+  claim every byte in 0..@file.size {
+    @missing.has(byte) or is_older_than_check(@history, byte, @next_check)
   }
   claim every byte: Int {
     if @missing.has(byte) or @unverified.has(byte) { 0 <= byte < @file.size }
@@ -83,13 +90,15 @@ pub fn Ledger.is_complete(self) -> Bool {
 // Records a write, and returns a check for each block that it fills.
 pub fn Ledger.store(edit self, range: Range, source: Source) -> List<Check> {
   proved require source.version == @file.version
-  claim @history == old @history + [:wrote(range, source)] and @file == old @file
+  claim @history == old @history + [:wrote(Write { range, source, next_check: old @next_check })]
+  claim @file == old @file and @next_check >= old @next_check
+  claim every check in result { check.id < @next_check }
   claim every byte in range.start..range.end { (old @missing).has(byte) and not @missing.has(byte) }
 
   if not @missing.covers(range) { panic("only missing bytes are requested") }
   @missing.remove(range)
   @supplied.get_or_insert(source.mirror, ByteSet()).add(range)
-  @history = proof_only(@history + [:wrote(range, source)])
+  @history = proof_only(@history + [:wrote(Write { range, source, next_check: @next_check })])
 
   var checks = List<Check>(), at = range.start
   while at < range.end {
@@ -112,10 +121,16 @@ pub fn Ledger.settle(edit self, check: Check, passed: Bool) -> Verdict {
   claim (result is :outdated) == ((old @pending).get(check.block) != check.id)
   claim (result is :verified) == (passed and result is not :outdated)
   claim @history
-    == if result is :verified { old @history + [:passed(check.block)] } else { old @history }
+    == if result is :verified {
+      old @history + [:passed(check.block, check.id)]
+    } else {
+      old @history
+    }
+
   claim if result is :blamed(mirror) {
-    @file.is_block(check.block)
-      and every byte in check.block.start..check.block.end { is_from(@history, byte, mirror) }
+    @file.is_block(check.block) and every byte in check.block.start..check.block.end {
+      is_from(@history, byte, mirror) and is_older_than_check(@history, byte, check.id)
+    }
   }
 
   if @pending.get(check.block) != check.id { return :outdated }
@@ -128,7 +143,7 @@ pub fn Ledger.settle(edit self, check: Check, passed: Bool) -> Verdict {
   _ = @pending.swap_remove(check.block)
   @unverified.remove(check.block)
   for _, edit bytes in @supplied { bytes.remove(check.block) }
-  @history = proof_only(@history + [:passed(check.block)])
+  @history = proof_only(@history + [:passed(check.block, check.id)])
   :verified
 }
 
