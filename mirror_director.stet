@@ -33,6 +33,12 @@ pub type Status =
 
 // The state of one download.
 pub type Director { ledger: Ledger, schedule: Schedule }
+  // Only the result of a check can mark a mirror as blamed.
+  claim every method except [checked] {
+    every index: Int {
+      if @schedule.is_blamed(index) { (old self).schedule.is_blamed(index) }
+    }
+  }
   // The checks that have been handed out stay below `next_check`, even after starting over.
   claim every method { @ledger.next_check >= (old self).ledger.next_check }
   // No other call changes the wanted version, or adds to the history.
@@ -44,6 +50,7 @@ pub type Director { ledger: Ledger, schedule: Schedule }
 // Starts a download, with no mirrors yet.
 export fn Director.new(file: File, options: Options) -> Director {
   claim result.ledger.file == file and result.ledger.history.is_empty()
+  claim every index: Int { not result.schedule.is_blamed(index) }
 
   Director { ledger: Ledger(file), schedule: Schedule(file, options) }
 }
@@ -122,6 +129,12 @@ export fn Director.checked(edit self, check: Check, passed: Bool) -> Verdict {
     @ledger.file.is_block(check.block) and every byte in check.block.start..check.block.end {
       is_from(@ledger.history, byte, mirror)
         and is_older_than_check(@ledger.history, byte, check.id)
+    }
+  }
+
+  claim every index: Int {
+    if @schedule.is_blamed(index) {
+      (old @schedule).is_blamed(index) or result == :blamed(MirrorId(index))
     }
   }
 

@@ -70,6 +70,10 @@ pub fn Schedule.is_open(self, request: RequestId) -> Bool {
   @mirror(request.mirror).is_working_on(request)
 }
 
+pub spec fn Schedule.is_blamed(self, index: Int) -> Bool {
+  0 <= index < @mirrors.size and @mirrors[index].standing is :blamed
+}
+
 pub fn Schedule.has_active_mirror(self) -> Bool { @mirrors.any(mirror => mirror.is_active()) }
 
 // Finds work for each idle mirror, and returns all the orders that are waiting.
