@@ -1,6 +1,9 @@
 // Directs the download of one large file from several mirrors. The installer does the networking,
 // the writing and the checking, and reports what happens. The Director says what to do next.
 
+// A panic would cost the installer its Director, and with it the record of what is verified.
+must only panic explicitly
+
 import ./src/byte_set { Range }
 import ./src/file { File }
 import ./src/history {

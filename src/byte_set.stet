@@ -45,7 +45,16 @@ pub fn ByteSet.is_empty(self) -> Bool {
   @runs.is_empty()
 }
 
-pub fn ByteSet.size(self) -> Int { @runs.sum(run => run.size()) }
+pub fn ByteSet.size(self) -> Offset {
+  var total = 0
+  for i, run in @runs {
+    invariant 0 <= total <= if i == 0 { 0 } else { @runs[i - 1].end }
+
+    total += run.size()
+  }
+
+  total
+}
 
 // Whether the set has every byte of the range.
 pub fn ByteSet.covers(self, range: Range) -> Bool {

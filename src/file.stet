@@ -20,9 +20,9 @@ pub fn File.block_start(self, byte: Offset) -> Offset { byte - byte % @block_siz
 
 // Returns the block that a byte is in.
 pub fn File.block_at(self, byte: Offset) -> Range {
-  require byte < @size
   claim result.has(byte) and @is_block(result)
 
+  if byte >= @size { panic("only the file's own bytes are scheduled") }
   start = @block_start(byte)
   Range { start, end: start + min(@block_size, @size - start) }
 }
@@ -41,8 +41,6 @@ pub fn File.first_part(self, run: Range, limit: Positive) -> Range {
 
 // Returns the first block that lies wholly within a run.
 pub fn File.first_block_in(self, run: Range) -> Range? {
-  require not run.is_empty() and run.end <= @size
-
   var block = @block_at(run.start)
   if block.start < run.start and block.end < run.end { block = @block_at(block.end) }
   if run.start <= block.start and block.end <= run.end { block } else { none }

@@ -64,6 +64,8 @@ pub fn Mirror.start(edit self, job: Job, now: Time) {
 
 // Records that the job's bytes have arrived as far as `end`.
 pub fn Mirror.deliver(edit self, end: Offset, now: Time) {
+  require @job is some(open) and open.remaining.start < end
+
   job = @open_job()
   @meter.record(end - job.remaining.start, now)
   @stalls = 0
