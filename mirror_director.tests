@@ -299,3 +299,48 @@ test "a refetch that's well under way isn't thrown away on a guess" {
   _ = director.received(request, "v1", span(0, 30), 40s)
   expect director.plan(40s).is_empty()
 }
+
+test "the range that would finish last is the one that's split" {
+  var director = download(3000, 3, min_request: 1000)
+  fetches = director.fetches()
+  _ = director.deliver(fetches[0], 1s)
+  _ = director.received(fetches[1].request, "v1", span(1000, 1500), 10s)
+  _ = director.received(fetches[2].request, "v1", span(2000, 2100), 10s)
+  expect director.fetches(10s).map(fetch => fetch.range.end) == [3000]
+}
+
+test "a tail is no larger than its taker's pace has earned" {
+  var director = download(5100, 1)
+  _ = director.deliver(director.fetches()[0])
+  expect summary(director.fetches()) == [(ann, 100, 5100)]
+  _ = director.add_mirror()
+  expect summary(director.fetches(20s)) == [(bob, 5000, 5100)]
+}
+
+test "a refetch waits for a busy suspect while others have work to do" {
+  var director = download(1000, 2, min_request: 50)
+  [first, second] = director.fetches() else panic("two mirrors")
+  checks = director.deliver(first, 2s) + director.deliver(second, 2s)
+  expect summary(director.fetches(2s)) == [(ann, 100, 150), (bob, 150, 200)]
+  _ = director.checked(checks[0], false)
+  newcomer = director.add_mirror()
+  expect summary(director.fetches(2s)) == [(newcomer, 200, 250)]
+}
+
+test "a suspect goes back to ordinary requests once it has supplied a whole block" {
+  var director = after_mixed_failure(1000, 2)
+  _ = director.deliver(director.fetches(2s)[0], 6s)
+  expect summary(director.fetches(6s)) == [(ann, 200, 250)]
+}
+
+test "a mirror that's set aside by a stall isn't asked to resume its refetch" {
+  var director =
+    Director(File { size: 100, block_size: 100, version: "v1" }, Options { max_stalls: 1 })
+  _ = director.add_mirror()
+  _ = director.checked(director.deliver(director.fetches()[0])[0], false)
+  _ = director.add_mirror()
+  request = director.fetches()[0].request
+  _ = director.received(request, "v1", span(0, 30), 0s)
+  director.stalled(request, 0s)
+  expect director.plan(0s).is_empty() and director.status() == :stuck
+}
