@@ -16,3 +16,25 @@
 5. No byte is forgotten, and no byte is assigned to two mirrors at once. While one honest mirror
    keeps working, the download finishes.
 6. A block that failed its check is fetched again from a single mirror.
+
+## Other rules that a user would notice
+The numbers are the defaults in `Options`, except for the 30 s.
+- A mirror has one request at a time. To open two connections to a server, add it twice.
+- A mirror's first request is 256 KiB. Later ones hold 2 s of work at its recent pace, from 256 KiB
+  to 256 MiB. One may be shorter, to end with a block or a gap.
+- Ranges are only split once there's nothing else to assign. An idle mirror then takes a tail of
+  the range that would finish last, if it's faster and that saves 500 ms or more.
+- A request isn't split in its first 500 ms. That doubles each time its mirror loses a whole range,
+  until it finishes one.
+- A mirror that's untried, or has been idle for 30 s, is assumed to be faster, so that it gets a try.
+- A mirror rests for 1 s after a stall, and twice as long after each further one. Five in a row, with
+  no new byte between them, set it aside. The installer decides what counts as a stall.
+- A mirror that gives another label is set aside but not blamed, and its earlier bytes are kept.
+  Labels are compared exactly, so the installer has to map each server's own form to one label.
+- When a block from several mirrors fails, they all become suspects, and get the refetch before
+  others do. Each suspect's next job is whole blocks from it alone, if any are left.
+- A refetch is at least one block, whatever the mirror's pace. If it's cut off after some progress,
+  the same mirror resumes it at once. If it changes hands, the block that's under way is begun again.
+- `start_over` reinstates the mirrors that had another version, but not blamed or unresponsive ones.
+- A time that's earlier than one already seen counts as that later one.
+- A download isn't saved, so a new Director starts from nothing.
