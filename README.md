@@ -81,9 +81,10 @@ returning the write, and the proofs above rely on this. A few other assumptions 
 same way.
 
 **Only tested:** that a download finishes and is then announced, that a mirror which did supply a
-whole bad block is blamed, that no byte is assigned to two mirrors at once, that refetches have one
-source, and all sizing, splitting and resting. The tests compare random reports and simulated
-downloads with an installer that tracks each byte, and run the Rust installer with real threads.
+whole bad block is blamed, that no byte is assigned to two mirrors at once, that a verified block is
+never fetched again, that refetches have one source, and all sizing, splitting and resting. The tests
+compare random reports and simulated downloads with an installer that tracks each byte, and run the
+Rust installer with real threads.
 
 ## Size
 
