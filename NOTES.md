@@ -26,13 +26,16 @@ The numbers are the defaults in `Options`, except for the 30 s.
   the range that would finish last, if it's faster and that saves 500 ms or more.
 - A request isn't split in its first 500 ms. That doubles each time its mirror loses a whole range,
   until it finishes one.
+- When there isn't work for every idle mirror, it goes first to those that have lost the fewest
+  ranges since they last finished one. Among equals it goes to suspects, and then to the fastest.
 - A mirror that's untried, or has been idle for 30 s, is assumed to be faster, so that it gets a try.
 - A mirror rests for 1 s after a stall, and twice as long after each further one. Five in a row, with
   no new byte between them, set it aside. The installer decides what counts as a stall.
 - A mirror that gives another label is set aside but not blamed, and its earlier bytes are kept.
   Labels are compared exactly, so the installer has to map each server's own form to one label.
-- When a block from several mirrors fails, they all become suspects, and get the refetch before
-  others do. Each suspect's next job is whole blocks from it alone, if any are left.
+- When a block from several mirrors fails, they all become suspects. Others leave the refetch to
+  them while there's other work. Each suspect's next job is whole blocks from it alone, if any are
+  left.
 - A refetch is at least one block, whatever the mirror's pace. If it's cut off after some progress,
   the same mirror resumes it at once. If it changes hands, the block that's under way is begun again.
 - `start_over` reinstates the mirrors that had another version, but not blamed or unresponsive ones.

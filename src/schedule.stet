@@ -80,9 +80,10 @@ pub fn Schedule.has_active_mirror(self) -> Bool { @mirrors.any(mirror => mirror.
 pub fn Schedule.plan(edit self, edit ledger: Ledger, now: Time) -> List<Order> {
   @set_time(now)
 
-  // There may not be work for all of them, so suspects go first, and then the fastest.
+  // There may not be work for all of them. Those that keep losing their jobs go last, or they could
+  // pass the last bytes among themselves for ever. Otherwise it's suspects, and then the fastest.
   var idle = @mirrors.filter(mirror => mirror.is_ready(@now))
-  idle.sort_by(mirror => (not mirror.is_suspect, -mirror.meter.pace()))
+  idle.sort_by(mirror => (mirror.times_outrun, not mirror.is_suspect, -mirror.meter.pace()))
   for mirror in idle {
     if not @assign_work(mirror, edit ledger) { @assign_tail(mirror, edit ledger) }
   }
