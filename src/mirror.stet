@@ -40,7 +40,8 @@ pub data Mirror {
   is_suspect: Bool = false,
   // The number of stalls since its last new byte.
   stalls: Int = 0,
-  // The number of jobs that have been taken from it whole, since it last finished one.
+  // The number of jobs that have been taken from it whole, since it last finished one. A job only
+  // counts if it had all of its time, so that its wait can't double faster than time passes.
   times_outrun: Int = 0,
   // The length of its latest rest, and when that ends.
   rest: Duration = 0s,
@@ -95,9 +96,11 @@ pub fn Mirror.should_resume(self, file: File) -> Bool {
 }
 
 // Whether its job has run for long enough to judge. That doubles each time it's outrun, or mirrors
-// that are slow to answer could take one range from each other forever.
-pub fn Mirror.has_had_time(self, options: Options, now: Time) -> Bool {
-  @open_job().age(now) >= options.patience.float_seconds() * F64(2.0).pow(F64(@times_outrun))
+// that are slow to answer could take one range from each other forever. But a taker with a better
+// record waits only as long as its own has earned, so that a silent mirror can't hold it up.
+pub fn Mirror.has_had_time(self, taker: Mirror, options: Options, now: Time) -> Bool {
+  doublings = min(@times_outrun, taker.times_outrun)
+  @open_job().age(now) >= options.patience.float_seconds() * F64(2.0).pow(F64(doublings))
 }
 
 // How long its job should still take. That's infinite if its pace is 0.
@@ -106,12 +109,12 @@ pub fn Mirror.seconds_left(self, now: Time) -> F64 {
 }
 
 // Gives up the part of its job from `cut` on, which may be all of it.
-pub fn Mirror.give_up(edit self, cut: Offset, now: Time) {
+pub fn Mirror.give_up(edit self, cut: Offset, taker: Mirror, now: Time) {
   if cut > @open_job().remaining.start {
     @open_job().remaining.end = cut
   } else {
     @meter.record(0, now)
-    @times_outrun += 1
+    if @times_outrun <= taker.times_outrun { @times_outrun += 1 }
     @job = none
   }
 }

@@ -1,12 +1,31 @@
+const request = RequestId { mirror: MirrorId(0), number: 0 }
+
+const job = Job {
+  request,
+  remaining: Range { start: 0, end: 9 },
+  is_single_source: false,
+  started: 0s,
+}
+
+fn rival(times_outrun: Int) -> Mirror { Mirror { id: MirrorId(1), times_outrun } }
+
 test "a mirror that was outrun is given twice as long, until it finishes a job" {
-  request = RequestId { mirror: MirrorId(0), number: 0 }
-  job = Job { request, remaining: Range { start: 0, end: 9 }, is_single_source: false, started: 0s }
+  taker = rival(each(1, 5))
   var mirror = Mirror { id: request.mirror, job }
-  mirror.give_up(0, 0s)
+  mirror.give_up(0, rival(0), 0s)
   mirror.start(job, 0s)
-  expect not mirror.has_had_time(Options {}, 999ms) and mirror.has_had_time(Options {}, 1s)
+  expect not mirror.has_had_time(taker, Options {}, 999ms)
+  expect mirror.has_had_time(taker, Options {}, 1s)
 
   mirror.deliver(9, 0s)
   mirror.start(job, 0s)
-  expect mirror.has_had_time(Options {}, 500ms)
+  expect mirror.has_had_time(taker, Options {}, 500ms)
+}
+
+test "a taker with a better record doesn't wait for the holder's time, or add to it" {
+  var mirror = Mirror { id: request.mirror, job, times_outrun: 5 }
+  expect not mirror.has_had_time(rival(1), Options {}, 999ms)
+  expect mirror.has_had_time(rival(1), Options {}, 1s)
+  mirror.give_up(0, rival(1), 1s)
+  expect mirror.times_outrun == 5
 }

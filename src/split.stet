@@ -20,7 +20,7 @@ pub fn tail_to_move(
   now: Time,
 ) -> Range? {
   job = try holder.job
-  if not holder.has_had_time(options, now) { return none }
+  if not holder.has_had_time(taker, options, now) { return none }
 
   // A mirror that hasn't been measured lately gets the benefit of the doubt, or it might never be
   // tried. How much it may take still depends on the pace that it has shown.

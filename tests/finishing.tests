@@ -15,6 +15,8 @@ type Fault =
   | no_fault
   // From this time on, it keeps its connections open and sends nothing.
   | goes_silent(Time)
+  // From this time on, it sends a byte every 10 s, which is too often for a timeout.
+  | trickles(Time)
 
 // `pace` is in bytes per second.
 data Server { pace: Int, delay: Duration = 80ms, lies: Bool = false, fault: Fault = :no_fault }
@@ -72,6 +74,7 @@ fn Download.serve(edit self, connection: Connection) {
   size = match server.fault {
     :no_fault => full_pace
     :goes_silent(since) => if @now <= since { full_pace } else { 0 }
+    :trickles(since) => if @now <= since { full_pace } else { Int(@now - connection.heard >= 10s) }
   }
 
   if size == 0 {
@@ -102,8 +105,11 @@ fn Download.serve(edit self, connection: Connection) {
 test "silent suspects don't take the last bytes from one another" {
   file = File { size: 200 * mib, block_size: 4 * mib, version: "v1" }
   honest = Server { pace: 10 * mib }
-  silent = Server { ..honest, lies: true, fault: :goes_silent(200ms) }
-  servers = List.filled(each(2, 3), silent) + [honest]
+  silent = Server { ..honest, lies: true, fault: each(:goes_silent(200ms), :trickles(200ms)) }
+  count = each(2, 3, 8)
+  servers = List.filled(count, silent) + [honest]
   timeout = each(some(30s), none)
-  expect time_to_finish(Setup { file, servers, timeout, tick: 20ms }, 2000s) <= 25s
+
+  // Each of them spoils a block, which the honest mirror finishes in pieces and then fetches again.
+  expect time_to_finish(Setup { file, servers, timeout, tick: 20ms }, 2000s) <= 22s + 1s * count
 }
