@@ -26,7 +26,7 @@ The numbers are the defaults in `Options`, except for the 30 s.
   the range that would finish last, if it's faster and that saves 500 ms or more.
 - A request isn't split in its first 500 ms. That doubles each time its mirror loses a whole range,
   until it finishes one. A taker that has lost fewer only waits as long as its own count gives, and
-  that loss isn't counted.
+  that loss isn't counted. A refetch that a mirror drops by stalling counts as a lost range.
 - When there isn't work for every idle mirror, it goes first to those that have lost the fewest
   ranges since they last finished one. Among equals it goes to suspects, and then to the fastest.
 - A mirror that's untried, or has been idle for 30 s, is assumed to be faster, so that it gets a try.

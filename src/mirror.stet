@@ -40,9 +40,9 @@ pub data Mirror {
   is_suspect: Bool = false,
   // The number of stalls since its last new byte.
   stalls: Int = 0,
-  // The number of jobs that have been taken from it whole, since it last finished one. A job only
-  // counts if it had all of its time, so that its wait can't double faster than time passes.
-  times_outrun: Int = 0,
+  // The number of jobs that have been taken from it whole, and single-source jobs that it has
+  // dropped, since it last finished one.
+  losses: Int = 0,
   // The length of its latest rest, and when that ends.
   rest: Duration = 0s,
   rests_until: Duration = 0s,
@@ -74,7 +74,7 @@ pub fn Mirror.deliver(edit self, end: Offset, now: Time) {
     @open_job().remaining.start = end
   } else {
     if job.is_single_source { @is_suspect = false }
-    @times_outrun = 0
+    @losses = 0
     @job = none
   }
 }
@@ -95,11 +95,11 @@ pub fn Mirror.should_resume(self, file: File) -> Bool {
   job.is_single_source and is_mid_block and @stalls == 1 and @is_active()
 }
 
-// Whether its job has run for long enough to judge. That doubles each time it's outrun, or mirrors
+// Whether its job has run for long enough to judge. That doubles with each loss, or mirrors
 // that are slow to answer could take one range from each other forever. But a taker with a better
 // record waits only as long as its own has earned, so that a silent mirror can't hold it up.
 pub fn Mirror.has_had_time(self, taker: Mirror, options: Options, now: Time) -> Bool {
-  doublings = min(@times_outrun, taker.times_outrun)
+  doublings = min(@losses, taker.losses)
   @open_job().age(now) >= options.patience.float_seconds() * F64(2.0).pow(F64(doublings))
 }
 
@@ -114,7 +114,10 @@ pub fn Mirror.give_up(edit self, cut: Offset, taker: Mirror, now: Time) {
     @open_job().remaining.end = cut
   } else {
     @meter.record(0, now)
-    if @times_outrun <= taker.times_outrun { @times_outrun += 1 }
+
+    // It only counts if the job had all of its time, so that this can't double faster than time
+    // passes.
+    if @losses <= taker.losses { @losses += 1 }
     @job = none
   }
 }

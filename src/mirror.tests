@@ -7,7 +7,7 @@ const job = Job {
   started: 0s,
 }
 
-fn rival(times_outrun: Int) -> Mirror { Mirror { id: MirrorId(1), times_outrun } }
+fn rival(losses: Int) -> Mirror { Mirror { id: MirrorId(1), losses } }
 
 test "a mirror that was outrun is given twice as long, until it finishes a job" {
   taker = rival(each(1, 5))
@@ -23,9 +23,9 @@ test "a mirror that was outrun is given twice as long, until it finishes a job" 
 }
 
 test "a taker with a better record doesn't wait for the holder's time, or add to it" {
-  var mirror = Mirror { id: request.mirror, job, times_outrun: 5 }
+  var mirror = Mirror { id: request.mirror, job, losses: 5 }
   expect not mirror.has_had_time(rival(1), Options {}, 999ms)
   expect mirror.has_had_time(rival(1), Options {}, 1s)
   mirror.give_up(0, rival(1), 1s)
-  expect mirror.times_outrun == 5
+  expect mirror.losses == 5
 }

@@ -83,7 +83,7 @@ pub fn Schedule.plan(edit self, edit ledger: Ledger, now: Time) -> List<Order> {
   // There may not be work for all of them. Those that keep losing their jobs go last, or they could
   // pass the last bytes among themselves for ever. Otherwise it's suspects, and then the fastest.
   var idle = @mirrors.filter(mirror => mirror.is_ready(@now))
-  idle.sort_by(mirror => (mirror.times_outrun, not mirror.is_suspect, -mirror.meter.pace()))
+  idle.sort_by(mirror => (mirror.losses, not mirror.is_suspect, -mirror.meter.pace()))
   for mirror in idle {
     if not @assign_work(mirror, edit ledger) { @assign_tail(mirror, edit ledger) }
   }
@@ -114,6 +114,8 @@ pub fn Schedule.stall(edit self, id: MirrorId, now: Time) {
     request = @order_fetch(id, @mirror(id).open_job().remaining)
     @mirror(id).open_job().request = request
   } else {
+    // A block that has to be begun again is no progress, however much of it had come.
+    if @mirror(id).open_job().is_single_source { @mirror(id).losses += 1 }
     @release_job(id)
   }
 }

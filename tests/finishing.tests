@@ -17,6 +17,8 @@ type Fault =
   | goes_silent(Time)
   // From this time on, it sends a byte every 10 s, which is too often for a timeout.
   | trickles(Time)
+  // It closes the connection whenever it gets to a block's last byte.
+  | cuts_blocks_short
 
 // `pace` is in bytes per second.
 data Server { pace: Int, delay: Duration = 80ms, lies: Bool = false, fault: Fault = :no_fault }
@@ -71,14 +73,17 @@ fn Download.serve(edit self, connection: Connection) {
   if @now - connection.opened <= server.delay { return @open.push(connection) }
 
   full_pace = server.pace * @setup.tick.ms() / 1000
+  block_size = @setup.file.block_size
   size = match server.fault {
     :no_fault => full_pace
     :goes_silent(since) => if @now <= since { full_pace } else { 0 }
     :trickles(since) => if @now <= since { full_pace } else { Int(@now - connection.heard >= 10s) }
+    :cuts_blocks_short => min(full_pace, block_size - 1 - connection.next % block_size)
   }
 
   if size == 0 {
-    if @setup.timeout is some(timeout) and @now - connection.heard >= timeout {
+    is_timed_out = @setup.timeout is some(timeout) and @now - connection.heard >= timeout
+    if is_timed_out or server.fault is :cuts_blocks_short {
       @director.stalled(connection.request, @now)
     } else {
       @open.push(connection)
@@ -112,4 +117,14 @@ test "silent suspects don't take the last bytes from one another" {
 
   // Each of them spoils a block, which the honest mirror finishes in pieces and then fetches again.
   expect time_to_finish(Setup { file, servers, timeout, tick: 20ms }, 2000s) <= 22s + 1s * count
+}
+
+test "mirrors that never finish a block don't keep a refetch among themselves" {
+  file = File { size: 40 * mib, block_size: 4 * mib, version: "v1" }
+  honest = Server { pace: 2 * mib }
+  broken = Server { pace: 3 * mib, lies: true, fault: :cuts_blocks_short }
+  servers = List.filled(each(1, 2, 3, 8), broken) + [honest]
+
+  // The honest mirror would need 21 s alone, and may have to fetch each block twice.
+  expect time_to_finish(Setup { file, servers, timeout: 30s, tick: 20ms }, 2000s) <= 42s
 }
