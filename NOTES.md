@@ -24,11 +24,12 @@ The numbers are the defaults in `Options`, except for the 30 s.
   to 256 MiB. One may be shorter, to end with a block or a gap.
 - Ranges are only split once there's nothing else to assign. An idle mirror then takes a tail of
   the range that would finish last, if it's faster and that saves 500 ms or more.
-- A request isn't split in its first 500 ms. That doubles each time its mirror loses a whole range,
-  until it finishes one. A taker that has lost fewer only waits as long as its own count gives, and
-  that loss isn't counted. A refetch that a mirror drops by stalling counts as a lost range.
-- When there isn't work for every idle mirror, it goes first to those that have lost the fewest
-  ranges since they last finished one. Among equals it goes to suspects, and then to the fastest.
+- A mirror has a loss each time a whole range is taken from it, or it drops a refetch by stalling.
+  Finishing a range clears its losses.
+- A request isn't split in its first 500 ms. That doubles with each loss of its own mirror or of the
+  one that would take it, whichever has more.
+- When there isn't work for every idle mirror, it goes first to those with the fewest losses.
+  Among equals it goes to suspects, and then to the fastest.
 - A mirror that's untried, or has been idle for 30 s, is assumed to be faster, so that it gets a try.
 - A mirror rests for 1 s after a stall, and twice as long after each further one. Five in a row, with
   no new byte between them, set it aside. The installer decides what counts as a stall.

@@ -95,11 +95,11 @@ pub fn Mirror.should_resume(self, file: File) -> Bool {
   job.is_single_source and is_mid_block and @stalls == 1 and @is_active()
 }
 
-// Whether its job has run for long enough to judge. That doubles with each loss, or mirrors
-// that are slow to answer could take one range from each other forever. But a taker with a better
-// record waits only as long as its own has earned, so that a silent mirror can't hold it up.
+// Whether its job has run for long enough for the taker to split it. That doubles with each of its
+// own losses, or a mirror that's slow to answer might never get to. It doubles with each of the
+// taker's too, or a silent mirror could go on interrupting one that works.
 pub fn Mirror.has_had_time(self, taker: Mirror, options: Options, now: Time) -> Bool {
-  doublings = min(@losses, taker.losses)
+  doublings = max(@losses, taker.losses)
   @open_job().age(now) >= options.patience.float_seconds() * F64(2.0).pow(F64(doublings))
 }
 
@@ -109,15 +109,12 @@ pub fn Mirror.seconds_left(self, now: Time) -> F64 {
 }
 
 // Gives up the part of its job from `cut` on, which may be all of it.
-pub fn Mirror.give_up(edit self, cut: Offset, taker: Mirror, now: Time) {
+pub fn Mirror.give_up(edit self, cut: Offset, now: Time) {
   if cut > @open_job().remaining.start {
     @open_job().remaining.end = cut
   } else {
     @meter.record(0, now)
-
-    // It only counts if the job had all of its time, so that this can't double faster than time
-    // passes.
-    if @losses <= taker.losses { @losses += 1 }
+    @losses += 1
     @job = none
   }
 }

@@ -10,9 +10,9 @@ const job = Job {
 fn rival(losses: Int) -> Mirror { Mirror { id: MirrorId(1), losses } }
 
 test "a mirror that was outrun is given twice as long, until it finishes a job" {
-  taker = rival(each(1, 5))
+  taker = rival(0)
   var mirror = Mirror { id: request.mirror, job }
-  mirror.give_up(0, rival(0), 0s)
+  mirror.give_up(0, 0s)
   mirror.start(job, 0s)
   expect not mirror.has_had_time(taker, Options {}, 999ms)
   expect mirror.has_had_time(taker, Options {}, 1s)
@@ -22,10 +22,8 @@ test "a mirror that was outrun is given twice as long, until it finishes a job" 
   expect mirror.has_had_time(taker, Options {}, 500ms)
 }
 
-test "a taker with a better record doesn't wait for the holder's time, or add to it" {
-  var mirror = Mirror { id: request.mirror, job, losses: 5 }
-  expect not mirror.has_had_time(rival(1), Options {}, 999ms)
-  expect mirror.has_had_time(rival(1), Options {}, 1s)
-  mirror.give_up(0, rival(1), 1s)
-  expect mirror.losses == 5
+test "a taker that keeps losing its jobs has to wait longer, whatever the holder's record" {
+  mirror = Mirror { id: request.mirror, job, losses: each(0..=3) }
+  expect not mirror.has_had_time(rival(3), Options {}, 3999ms)
+  expect mirror.has_had_time(rival(3), Options {}, 4s)
 }

@@ -195,7 +195,7 @@ fn Schedule.assign_tail(edit self, taker: Mirror, edit ledger: Ledger) {
   (holder, tail) = offers.max_by(((id, _)) => @mirror(id).seconds_left(@now)) else return
 
   job = @mirror(holder).open_job()
-  @mirror(holder).give_up(tail.start, taker, @now)
+  @mirror(holder).give_up(tail.start, @now)
   @orders.push(
     if @is_open(job.request) { :shorten(job.request, tail.start) } else { :cancel(job.request) }
   )

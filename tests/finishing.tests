@@ -128,3 +128,12 @@ test "mirrors that never finish a block don't keep a refetch among themselves" {
   // The honest mirror would need 21 s alone, and may have to fetch each block twice.
   expect time_to_finish(Setup { file, servers, timeout: 30s, tick: 20ms }, 2000s) <= 42s
 }
+
+test "a mirror that crawls doesn't keep the file from one that's slow to answer" {
+  file = File { size: 64 * kib, block_size: 64 * kib, version: "v1" }
+  servers = [Server { pace: 20 }, Server { pace: 64 * kib, delay: 3s }]
+
+  // The second mirror loses its range three times before it's given long enough to answer, and is
+  // only tried again after 30 s each time.
+  expect time_to_finish(Setup { file, servers, timeout: 30s, tick: 100ms }, 2000s) <= 120s
+}
