@@ -1,6 +1,7 @@
 // Times downloads of real sizes with the default options, where one mirror is honest and steady and
 // the others get in its way.
 
+import random
 import /mirror_director { Director }
 import /src/byte_set { ByteSet, Offset, Range }
 import /src/file { File }
@@ -136,4 +137,41 @@ test "a mirror that crawls doesn't keep the file from one that's slow to answer"
   // The second mirror loses its range three times before it's given long enough to answer, and is
   // only tried again after 30 s each time.
   expect time_to_finish(Setup { file, servers, timeout: 30s, tick: 100ms }, 2000s) <= 120s
+}
+
+// Paces are from 16 bytes to 32 MiB a second, and delays are up to 1.28 s.
+fn draw_other_server(edit rng: random.Rng) -> Server {
+  since: Time = 100ms * rng.below(1 << rng.below(8))
+  fault: Fault = match rng.below(5) {
+    0 => :no_fault
+    1 => :trickles(since)
+    2 => :cuts_blocks_short
+    else => :goes_silent(since)
+  }
+
+  pace = 16 << rng.below(22)
+  Server { pace, delay: 20ms * (1 << rng.below(7)), lies: rng.below(2) == 0, fault }
+}
+
+test "one honest mirror finishes the file, whatever the others do" (seed: u32) {
+  set_time_limit(120s)
+  var rng = random.new(seed)
+  honest = Server { pace: (2 * kib) << rng.below(13), delay: 20ms * (1 << rng.below(9)) }
+
+  // A mirror that's slow to answer only earns small requests, so a large file would take hours.
+  largest = if honest.delay > 1s { 8 * mib } else { 200 * mib }
+  size = min(honest.pace * (1 + rng.below(100)), largest)
+  block_size = max(size / 200, min(size, (64 * kib) << rng.below(9)))
+  file = File { size, block_size, version: "v1" }
+
+  var servers = List<Server>()
+  for _ in 0..1 + rng.below(8) { servers.push(draw_other_server(edit rng)) }
+  servers.insert(rng.below(servers.size + 1), honest)
+  setup = Setup { file, servers, timeout: if rng.below(2) == 0 { 30s } else { none }, tick: 100ms }
+
+  // The limit is for telling a download that ends from one that doesn't. Nine in ten take under 1.5
+  // times the sum in it, but a block may be begun again several times before it's left alone.
+  alone = time_to_finish(Setup { ..setup, servers: [honest] }, 1h)
+  limit = (alone + 30s) * 25
+  expect alone < 1h and time_to_finish(setup, limit) < limit
 }
