@@ -98,7 +98,7 @@ export fn Director.received(
   @schedule.check_id(request.mirror)
   if not @schedule.is_open(request) { return Receipt {} }
   if version != @ledger.file.version {
-    @schedule.set_aside(request.mirror, :other_version(version))
+    @schedule.set_aside(request.mirror, :other_version(version), edit @ledger)
     return Receipt {}
   }
 
@@ -111,7 +111,7 @@ export fn Director.received(
 // that was already over is ignored.
 export fn Director.stalled(edit self, request: RequestId, now: Time) fails Refusal {
   @schedule.check_id(request.mirror)
-  if @schedule.is_open(request) { @schedule.stall(request.mirror, now) }
+  if @schedule.is_open(request) { @schedule.stall(request.mirror, edit @ledger, now) }
 }
 
 // Reports whether a block passed its check. Checks may be answered late, and in any order.
@@ -146,7 +146,7 @@ export fn Director.checked(edit self, check: Check, passed: Bool) -> Verdict {
     :verified | :outdated => {}
     :blamed(mirror) => {
       @schedule.refetch(check.block)
-      @schedule.set_aside(mirror, :blamed)
+      @schedule.set_aside(mirror, :blamed, edit @ledger)
     }
     :suspected(mirrors) => {
       @schedule.refetch(check.block)

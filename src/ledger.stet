@@ -147,16 +147,11 @@ pub fn Ledger.settle(edit self, check: Check, passed: Bool) -> Verdict {
   :verified
 }
 
-// Forgets whatever has been written to the blocks that a range touches.
-pub fn Ledger.discard_blocks(edit self, range: Range) {
+// Forgets whatever has been written to the block that a missing byte is in.
+pub fn Ledger.begin_block_again(edit self, byte: Offset) {
   claim @history == old @history and @file == old @file
 
-  var at = range.start
-  while at < range.end {
-    block = @file.block_at(at)
-    @discard(block)
-    at = block.end
-  }
+  @discard(@file.block_at(byte))
 }
 
 fn Ledger.discard(edit self, block: Range) {

@@ -85,7 +85,7 @@ pub fn Schedule.plan(edit self, edit ledger: Ledger, now: Time) -> List<Order> {
   var idle = @mirrors.filter(mirror => mirror.is_ready(@now))
   idle.sort_by(mirror => (mirror.losses, not mirror.is_suspect, -mirror.meter.pace()))
   for mirror in idle {
-    if not @assign_work(mirror, edit ledger) { @assign_tail(mirror, edit ledger) }
+    if not @assign_work(mirror) { @assign_tail(mirror, edit ledger) }
   }
 
   replace(edit @orders, [])
@@ -107,7 +107,7 @@ pub fn Schedule.advance(edit self, id: MirrorId, received: Range, now: Time) -> 
   Range { start: remaining.start, end }
 }
 
-pub fn Schedule.stall(edit self, id: MirrorId, now: Time) {
+pub fn Schedule.stall(edit self, id: MirrorId, edit ledger: Ledger, now: Time) {
   @set_time(now)
   @mirror(id).record_stall(@options, @now)
   if @mirror(id).should_resume(@file) {
@@ -116,18 +116,18 @@ pub fn Schedule.stall(edit self, id: MirrorId, now: Time) {
   } else {
     // A block that has to be begun again is no progress, however much of it had come.
     if @mirror(id).open_job().is_single_source { @mirror(id).losses += 1 }
-    @release_job(id)
+    @release_job(id, edit ledger)
   }
 }
 
-pub fn Schedule.set_aside(edit self, id: MirrorId, reason: Standing) {
+pub fn Schedule.set_aside(edit self, id: MirrorId, reason: Standing, edit ledger: Ledger) {
   @mirror(id).standing = reason
-  @cancel_job(id)
+  @cancel_job(id, edit ledger)
 }
 
 pub fn Schedule.start_over(edit self, file: File) {
   for i in 0..@mirrors.size {
-    @cancel_job(MirrorId(i))
+    if @mirror(MirrorId(i)).job.take() is some(job) { @orders.push(:cancel(job.request)) }
     if @mirror(MirrorId(i)).standing is :other_version(_) { @mirror(MirrorId(i)).reinstate() }
   }
 
@@ -144,14 +144,14 @@ pub fn Schedule.suspect(edit self, id: MirrorId) { @mirror(id).is_suspect = true
 fn Schedule.set_time(edit self, now: Time) { @now = max(@now, now) }
 
 // Gives a mirror work that nobody has, and returns whether there was any.
-fn Schedule.assign_work(edit self, mirror: Mirror, edit ledger: Ledger) -> Bool {
+fn Schedule.assign_work(edit self, mirror: Mirror) -> Bool {
   if mirror.is_suspect {
-    @assign_refetch(mirror, edit ledger) or @assign_trial(mirror) or @assign_range(mirror)
+    @assign_refetch(mirror) or @assign_trial(mirror) or @assign_range(mirror)
   } else if @mirrors.any(other => other.is_suspect and other.is_active()) {
     // Refetches are left to the suspects for now, as only their copies can show who's at fault.
-    @assign_range(mirror) or @assign_refetch(mirror, edit ledger)
+    @assign_range(mirror) or @assign_refetch(mirror)
   } else {
-    @assign_refetch(mirror, edit ledger) or @assign_range(mirror)
+    @assign_refetch(mirror) or @assign_range(mirror)
   }
 }
 
@@ -165,11 +165,10 @@ fn Schedule.assign_range(edit self, mirror: Mirror) -> Bool {
 }
 
 // Gives a mirror as many refetches as suit its pace, and at least one.
-fn Schedule.assign_refetch(edit self, mirror: Mirror, edit ledger: Ledger) -> Bool {
+fn Schedule.assign_refetch(edit self, mirror: Mirror) -> Bool {
   run = @refetches.runs.first() else return false
   range = @file.first_part(run, max(@options.request_size(mirror.meter.pace()), @file.block_size))
   @refetches.remove(range)
-  ledger.discard_blocks(range)  // An earlier attempt may have left a part of one.
   @start_job(mirror.id, range, is_single_source: true)
   true
 }
@@ -199,7 +198,7 @@ fn Schedule.assign_tail(edit self, taker: Mirror, edit ledger: Ledger) {
   @orders.push(
     if @is_open(job.request) { :shorten(job.request, tail.start) } else { :cancel(job.request) }
   )
-  if job.is_single_source { ledger.discard_blocks(tail) }
+  if job.is_single_source { ledger.begin_block_again(tail.start) }
   @start_job(taker.id, tail, job.is_single_source)
 }
 
@@ -216,16 +215,17 @@ fn Schedule.order_fetch(edit self, id: MirrorId, range: Range) -> RequestId {
 }
 
 // Takes a mirror's job away, so that others can be given what remains of it.
-fn Schedule.release_job(edit self, id: MirrorId) {
+fn Schedule.release_job(edit self, id: MirrorId, edit ledger: Ledger) {
   job = @mirror(id).job.take() else return
   if job.is_single_source {
+    ledger.begin_block_again(job.remaining.start)
     @refetches.add(Range { ..job.remaining, start: @file.block_start(job.remaining.start) })
   } else {
     @unassigned.add(job.remaining)
   }
 }
 
-fn Schedule.cancel_job(edit self, id: MirrorId) {
+fn Schedule.cancel_job(edit self, id: MirrorId, edit ledger: Ledger) {
   if @mirror(id).job is some(job) { @orders.push(:cancel(job.request)) }
-  @release_job(id)
+  @release_job(id, edit ledger)
 }
