@@ -73,15 +73,16 @@ For any series of calls, about the writes that the installer is told to make:
   version, and no byte from before it counts toward a complete file.
 - A mirror is only blamed for a failed check if it was the last to write every byte of that block,
   and did so before the check was asked for. Nothing else marks a mirror as blamed.
+- Each missing byte is either waiting or in one mirror's request, and no other byte is in either. A
+  write only covers bytes that are missing.
+- A block that fills up gets a check, in the receipt that filled it, and only its own answer ends
+  that check. The status is complete as soon as every block has passed.
 - No index or arithmetic can panic, short of a counter passing 2^63.
 
-**Checked on every call:** a write only covers bytes that are missing, so it never overwrites a block
-that's verified or being checked. If a scheduling bug broke that, the call would panic instead of
-returning the write, and the proofs above rely on this. A few other assumptions are checked in the
-same way.
+**Checked on every call:** a few assumptions, which would panic if a bug broke them.
 
-**Only tested:** that a download finishes and is then announced, that a mirror which did supply a
-whole bad block is blamed, that no byte is assigned to two mirrors at once, that a verified block is
+**Only tested:** that a download finishes, that a mirror which did supply a
+whole bad block is blamed, that a verified block is
 never fetched again, that refetches have one source, and all sizing, splitting and resting. The tests
 compare random reports and simulated downloads with an installer that tracks each byte, and run the
 Rust installer with real threads.

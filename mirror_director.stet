@@ -36,6 +36,8 @@ pub type Status =
 
 // The state of one download.
 pub type Director { ledger: Ledger, schedule: Schedule }
+  // Each missing byte is in exactly one place: it's waiting, or one mirror is fetching it.
+  claim @schedule.accounts_for(@ledger)
   // Only the result of a check can mark a mirror as blamed.
   claim every method except [checked] {
     every index: Int {
@@ -44,6 +46,10 @@ pub type Director { ledger: Ledger, schedule: Schedule }
   }
   // The checks that have been handed out stay below `next_check`, even after starting over.
   claim every method { @ledger.next_check >= (old self).ledger.next_check }
+  // No other call starts or ends a check.
+  claim every method except [start_over, received, checked] {
+    @ledger.pending == (old self).ledger.pending
+  }
   // No other call changes the wanted version, or adds to the history.
   claim every method except [start_over] { @ledger.file == (old self).ledger.file }
   claim every method except [start_over, received, checked] {
@@ -95,6 +101,16 @@ export fn Director.received(
     every check in result.checks { check.id < @ledger.next_check }
   }
 
+  // The installer is told of each check that the Director begins to wait for, and of no other.
+  claim every block, id in old @ledger.pending { @ledger.pending.get(block) == id }
+  claim every block, id in @ledger.pending {
+    (old @ledger.pending).get(block) == id or (succeeds and result.checks.has(Check { id, block }))
+  }
+
+  claim if succeeds {
+    every check in result.checks { @ledger.pending.get(check.block) == check.id }
+  }
+
   @schedule.check_id(request.mirror)
   if not @schedule.is_open(request) { return Receipt {} }
   if version != @ledger.file.version {
@@ -126,6 +142,16 @@ export fn Director.checked(edit self, check: Check, passed: Bool) -> Verdict {
 
   claim (result is :outdated) == ((old @ledger).pending.get(check.block) != check.id)
   claim (result is :verified) == (passed and result is not :outdated)
+
+  // An answer ends its own check, and no other.
+  claim every block: Range {
+    @ledger.pending.get(block)
+      == if block == check.block and result is not :outdated {
+        none
+      } else {
+        (old @ledger.pending).get(block)
+      }
+  }
 
   // A mirror is only blamed for a block if it supplied every byte that's in it.
   claim if result is :blamed(mirror) {
@@ -160,7 +186,7 @@ export fn Director.checked(edit self, check: Check, passed: Bool) -> Verdict {
 // Discards every byte, verified or not, and downloads this version instead. Open requests are
 // canceled, checks become outdated, and mirrors that had another version are tried again.
 export fn Director.start_over(edit self, file: File) {
-  claim @ledger.file == file and @ledger.history.is_empty()
+  claim @ledger.file == file and @ledger.history.is_empty() and @ledger.pending.is_empty()
 
   @ledger.start_over(file)
   @schedule.start_over(file)
@@ -174,6 +200,11 @@ export fn Director.status(self) -> Status {
       has_passed(@ledger.history, byte)
         and is_of_version(@ledger.history, byte, @ledger.file.version)
     }
+  }
+
+  // It's announced as soon as they all have.
+  claim if every byte in 0..@ledger.file.size { has_passed(@ledger.history, byte) } {
+    result is :complete
   }
 
   if @ledger.is_complete() { return :complete }

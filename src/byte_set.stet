@@ -24,6 +24,14 @@ pub spec fn ByteSet.has(self, byte: Int) -> Bool {
   any run in @runs { run.has(byte) }
 }
 
+pub spec fn ByteSet.has_all(self, range: Range) -> Bool {
+  every byte in range.start..range.end { @has(byte) }
+}
+
+pub spec fn ByteSet.has_none(self, range: Range) -> Bool {
+  every byte in range.start..range.end { not @has(byte) }
+}
+
 pub fn ByteSet.new() -> ByteSet {
   claim every byte: Int { not result.has(byte) }
 

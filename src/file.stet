@@ -1,6 +1,6 @@
 // The file to download, and how it divides into blocks.
 
-import ./byte_set { Offset, Range }
+import ./byte_set { ByteSet, Offset, Range }
 
 pub type Positive = Int where it >= 1
 
@@ -16,11 +16,16 @@ pub data File {
 
 pub fn File.whole(self) -> Range { Range { start: 0, end: @size } }
 
-pub fn File.block_start(self, byte: Offset) -> Offset { byte - byte % @block_size }
+pub fn File.block_start(self, byte: Offset) -> Offset {
+  claim @is_boundary(result) and result <= byte < result + @block_size
+
+  byte - byte % @block_size
+}
 
 // Returns the block that a byte is in.
 pub fn File.block_at(self, byte: Offset) -> Range {
   claim result.has(byte) and @is_block(result)
+  claim result.start == @block_start(byte) and @is_boundary(result.end)
 
   if byte >= @size { panic("only the file's own bytes are scheduled") }
   start = @block_start(byte)
@@ -32,6 +37,12 @@ pub fn File.block_at(self, byte: Offset) -> Range {
 pub fn File.first_part(self, run: Range, limit: Positive) -> Range {
   require not run.is_empty()
   claim result.start == run.start and result.end <= run.end and 1 <= result.size() <= limit
+  claim if @is_boundary(run.start)
+      and @is_boundary(run.end)
+      and run.start < @size
+      and limit >= @block_size {
+    @is_boundary(result.end)
+  }
 
   if run.size() <= limit { return run }
   end = run.start + limit
@@ -50,6 +61,21 @@ pub spec fn File.is_block(self, range: Range) -> Bool {
   range.start < @size
     and range.start % @block_size == 0
     and range.end == min(range.start + @block_size, @size)
+}
+
+pub spec fn File.is_boundary(self, at: Int) -> Bool { at % @block_size == 0 or at == @size }
+
+pub spec fn File.is_whole_blocks(self, set: ByteSet) -> Bool {
+  every at in 1..@size { @is_boundary(at) or set.has(at - 1) == set.has(at) }
+}
+
+// No block has a boundary inside it.
+pub proof fn block_is_unbroken(file: File, block: Range) {
+  claim if file.is_block(block) {
+    every at in block.start..block.end {
+      file.block_start(at) == block.start and (at == block.start or not file.is_boundary(at))
+    }
+  }
 }
 
 pub proof fn blocks_are_apart(file: File, a: Range, b: Range) {

@@ -41,9 +41,17 @@ pub type Ledger {
   claim every byte in 0..@file.size {
     @missing.has(byte) or is_of_version(@history, byte, @file.version)
   }
-  // A byte only counts as verified if it's kept, and has passed a check since it was written.
+  // A byte counts as verified just when it has passed a check since it was written. It's then kept.
   claim every byte in 0..@file.size {
-    @unverified.has(byte) or (not @missing.has(byte) and has_passed(@history, byte))
+    @unverified.has(byte) != has_passed(@history, byte)
+      and (@unverified.has(byte) or not @missing.has(byte))
+  }
+  // A block is verified as a whole. Until then, it's either waiting for bytes or being checked.
+  claim every block: Range {
+    if @file.is_block(block) {
+      (@unverified.has_none(block) and not @pending.has(block))
+        or (@unverified.has_all(block) and (@pending.has(block) or not @missing.has_none(block)))
+    }
   }
   // A mirror is only credited with bytes that it was the last to write.
   claim every mirror, bytes in @supplied {
@@ -72,16 +80,15 @@ pub fn Ledger.new(file: File) -> Ledger {
 
 // Forgets every byte. Ids aren't reused, so that a late answer can't pass for a new block's.
 pub fn Ledger.start_over(edit self, file: File) {
-  claim @file == file and @history.is_empty()
+  claim @file == file and @history.is_empty() and @pending.is_empty()
 
   self = Ledger { ..Ledger(file), next_check: @next_check }
 }
 
 pub fn Ledger.is_complete(self) -> Bool {
+  claim result == every byte in 0..@file.size { has_passed(@history, byte) }
   claim if result {
-    every byte in 0..@file.size {
-      has_passed(@history, byte) and is_of_version(@history, byte, @file.version)
-    }
+    every byte in 0..@file.size { is_of_version(@history, byte, @file.version) }
   }
 
   @unverified.is_empty()
@@ -90,18 +97,48 @@ pub fn Ledger.is_complete(self) -> Bool {
 // Records a write, and returns a check for each block that it fills.
 pub fn Ledger.store(edit self, range: Range, source: Source) -> List<Check> {
   proved require source.version == @file.version
+  proved require every byte in range.start..range.end { @missing.has(byte) }
   claim @history == old @history + [:wrote(Write { range, source, next_check: old @next_check })]
   claim @file == old @file and @next_check >= old @next_check
-  claim every check in result { check.id < @next_check }
-  claim every byte in range.start..range.end { (old @missing).has(byte) and not @missing.has(byte) }
+  claim every check in result {
+    check.id < @next_check and @pending.get(check.block) == check.id
+  }
 
-  if not @missing.covers(range) { panic("only missing bytes are requested") }
+  claim every block, id in @pending {
+    (old @pending).get(block) == id or result.has(Check { id, block })
+  }
+
+  claim every block, id in old @pending { @pending.get(block) == id }
+  claim every byte: Int {
+    @missing.has(byte) == ((old @missing).has(byte) and not range.has(byte))
+  }
+
   @missing.remove(range)
   @supplied.get_or_insert(source.mirror, ByteSet()).add(range)
   @history = proof_only(@history + [:wrote(Write { range, source, next_check: @next_check })])
 
   var checks = List<Check>(), at = range.start
   while at < range.end {
+    invariant range.start <= at and (at == range.start or @file.is_boundary(at))
+    invariant every check in checks {
+      check.id < @next_check and @pending.get(check.block) == check.id and check.block.end <= at
+    }
+
+    invariant every block, id in @pending {
+      (old @pending).get(block) == id or checks.has(Check { id, block })
+    }
+
+    invariant every block, id in old @pending { @pending.get(block) == id }
+    invariant every block, _ in @pending { @unverified.has_all(block) }
+    invariant every block: Range {
+      if @file.is_block(block)
+          and block.start < at
+          and range.start < min(at, block.end)
+          and @missing.has_none(block) {
+        @pending.has(block)
+      }
+    }
+
     block = @file.block_at(at)
     if not @missing.overlaps(block) {
       @pending[block] = @next_check
@@ -149,14 +186,27 @@ pub fn Ledger.settle(edit self, check: Check, passed: Bool) -> Verdict {
 
 // Forgets whatever has been written to the block that a missing byte is in.
 pub fn Ledger.begin_block_again(edit self, byte: Offset) {
-  claim @history == old @history and @file == old @file
+  proved require @missing.has(byte)
+  claim @history == old @history and @file == old @file and @pending == old @pending
+  spec start = (old @file).block_start(byte)
+  spec end = min(start + old @file.block_size, old @file.size)
+  claim every other: Int {
+    @missing.has(other) == ((old @missing).has(other) or start <= other < end)
+  }
 
   @discard(@file.block_at(byte))
 }
 
 fn Ledger.discard(edit self, block: Range) {
-  proved require @file.is_block(block)
+  proved require @file.is_block(block) and @unverified.has_all(block)
+  claim every other: Range {
+    @pending.get(other) == if other == block { none } else { (old @pending).get(other) }
+  }
+
   claim @history == old @history and @file == old @file
+  claim every byte: Int {
+    @missing.has(byte) == ((old @missing).has(byte) or block.has(byte))
+  }
 
   _ = @pending.swap_remove(block)
   prove every other, _ in @pending { other.end <= block.start or block.end <= other.start } by {
@@ -165,7 +215,6 @@ fn Ledger.discard(edit self, block: Range) {
 
   for _, edit bytes in @supplied { bytes.remove(block) }
   @missing.add(block)
-  @unverified.add(block)
 }
 
 // Says who is behind a bad block.

@@ -20,6 +20,17 @@ pub data Job {
 
 pub fn Job.age(self, now: Time) -> F64 { (now - @started).float_seconds() }
 
+// A single-source job can only be cut at a block's start, which may be one that it has passed.
+pub spec fn Job.can_give_up(self, tail: Range, file: File) -> Bool {
+  tail.start < tail.end
+    and tail.end == @remaining.end
+    and if @is_single_source {
+      file.is_boundary(tail.start) and file.block_start(@remaining.start) <= tail.start
+    } else {
+      @remaining.start <= tail.start
+    }
+}
+
 // Whether a mirror is given work, or else why it was set aside.
 pub type Standing =
   // It's given work, though it may be resting after a stall.
@@ -55,6 +66,10 @@ pub fn Mirror.is_ready(self, now: Time) -> Bool {
 }
 
 pub fn Mirror.is_working_on(self, request: RequestId) -> Bool { @job?.request == request }
+
+pub spec fn Mirror.is_fetching(self, byte: Int) -> Bool {
+  @job is some(job) and job.remaining.has(byte)
+}
 
 pub fn Mirror.open_job(self) -> edit Job { @job else panic("the mirror has an open request") }
 

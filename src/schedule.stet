@@ -1,5 +1,5 @@
 // Decides which mirror fetches what. Each missing byte is in exactly one place: `unassigned`,
-// `refetches`, or one mirror's job.
+// `refetches`, or one mirror's job. accounting.stet states that for the prover.
 
 import ./byte_set { ByteSet, Offset, Range }
 import ./file { File }
@@ -9,6 +9,8 @@ import ./meter { Time }
 import ./mirror { Job, Mirror, RequestId, Standing }
 import ./options { Options }
 import ./split { tail_to_move }
+
+part accounting
 
 // Something for the installer to do.
 pub type Order =
@@ -78,13 +80,20 @@ pub fn Schedule.has_active_mirror(self) -> Bool { @mirrors.any(mirror => mirror.
 
 // Finds work for each idle mirror, and returns all the orders that are waiting.
 pub fn Schedule.plan(edit self, edit ledger: Ledger, now: Time) -> List<Order> {
+  proved require @accounts_for(ledger)
+  claim @accounts_for(ledger)
+  claim ledger.pending == old ledger.pending
+
   @set_time(now)
 
   // There may not be work for all of them. Those that keep losing their jobs go last, or they could
   // pass the last bytes among themselves for ever. Otherwise it's suspects, and then the fastest.
   var idle = @mirrors.filter(mirror => mirror.is_ready(@now))
   idle.sort_by(mirror => (mirror.losses, not mirror.is_suspect, -mirror.meter.pace()))
-  for mirror in idle {
+  for at, mirror in idle {
+    invariant @accounts_for(ledger) and ledger.pending == old ledger.pending
+    invariant every k in at..idle.size { @is_idle(idle[k].id) }
+
     if not @assign_work(mirror) { @assign_tail(mirror, edit ledger) }
   }
 
@@ -108,6 +117,10 @@ pub fn Schedule.advance(edit self, id: MirrorId, received: Range, now: Time) -> 
 }
 
 pub fn Schedule.stall(edit self, id: MirrorId, edit ledger: Ledger, now: Time) {
+  proved require @accounts_for(ledger)
+  claim @accounts_for(ledger)
+  claim ledger.pending == old ledger.pending
+
   @set_time(now)
   @mirror(id).record_stall(@options, @now)
   if @mirror(id).should_resume(@file) {
@@ -121,6 +134,10 @@ pub fn Schedule.stall(edit self, id: MirrorId, edit ledger: Ledger, now: Time) {
 }
 
 pub fn Schedule.set_aside(edit self, id: MirrorId, reason: Standing, edit ledger: Ledger) {
+  proved require @accounts_for(ledger)
+  claim @accounts_for(ledger)
+  claim ledger.pending == old ledger.pending
+
   @mirror(id).standing = reason
   @cancel_job(id, edit ledger)
 }
@@ -136,7 +153,14 @@ pub fn Schedule.start_over(edit self, file: File) {
   @refetches = ByteSet()
 }
 
-pub fn Schedule.refetch(edit self, block: Range) { @refetches.add(block) }
+pub fn Schedule.refetch(edit self, block: Range) {
+  proved require @is_sound() and @file.is_block(block)
+  proved require every byte in block.start..block.end { not @needs(byte) }
+  claim @is_sound() and @file == old @file
+  claim every byte: Int { @needs(byte) == ((old self).needs(byte) or block.has(byte)) }
+
+  @refetches.add(block)
+}
 
 pub fn Schedule.suspect(edit self, id: MirrorId) { @mirror(id).is_suspect = true }
 
@@ -145,6 +169,10 @@ fn Schedule.set_time(edit self, now: Time) { @now = max(@now, now) }
 
 // Gives a mirror work that nobody has, and returns whether there was any.
 fn Schedule.assign_work(edit self, mirror: Mirror) -> Bool {
+  proved require @is_sound() and @is_idle(mirror.id)
+  claim @has_only_assigned(old self, mirror.id)
+  claim result or identical(self, old self)
+
   if mirror.is_suspect {
     @assign_refetch(mirror) or @assign_trial(mirror) or @assign_range(mirror)
   } else if @mirrors.any(other => other.is_suspect and other.is_active()) {
@@ -157,7 +185,12 @@ fn Schedule.assign_work(edit self, mirror: Mirror) -> Bool {
 
 // Gives a mirror as many of the first unassigned bytes as suit its pace.
 fn Schedule.assign_range(edit self, mirror: Mirror) -> Bool {
+  proved require @is_sound() and @is_idle(mirror.id)
+  claim @has_only_assigned(old self, mirror.id)
+  claim result or identical(self, old self)
+
   run = @unassigned.runs.first() else return false
+  prove @unassigned.has(run.start) and @unassigned.has(run.end - 1)
   range = @file.first_part(run, @options.request_size(mirror.meter.pace()))
   @unassigned.remove(range)
   @start_job(mirror.id, range, is_single_source: false)
@@ -166,7 +199,14 @@ fn Schedule.assign_range(edit self, mirror: Mirror) -> Bool {
 
 // Gives a mirror as many refetches as suit its pace, and at least one.
 fn Schedule.assign_refetch(edit self, mirror: Mirror) -> Bool {
+  proved require @is_sound() and @is_idle(mirror.id)
+  claim @has_only_assigned(old self, mirror.id)
+  claim result or identical(self, old self)
+
   run = @refetches.runs.first() else return false
+  prove @refetches.has(run.start) and @refetches.has(run.end - 1)
+  prove not @refetches.has(run.start - 1) and not @refetches.has(run.end)
+  prove @file.is_boundary(run.start) and @file.is_boundary(run.end)
   range = @file.first_part(run, max(@options.request_size(mirror.meter.pace()), @file.block_size))
   @refetches.remove(range)
   @start_job(mirror.id, range, is_single_source: true)
@@ -176,6 +216,10 @@ fn Schedule.assign_refetch(edit self, mirror: Mirror) -> Bool {
 // Gives a suspect a fresh block to itself. Otherwise a liar whose requests are smaller than a block
 // could spoil one block after another, and never be blamed.
 fn Schedule.assign_trial(edit self, mirror: Mirror) -> Bool {
+  proved require @is_sound() and @is_idle(mirror.id)
+  claim @has_only_assigned(old self, mirror.id)
+  claim result or identical(self, old self)
+
   for run in @unassigned.runs {
     block = @file.first_block_in(run) else continue
     @unassigned.remove(block)
@@ -188,18 +232,54 @@ fn Schedule.assign_trial(edit self, mirror: Mirror) -> Bool {
 
 // Has a mirror help with the job that would finish last, of those that it can speed up.
 fn Schedule.assign_tail(edit self, taker: Mirror, edit ledger: Ledger) {
+  proved require @accounts_for(ledger) and @is_idle(taker.id)
+  claim @accounts_for(ledger) and @keeps_others_idle(old self, taker.id)
+  claim ledger.pending == old ledger.pending
+
   offers = @mirrors.filter_map(
     holder => (holder.id, try tail_to_move(holder, taker, @file, @options, @now))
   )
   (holder, tail) = offers.max_by(((id, _)) => @mirror(id).seconds_left(@now)) else return
+  @move_tail(holder, taker.id, tail, edit ledger)
+}
+
+fn Schedule.move_tail(
+  edit self,
+  holder: MirrorId,
+  taker: MirrorId,
+  tail: Range,
+  edit ledger: Ledger,
+) {
+  proved require @accounts_for(ledger) and @is_idle(taker) and 0 <= Int(holder) < @mirrors.size
+  proved require @mirrors[Int(holder)].job is some(held) and held.can_give_up(tail, @file)
+  claim @accounts_for(ledger) and @keeps_others_idle(old self, taker)
+  claim ledger.pending == old ledger.pending
 
   job = @mirror(holder).open_job()
   @mirror(holder).give_up(tail.start, @now)
   @orders.push(
     if @is_open(job.request) { :shorten(job.request, tail.start) } else { :cancel(job.request) }
   )
-  if job.is_single_source { ledger.begin_block_again(tail.start) }
-  @start_job(taker.id, tail, job.is_single_source)
+  prove @is_well_formed()
+  prove @places_are_apart()
+  prove every byte: Int {
+    @needs(byte) == ((old self).needs(byte) and not tail.has(byte))
+  }
+
+  prove @refetches_whole_blocks()
+  prove every mirror in @mirrors {
+    if mirror.job is some(other) and other.is_single_source {
+      other.remaining.start < tail.start or tail.end <= @file.block_start(other.remaining.start)
+    }
+  } by {
+    prove if mirror.job is some(other) {
+      @needs(other.remaining.start) and (old self).needs(tail.end - 1)
+    }
+  }
+
+  if tail.start < job.remaining.start { ledger.begin_block_again(job.remaining.start) }
+  prove every byte: Int { ledger.missing.has(byte) == (@needs(byte) or tail.has(byte)) }
+  @start_job(taker, tail, job.is_single_source)
 }
 
 fn Schedule.start_job(edit self, id: MirrorId, range: Range, is_single_source: Bool) {
@@ -216,6 +296,10 @@ fn Schedule.order_fetch(edit self, id: MirrorId, range: Range) -> RequestId {
 
 // Takes a mirror's job away, so that others can be given what remains of it.
 fn Schedule.release_job(edit self, id: MirrorId, edit ledger: Ledger) {
+  proved require @accounts_for(ledger)
+  claim @accounts_for(ledger)
+  claim ledger.pending == old ledger.pending
+
   job = @mirror(id).job.take() else return
   if job.is_single_source {
     ledger.begin_block_again(job.remaining.start)
@@ -226,6 +310,10 @@ fn Schedule.release_job(edit self, id: MirrorId, edit ledger: Ledger) {
 }
 
 fn Schedule.cancel_job(edit self, id: MirrorId, edit ledger: Ledger) {
+  proved require @accounts_for(ledger)
+  claim @accounts_for(ledger)
+  claim ledger.pending == old ledger.pending
+
   if @mirror(id).job is some(job) { @orders.push(:cancel(job.request)) }
   @release_job(id, edit ledger)
 }

@@ -19,6 +19,8 @@ pub fn tail_to_move(
   options: Options,
   now: Time,
 ) -> Range? {
+  claim if result is some(moved) { holder.job is some(held) and held.can_give_up(moved, file) }
+
   job = try holder.job
   if not holder.has_had_time(taker, options, now) { return none }
 

@@ -1,0 +1,79 @@
+// What holds of a schedule between calls, and what it and the ledger agree on. This only exists in
+// proofs.
+
+part of schedule
+
+// Each missing byte is in exactly one place, and no other byte is in any.
+pub spec fn Schedule.accounts_for(self, ledger: Ledger) -> Bool {
+  @file == ledger.file
+    and @is_sound()
+    and every byte: Int { ledger.missing.has(byte) == @needs(byte) }
+}
+
+pub spec fn Schedule.needs(self, byte: Int) -> Bool { @is_waiting(byte) or @is_requested(byte) }
+
+pub spec fn Schedule.is_waiting(self, byte: Int) -> Bool {
+  @unassigned.has(byte) or @refetches.has(byte)
+}
+
+pub spec fn Schedule.is_requested(self, byte: Int) -> Bool {
+  any mirror in @mirrors { mirror.is_fetching(byte) }
+}
+
+spec fn Schedule.is_sound(self) -> Bool {
+  @is_well_formed() and @places_are_apart() and @refetches_whole_blocks()
+}
+
+spec fn Schedule.is_well_formed(self) -> Bool {
+  (every byte: Int {
+    if @is_waiting(byte) { 0 <= byte < @file.size }
+  })
+    and every i, mirror in @mirrors {
+      Int(mirror.id) == i
+        and if mirror.job is some(job) { job.remaining.start < job.remaining.end <= @file.size }
+    }
+}
+
+// No byte is in two places.
+spec fn Schedule.places_are_apart(self) -> Bool {
+  (every byte: Int { not (@unassigned.has(byte) and @refetches.has(byte)) })
+    and (every byte: Int { not (@is_waiting(byte) and @is_requested(byte)) })
+    and every i in 0..@mirrors.size {
+      every j in 0..@mirrors.size {
+        every byte: Int {
+          if @mirrors[i].is_fetching(byte) and @mirrors[j].is_fetching(byte) { i == j }
+        }
+      }
+    }
+}
+
+// Refetches start and end with a block. A single-source job has the rest of the block that it's in,
+// and no earlier byte of that block is needed.
+spec fn Schedule.refetches_whole_blocks(self) -> Bool {
+  @file.is_whole_blocks(@refetches) and every mirror in @mirrors {
+    if mirror.job is some(job) and job.is_single_source {
+      @file.is_boundary(job.remaining.end)
+        and every byte in @file.block_start(job.remaining.start)..job.remaining.start {
+          not @needs(byte)
+        }
+    }
+  }
+}
+
+spec fn Schedule.is_idle(self, id: MirrorId) -> Bool {
+  0 <= Int(id) < @mirrors.size and @mirrors[Int(id)].job is none
+}
+
+spec fn Schedule.keeps_others_idle(self, before: Schedule, id: MirrorId) -> Bool {
+  @mirrors.size == before.mirrors.size and every i in 0..@mirrors.size {
+    if i != Int(id) and before.mirrors[i].job is none { @mirrors[i].job is none }
+  }
+}
+
+// Whether all that changed is that an idle mirror may have been given waiting bytes.
+spec fn Schedule.has_only_assigned(self, before: Schedule, id: MirrorId) -> Bool {
+  @is_sound()
+    and @file == before.file
+    and @keeps_others_idle(before, id)
+    and every byte: Int { @needs(byte) == before.needs(byte) }
+}
