@@ -77,6 +77,7 @@ For any series of calls, about the writes that the installer is told to make:
   write only covers bytes that are missing.
 - A block that fills up gets a check, in the receipt that filled it, and only its own answer ends
   that check. The status is complete as soon as every block has passed.
+- `verified_bytes` is the number of bytes that have passed a check since they were last written.
 - No index or arithmetic can panic, short of a counter passing 2^63.
 
 **Checked on every call:** a few assumptions, which would panic if a bug broke them.

@@ -7,7 +7,7 @@ must only panic explicitly
 import ./src/byte_set { Range }
 import ./src/file { File }
 import ./src/history {
-  MirrorId, Source, Write, has_passed, is_from, is_of_version, is_older_than_check,
+  MirrorId, Source, Write, count_passed, has_passed, is_from, is_of_version, is_older_than_check,
 }
 import ./src/ledger { Check, Ledger, Verdict }
 import ./src/meter { Time }
@@ -224,4 +224,8 @@ export fn Director.reinstate(edit self, mirror: MirrorId) fails Refusal {
 }
 
 // The number of bytes that have passed their checks.
-export fn Director.verified_bytes(self) -> Int { @ledger.file.size - @ledger.unverified.size() }
+export fn Director.verified_bytes(self) -> Int {
+  claim result == count_passed(@ledger.history, @ledger.file.size)
+
+  @ledger.verified_bytes()
+}

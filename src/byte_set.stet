@@ -53,11 +53,36 @@ pub fn ByteSet.is_empty(self) -> Bool {
   @runs.is_empty()
 }
 
+// The number of its bytes that come before `limit`.
+pub spec fn ByteSet.count_before(self, limit: Int) -> Int {
+  range_list(0, limit).count(byte => @has(byte))
+}
+
+// Counting on through bytes that are all in the set, or all outside it.
+proof fn count_through(set: ByteSet, start: Int, end: Int, is_in: Bool) {
+  require 0 <= start <= end, every byte in start..end { set.has(byte) == is_in }
+  decreases end - start
+  claim set.count_before(end) == set.count_before(start) + if is_in { end - start } else { 0 }
+
+  if start < end { count_through(set, start, end - 1, is_in) }
+}
+
 pub fn ByteSet.size(self) -> Offset {
+  claim every limit: Offset {
+    if every run in @runs { run.end <= limit } { result == @count_before(limit) }
+  } by {
+    if every run in @runs { run.end <= limit } {
+      count_through(self, @runs.last()?.end else 0, limit, false)
+    }
+  }
+
   var total = 0
   for i, run in @runs {
     invariant 0 <= total <= if i == 0 { 0 } else { @runs[i - 1].end }
+    invariant total == @count_before(if i == 0 { 0 } else { @runs[i - 1].end })
 
+    proof count_through(self, if i == 0 { 0 } else { @runs[i - 1].end }, run.start, false)
+    proof count_through(self, run.start, run.end, true)
     total += run.size()
   }
 

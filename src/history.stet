@@ -37,6 +37,11 @@ pub spec fn has_passed(history: [Event], byte: Int) -> Bool {
   has_passed(earlier, byte)
 }
 
+// The number of bytes before `limit` that have passed.
+pub spec fn count_passed(history: [Event], limit: Int) -> Int {
+  range_list(0, limit).count(byte => has_passed(history, byte))
+}
+
 pub spec fn is_from(history: [Event], byte: Int, mirror: MirrorId) -> Bool {
   last_write(history, byte) is some(write) and write.source.mirror == mirror
 }

@@ -4,7 +4,8 @@
 import ./byte_set { ByteSet, Offset, Range }
 import ./file { File, blocks_are_apart }
 import ./history {
-  Event, MirrorId, Source, Write, has_passed, is_from, is_of_version, is_older_than_check,
+  Event, MirrorId, Source, Write, count_passed, has_passed, is_from, is_of_version,
+  is_older_than_check,
 }
 
 // Asks the installer to check a block, all of whose bytes it has now been told to write.
@@ -92,6 +93,17 @@ pub fn Ledger.is_complete(self) -> Bool {
   }
 
   @unverified.is_empty()
+}
+
+pub fn Ledger.verified_bytes(self) -> Int {
+  claim result == count_passed(@history, @file.size)
+
+  prove every run in @unverified.runs { @unverified.has(run.end - 1) }
+  prove every limit in 0..=@file.size {
+    count_passed(@history, limit) + @unverified.count_before(limit) == limit
+  }
+
+  @file.size - @unverified.size()
 }
 
 // Records a write, and returns a check for each block that it fills.
