@@ -72,7 +72,8 @@ For any series of calls, about the writes that the installer is told to make:
 - A byte is only written if it came with the wanted version's label. Only `start_over` changes that
   version, and no byte from before it counts toward a complete file.
 - A mirror is only blamed for a failed check if it was the last to write every byte of that block,
-  and did so before the check was asked for. Nothing else marks a mirror as blamed.
+  and did so before the check was asked for. A mirror that did is always blamed, and nothing else
+  marks one as blamed.
 - Each missing byte is either waiting or in one mirror's request, and no other byte is in either. A
   write only covers bytes that are missing.
 - A block that fills up gets a check, in the receipt that filled it, and only its own answer ends
@@ -82,8 +83,8 @@ For any series of calls, about the writes that the installer is told to make:
 
 **Checked on every call:** a few assumptions, which would panic if a bug broke them.
 
-**Only tested:** that a download finishes, that a mirror which did supply a
-whole bad block is blamed, that a verified block is
+**Only tested:** that a download finishes, 
+that a verified block is
 never fetched again, that refetches have one source, and all sizing, splitting and resting. The tests
 compare random reports and simulated downloads with an installer that tracks each byte, and run the
 Rust installer with real threads.

@@ -7,7 +7,8 @@ must only panic explicitly
 import ./src/byte_set { Range }
 import ./src/file { File }
 import ./src/history {
-  MirrorId, Source, Write, count_passed, has_passed, is_from, is_of_version, is_older_than_check,
+  MirrorId, Source, Write, count_passed, has_passed, is_all_from, is_from, is_of_version,
+  is_older_than_check,
 }
 import ./src/ledger { Check, Ledger, Verdict }
 import ./src/meter { Time }
@@ -164,6 +165,15 @@ export fn Director.checked(edit self, check: Check, passed: Bool) -> Verdict {
   claim every index: Int {
     if @schedule.is_blamed(index) {
       (old @schedule).is_blamed(index) or result == :blamed(MirrorId(index))
+    }
+  }
+
+  // A mirror that did supply all of a bad block is always blamed, and set aside.
+  claim every mirror: MirrorId {
+    if not passed
+        and result is not :outdated
+        and is_all_from(old @ledger.history, check.block, mirror) {
+      result == :blamed(mirror) and @schedule.is_blamed(Int(mirror))
     }
   }
 

@@ -46,6 +46,10 @@ pub spec fn is_from(history: [Event], byte: Int, mirror: MirrorId) -> Bool {
   last_write(history, byte) is some(write) and write.source.mirror == mirror
 }
 
+pub spec fn is_all_from(history: [Event], block: Range, mirror: MirrorId) -> Bool {
+  every byte in block.start..block.end { is_from(history, byte, mirror) }
+}
+
 pub spec fn is_of_version(history: [Event], byte: Int, version: Str) -> Bool {
   last_write(history, byte) is some(write) and write.source.version == version
 }

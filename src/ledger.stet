@@ -4,8 +4,8 @@
 import ./byte_set { ByteSet, Offset, Range }
 import ./file { File, blocks_are_apart }
 import ./history {
-  Event, MirrorId, Source, Write, count_passed, has_passed, is_from, is_of_version,
-  is_older_than_check,
+  Event, MirrorId, Source, Write, count_passed, has_passed, is_all_from, is_from, is_of_version,
+  is_older_than_check, last_write,
 }
 
 // Asks the installer to check a block, all of whose bytes it has now been told to write.
@@ -58,6 +58,14 @@ pub type Ledger {
   claim every mirror, bytes in @supplied {
     every byte: Int {
       if bytes.has(byte) { not @missing.has(byte) and is_from(@history, byte, mirror) }
+    }
+  }
+  // It's credited with all of those, until they're verified.
+  claim every byte in 0..@file.size {
+    if @unverified.has(byte)
+        and not @missing.has(byte)
+        and last_write(@history, byte) is some(write) {
+      @supplied.get(write.source.mirror) is some(bytes) and bytes.has(byte)
     }
   }
   // A pending check is of a full block, which hasn't been written to since it was asked for.
@@ -179,6 +187,12 @@ pub fn Ledger.settle(edit self, check: Check, passed: Bool) -> Verdict {
   claim if result is :blamed(mirror) {
     @file.is_block(check.block) and every byte in check.block.start..check.block.end {
       is_from(@history, byte, mirror) and is_older_than_check(@history, byte, check.id)
+    }
+  }
+
+  claim every mirror: MirrorId {
+    if not passed and result is not :outdated and is_all_from(old @history, check.block, mirror) {
+      result == :blamed(mirror)
     }
   }
 
