@@ -79,13 +79,15 @@ For any series of calls, about the writes that the installer is told to make:
 - A block that fills up gets a check, in the receipt that filled it, and only its own answer ends
   that check. The status is complete as soon as every block has passed.
 - `verified_bytes` is the number of bytes that have passed a check since they were last written.
+- All of a bad block is fetched again, and it's only checked again when one mirror has written all of
+  it. So a second failure always ends in blame.
 - No index or arithmetic can panic, short of a counter passing 2^63.
 
 **Checked on every call:** a few assumptions, which would panic if a bug broke them.
 
 **Only tested:** that a download finishes, 
 that a verified block is
-never fetched again, that refetches have one source, and all sizing, splitting and resting. The tests
+never fetched again, and all sizing, splitting and resting. The tests
 compare random reports and simulated downloads with an installer that tracks each byte, and run the
 Rust installer with real threads.
 

@@ -39,6 +39,8 @@ pub type Status =
 pub type Director { ledger: Ledger, schedule: Schedule }
   // Each missing byte is in exactly one place: it's waiting, or one mirror is fetching it.
   claim @schedule.accounts_for(@ledger)
+  // A block that has failed is fetched again from a single mirror.
+  claim @schedule.keeps_single_sources(@ledger.history)
   // Only the result of a check can mark a mirror as blamed.
   claim every method except [checked] {
     every index: Int {
@@ -134,11 +136,13 @@ export fn Director.stalled(edit self, request: RequestId, now: Time) fails Refus
 // Reports whether a block passed its check. Checks may be answered late, and in any order.
 // A bad block is fetched again from a single mirror, and a mirror that's blamed is set aside.
 export fn Director.checked(edit self, check: Check, passed: Bool) -> Verdict {
-  // The history only records a pass that the installer reported.
+  // The history records just the answers that the installer gave to pending checks.
   claim if result is :verified {
     @ledger.history == old @ledger.history + [:passed(check.block, check.id)]
-  } else {
+  } else if result is :outdated {
     @ledger.history == old @ledger.history
+  } else {
+    @ledger.history == old @ledger.history + [:failed(check.block)]
   }
 
   claim (result is :outdated) == ((old @ledger).pending.get(check.block) != check.id)
@@ -177,15 +181,23 @@ export fn Director.checked(edit self, check: Check, passed: Bool) -> Verdict {
     }
   }
 
+  // All of a bad block has to be fetched again.
+  claim if not passed and result is not :outdated { @ledger.missing.has_all(check.block) }
+
+  // A block that fails a second time always shows who's at fault.
+  claim if (old @ledger).history.has(:failed(check.block)) { result is not :suspected(_) }
+
   verdict = @ledger.settle(check, passed)
   match verdict {
     :verified | :outdated => {}
     :blamed(mirror) => {
       @schedule.refetch(check.block)
+      prove @schedule.keeps_single_sources(@ledger.history)
       @schedule.set_aside(mirror, :blamed, edit @ledger)
     }
     :suspected(mirrors) => {
       @schedule.refetch(check.block)
+      prove @schedule.keeps_single_sources(@ledger.history)
       for mirror in mirrors { @schedule.suspect(mirror) }
     }
   }

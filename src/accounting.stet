@@ -74,6 +74,41 @@ spec fn Schedule.keeps_others_idle(self, before: Schedule, id: MirrorId) -> Bool
 spec fn Schedule.has_only_assigned(self, before: Schedule, id: MirrorId) -> Bool {
   @is_sound()
     and @file == before.file
+    and @mixes_no_more_than(before)
     and @keeps_others_idle(before, id)
     and every byte: Int { @needs(byte) == before.needs(byte) }
+}
+
+// A block that has failed is only given out in single-source jobs, and what such a job has passed
+// of its current block was written by its own mirror.
+pub spec fn Schedule.keeps_single_sources(self, history: [Event]) -> Bool {
+  (every block: Range {
+    if history.has(:failed(block)) {
+      every byte in block.start..block.end { not @allows_any_source(byte) }
+    }
+  })
+    and every i, mirror in @mirrors {
+      every byte: Int {
+        if mirror.has_begun_with(byte, @file) { is_from(history, byte, MirrorId(i)) }
+      }
+    }
+}
+
+spec fn Schedule.allows_any_source(self, byte: Int) -> Bool {
+  @unassigned.has(byte) or any mirror in @mirrors {
+    mirror.job is some(job) and not job.is_single_source and job.remaining.has(byte)
+  }
+}
+
+// Whether a change keeps `keeps_single_sources` true for any history.
+spec fn Schedule.mixes_no_more_than(self, before: Schedule) -> Bool {
+  @mirrors.size == before.mirrors.size
+    and (every byte: Int {
+      if @allows_any_source(byte) { before.allows_any_source(byte) }
+    })
+    and every i in 0..@mirrors.size {
+      every byte: Int {
+        if @mirrors[i].has_begun_with(byte, @file) { before.mirrors[i].has_begun_with(byte, @file) }
+      }
+    }
 }

@@ -1,4 +1,4 @@
-// What the installer has been told to write, and which of its checks have passed. The claims are
+// What the installer has been told to write, and how its checks have ended. The claims are
 // about this history, which only exists in proofs.
 
 import ./byte_set { Range }
@@ -12,7 +12,7 @@ pub data Source { mirror: MirrorId, version: Text }
 // `next_check` was asked for before that write, and says nothing about its bytes.
 pub data Write { range: Range, source: Source, next_check: Int }
 
-pub type Event = wrote(Write) | passed(block: Range, check_id: Int)
+pub type Event = wrote(Write) | passed(block: Range, check_id: Int) | failed(block: Range)
 
 // The write that put a byte on disk.
 pub spec fn last_write(history: [Event], byte: Int) -> Write? {

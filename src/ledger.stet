@@ -74,6 +74,13 @@ pub type Ledger {
       not @missing.has(byte) and is_older_than_check(@history, byte, id)
     }
   }
+  // A block that has failed is only ever checked again when one mirror has written all of it.
+  claim every block, _ in @pending {
+    if @history.has(:failed(block)) {
+      last_write(@history, block.start) is some(write)
+        and is_all_from(@history, block, write.source.mirror)
+    }
+  }
   claim every byte in 0..@file.size {
     @missing.has(byte) or is_older_than_check(@history, byte, @next_check)
   }
@@ -118,6 +125,19 @@ pub fn Ledger.verified_bytes(self) -> Int {
 pub fn Ledger.store(edit self, range: Range, source: Source) -> List<Check> {
   proved require source.version == @file.version
   proved require every byte in range.start..range.end { @missing.has(byte) }
+
+  // A block that has failed is never given a second source.
+  proved require every block: Range {
+    if @file.is_block(block)
+        and @history.has(:failed(block))
+        and block.start < range.end
+        and range.start < block.end {
+      every byte in block.start..block.end {
+        @missing.has(byte) or is_from(@history, byte, source.mirror)
+      }
+    }
+  }
+
   claim @history == old @history + [:wrote(Write { range, source, next_check: old @next_check })]
   claim @file == old @file and @next_check >= old @next_check
   claim every check in result {
@@ -141,7 +161,10 @@ pub fn Ledger.store(edit self, range: Range, source: Source) -> List<Check> {
   while at < range.end {
     invariant range.start <= at and (at == range.start or @file.is_boundary(at))
     invariant every check in checks {
-      check.id < @next_check and @pending.get(check.block) == check.id and check.block.end <= at
+      check.id < @next_check
+        and @pending.get(check.block) == check.id
+        and range.start < check.block.end <= at
+        and check.block.start < range.end
     }
 
     invariant every block, id in @pending {
@@ -180,8 +203,10 @@ pub fn Ledger.settle(edit self, check: Check, passed: Bool) -> Verdict {
   claim @history
     == if result is :verified {
       old @history + [:passed(check.block, check.id)]
-    } else {
+    } else if result is :outdated {
       old @history
+    } else {
+      old @history + [:failed(check.block)]
     }
 
   claim if result is :blamed(mirror) {
@@ -196,10 +221,28 @@ pub fn Ledger.settle(edit self, check: Check, passed: Bool) -> Verdict {
     }
   }
 
+  claim every byte: Int {
+    @missing.has(byte)
+      == ((old @missing).has(byte)
+        or (not passed and result is not :outdated and check.block.has(byte)))
+  }
+
+  claim every block: Range {
+    @pending.get(block)
+      == if block == check.block and result is not :outdated {
+        none
+      } else {
+        (old @pending).get(block)
+      }
+  }
+
+  claim if (old @history).has(:failed(check.block)) { result is not :suspected(_) }
+
   if @pending.get(check.block) != check.id { return :outdated }
   if not passed {
     verdict = @trace(check.block)
     @discard(check.block)
+    @history = proof_only(@history + [:failed(check.block)])
     return verdict
   }
 
@@ -213,7 +256,7 @@ pub fn Ledger.settle(edit self, check: Check, passed: Bool) -> Verdict {
 // Forgets whatever has been written to the block that a missing byte is in.
 pub fn Ledger.begin_block_again(edit self, byte: Offset) {
   proved require @missing.has(byte)
-  claim @history == old @history and @file == old @file and @pending == old @pending
+  claim @history == old @history and @file == old @file and identical(@pending, old @pending)
   spec start = (old @file).block_start(byte)
   spec end = min(start + old @file.block_size, old @file.size)
   claim every other: Int {

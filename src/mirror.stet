@@ -71,6 +71,13 @@ pub spec fn Mirror.is_fetching(self, byte: Int) -> Bool {
   @job is some(job) and job.remaining.has(byte)
 }
 
+// Whether it has a single-source job, which has delivered this byte of the block that it's in.
+pub spec fn Mirror.has_begun_with(self, byte: Int, file: File) -> Bool {
+  @job is some(job)
+    and job.is_single_source
+    and file.block_start(job.remaining.start) <= byte < job.remaining.start
+}
+
 pub fn Mirror.open_job(self) -> edit Job { @job else panic("the mirror has an open request") }
 
 pub fn Mirror.start(edit self, job: Job, now: Time) {

@@ -3,7 +3,7 @@
 
 import ./byte_set { ByteSet, Offset, Range }
 import ./file { File }
-import ./history { MirrorId }
+import ./history { Event, MirrorId, is_from }
 import ./ledger { Ledger }
 import ./meter { Time }
 import ./mirror { Job, Mirror, RequestId, Standing }
@@ -82,7 +82,7 @@ pub fn Schedule.has_active_mirror(self) -> Bool { @mirrors.any(mirror => mirror.
 pub fn Schedule.plan(edit self, edit ledger: Ledger, now: Time) -> List<Order> {
   proved require @accounts_for(ledger)
   claim @accounts_for(ledger)
-  claim ledger.pending == old ledger.pending
+  claim identical(ledger.pending, old ledger.pending) and @mixes_no_more_than(old self)
 
   @set_time(now)
 
@@ -91,7 +91,8 @@ pub fn Schedule.plan(edit self, edit ledger: Ledger, now: Time) -> List<Order> {
   var idle = @mirrors.filter(mirror => mirror.is_ready(@now))
   idle.sort_by(mirror => (mirror.losses, not mirror.is_suspect, -mirror.meter.pace()))
   for at, mirror in idle {
-    invariant @accounts_for(ledger) and ledger.pending == old ledger.pending
+    invariant @accounts_for(ledger) and identical(ledger.pending, old ledger.pending)
+    invariant @mixes_no_more_than(old self)
     invariant every k in at..idle.size { @is_idle(idle[k].id) }
 
     if not @assign_work(mirror) { @assign_tail(mirror, edit ledger) }
@@ -119,7 +120,7 @@ pub fn Schedule.advance(edit self, id: MirrorId, received: Range, now: Time) -> 
 pub fn Schedule.stall(edit self, id: MirrorId, edit ledger: Ledger, now: Time) {
   proved require @accounts_for(ledger)
   claim @accounts_for(ledger)
-  claim ledger.pending == old ledger.pending
+  claim identical(ledger.pending, old ledger.pending) and @mixes_no_more_than(old self)
 
   @set_time(now)
   @mirror(id).record_stall(@options, @now)
@@ -136,7 +137,16 @@ pub fn Schedule.stall(edit self, id: MirrorId, edit ledger: Ledger, now: Time) {
 pub fn Schedule.set_aside(edit self, id: MirrorId, reason: Standing, edit ledger: Ledger) {
   proved require @accounts_for(ledger)
   claim @accounts_for(ledger)
-  claim ledger.pending == old ledger.pending
+  claim identical(ledger.pending, old ledger.pending) and @mixes_no_more_than(old self)
+
+  claim every index: Int {
+    @is_blamed(index)
+      == if index == Int(id) { reason is :blamed } else { (old self).is_blamed(index) }
+  }
+
+  claim every byte: Int {
+    if (old ledger).missing.has(byte) { ledger.missing.has(byte) }
+  }
 
   @mirror(id).standing = reason
   @cancel_job(id, edit ledger)
@@ -156,8 +166,10 @@ pub fn Schedule.start_over(edit self, file: File) {
 pub fn Schedule.refetch(edit self, block: Range) {
   proved require @is_sound() and @file.is_block(block)
   proved require every byte in block.start..block.end { not @needs(byte) }
-  claim @is_sound() and @file == old @file
+  claim @is_sound() and @file == old @file and @mixes_no_more_than(old self)
   claim every byte: Int { @needs(byte) == ((old self).needs(byte) or block.has(byte)) }
+
+  claim identical(@mirrors, old @mirrors)
 
   @refetches.add(block)
 }
@@ -234,7 +246,7 @@ fn Schedule.assign_trial(edit self, mirror: Mirror) -> Bool {
 fn Schedule.assign_tail(edit self, taker: Mirror, edit ledger: Ledger) {
   proved require @accounts_for(ledger) and @is_idle(taker.id)
   claim @accounts_for(ledger) and @keeps_others_idle(old self, taker.id)
-  claim ledger.pending == old ledger.pending
+  claim identical(ledger.pending, old ledger.pending) and @mixes_no_more_than(old self)
 
   offers = @mirrors.filter_map(
     holder => (holder.id, try tail_to_move(holder, taker, @file, @options, @now))
@@ -253,7 +265,7 @@ fn Schedule.move_tail(
   proved require @accounts_for(ledger) and @is_idle(taker) and 0 <= Int(holder) < @mirrors.size
   proved require @mirrors[Int(holder)].job is some(held) and held.can_give_up(tail, @file)
   claim @accounts_for(ledger) and @keeps_others_idle(old self, taker)
-  claim ledger.pending == old ledger.pending
+  claim identical(ledger.pending, old ledger.pending) and @mixes_no_more_than(old self)
 
   job = @mirror(holder).open_job()
   @mirror(holder).give_up(tail.start, @now)
@@ -298,7 +310,7 @@ fn Schedule.order_fetch(edit self, id: MirrorId, range: Range) -> RequestId {
 fn Schedule.release_job(edit self, id: MirrorId, edit ledger: Ledger) {
   proved require @accounts_for(ledger)
   claim @accounts_for(ledger)
-  claim ledger.pending == old ledger.pending
+  claim identical(ledger.pending, old ledger.pending) and @mixes_no_more_than(old self)
 
   job = @mirror(id).job.take() else return
   if job.is_single_source {
@@ -312,7 +324,7 @@ fn Schedule.release_job(edit self, id: MirrorId, edit ledger: Ledger) {
 fn Schedule.cancel_job(edit self, id: MirrorId, edit ledger: Ledger) {
   proved require @accounts_for(ledger)
   claim @accounts_for(ledger)
-  claim ledger.pending == old ledger.pending
+  claim identical(ledger.pending, old ledger.pending) and @mixes_no_more_than(old self)
 
   if @mirror(id).job is some(job) { @orders.push(:cancel(job.request)) }
   @release_job(id, edit ledger)
