@@ -81,6 +81,8 @@ For any series of calls, about the writes that the installer is told to make:
 - `verified_bytes` is the number of bytes that have passed a check since they were last written.
 - All of a bad block is fetched again, and it's only checked again when one mirror has written all of
   it. So a second failure always ends in blame.
+- `plan` leaves no byte waiting while a mirror is ready for work, and an open request's next bytes are
+  always accepted. The status is stuck just when a byte is missing and no mirror is active.
 - No index or arithmetic can panic, short of a counter passing 2^63.
 
 **Checked on every call:** a few assumptions, which would panic if a bug broke them.

@@ -71,7 +71,12 @@ export fn Director.new(file: File, options: Options) -> Director {
 export fn Director.add_mirror(edit self) -> MirrorId { @schedule.add_mirror() }
 
 // Returns what to do now, in order. Call it after each report, and a few times a second in between.
-export fn Director.plan(edit self, now: Time) -> List<Order> { @schedule.plan(edit @ledger, now) }
+export fn Director.plan(edit self, now: Time) -> List<Order> {
+  // No byte is left waiting while a mirror that could fetch it stands idle.
+  claim @schedule.has_no_work_waiting() or not @schedule.has_ready_mirror(now)
+
+  @schedule.plan(edit @ledger, now)
+}
 
 // Reports that a range has arrived, and the version label that came with it. Don't write it until
 // the receipt says so. A request that's over is ignored, as are bytes that it already delivered.
@@ -112,6 +117,22 @@ export fn Director.received(
 
   claim if succeeds {
     every check in result.checks { @ledger.pending.get(check.block) == check.id }
+  }
+
+  // A request that's over writes nothing, and no write touches a byte that's verified or being
+  // checked.
+  claim if succeeds and result.write is some(write) {
+    (old @schedule).awaited(request) is not none and every byte in write.start..write.end {
+      not has_passed(old @ledger.history, byte)
+        and every block, _ in old @ledger.pending { not block.has(byte) }
+    }
+  }
+
+  // An open request's next bytes are always accepted, as far as its end.
+  claim if (old @schedule).awaited(request) is some(awaited)
+      and version == @ledger.file.version
+      and range.has(awaited.start) {
+    succeeds and result.write == Range { start: awaited.start, end: min(range.end, awaited.end) }
   }
 
   @schedule.check_id(request.mirror)
@@ -228,6 +249,10 @@ export fn Director.status(self) -> Status {
   claim if every byte in 0..@ledger.file.size { has_passed(@ledger.history, byte) } {
     result is :complete
   }
+
+  // It's stuck just when a byte is missing and no mirror is active.
+  claim (result is :stuck)
+    == ((any byte: Int { @ledger.missing.has(byte) }) and not @schedule.has_active_mirror())
 
   if @ledger.is_complete() { return :complete }
   if @ledger.missing.is_empty() or @schedule.has_active_mirror() { :downloading } else { :stuck }

@@ -20,6 +20,23 @@ pub spec fn Schedule.is_requested(self, byte: Int) -> Bool {
   any mirror in @mirrors { mirror.is_fetching(byte) }
 }
 
+pub spec fn Schedule.has_no_work_waiting(self) -> Bool {
+  every byte: Int { not @is_waiting(byte) }
+}
+
+// Whether a mirror is active, has no job and isn't resting.
+pub spec fn Schedule.has_ready_mirror(self, now: Time) -> Bool {
+  any mirror in @mirrors {
+    mirror.standing is :active and mirror.job is none and mirror.rests_until <= now
+  }
+}
+
+// The bytes that a request has still to deliver, or none if it's over.
+pub spec fn Schedule.awaited(self, request: RequestId) -> Range? {
+  job = try (try @mirrors.get(Int(request.mirror))).job
+  if job.request == request { job.remaining } else { none }
+}
+
 spec fn Schedule.is_sound(self) -> Bool {
   @is_well_formed() and @places_are_apart() and @refetches_whole_blocks()
 }

@@ -83,6 +83,7 @@ pub fn Schedule.plan(edit self, edit ledger: Ledger, now: Time) -> List<Order> {
   proved require @accounts_for(ledger)
   claim @accounts_for(ledger)
   claim identical(ledger.pending, old ledger.pending) and @mixes_no_more_than(old self)
+  claim @has_no_work_waiting() or not @has_ready_mirror(now)
 
   @set_time(now)
 
@@ -94,6 +95,11 @@ pub fn Schedule.plan(edit self, edit ledger: Ledger, now: Time) -> List<Order> {
     invariant @accounts_for(ledger) and identical(ledger.pending, old ledger.pending)
     invariant @mixes_no_more_than(old self)
     invariant every k in at..idle.size { @is_idle(idle[k].id) }
+    invariant @has_no_work_waiting() or every other in @mirrors {
+      if other.is_ready(now) {
+        any k in at..idle.size { idle[k].id == other.id }
+      }
+    }
 
     if not @assign_work(mirror) { @assign_tail(mirror, edit ledger) }
   }
@@ -184,6 +190,11 @@ fn Schedule.assign_work(edit self, mirror: Mirror) -> Bool {
   proved require @is_sound() and @is_idle(mirror.id)
   claim @has_only_assigned(old self, mirror.id)
   claim result or identical(self, old self)
+  claim result != (old self).has_no_work_waiting()
+  claim if result { not @is_idle(mirror.id) }
+  claim every i in 0..@mirrors.size {
+    i == Int(mirror.id) or identical(@mirrors[i], (old @mirrors)[i])
+  }
 
   if mirror.is_suspect {
     @assign_refetch(mirror) or @assign_trial(mirror) or @assign_range(mirror)
@@ -247,6 +258,7 @@ fn Schedule.assign_tail(edit self, taker: Mirror, edit ledger: Ledger) {
   proved require @accounts_for(ledger) and @is_idle(taker.id)
   claim @accounts_for(ledger) and @keeps_others_idle(old self, taker.id)
   claim identical(ledger.pending, old ledger.pending) and @mixes_no_more_than(old self)
+  claim if (old self).has_no_work_waiting() { @has_no_work_waiting() }
 
   offers = @mirrors.filter_map(
     holder => (holder.id, try tail_to_move(holder, taker, @file, @options, @now))
