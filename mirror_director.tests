@@ -344,3 +344,73 @@ test "a mirror that's set aside by a stall isn't asked to resume its refetch" {
   director.stalled(request, 0s)
   expect director.plan(0s).is_empty() and director.status() == :stuck
 }
+
+test "a suspect gets the last refetch, though another mirror is faster" {
+  var director = download(150, 3, min_request: 50)
+  [first, second, third] = director.fetches() else panic("three mirrors")
+  _ = director.deliver(third, 100ms)
+  checks = director.deliver(first, 2s) + director.deliver(second, 2s)
+  _ = director.checked(checks[0], false)
+  expect summary(director.fetches(2s)) == [(ann, 0, 100)]
+}
+
+test "finishing an ordinary range doesn't clear a suspect" {
+  var director = download(1000, 2, min_request: 50)
+  [first, second] = director.fetches() else panic("two mirrors")
+  checks = director.deliver(first, 2s) + director.deliver(second, 2s)
+  ordinary = director.fetches(2s)[0]
+  _ = director.checked(checks[0], false)
+  _ = director.deliver(ordinary, 4s)
+  expect summary(director.fetches(4s)) == [(ann, 0, 100)]
+}
+
+test "a refetch doesn't wait for suspects that have been set aside" {
+  var director = after_mixed_failure(1000, 3)
+  fetches = director.fetches(2s)
+  for fetch in fetches[..2] { _ = director.received(fetch.request, "v2", span(0, 0), 2s) }
+  _ = director.deliver(fetches[2], 4s)
+  expect summary(director.fetches(4s)) == [(MirrorId(2), 0, 100)]
+}
+
+test "a refetch that stalls before its first byte goes to another mirror" {
+  var director = after_mixed_failure(100, 2)
+  director.stalled(director.fetches(2s)[0].request, 2s)
+  expect summary(director.fetches(2s)) == [(bob, 0, 100)]
+}
+
+test "a mirror that drops an ordinary range keeps its turn" {
+  var director = download(300, 2)
+  [first, second] = director.fetches() else panic("two mirrors")
+  _ = director.deliver(first, 1s)
+  _ = director.deliver(second, 2s)
+  request = director.fetches(2s)[0].request
+  _ = director.received(request, "v1", span(200, 210), 2s)
+  director.stalled(request, 2s)
+  expect summary(director.fetches(3s)) == [(ann, 210, 300)]
+}
+
+// Bob has been blamed, and ann has stalled five times by 4 minutes.
+fn with_both_set_aside() -> Director {
+  var director = download(200, 2)
+  [first, second] = director.fetches() else panic("two mirrors")
+  _ = director.checked(director.deliver(second)[0], false)
+  director.stalled(first.request, 0s)
+  for minute in 1..=4 {
+    director.stalled(director.fetches(1m * minute)[0].request, 1m * minute)
+  }
+
+  director
+}
+
+test "starting over doesn't reinstate a blamed or an unresponsive mirror" {
+  var director = with_both_set_aside()
+  director.start_over(File { size: 200, block_size: 100, version: "v2" })
+  expect director.standing(ann) == :unresponsive and director.standing(bob) == :blamed
+}
+
+test "a mirror that's reinstated works at once, and its stalls are counted afresh" {
+  var director = with_both_set_aside()
+  director.reinstate(ann)
+  director.stalled(director.fetches(4m)[0].request, 4m)
+  expect director.standing(ann) == :active
+}

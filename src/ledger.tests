@@ -56,3 +56,10 @@ test "the last block of the largest file doesn't overflow" {
   var ledger = Ledger(File { size, block_size: 1 << 62, version: "v1" })
   expect ledger.write(ann, 0, size).map(check => check.block.end) == [1 << 62, size]
 }
+
+test "nothing is remembered about who supplied a verified block" {
+  var ledger = small_ledger()
+  checks = ledger.write(ann, 0, 15) + ledger.write(bob, 15, 25)
+  for check in checks { _ = ledger.settle(check, true) }
+  expect ledger.supplied.all((_, bytes) => bytes.is_empty())
+}
