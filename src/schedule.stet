@@ -76,7 +76,11 @@ pub spec fn Schedule.is_blamed(self, index: Int) -> Bool {
   0 <= index < @mirrors.size and @mirrors[index].standing is :blamed
 }
 
-pub fn Schedule.has_active_mirror(self) -> Bool { @mirrors.any(mirror => mirror.is_active()) }
+pub fn Schedule.has_active_mirror(self) -> Bool {
+  claim result == any mirror in @mirrors { mirror.standing is :active }
+
+  @mirrors.any(mirror => mirror.is_active())
+}
 
 // Finds work for each idle mirror, and returns all the orders that are waiting.
 pub fn Schedule.plan(edit self, edit ledger: Ledger, now: Time) -> List<Order> {
