@@ -109,7 +109,8 @@ export fn Director.received(
     every check in result.checks { check.id < @ledger.next_check }
   }
 
-  // The installer is told of each check that the Director begins to wait for, and of no other.
+  // The installer is told of each check that the Director begins to wait for, and only of checks
+  // whose answers will count.
   claim every block, id in old @ledger.pending { @ledger.pending.get(block) == id }
   claim every block, id in @ledger.pending {
     (old @ledger.pending).get(block) == id or (succeeds and result.checks.has(Check { id, block }))

@@ -78,7 +78,6 @@ pub fn ByteSet.size(self) -> Offset {
 
   var total = 0
   for i, run in @runs {
-    invariant 0 <= total <= if i == 0 { 0 } else { @runs[i - 1].end }
     invariant total == @count_before(if i == 0 { 0 } else { @runs[i - 1].end })
 
     proof count_through(self, if i == 0 { 0 } else { @runs[i - 1].end }, run.start, false)

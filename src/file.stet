@@ -69,15 +69,6 @@ pub spec fn File.is_whole_blocks(self, set: ByteSet) -> Bool {
   every at in 1..@size { @is_boundary(at) or set.has(at - 1) == set.has(at) }
 }
 
-// No block has a boundary inside it.
-pub proof fn block_is_unbroken(file: File, block: Range) {
-  claim if file.is_block(block) {
-    every at in block.start..block.end {
-      file.block_start(at) == block.start and (at == block.start or not file.is_boundary(at))
-    }
-  }
-}
-
 pub proof fn blocks_are_apart(file: File, a: Range, b: Range) {
   claim if file.is_block(a) and file.is_block(b) { a == b or a.end <= b.start or b.end <= a.start }
 }

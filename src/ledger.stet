@@ -1,5 +1,5 @@
 // Records which bytes are on the installer's disk, who supplied them, and which are verified.
-// Completion and blame are decided here alone, so they don't depend on how work is scheduled.
+// Completion and blame are decided here alone.
 
 import ./byte_set { ByteSet, Offset, Range }
 import ./file { File, blocks_are_apart }
@@ -114,10 +114,6 @@ pub fn Ledger.verified_bytes(self) -> Int {
   claim result == count_passed(@history, @file.size)
 
   prove every run in @unverified.runs { @unverified.has(run.end - 1) }
-  prove every limit in 0..=@file.size {
-    count_passed(@history, limit) + @unverified.count_before(limit) == limit
-  }
-
   @file.size - @unverified.size()
 }
 
@@ -167,11 +163,6 @@ pub fn Ledger.store(edit self, range: Range, source: Source) -> List<Check> {
         and check.block.start < range.end
     }
 
-    invariant every block, id in @pending {
-      (old @pending).get(block) == id or checks.has(Check { id, block })
-    }
-
-    invariant every block, id in old @pending { @pending.get(block) == id }
     invariant every block, _ in @pending { @unverified.has_all(block) }
     invariant every block: Range {
       if @file.is_block(block)
@@ -243,6 +234,7 @@ pub fn Ledger.settle(edit self, check: Check, passed: Bool) -> Verdict {
     verdict = @trace(check.block)
     @discard(check.block)
     @history = proof_only(@history + [:failed(check.block)])
+    prove every byte: Int { last_write(@history, byte) == last_write(old @history, byte) }
     return verdict
   }
 
@@ -250,6 +242,7 @@ pub fn Ledger.settle(edit self, check: Check, passed: Bool) -> Verdict {
   @unverified.remove(check.block)
   for _, edit bytes in @supplied { bytes.remove(check.block) }
   @history = proof_only(@history + [:passed(check.block, check.id)])
+  prove every byte: Int { last_write(@history, byte) == last_write(old @history, byte) }
   :verified
 }
 

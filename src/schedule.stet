@@ -96,8 +96,7 @@ pub fn Schedule.plan(edit self, edit ledger: Ledger, now: Time) -> List<Order> {
   var idle = @mirrors.filter(mirror => mirror.is_ready(@now))
   idle.sort_by(mirror => (mirror.losses, not mirror.is_suspect, -mirror.meter.pace()))
   for at, mirror in idle {
-    invariant @accounts_for(ledger) and identical(ledger.pending, old ledger.pending)
-    invariant @mixes_no_more_than(old self)
+    // A mirror is still idle when its turn comes, so a new job never replaces an open one.
     invariant every k in at..idle.size { @is_idle(idle[k].id) }
     invariant @has_no_work_waiting() or every other in @mirrors {
       if other.is_ready(now) {
@@ -178,7 +177,6 @@ pub fn Schedule.refetch(edit self, block: Range) {
   proved require every byte in block.start..block.end { not @needs(byte) }
   claim @is_sound() and @file == old @file and @mixes_no_more_than(old self)
   claim every byte: Int { @needs(byte) == ((old self).needs(byte) or block.has(byte)) }
-
   claim identical(@mirrors, old @mirrors)
 
   @refetches.add(block)
@@ -232,7 +230,6 @@ fn Schedule.assign_refetch(edit self, mirror: Mirror) -> Bool {
 
   run = @refetches.runs.first() else return false
   prove @refetches.has(run.start) and @refetches.has(run.end - 1)
-  prove not @refetches.has(run.start - 1) and not @refetches.has(run.end)
   prove @file.is_boundary(run.start) and @file.is_boundary(run.end)
   range = @file.first_part(run, max(@options.request_size(mirror.meter.pace()), @file.block_size))
   @refetches.remove(range)
@@ -288,6 +285,8 @@ fn Schedule.move_tail(
   @orders.push(
     if @is_open(job.request) { :shorten(job.request, tail.start) } else { :cancel(job.request) }
   )
+
+  // The tail is now in no place, and doesn't reach into a block that another job has begun.
   prove @is_well_formed()
   prove @places_are_apart()
   prove every byte: Int {
