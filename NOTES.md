@@ -24,22 +24,24 @@ The numbers are the defaults in `Options`, except for the 30 s.
   to 256 MiB. One may be shorter, to end with a block or a gap.
 - Ranges are only split once there's nothing else to assign. An idle mirror then takes a tail of
   the range that would finish last, if it's faster and that saves 500 ms or more.
-- A mirror has a loss each time a whole range is taken from it, or it drops a refetch by stalling.
-  Finishing a range clears its losses.
+- A mirror has a loss each time a whole range is taken from it, or a stall makes it give up blocks
+  that had to come from it alone. Finishing a range clears its losses.
 - A request isn't split in its first 500 ms. That doubles with each loss of its own mirror or of the
   one that would take it, whichever has more.
 - When there isn't work for every idle mirror, it goes first to those with the fewest losses.
   Among equals it goes to suspects, and then to the fastest.
-- A mirror that's untried, or has been idle for 30 s, is assumed to be faster, so that it gets a try.
-- A mirror rests for 1 s after a stall, and twice as long after each further one. Five in a row, with
-  no new byte between them, set it aside. The installer decides what counts as a stall.
+- A mirror that's untried, or has been idle for 30 s, is assumed to be faster, so that it gets a
+  try.
+- A mirror rests for 1 s after a stall, and twice as long after each further one. Five in a row,
+  with no new byte between them, set it aside. The installer decides what counts as a stall.
 - A mirror that gives another label is set aside but not blamed, and its earlier bytes are kept.
   Labels are compared exactly, so the installer has to map each server's own form to one label.
 - When a block from several mirrors fails, they all become suspects. Others leave the refetch to
   them while there's other work. Each suspect's next job is whole blocks from it alone, if any are
   left.
 - A refetch is at least one block, whatever the mirror's pace. If it's cut off after some progress,
-  the same mirror resumes it at once. If it changes hands, the block that's under way is begun again.
+  the same mirror resumes it at once. If it changes hands, the block that's under way is begun
+  again.
 - `start_over` reinstates the mirrors that had another version, but not blamed or unresponsive ones.
 - A time that's earlier than one already seen counts as that later one.
 - A download isn't saved, so a new Director starts from nothing.

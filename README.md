@@ -66,32 +66,44 @@ so all that follows depends on this.
 
 ## What's proved
 
-For any series of calls, about the writes that the installer is told to make:
-- The status is only complete if every byte has passed a check that was asked for after that byte
-  was last written.
+For any series of calls:
+- The status is complete exactly when every byte has passed a check that was asked for after that
+  byte was last written. `verified_bytes` is the number of bytes that have.
+- A block that fills up gets a check, in the receipt that filled it. Only that check's answer, or
+  `start_over`, ends the wait for it.
 - A byte is only written if it came with the wanted version's label. Only `start_over` changes that
   version, and no byte from before it counts toward a complete file.
-- A mirror is only blamed for a failed check if it was the last to write every byte of that block,
-  and did so before the check was asked for. A mirror that did is always blamed, and nothing else
-  marks one as blamed.
-- Each missing byte is either waiting or in one mirror's request, and no other byte is in either. A
-  write only covers bytes that are missing.
-- A block that fills up gets a check, in the receipt that filled it, and only its own answer ends
-  that check. The status is complete as soon as every block has passed.
-- `verified_bytes` is the number of bytes that have passed a check since they were last written.
-- All of a bad block is fetched again, and it's only checked again when one mirror has written all of
-  it. So a second failure always ends in blame.
-- `plan` leaves no byte waiting while a mirror is ready for work, and an open request's next bytes are
-  always accepted. The status is stuck just when a byte is missing and no mirror is active.
+- A failed check blames a mirror exactly when it was the last to write every byte of that block, all
+  before the check was asked for. Nothing else marks a mirror as blamed.
+- All of a bad block becomes missing again, and it's only checked again once a single mirror has
+  written all of it. So a second failure never ends in mere suspicion.
+- A write only covers missing bytes, and never one that's verified or being checked. A request
+  that's over writes nothing, and an open one's next bytes are accepted if their label is right.
+- Each missing byte is either waiting or in exactly one mirror's open request, and no other byte is
+  in either.
+- `plan` leaves no byte waiting while an active mirror is idle and not resting. The status is stuck
+  exactly when a byte is missing and no mirror is active.
 - No index or arithmetic can panic, short of a counter passing 2^63.
 
-**Checked on every call:** a few assumptions, which would panic if a bug broke them.
+**Where the proofs stop:** "written" means that a receipt told the installer to write it, and "open
+request" means the Director's own record. That `plan`'s orders keep the installer's requests in step
+with that record is only tested.
 
-**Only tested:** that a download finishes, 
-that a verified block is
-never fetched again, and all sizing, splitting and resting. The tests
-compare random reports and simulated downloads with an installer that tracks each byte, and run the
-Rust installer with real threads.
+**Checked on every call:** a mirror id that the Director has stored is valid, a mirror that should
+have a request has one with bytes left, and a scheduled byte is within the file. If a bug broke one
+of these, the call would panic.
+
+**Only tested:** that a download finishes and how soon, the orders, who's named as a suspect, all
+sizing, splitting and resting, and the Rust installer. The tests:
+- compare random reports and small downloads with an installer that tracks each byte
+- time downloads of real sizes in which one mirror is honest, and up to eight others go silent,
+  trickle, crawl, lie or cut blocks short, with and without reported stalls
+- run the Rust installer with real threads.
+
+Bad mirrors can still cost time. In nine of ten drawn downloads it took under 1.5 times as long as
+the honest mirror alone plus 30 s, and in the worst of 24,000 it took 14 times that. The slow cases
+have an honest mirror that takes seconds to answer, which is only tried again every 30 s until it's
+given long enough.
 
 ## Size
 
