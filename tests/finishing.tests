@@ -2,111 +2,9 @@
 // the others get in its way.
 
 import random
-import /mirror_director { Director }
-import /src/byte_set { ByteSet, Offset, Range }
 import /src/file { File }
 import /src/meter { Time }
-import /src/mirror { RequestId }
-import /src/options { Options }
-
-const kib = 1024
-const mib = 1024 * kib
-
-type Fault =
-  | no_fault
-  // From this time on, it keeps its connections open and sends nothing.
-  | goes_silent(Time)
-  // From this time on, it sends a byte every 10 s, which is too often for a timeout.
-  | trickles(Time)
-  // It closes the connection whenever it gets to a block's last byte.
-  | cuts_blocks_short
-
-// `pace` is in bytes per second.
-data Server { pace: Int, delay: Duration = 80ms, lies: Bool = false, fault: Fault = :no_fault }
-
-data Connection { request: RequestId, next: Offset, opened: Time, heard: Time }
-
-data Setup {
-  file: File,
-  servers: List<Server>,
-  // The installer reports a stall after this much silence, or else never.
-  timeout: Duration?,
-  tick: Duration,
-}
-
-type Download {
-  setup: Setup,
-  director: Director,
-  now: Time = 0s,
-  open: List<Connection> = [],
-  corrupt: ByteSet = ByteSet(),
-}
-
-// Returns how long the download takes, or the limit if it isn't complete by then.
-fn time_to_finish(setup: Setup, limit: Duration) -> Duration {
-  var download = Download { setup, director: Director(setup.file, Options {}) }
-  for _ in setup.servers { _ = download.director.add_mirror() }
-  while download.director.status() != :complete {
-    if download.now >= limit { return limit }
-    download.follow_orders()
-    download.now += setup.tick
-    for connection in replace(edit download.open, []) { download.serve(connection) }
-  }
-
-  expect download.corrupt.is_empty()
-  download.now
-}
-
-fn Download.follow_orders(edit self) {
-  for order in @director.plan(@now) {
-    match order {
-      :fetch(request, range) =>
-        @open.push(Connection { request, next: range.start, opened: @now, heard: @now })
-      :shorten(_, _) => {}
-      :cancel(request) => @open.retain(connection => connection.request != request)
-    }
-  }
-}
-
-// Runs a connection for one tick, and puts it back if it's still open.
-fn Download.serve(edit self, connection: Connection) {
-  server = @setup.servers[Int(connection.request.mirror)]
-  if @now - connection.opened <= server.delay { return @open.push(connection) }
-
-  full_pace = server.pace * @setup.tick.ms() / 1000
-  block_size = @setup.file.block_size
-  size = match server.fault {
-    :no_fault => full_pace
-    :goes_silent(since) => if @now <= since { full_pace } else { 0 }
-    :trickles(since) => if @now <= since { full_pace } else { Int(@now - connection.heard >= 10s) }
-    :cuts_blocks_short => min(full_pace, block_size - 1 - connection.next % block_size)
-  }
-
-  if size == 0 {
-    is_timed_out = @setup.timeout is some(timeout) and @now - connection.heard >= timeout
-    if is_timed_out or server.fault is :cuts_blocks_short {
-      @director.stalled(connection.request, @now)
-    } else {
-      @open.push(connection)
-    }
-
-    return
-  }
-
-  range = Range { start: connection.next, end: connection.next + size }
-  receipt = @director.received(connection.request, "v1", range, @now)
-  if receipt.write is some(write) {
-    if server.lies { @corrupt.add(write) } else { @corrupt.remove(write) }
-  }
-
-  for check in receipt.checks {
-    _ = @director.checked(check, not @corrupt.overlaps(check.block))
-  }
-
-  if receipt.wants_more {
-    @open.push(Connection { ..connection, next: range.end, heard: @now })
-  }
-}
+import ./network { Fault, Server, Setup, kib, mib, time_to_finish }
 
 test "silent suspects don't take the last bytes from one another" {
   file = File { size: 200 * mib, block_size: 4 * mib, version: "v1" }
