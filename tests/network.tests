@@ -16,6 +16,8 @@ pub type Fault =
   | goes_silent(Time)
   // From this time on, it sends a byte every 10 s, which is too often for a timeout.
   | trickles(Time)
+  // From this time on, it sends at this pace.
+  | slows_down(Time, pace: Int)
   // It closes the connection whenever it gets to a block's last byte.
   | cuts_blocks_short
 
@@ -38,28 +40,38 @@ type Download {
   now: Time = 0s,
   open: List<Connection> = [],
   corrupt: ByteSet = ByteSet(),
+  largest_request: Int = 0,
 }
 
 // Returns how long the download takes, or the limit if it isn't complete by then.
 pub fn time_to_finish(setup: Setup, limit: Duration) -> Duration {
+  min(run(setup, limit).now, limit)
+}
+
+// Returns the size of the largest request that's made by the limit.
+pub fn largest_request(setup: Setup, limit: Duration) -> Int { run(setup, limit).largest_request }
+
+fn run(setup: Setup, limit: Duration) -> Download {
   var download = Download { setup, director: Director(setup.file, Options {}) }
   for _ in setup.servers { _ = download.director.add_mirror() }
   while download.director.status() != :complete {
-    if download.now >= limit { return limit }
+    if download.now >= limit { return download }
     download.follow_orders()
     download.now += setup.tick
     for connection in replace(edit download.open, []) { download.serve(connection) }
   }
 
   expect download.corrupt.is_empty()
-  download.now
+  download
 }
 
 fn Download.follow_orders(edit self) {
   for order in @director.plan(@now) {
     match order {
-      :fetch(request, range) =>
+      :fetch(request, range) => {
         @open.push(Connection { request, next: range.start, opened: @now, heard: @now })
+        @largest_request = max(@largest_request, range.size())
+      }
       :shorten(_, _) => {}
       :cancel(request) => @open.retain(connection => connection.request != request)
     }
@@ -77,6 +89,11 @@ fn Download.serve(edit self, connection: Connection) {
     :no_fault => full_pace
     :goes_silent(since) => if @now <= since { full_pace } else { 0 }
     :trickles(since) => if @now <= since { full_pace } else { Int(@now - connection.heard >= 10s) }
+    :slows_down(since, pace) => if @now <= since {
+      full_pace
+    } else {
+      pace * @setup.tick.ms() / 1000
+    }
     :cuts_blocks_short => min(full_pace, block_size - 1 - connection.next % block_size)
   }
 
