@@ -1,7 +1,8 @@
 // Times downloads from mirrors that take a while to answer, with the default options.
 
+import random
 import /src/file { File, Positive }
-import ./network { Server, Setup, kib, largest_request, mib, time_to_finish }
+import ./network { Server, Setup, kib, largest_request, mib, time_to_finish, whole_replies }
 
 fn gibibyte(servers: List<Server>, block_size: Positive = mib) -> Setup {
   file = File { size: 1024 * mib, block_size, version: "v1" }
@@ -30,4 +31,54 @@ test "a mirror that's really slow gets the smallest requests" {
   file = File { size: 8 * mib, block_size: mib, version: "v1" }
   servers = [Server { pace: 100 * kib, delay: 50ms }]
   expect largest_request(Setup { file, servers, timeout: none, tick: 10ms }, 200s) == 256 * kib
+}
+
+// Returns a number from `low` up to `low << doublings`, of which each doubling is as likely.
+fn draw_size(edit rng: random.Rng, low: Int, doublings: Int) -> Int {
+  floor = low << rng.below(doublings)
+  floor + rng.below(floor)
+}
+
+// One steady mirror of 16 KiB to 256 MiB a second, with a delay of up to 5 s, and a file that takes
+// it five minutes to send. The fastest deliver a small request within one of the installer's ticks.
+fn draw_download(edit rng: random.Rng) -> Setup {
+  server = Server { pace: draw_size(edit rng, 16 * kib, 14), delay: 10ms * rng.below(501) }
+  size = server.pace * 300
+  file = File { size, block_size: max(size / 10_000, 1 << rng.below(21)), version: "v1" }
+  Setup { file, servers: [server], timeout: none, tick: 10ms * (1 + rng.below(25)) }
+}
+
+// The time that the first mirror may take if it's to send for all but `1 / parts` of it, as far as
+// requests of 256 MiB allow. It has ten more delays in which to earn those requests.
+fn time_allowed(setup: Setup, parts: Int) -> Duration {
+  server = setup.servers[0]
+  wait = server.delay + setup.tick
+  sending = 1s * setup.file.size / server.pace
+  sending + max(sending / (parts - 1), wait * setup.file.size.ceil_div(256 * mib)) + wait * 10
+}
+
+test "a steady mirror is sending for two thirds of its time, whatever its delay" (seed: u32) {
+  set_time_limit(120s)
+  var rng = random.new(seed)
+  setup = draw_download(edit rng)
+  limit = time_allowed(setup, parts: 3)
+  expect time_to_finish(setup, limit) < limit
+}
+
+test "it's sending for half of its time if replies are only reported whole" (seed: u32) {
+  set_time_limit(120s)
+  var rng = random.new(seed)
+  setup = Setup { ..draw_download(edit rng), least_report: whole_replies }
+  limit = time_allowed(setup, parts: 2)
+  expect time_to_finish(setup, limit) < limit
+}
+
+test "a slow mirror that answers at once gets small requests, in pieces of any size" (seed: u32) {
+  var rng = random.new(seed)
+  server = Server { pace: draw_size(edit rng, 3 * kib, 5), delay: 10ms * rng.below(11) }
+  file = File { size: 2 * mib, block_size: mib, version: "v1" }
+  tick = 50ms * (1 + rng.below(20))
+  least_report = 1 << rng.below(17)
+  setup = Setup { file, servers: [server], timeout: none, tick, least_report }
+  expect largest_request(setup, 1h) == 256 * kib
 }

@@ -55,10 +55,7 @@ test "one honest mirror finishes the file, whatever the others do" (seed: u32) {
   set_time_limit(120s)
   var rng = random.new(seed)
   honest = Server { pace: (2 * kib) << rng.below(13), delay: 20ms * (1 << rng.below(9)) }
-
-  // A mirror that's slow to answer only earns small requests, so a large file would take hours.
-  largest = if honest.delay > 1s { 8 * mib } else { 200 * mib }
-  size = min(honest.pace * (1 + rng.below(100)), largest)
+  size = min(honest.pace * (1 + rng.below(100)), 200 * mib)
   block_size = max(size / 200, min(size, (64 * kib) << rng.below(9)))
   file = File { size, block_size, version: "v1" }
 

@@ -24,7 +24,15 @@ pub type Fault =
 // `pace` is in bytes per second.
 pub data Server { pace: Int, delay: Duration = 80ms, lies: Bool = false, fault: Fault = :no_fault }
 
-data Connection { request: RequestId, next: Offset, opened: Time, heard: Time }
+// The bytes before `next` have arrived, and those before `reported` have been reported.
+data Connection {
+  request: RequestId,
+  reported: Offset,
+  next: Offset,
+  end: Offset,
+  opened: Time,
+  heard: Time,
+}
 
 pub data Setup {
   file: File,
@@ -32,7 +40,11 @@ pub data Setup {
   // The installer reports a stall after this much silence, or else never.
   timeout: Duration?,
   tick: Duration,
+  // The installer holds back fewer bytes than this, unless they end the reply.
+  least_report: Int = 1,
 }
+
+pub const whole_replies = Int.max_value()
 
 type Download {
   setup: Setup,
@@ -69,10 +81,22 @@ fn Download.follow_orders(edit self) {
   for order in @director.plan(@now) {
     match order {
       :fetch(request, range) => {
-        @open.push(Connection { request, next: range.start, opened: @now, heard: @now })
+        Range { start, end } = range
+        @open.push(Connection {
+          request,
+          reported: start,
+          next: start,
+          end,
+          opened: @now,
+          heard: @now,
+        })
+
         @largest_request = max(@largest_request, range.size())
       }
-      :shorten(_, _) => {}
+      :shorten(request, end) => {
+        edit connection = @open.first_where(it => it.request == request) else panic("it's open")
+        connection.end = end
+      }
       :cancel(request) => @open.retain(connection => connection.request != request)
     }
   }
@@ -108,7 +132,11 @@ fn Download.serve(edit self, connection: Connection) {
     return
   }
 
-  range = Range { start: connection.next, end: connection.next + size }
+  range = Range { start: connection.reported, end: connection.next + size }
+  if range.size() < @setup.least_report and range.end < connection.end {
+    return @open.push(Connection { ..connection, next: range.end, heard: @now })
+  }
+
   receipt = @director.received(connection.request, "v1", range, @now)
   if receipt.write is some(write) {
     if server.lies { @corrupt.add(write) } else { @corrupt.remove(write) }
@@ -119,6 +147,6 @@ fn Download.serve(edit self, connection: Connection) {
   }
 
   if receipt.wants_more {
-    @open.push(Connection { ..connection, next: range.end, heard: @now })
+    @open.push(Connection { ..connection, reported: range.end, next: range.end, heard: @now })
   }
 }
