@@ -1,11 +1,7 @@
 # Notes
 
 ## Open questions
-- **Which version is the right one?** SPEC.md doesn't say. The installer names it, since its block
-  checks only fit one version. The library never picks a version by itself, as a stale mirror that
-  answered first, or a stale majority, would then decide.
-- **What follows from blame?** SPEC.md doesn't say. One bad block sets a mirror aside, and the
-  installer may put it back to work.
+None.
 
 ## Rules that must always hold
 1. I'm only told that the file is complete when every byte of it has passed a check since it was
@@ -16,12 +12,19 @@
 5. No byte is forgotten, and no byte is assigned to two mirrors at once. While one honest mirror
    keeps working, the download finishes.
 6. A block that failed its check is fetched again from a single mirror.
+7. A fast, steady mirror is used at close to its pace on a large file, even if it takes seconds to
+   answer.
 
 ## Other rules that a user would notice
-The numbers are the defaults in `Options`, except for the 30 s.
+The numbers are the defaults in `Options`, except for the 30 s and the rules on delay.
+- The installer names the version, and the library never picks one by itself.
+- One blamed block sets a mirror aside until the installer reinstates it.
 - A mirror has one request at a time. To open two connections to a server, add it twice.
-- A mirror's first request is 256 KiB. Later ones hold 2 s of work at its recent pace, from 256 KiB
-  to 256 MiB. One may be shorter, to end with a block or a gap.
+- A mirror's first request is 256 KiB. Later ones hold 2 s of sending at its recent pace, or five
+  times its delay if that's longer, from 256 KiB to 256 MiB. One may be shorter, to end with a block
+  or a gap.
+- A mirror's delay is its latest wait for a reply's first byte, up to 5 s. Any more of a wait counts
+  as slowness. README.md has the rule for a reply that's reported whole.
 - Ranges are only split once there's nothing else to assign. An idle mirror then takes a tail of
   the range that would finish last, if it's faster and that saves 500 ms or more.
 - A mirror has a loss each time a whole range is taken from it, or a stall makes it give up blocks

@@ -1,9 +1,9 @@
 # Mirror Download Director
 
 A library for an installer in Rust that fetches one large file from mirrors of uneven speed and
-honesty. It sizes each request to its mirror's pace, gives the tail of a slow range to a faster
-mirror, and refetches bad blocks from a single source to find the culprit. The installer keeps the
-network, the disk, the hashes and the clock.
+honesty. It sizes each request to its mirror's pace and delay, gives the tail of a slow range to a
+faster mirror, and refetches bad blocks from a single source to find the culprit. The installer
+keeps the network, the disk, the hashes and the clock.
 
 ## Build it, and run the demo
 
@@ -63,6 +63,17 @@ receipt's checks after its write. Report each reply's own label. The Director ca
 so all that follows depends on this.
 
 `cargo doc` describes the options, and [NOTES.md](NOTES.md) has the scheduling rules.
+
+**Report bytes as they arrive,** so that the Director can tell a mirror's delay from its pace. It
+takes a few requests to learn both. A mirror with a delay of up to 5 s then sends for about five
+sixths of its time, unless that needs requests of more than `max_request`.
+
+A reply that's reported whole doesn't show which was which. The rule there is that a reply of
+`min_request` or less is taken as all delay, up to 5 s, and a larger one can only shorten that. So
+a distant mirror still earns large requests, with two limits:
+- A mirror that's really slow looks distant too. It gets requests of up to about five times
+  `min_request` (1.25 MiB), which can take it 25 s.
+- A delay that grows is taken for slowness, unless that brings the requests down to `min_request`.
 
 ## What's proved
 

@@ -29,6 +29,20 @@ fn Director.deliver(edit self, fetch: Fetch, now: Time = 0s) -> List<Check> {
   @received(fetch.request, "v1", fetch.range, now).checks
 }
 
+// Delivers requests steadily and side by side, as mirrors with no delay would.
+fn Director.stream(edit self, fetches: [Fetch], start: Time, end: Time) -> List<Check> {
+  var checks = List<Check>()
+  for halves in 1..=2 {
+    now = start + (end - start) * halves / 2
+    for fetch in fetches {
+      range = span(fetch.range.start, fetch.range.start + fetch.range.size() * halves / 2)
+      checks += @received(fetch.request, "v1", range, now).checks
+    }
+  }
+
+  checks
+}
+
 fn summary(fetches: [Fetch]) -> List<(MirrorId, Int, Int)> {
   fetches.map(fetch => (fetch.request.mirror, Int(fetch.range.start), Int(fetch.range.end)))
 }
@@ -80,8 +94,17 @@ test "a request holds two seconds of its mirror's work, within the limits" {
   fetches = director.fetches()
   _ = director.deliver(fetches[0], 1ms)
   _ = director.deliver(fetches[1], 250ms)
-  _ = director.deliver(fetches[2], 10s)
+  _ = director.stream([fetches[2]], 0s, 10s)
   expect director.fetches(10s).map(fetch => fetch.range.size()) == [5000, 800, 100]
+}
+
+test "a small reply that's reported whole is taken as all delay, up to five seconds" {
+  (took, next) = each((1s, 5000), (5s, 5000), (10s, 2500), (30s, 1000))
+  options = Options { min_request: 1000 }
+  var director = Director(File { size: 100_000, block_size: 100, version: "v1" }, options)
+  _ = director.add_mirror()
+  _ = director.deliver(director.fetches()[0], took)
+  expect director.fetches(took)[0].range.size() == next
 }
 
 test "the last range goes to the fastest mirror" {
@@ -181,8 +204,7 @@ test "starting over leaves nothing of the old version" {
 // Has ann and bob each supply half of the first block, which then fails its check.
 fn after_mixed_failure(size: Offset, mirrors: Int) -> Director {
   var director = download(size, 2, min_request: 50)
-  [first, second] = director.fetches() else panic("two mirrors")
-  checks = director.deliver(first, 2s) + director.deliver(second, 2s)
+  checks = director.stream(director.fetches(), 0s, 2s)
   expect director.checked(checks[0], false) == :suspected([ann, bob])
   for _ in 2..mirrors { _ = director.add_mirror() }
   director
@@ -319,8 +341,7 @@ test "a tail is no larger than its taker's pace has earned" {
 
 test "a refetch waits for a busy suspect while others have work to do" {
   var director = download(1000, 2, min_request: 50)
-  [first, second] = director.fetches() else panic("two mirrors")
-  checks = director.deliver(first, 2s) + director.deliver(second, 2s)
+  checks = director.stream(director.fetches(), 0s, 2s)
   expect summary(director.fetches(2s)) == [(ann, 100, 150), (bob, 150, 200)]
   _ = director.checked(checks[0], false)
   newcomer = director.add_mirror()
@@ -329,7 +350,7 @@ test "a refetch waits for a busy suspect while others have work to do" {
 
 test "a suspect goes back to ordinary requests once it has supplied a whole block" {
   var director = after_mixed_failure(1000, 2)
-  _ = director.deliver(director.fetches(2s)[0], 6s)
+  _ = director.stream([director.fetches(2s)[0]], 2s, 6s)
   expect summary(director.fetches(6s)) == [(ann, 200, 250)]
 }
 
@@ -368,7 +389,7 @@ test "a refetch doesn't wait for suspects that have been set aside" {
   var director = after_mixed_failure(1000, 3)
   fetches = director.fetches(2s)
   for fetch in fetches[..2] { _ = director.received(fetch.request, "v2", span(0, 0), 2s) }
-  _ = director.deliver(fetches[2], 4s)
+  _ = director.stream([fetches[2]], 2s, 4s)
   expect summary(director.fetches(4s)) == [(MirrorId(2), 0, 100)]
 }
 
@@ -413,4 +434,13 @@ test "a mirror that's reinstated works at once, and its stalls are counted afres
   director.reinstate(ann)
   director.stalled(director.fetches(4m)[0].request, 4m)
   expect director.standing(ann) == :active
+}
+
+test "a refetch that's resumed shows its mirror's delay, like any other request" {
+  var director = after_mixed_failure(100, 2)
+  request = director.fetches(2s)[0].request
+  _ = director.received(request, "v1", span(0, 30), 2s)
+  director.stalled(request, 2s)
+  _ = director.stream(director.fetches(2s), 5s, 6s)
+  expect director.schedule.mirror(ann).meter.delay == 3s
 }

@@ -1,4 +1,4 @@
-// Measures a mirror's pace.
+// Measures how long a mirror takes to answer a request, and how fast it then sends.
 
 import ./byte_set { Offset }
 
@@ -14,22 +14,81 @@ const shortest_time = 1ms
 // A pace that was measured longer ago than this may no longer hold.
 const shelf_life = 30s
 
-// The bytes that a mirror delivered lately, and the time that it took, including each reply's
-// delay.
-pub type Meter { bytes: F64 = 0.0, seconds: F64 = 0.0, pub readonly read_at: Time = 0s }
+// Any more of a wait for a reply counts as slowness.
+const longest_delay = 5s
+
+// How many reports of bytes the latest request has had, and how long the first one took to come.
+type Reports = no_reports | one_report(wait: Duration) | several_reports
+
+pub type Meter {
+  // The bytes that the mirror delivered lately, and the time that it spent on sending them.
+  bytes: F64 = 0.0,
+  seconds: F64 = 0.0,
+  // The time from a request to its first byte. It's 0 until a reply has shown it.
+  pub readonly delay: Time = 0s,
+  reports: Reports = :no_reports,
+  pub readonly read_at: Time = 0s,
+}
 
 pub fn Meter.new() -> Meter { Meter {} }
 
-// Skips the time for which the mirror had nothing to do.
-pub fn Meter.resume(edit self, now: Time) { @read_at = now }
-
-// Records the bytes that have arrived since the last reading.
-pub fn Meter.record(edit self, bytes: Offset, now: Time) {
-  elapsed = (now - @read_at).float_seconds()
-  weight = F64(0.5).pow(elapsed / half_life.float_seconds())
-  @bytes = @bytes * weight + F64(bytes)
-  @seconds = @seconds * weight + elapsed
+// Begins to wait for a reply, and skips the time for which the mirror had nothing to do.
+pub fn Meter.start_request(edit self, now: Time) {
+  @reports = :no_reports
   @read_at = now
+}
+
+pub fn Meter.is_waiting(self) -> Bool { @reports is :no_reports }
+
+// Records a part of a reply.
+pub fn Meter.record(edit self, bytes: Offset, now: Time) {
+  elapsed = now - @read_at
+  if @is_waiting() {
+    wait = min(elapsed, longest_delay)
+    @reports = :one_report(wait)
+    return @add_first(bytes, wait, now)
+  }
+
+  // The first report also had to wait for its own bytes, for about as long as the second did.
+  if @reports is :one_report(wait) { @delay = max(wait - elapsed, 0s) }
+  @reports = :several_reports
+  @add(bytes, elapsed.float_seconds(), now)
+}
+
+// Records a reply that came in one report, which doesn't show where its delay ended. A small one's
+// whole wait is taken as the delay, since only a larger request can show otherwise.
+pub fn Meter.record_whole(edit self, bytes: Offset, is_small: Bool, now: Time) {
+  wait = (now - @read_at).clamp(0s, longest_delay)
+  if is_small or wait < @delay { @delay = wait }
+  @reports = :one_report(wait)
+  @add_first(bytes, @delay, now)
+}
+
+// Records that nothing has arrived since the last reading. A mirror's usual delay doesn't count.
+pub fn Meter.record_silence(edit self, now: Time) {
+  @read_at = min(@due(), now)
+  @add(0, (now - @read_at).float_seconds(), now)
+}
+
+// A reply's first bytes were sent in some part of the wait for them. They're taken to have come at
+// the known pace, as far as that and the delay allow, so a burst can't make a mirror look fast.
+fn Meter.add_first(edit self, bytes: Offset, delay: Duration, now: Time) {
+  elapsed = now - @read_at
+  at_known_pace = F64(bytes) / @pace()
+  seconds = max(at_known_pace, (elapsed - delay).float_seconds())
+  @add(bytes, min(seconds, elapsed.float_seconds()), now)
+}
+
+fn Meter.add(edit self, bytes: Offset, seconds: F64, now: Time) {
+  weight = F64(0.5).pow((now - @read_at).float_seconds() / half_life.float_seconds())
+  @bytes = @bytes * weight + F64(bytes)
+  @seconds = @seconds * weight + seconds
+  @read_at = now
+}
+
+// When the mirror should next be sending.
+fn Meter.due(self) -> Time {
+  if @is_waiting() { @read_at + @delay } else { @read_at }
 }
 
 // The bytes per second at the last reading. It's 0 until a byte has arrived.
@@ -38,7 +97,7 @@ pub fn Meter.pace(self) -> F64 { @bytes / max(@seconds, shortest_time.float_seco
 // The pace of a mirror that has been working since the last reading, and has delivered nothing.
 pub fn Meter.pace_at(self, now: Time) -> F64 {
   var meter = copy self
-  meter.record(0, now)
+  meter.record_silence(now)
   meter.pace()
 }
 

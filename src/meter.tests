@@ -5,7 +5,7 @@ fn Meter.run(edit self, pace: Offset, seconds: Int) {
 test "a steady pace is measured exactly, and idle time doesn't lower it" {
   var meter = Meter()
   meter.run(5000, 3)
-  meter.resume(1h)
+  meter.start_request(1h)
   meter.run(5000, 1)
   expect meter.pace().round() == 5000.0
 }
@@ -22,4 +22,47 @@ test "bytes that take no time give a finite pace" {
   expect meter.pace() == 0.0
   meter.record(7, 0s)
   expect meter.pace() == 7000.0
+}
+
+// A meter that has seen 1000 bytes a second, and then a reply that took 3 s to begin.
+fn distant() -> Meter {
+  var meter = Meter()
+  meter.run(1000, 1)
+  meter.start_request(10s)
+  meter.record(100, 13.1s)
+  meter.run(1000, 1)
+  meter
+}
+
+test "a reply's delay is measured apart from its pace" {
+  expect distant().delay == 3s and distant().pace().round() == 1000.0
+}
+
+test "a silence only lowers the pace once the usual delay is over" {
+  var meter = distant()
+  meter.start_request(20s)
+  expect meter.pace_at(23s) == meter.pace() and meter.pace_at(25s) < 200.0
+}
+
+test "a reply that's too short to time doesn't lower the pace" {
+  var meter = distant()
+  meter.start_request(20s)
+  meter.record_whole(1, is_small: true, now: 23s)
+  expect meter.delay == 3s and meter.pace() > 990.0
+}
+
+test "a larger reply that's reported whole can only shorten the delay" {
+  (took, delay) = each((1s, 1s), (4s, 3s))
+  var meter = distant()
+  meter.start_request(20s)
+  meter.record_whole(1000, is_small: false, now: 20s + took)
+  expect meter.delay == delay
+}
+
+test "a trickle doesn't pass for a delay" {
+  var meter = Meter()
+  for time in 1..=3 {
+    meter.record(1, 10s * time)
+    expect meter.delay == 0s
+  }
 }

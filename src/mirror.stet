@@ -82,15 +82,21 @@ pub fn Mirror.open_job(self) -> edit Job { @job else panic("the mirror has an op
 
 pub fn Mirror.start(edit self, job: Job, now: Time) {
   @job = job
-  @meter.resume(now)
+  @meter.start_request(now)
 }
 
 // Records that the job's bytes have arrived as far as `end`.
-pub fn Mirror.deliver(edit self, end: Offset, now: Time) {
+pub fn Mirror.deliver(edit self, end: Offset, options: Options, now: Time) {
   require @job is some(open) and open.remaining.start < end
 
   job = @open_job()
-  @meter.record(end - job.remaining.start, now)
+  bytes = end - job.remaining.start
+  if @meter.is_waiting() and end >= job.remaining.end {
+    @meter.record_whole(bytes, is_small: bytes <= options.min_request, now: now)
+  } else {
+    @meter.record(bytes, now)
+  }
+
   @stalls = 0
   if end < job.remaining.end {
     @open_job().remaining.start = end
@@ -102,7 +108,7 @@ pub fn Mirror.deliver(edit self, end: Offset, now: Time) {
 }
 
 pub fn Mirror.record_stall(edit self, options: Options, now: Time) {
-  @meter.record(0, now)
+  @meter.record_silence(now)
   @stalls += 1
   @rest = if @stalls == 1 { options.first_rest } else { @rest * 2 }
   @rests_until = now + @rest
@@ -135,7 +141,7 @@ pub fn Mirror.give_up(edit self, cut: Offset, now: Time) {
   if cut > @open_job().remaining.start {
     @open_job().remaining.end = cut
   } else {
-    @meter.record(0, now)
+    @meter.record_silence(now)
     @losses += 1
     @job = none
   }

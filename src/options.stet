@@ -1,12 +1,16 @@
 // The settings that tune a download. None of them affects what counts as complete, or who's blamed.
 
 import ./file { Positive }
+import ./meter { Meter }
+
+// A request should keep its mirror sending for at least this many times its delay.
+const sending_per_delay = 5
 
 pub type Interval = Duration where it > 0s
 
 // Settings that tune a download.
 pub data Options {
-  // How long a request should take, at its mirror's pace.
+  // How long a request should keep its mirror sending. It's longer for one that's slow to answer.
   request_time: Interval = 2s,
   // The size in bytes of a mirror's first request, and the least that its pace can earn it.
   min_request: Positive = 256 * 1024,
@@ -20,9 +24,10 @@ pub data Options {
   max_stalls: Positive = 5,
 } where min_request <= max_request
 
-// How many bytes to ask of a mirror with this pace, in bytes per second.
-pub fn Options.request_size(self, pace: F64) -> Positive {
-  (pace * @request_time.float_seconds()).to_int_clamped(@min_request, @max_request)
+// How many bytes to ask of a mirror with this pace and delay.
+pub fn Options.request_size(self, meter: Meter) -> Positive {
+  time = max(@request_time, meter.delay * sending_per_delay)
+  (meter.pace() * time.float_seconds()).to_int_clamped(@min_request, @max_request)
 }
 
 // The pace that a first request suits.

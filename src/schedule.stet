@@ -122,7 +122,7 @@ pub fn Schedule.advance(edit self, id: MirrorId, received: Range, now: Time) -> 
   if end <= remaining.start { return none }
 
   @set_time(now)
-  @mirror(id).deliver(end, @now)
+  @mirror(id).deliver(end, @options, @now)
   Range { start: remaining.start, end }
 }
 
@@ -136,6 +136,7 @@ pub fn Schedule.stall(edit self, id: MirrorId, edit ledger: Ledger, now: Time) {
   if @mirror(id).should_resume(@file) {
     request = @order_fetch(id, @mirror(id).open_job().remaining)
     @mirror(id).open_job().request = request
+    @mirror(id).meter.start_request(@now)
   } else {
     // A block that has to be begun again is no progress, however much of it had come.
     if @mirror(id).open_job().is_single_source { @mirror(id).losses += 1 }
@@ -216,7 +217,7 @@ fn Schedule.assign_range(edit self, mirror: Mirror) -> Bool {
 
   run = @unassigned.runs.first() else return false
   prove @unassigned.has(run.start) and @unassigned.has(run.end - 1)
-  range = @file.first_part(run, @options.request_size(mirror.meter.pace()))
+  range = @file.first_part(run, @options.request_size(mirror.meter))
   @unassigned.remove(range)
   @start_job(mirror.id, range, is_single_source: false)
   true
@@ -231,7 +232,7 @@ fn Schedule.assign_refetch(edit self, mirror: Mirror) -> Bool {
   run = @refetches.runs.first() else return false
   prove @refetches.has(run.start) and @refetches.has(run.end - 1)
   prove @file.is_boundary(run.start) and @file.is_boundary(run.end)
-  range = @file.first_part(run, max(@options.request_size(mirror.meter.pace()), @file.block_size))
+  range = @file.first_part(run, max(@options.request_size(mirror.meter), @file.block_size))
   @refetches.remove(range)
   @start_job(mirror.id, range, is_single_source: true)
   true

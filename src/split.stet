@@ -36,7 +36,7 @@ pub fn tail_to_move(
   size = job.remaining.size()
   if size == 0 { panic("a job ends with its last byte") }
   kept = (F64(size) * slow / (slow + fast)).to_int_clamped(0, size - 1)
-  var cut = job.remaining.end - min(size - kept, options.request_size(taker.meter.pace()))
+  var cut = job.remaining.end - min(size - kept, options.request_size(taker.meter))
   if job.is_single_source { cut = file.block_start(cut) }
   tail = Range { start: cut, end: job.remaining.end }
 
