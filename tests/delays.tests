@@ -17,6 +17,14 @@ test "two fast mirrors take little longer when they're slow to answer" {
   expect time_to_finish(gibibyte(servers, block_size), 200s) <= limit
 }
 
+test "more delay costs a little more time, with no cliff even past five seconds" {
+  delay = 200ms * each(0..=50)
+  servers = List.filled(2, Server { pace: 10 * mib, delay })
+
+  // That's 52 s of sending for four fifths of the time, and ten delays in which to start and end.
+  expect time_to_finish(gibibyte(servers), 200s) <= 65s + delay * 10
+}
+
 test "a fast mirror that's far away is used beside a slow one nearby" {
   servers = [Server { pace: 20 * mib, delay: 1.2s }, Server { pace: mib, delay: 50ms }]
   expect time_to_finish(gibibyte(servers), 200s) <= 80s
@@ -81,4 +89,17 @@ test "a slow mirror that answers at once gets small requests, in pieces of any s
   least_report = 1 << rng.below(17)
   setup = Setup { file, servers: [server], timeout: none, tick, least_report }
   expect largest_request(setup, 1h) == 256 * kib
+}
+
+test "a distant mirror never holds up one that's nearby" (seed: u32) {
+  set_time_limit(120s)
+  var rng = random.new(seed)
+  near = Server { pace: draw_size(edit rng, 256 * kib, 8), delay: 50ms }
+  far = Server { pace: draw_size(edit rng, 256 * kib, 9), delay: 10ms * rng.below(501) }
+  file = File { size: near.pace * (1 + rng.below(60)), block_size: mib, version: "v1" }
+  setup = Setup { file, servers: [near, far], timeout: none, tick: 50ms }
+
+  // A range isn't split in its first 500 ms, nor to save less than that, and a split has its delay.
+  alone = time_to_finish(Setup { ..setup, servers: [near] }, 200s)
+  expect time_to_finish(setup, 200s) <= alone + 1.5s
 }
