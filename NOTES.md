@@ -23,10 +23,11 @@ The numbers are the defaults in `Options`, except for the 30 s and the rules on 
 - A mirror's first request is 256 KiB. Later ones hold 2 s of sending at its recent pace, or five
   times its delay if that's longer, from 256 KiB to 256 MiB. One may be shorter, to end with a block
   or a gap.
-- A mirror's delay is its latest wait for a reply's first byte, up to 5 s. Any more of a wait counts
-  as slowness. README.md has the rule for a reply that's reported whole.
+- A mirror's delay is its latest wait for a reply's first byte. One of more than 5 s earns the same
+  requests as 5 s. README.md has the rule for a reply that's reported whole.
 - Ranges are only split once there's nothing else to assign. An idle mirror then takes a tail of
-  the range that would finish last, if it's faster and that saves 500 ms or more.
+  the range that would finish last, if it's faster and that saves 500 ms or more, allowing for both
+  mirrors' delays. It's faster if its pace is higher, or if it could fetch all of that range sooner.
 - A mirror has a loss each time a whole range is taken from it, or a stall makes it give up blocks
   that had to come from it alone. Finishing a range clears its losses.
 - A request isn't split in its first 500 ms. That doubles with each loss of its own mirror or of the

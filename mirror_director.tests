@@ -259,7 +259,7 @@ test "bad blocks that are side by side are refetched in one request" {
 fn with_slow_bob(ann_pace: Int) -> (Director, RequestId) {
   var director = download(2000, 2, min_request: 1000)
   [first, second] = director.fetches() else panic("two mirrors")
-  _ = director.deliver(first, 1000s / ann_pace)
+  _ = director.stream([first], 0s, 1000s / ann_pace)
   _ = director.received(second.request, "v1", span(1000, 1100), 10s)
   (director, second.request)
 }
@@ -272,6 +272,17 @@ test "a faster mirror takes a tail that lets both finish together" {
   expect request == slow and end == 1142 and next.mirror == ann and tail == span(1142, 2000)
   receipt = director.received(slow, "v1", span(1100, 1200), 11s)
   expect receipt.write == span(1100, 1142) and not receipt.wants_more
+}
+
+test "a faster mirror takes nothing from one that would finish before it answered" {
+  (delay, splits) = each((0s, 1), (3s, 0))
+  var director = download(2000, 2, min_request: 1000)
+  [first, second] = director.fetches() else panic("two mirrors")
+  _ = director.stream([first], delay, delay + 1s)
+
+  // Bob needs 2.5 s more.
+  _ = director.received(second.request, "v1", span(1000, 1800), 10s)
+  expect director.fetches(10s).size == splits
 }
 
 test "a slower mirror takes nothing" {

@@ -14,8 +14,8 @@ const shortest_time = 1ms
 // A pace that was measured longer ago than this may no longer hold.
 const shelf_life = 30s
 
-// Any more of a wait for a reply counts as slowness.
-const longest_delay = 5s
+// A longer delay earns no larger requests, and is never assumed until a reply has shown it.
+pub const longest_delay = 5s
 
 // How many reports of bytes the latest request has had, and how long the first one took to come.
 type Reports = no_reports | one_report(wait: Duration) | several_reports
@@ -44,9 +44,8 @@ pub fn Meter.is_waiting(self) -> Bool { @reports is :no_reports }
 pub fn Meter.record(edit self, bytes: Offset, now: Time) {
   elapsed = now - @read_at
   if @is_waiting() {
-    wait = min(elapsed, longest_delay)
-    @reports = :one_report(wait)
-    return @add_first(bytes, wait, now)
+    @reports = :one_report(elapsed)
+    return @add_first(bytes, max(@delay, longest_delay), now)
   }
 
   // The first report also had to wait for its own bytes, for about as long as the second did.
@@ -90,6 +89,9 @@ fn Meter.add(edit self, bytes: Offset, seconds: F64, now: Time) {
 fn Meter.due(self) -> Time {
   if @is_waiting() { @read_at + @delay } else { @read_at }
 }
+
+// How much of its usual delay the mirror still has to wait out.
+pub fn Meter.delay_left(self, now: Time) -> Duration { max(@due() - now, 0s) }
 
 // The bytes per second at the last reading. It's 0 until a byte has arrived.
 pub fn Meter.pace(self) -> F64 { @bytes / max(@seconds, shortest_time.float_seconds()) }

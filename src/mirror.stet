@@ -133,7 +133,7 @@ pub fn Mirror.has_had_time(self, taker: Mirror, options: Options, now: Time) -> 
 
 // How long its job should still take. That's infinite if its pace is 0.
 pub fn Mirror.seconds_left(self, now: Time) -> F64 {
-  F64(@open_job().remaining.size()) / @meter.pace_at(now)
+  @meter.delay_left(now).float_seconds() + F64(@open_job().remaining.size()) / @meter.pace_at(now)
 }
 
 // Gives up the part of its job from `cut` on, which may be all of it.

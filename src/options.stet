@@ -1,7 +1,7 @@
 // The settings that tune a download. None of them affects what counts as complete, or who's blamed.
 
 import ./file { Positive }
-import ./meter { Meter }
+import ./meter { Meter, longest_delay }
 
 // A request should keep its mirror sending for at least this many times its delay.
 const sending_per_delay = 5
@@ -26,7 +26,7 @@ pub data Options {
 
 // How many bytes to ask of a mirror with this pace and delay.
 pub fn Options.request_size(self, meter: Meter) -> Positive {
-  time = max(@request_time, meter.delay * sending_per_delay)
+  time = max(@request_time, min(meter.delay, longest_delay) * sending_per_delay)
   (meter.pace() * time.float_seconds()).to_int_clamped(@min_request, @max_request)
 }
 

@@ -30,20 +30,25 @@ pub fn tail_to_move(
   slow = holder.meter.pace_at(now)
   var fast = taker.meter.pace()
   if is_guess { fast = max(fast, max(2.0 * slow, options.starting_pace())) }
-  if fast <= slow { return none }
 
-  // The holder keeps what it can fetch in the time that the taker needs for the rest.
+  // A taker with a lower pace is still the faster one if it could fetch the whole job sooner.
   size = job.remaining.size()
   if size == 0 { panic("a job ends with its last byte") }
-  kept = (F64(size) * slow / (slow + fast)).to_int_clamped(0, size - 1)
+  alone = holder.seconds_left(now)
+  taker_delay = taker.meter.delay.float_seconds()
+  if fast <= slow and taker_delay + F64(size) / fast >= alone { return none }
+
+  // The holder keeps what it can fetch in the time that the taker needs for the rest.
+  holder_delay = holder.meter.delay_left(now).float_seconds()
+  head_start = (taker_delay - holder_delay) * fast
+  kept = ((F64(size) + head_start) * slow / (slow + fast)).to_int_clamped(0, size - 1)
   var cut = job.remaining.end - min(size - kept, options.request_size(taker.meter))
   if job.is_single_source { cut = file.block_start(cut) }
   tail = Range { start: cut, end: job.remaining.end }
 
   // Both mirrors have to finish well before the holder would have alone.
-  alone = holder.seconds_left(now)
-  spared = F64(min(tail.size(), size)) / slow
-  saving = min(spared, alone - F64(tail.size()) / fast)
+  spared = if tail.size() < size { F64(tail.size()) / slow } else { alone }
+  saving = min(spared, alone - taker_delay - F64(tail.size()) / fast)
   if saving < options.patience.float_seconds() { return none }
 
   wastes_bytes = cut < job.remaining.start

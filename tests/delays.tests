@@ -81,6 +81,15 @@ test "it's sending for half of its time if replies are only reported whole" (see
   expect time_to_finish(setup, limit) < limit
 }
 
+test "it's sending for half of its time if replies are reported in large pieces" (seed: u32) {
+  set_time_limit(120s)
+  var rng = random.new(seed)
+  least_report = draw_size(edit rng, 64 * kib, 9)
+  setup = Setup { ..draw_download(edit rng), least_report }
+  limit = time_allowed(setup, parts: 2)
+  expect time_to_finish(setup, limit) < limit
+}
+
 test "a slow mirror that answers at once gets small requests, in pieces of any size" (seed: u32) {
   var rng = random.new(seed)
   server = Server { pace: draw_size(edit rng, 3 * kib, 5), delay: 10ms * rng.below(11) }
