@@ -52,7 +52,8 @@ fn draw_size(edit rng: random.Rng, low: Int, doublings: Int) -> Int {
 fn draw_download(edit rng: random.Rng) -> Setup {
   server = Server { pace: draw_size(edit rng, 16 * kib, 14), delay: 10ms * rng.below(501) }
   size = server.pace * 300
-  file = File { size, block_size: max(size / 10_000, 1 << rng.below(21)), version: "v1" }
+  block_size = max(size / 10_000, draw_size(edit rng, kib, 20))
+  file = File { size, block_size, version: "v1" }
   Setup { file, servers: [server], timeout: none, tick: 10ms * (1 + rng.below(25)) }
 }
 
@@ -63,6 +64,13 @@ fn time_allowed(setup: Setup, parts: Int) -> Duration {
   wait = server.delay + setup.tick
   sending = 1s * setup.file.size / server.pace
   sending + max(sending / (parts - 1), wait * setup.file.size.ceil_div(256 * mib)) + wait * 10
+}
+
+test "large blocks don't cut a distant mirror's requests in half" {
+  file = File { size: 18_000 * mib, block_size: each(130, 260) * mib, version: "v1" }
+  servers = [Server { pace: 60 * mib, delay: 3.4s }]
+  setup = Setup { file, servers, timeout: none, tick: 100ms }
+  expect time_to_finish(setup, 1h) < time_allowed(setup, parts: 3)
 }
 
 test "a steady mirror is sending for two thirds of its time, whatever its delay" (seed: u32) {
