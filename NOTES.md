@@ -21,8 +21,8 @@ The numbers are the defaults in `Options`, except for the 30 s and the rules on 
 - One blamed block sets a mirror aside until the installer reinstates it.
 - A mirror has one request at a time. To open two connections to a server, add it twice.
 - A mirror's first request is 256 KiB. Later ones hold 2 s of sending at its recent pace, or five
-  times its delay if that's longer, from 256 KiB to 256 MiB. One may be shorter, to end with a block
-  or a gap.
+  times its delay if that's longer, from 256 KiB to 256 MiB. One may be shorter, to end with a gap,
+  or with a block if it still holds four times the delay.
 - A mirror's delay is its latest wait for a reply's first byte. One of more than 5 s earns the same
   requests as 5 s. README.md has the rule for a reply that's reported whole.
 - Ranges are only split once there's nothing else to assign. An idle mirror then takes a tail of

@@ -32,22 +32,23 @@ pub fn File.block_at(self, byte: Offset) -> Range {
   Range { start, end: start + min(@block_size, @size - start) }
 }
 
-// Returns at most `limit` bytes from the start of a run. It stops at the end of a block if it can,
-// so that fewer blocks have several sources.
-pub fn File.first_part(self, run: Range, limit: Positive) -> Range {
+// Returns at most `limit` bytes from the start of a run. It stops at the end of a block if that
+// leaves `least` bytes or more, so that fewer blocks have several sources.
+pub fn File.first_part(self, run: Range, limit: Positive, least: Positive = 1) -> Range {
   require not run.is_empty()
   claim result.start == run.start and result.end <= run.end and 1 <= result.size() <= limit
   claim if @is_boundary(run.start)
       and @is_boundary(run.end)
       and run.start < @size
-      and limit >= @block_size {
+      and limit >= @block_size
+      and least == 1 {
     @is_boundary(result.end)
   }
 
   if run.size() <= limit { return run }
   end = run.start + limit
   boundary = @block_start(end)
-  Range { start: run.start, end: if boundary > run.start { boundary } else { end } }
+  Range { start: run.start, end: if boundary - run.start >= least { boundary } else { end } }
 }
 
 // Returns the first block that lies wholly within a run.

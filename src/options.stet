@@ -6,6 +6,9 @@ import ./meter { Meter, longest_delay }
 // A request should keep its mirror sending for at least this many times its delay.
 const sending_per_delay = 5
 
+// It may be cut to this many, to end with a block.
+const least_sending_per_delay = 4
+
 pub type Interval = Duration where it > 0s
 
 // Settings that tune a download.
@@ -28,6 +31,12 @@ pub data Options {
 pub fn Options.request_size(self, meter: Meter) -> Positive {
   time = max(@request_time, min(meter.delay, longest_delay) * sending_per_delay)
   (meter.pace() * time.float_seconds()).to_int_clamped(@min_request, @max_request)
+}
+
+// The fewest bytes that are worth this mirror's delay.
+pub fn least_worth_asking(meter: Meter) -> Positive {
+  time = min(meter.delay, longest_delay) * least_sending_per_delay
+  (meter.pace() * time.float_seconds()).to_int_clamped(1, Int.max_value())
 }
 
 // The pace that a first request suits.

@@ -7,7 +7,7 @@ import ./history { Event, MirrorId, is_from }
 import ./ledger { Ledger }
 import ./meter { Time }
 import ./mirror { Job, Mirror, RequestId, Standing }
-import ./options { Options }
+import ./options { Options, least_worth_asking }
 import ./split { tail_to_move }
 
 part accounting
@@ -217,7 +217,8 @@ fn Schedule.assign_range(edit self, mirror: Mirror) -> Bool {
 
   run = @unassigned.runs.first() else return false
   prove @unassigned.has(run.start) and @unassigned.has(run.end - 1)
-  range = @file.first_part(run, @options.request_size(mirror.meter))
+  size = @options.request_size(mirror.meter)
+  range = @file.first_part(run, size, least: least_worth_asking(mirror.meter))
   @unassigned.remove(range)
   @start_job(mirror.id, range, is_single_source: false)
   true
