@@ -65,15 +65,19 @@ so all that follows depends on this.
 `cargo doc` describes the options, and [NOTES.md](NOTES.md) has the scheduling rules.
 
 **Report bytes as they arrive,** so that the Director can tell a mirror's delay from its pace. It
-takes a few requests to learn both. A mirror with a delay of up to 5 s then sends for about five
-sixths of its time, unless that needs requests of more than `max_request`.
+takes a few requests to learn both. A mirror with a delay of up to 5 s then sends for about four
+fifths of its time or more, unless that needs requests of more than `max_request`. A longer delay
+earns the same requests as 5 s.
 
 A reply that's reported whole doesn't show which was which. The rule there is that a reply of
 `min_request` or less is taken as all delay, up to 5 s, and a larger one can only shorten that. So
 a distant mirror still earns large requests, with two limits:
 - A mirror that's really slow looks distant too. It gets requests of up to about five times
   `min_request` (1.25 MiB), which can take it 25 s.
-- A delay that grows is taken for slowness, unless that brings the requests down to `min_request`.
+- Any delay beyond 5 s is taken for slowness, so by 20 s a fast mirror may be used at a crawl. A
+  delay that grows is too, unless that brings the requests down to `min_request`.
+
+Replies that are reported in pieces larger than `min_request` have these limits too.
 
 ## What's proved
 
@@ -107,12 +111,14 @@ of these, the call would panic.
 **Only tested:** that a download finishes and how soon, the orders, who's named as a suspect, all
 sizing, splitting and resting, and the Rust installer. The tests:
 - compare random reports and small downloads with an installer that tracks each byte
+- time downloads from steady mirrors with drawn paces, delays, blocks and sizes of report, against
+  the time that their bytes need
 - time downloads of real sizes in which one mirror is honest, and up to eight others go silent,
   trickle, crawl, lie or cut blocks short, with and without reported stalls
 - run the Rust installer with real threads.
 
 Bad mirrors can still cost time. In nine of ten drawn downloads it took under 1.5 times as long as
-the honest mirror alone plus 30 s, and in the worst of 24,000 it took 14 times that. The slow cases
+the honest mirror alone plus 30 s, and in the worst of 24,000 it took 10.5 times that. The slow cases
 have an honest mirror that takes seconds to answer, which is only tried again every 30 s until it's
 given long enough.
 

@@ -108,6 +108,15 @@ test "a slow mirror that answers at once gets small requests, in pieces of any s
   expect largest_request(setup, 1h) == 256 * kib
 }
 
+test "a slow mirror gets five times the smallest request at most, if replies are reported whole" {
+  file = File { size: 8 * mib, block_size: each(kib, mib, 16 * mib), version: "v1" }
+  servers = [Server { pace: each(5, 50, 100) * kib, delay: 50ms }]
+  setup = Setup { file, servers, timeout: none, tick: 10ms, least_report: whole_replies }
+
+  // The real delay is a part of the wait, which adds 2% at the highest of these paces.
+  expect largest_request(setup, 1h) <= 5 * 256 * kib * 103 / 100
+}
+
 test "a distant mirror never holds up one that's nearby" (seed: u32) {
   set_time_limit(120s)
   var rng = random.new(seed)
