@@ -37,6 +37,21 @@ test "a mirror that crawls doesn't keep the file from one that's slow to answer"
   expect time_to_finish(Setup { file, servers, timeout: 30s, tick: 100ms }, 2000s) <= 120s
 }
 
+test "a mirror that has dropped many refetches can't then keep one for ever" {
+  file = File { size: 200 * mib, block_size: mib, version: "v1" }
+  broken = Server {
+    pace: 3 * mib,
+    lies: true,
+    fault: :cuts_blocks_short,
+    later: (60s, :trickles(0s)),
+  }
+
+  servers = [broken, Server { pace: 2 * mib }]
+
+  // The honest mirror would need 105 s alone.
+  expect time_to_finish(Setup { file, servers, timeout: 30s, tick: 50ms }, 1h) <= 115s
+}
+
 // Paces are from 16 bytes to 32 MiB a second, and delays are up to 1.28 s.
 fn draw_other_server(edit rng: random.Rng) -> Server {
   since: Time = 100ms * rng.below(1 << rng.below(8))

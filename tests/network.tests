@@ -21,8 +21,19 @@ pub type Fault =
   // It closes the connection whenever it gets to a block's last byte.
   | cuts_blocks_short
 
-// `pace` is in bytes per second.
-pub data Server { pace: Int, delay: Duration = 80ms, lies: Bool = false, fault: Fault = :no_fault }
+pub data Server {
+  // In bytes per second.
+  pace: Int,
+  delay: Duration = 80ms,
+  lies: Bool = false,
+  fault: Fault = :no_fault,
+  // After this time, it has this fault instead.
+  later: (Time, Fault)? = none,
+}
+
+fn Server.fault_at(self, now: Time) -> Fault {
+  if @later is some((since, fault)) and now > since { fault } else { @fault }
+}
 
 // The bytes before `next` have arrived, and those before `reported` have been reported.
 data Connection {
@@ -109,7 +120,8 @@ fn Download.serve(edit self, connection: Connection) {
 
   full_pace = server.pace * @setup.tick.ms() / 1000
   block_size = @setup.file.block_size
-  size = match server.fault {
+  fault = server.fault_at(@now)
+  size = match fault {
     :no_fault => full_pace
     :goes_silent(since) => if @now <= since { full_pace } else { 0 }
     :trickles(since) => if @now <= since { full_pace } else { Int(@now - connection.heard >= 10s) }
@@ -123,7 +135,7 @@ fn Download.serve(edit self, connection: Connection) {
 
   if size == 0 {
     is_timed_out = @setup.timeout is some(timeout) and @now - connection.heard >= timeout
-    if is_timed_out or server.fault is :cuts_blocks_short {
+    if is_timed_out or fault is :cuts_blocks_short {
       @director.stalled(connection.request, @now)
     } else {
       @open.push(connection)
