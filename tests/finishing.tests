@@ -85,3 +85,21 @@ test "one honest mirror finishes the file, whatever the others do" (seed: u32) {
   limit = (alone + 30s) * 25
   expect alone < 1h and time_to_finish(setup, limit) < limit
 }
+
+test "mirrors that stop sending don't hold up the end, whatever they did before" (seed: u32) {
+  set_time_limit(120s)
+  var rng = random.new(seed)
+  honest = Server { pace: (256 * kib) << rng.below(4) }
+  file = File { size: honest.pace * 120, block_size: (256 * kib) << rng.below(3), version: "v1" }
+
+  var servers: List<Server> = [honest]
+  for _ in 0..1 + rng.below(4) {
+    stops: Fault = if rng.below(2) == 0 { :trickles(0s) } else { :goes_silent(0s) }
+    since: Time = 1s * rng.below(100)
+    servers.push(Server { ..draw_other_server(edit rng), later: (since, stops) })
+  }
+
+  setup = Setup { file, servers, timeout: if rng.below(2) == 0 { 30s } else { none }, tick: 100ms }
+  alone = time_to_finish(Setup { ..setup, servers: [honest] }, 1h)
+  expect time_to_finish(setup, 1h) < alone * 2
+}
