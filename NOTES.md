@@ -16,7 +16,7 @@ None.
    answer.
 
 ## Other rules that a user would notice
-The numbers are the defaults in `Options`, except for the 30 s and the rules on delay.
+The numbers are the defaults in `Options`, except for the 30 s and the rules on delay and losses.
 - The installer names the version, and the library never picks one by itself.
 - One blamed block sets a mirror aside until the installer reinstates it.
 - A mirror has one request at a time. To open two connections to a server, add it twice.
@@ -29,11 +29,12 @@ The numbers are the defaults in `Options`, except for the 30 s and the rules on 
   the range that would finish last, if it's faster and that saves 500 ms or more, allowing for both
   mirrors' delays. It's faster if its pace is higher, or if it could fetch all of that range sooner.
 - A mirror has a loss each time a whole range is taken from it, or a stall makes it give up blocks
-  that had to come from it alone. Finishing a range clears its losses.
-- A request isn't split in its first 500 ms. That doubles with each loss of its own mirror or of the
-  one that would take it, whichever has more.
+  that had to come from it alone. Up to six count, and finishing a range clears its record.
+- A request isn't split in its first 500 ms. That doubles for each whole range that was taken from
+  its mirror, or from the one that would take it, or for each of that one's losses, whichever is
+  most.
 - When there isn't work for every idle mirror, it goes first to those with the fewest losses.
-  Among equals it goes to suspects, and then to the fastest.
+  Among equals it goes to suspects, and then to the fastest, but those with six take turns.
 - A mirror that's untried, or has been idle for 30 s, is assumed to be faster, so that it gets a
   try.
 - A mirror rests for 1 s after a stall, and twice as long after each further one. Five in a row,

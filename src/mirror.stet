@@ -42,6 +42,12 @@ pub type Standing =
   // It supplied the whole of a block that failed its check.
   | blamed
 
+// Losses can come quickly, and each doubles a wait. So only this many count, or a bad minute would
+// keep a mirror from working for years.
+const max_losses = 6
+
+type Losses = Int where 0 <= it <= max_losses
+
 pub data Mirror {
   id: MirrorId,
   standing: Standing = :active,
@@ -53,7 +59,9 @@ pub data Mirror {
   stalls: Int = 0,
   // The number of jobs that have been taken from it whole, and single-source jobs that it has
   // dropped, since it last finished one.
-  losses: Int = 0,
+  losses: Losses = 0,
+  // How many of those were taken from it. This needs no limit, as each took as long as it earns.
+  times_outrun: Int = 0,
   // The length of its latest rest, and when that ends.
   rest: Duration = 0s,
   rests_until: Duration = 0s,
@@ -103,6 +111,7 @@ pub fn Mirror.deliver(edit self, end: Offset, options: Options, now: Time) {
   } else {
     if job.is_single_source { @is_suspect = false }
     @losses = 0
+    @times_outrun = 0
     @job = none
   }
 }
@@ -115,6 +124,16 @@ pub fn Mirror.record_stall(edit self, options: Options, now: Time) {
   if @stalls >= options.max_stalls { @standing = :unresponsive }
 }
 
+pub fn Mirror.record_loss(edit self) { @losses = min(@losses + 1, max_losses) }
+
+// Idle mirrors are offered work in this order. Those that keep losing their jobs go last, or they
+// could pass the last bytes among themselves for ever, and those with the most losses take turns.
+// Otherwise it's suspects, and then the fastest.
+pub fn Mirror.place_in_line(self) -> (Int, Duration, Bool, F64) {
+  idle_since = if @losses == max_losses { @meter.read_at } else { 0s }
+  (@losses, idle_since, not @is_suspect, -@meter.pace())
+}
+
 // Whether it should be asked at once for the rest of a block that it was cut off in. Another mirror
 // would have to begin the block again, and mirrors that often drop connections might never finish.
 pub fn Mirror.should_resume(self, file: File) -> Bool {
@@ -123,11 +142,11 @@ pub fn Mirror.should_resume(self, file: File) -> Bool {
   job.is_single_source and is_mid_block and @stalls == 1 and @is_active()
 }
 
-// Whether its job has run for long enough for the taker to split it. That doubles with each of its
-// own losses, or a mirror that's slow to answer might never get to. It doubles with each of the
-// taker's too, or a silent mirror could go on interrupting one that works.
+// Whether its job has run for long enough for the taker to split it. That doubles each time that
+// it's outrun, or a mirror that's slow to answer might never get to. It doubles with each of the
+// taker's losses too, or a broken mirror could go on interrupting one that works.
 pub fn Mirror.has_had_time(self, taker: Mirror, options: Options, now: Time) -> Bool {
-  doublings = max(@losses, taker.losses)
+  doublings = max(@times_outrun, max(taker.times_outrun, taker.losses))
   @open_job().age(now) >= options.patience.float_seconds() * F64(2.0).pow(F64(doublings))
 }
 
@@ -142,7 +161,8 @@ pub fn Mirror.give_up(edit self, cut: Offset, now: Time) {
     @open_job().remaining.end = cut
   } else {
     @meter.record_silence(now)
-    @losses += 1
+    @record_loss()
+    @times_outrun += 1
     @job = none
   }
 }

@@ -91,10 +91,9 @@ pub fn Schedule.plan(edit self, edit ledger: Ledger, now: Time) -> List<Order> {
 
   @set_time(now)
 
-  // There may not be work for all of them. Those that keep losing their jobs go last, or they could
-  // pass the last bytes among themselves for ever. Otherwise it's suspects, and then the fastest.
+  // There may not be work for all of them.
   var idle = @mirrors.filter(mirror => mirror.is_ready(@now))
-  idle.sort_by(mirror => (mirror.losses, not mirror.is_suspect, -mirror.meter.pace()))
+  idle.sort_by(mirror => mirror.place_in_line())
   for at, mirror in idle {
     // A mirror is still idle when its turn comes, so a new job never replaces an open one.
     invariant every k in at..idle.size { @is_idle(idle[k].id) }
@@ -139,7 +138,7 @@ pub fn Schedule.stall(edit self, id: MirrorId, edit ledger: Ledger, now: Time) {
     @mirror(id).meter.start_request(@now)
   } else {
     // A block that has to be begun again is no progress, however much of it had come.
-    if @mirror(id).open_job().is_single_source { @mirror(id).losses += 1 }
+    if @mirror(id).open_job().is_single_source { @mirror(id).record_loss() }
     @release_job(id, edit ledger)
   }
 }
