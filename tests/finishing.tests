@@ -52,6 +52,15 @@ test "a mirror that has dropped many refetches can't then keep one for ever" {
   expect time_to_finish(Setup { file, servers, timeout: 30s, tick: 50ms }, 1h) <= 115s
 }
 
+test "mirrors that drop each connection after a byte don't keep a range among themselves" {
+  file = File { size: 200 * kib, block_size: mib, version: "v1" }
+  broken = Server { pace: mib, delay: 300ms, fault: :drops_after(1) }
+  servers = List.filled(4, broken) + [Server { pace: mib }]
+
+  // Each of them has one try.
+  expect time_to_finish(Setup { file, servers, timeout: 30s, tick: 50ms }, 1h) <= 2s
+}
+
 // Paces are from 16 bytes to 32 MiB a second, and delays are up to 1.28 s.
 fn draw_other_server(edit rng: random.Rng) -> Server {
   since: Time = 100ms * rng.below(1 << rng.below(8))

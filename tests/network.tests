@@ -20,6 +20,8 @@ pub type Fault =
   | slows_down(Time, pace: Int)
   // It closes the connection whenever it gets to a block's last byte.
   | cuts_blocks_short
+  // It closes each connection after this many bytes.
+  | drops_after(Int)
 
 pub data Server {
   // In bytes per second.
@@ -38,6 +40,7 @@ fn Server.fault_at(self, now: Time) -> Fault {
 // The bytes before `next` have arrived, and those before `reported` have been reported.
 data Connection {
   request: RequestId,
+  start: Offset,
   reported: Offset,
   next: Offset,
   end: Offset,
@@ -95,6 +98,7 @@ fn Download.follow_orders(edit self) {
         Range { start, end } = range
         @open.push(Connection {
           request,
+          start,
           reported: start,
           next: start,
           end,
@@ -131,11 +135,12 @@ fn Download.serve(edit self, connection: Connection) {
       pace * @setup.tick.ms() / 1000
     }
     :cuts_blocks_short => min(full_pace, block_size - 1 - connection.next % block_size)
+    :drops_after(limit) => min(full_pace, connection.start + limit - connection.next)
   }
 
   if size == 0 {
     is_timed_out = @setup.timeout is some(timeout) and @now - connection.heard >= timeout
-    if is_timed_out or fault is :cuts_blocks_short {
+    if is_timed_out or fault is :cuts_blocks_short | :drops_after(_) {
       @director.stalled(connection.request, @now)
     } else {
       @open.push(connection)
