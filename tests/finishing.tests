@@ -112,3 +112,20 @@ test "mirrors that stop sending don't hold up the end, whatever they did before"
   alone = time_to_finish(Setup { ..setup, servers: [honest] }, 1h)
   expect time_to_finish(setup, 1h) < alone * 2
 }
+
+// Mirrors of one operator often share a fault. These don't lie, so no block is fetched twice.
+test "mirrors that all drop their connections don't keep work from one that doesn't" (seed: u32) {
+  set_time_limit(120s)
+  var rng = random.new(seed)
+  fault: Fault = :drops_after(1 << rng.below(12))
+  broken = Server { pace: (64 * kib) << rng.below(8), delay: 50ms * rng.below(10), fault }
+
+  // The good mirror may have had that fault too, for a while.
+  mended: Time = 10s * rng.below(4)
+  good = Server { pace: (16 * kib) << rng.below(6), fault, later: (mended, :no_fault) }
+  file = File { size: good.pace * (1 + rng.below(10)), block_size: mib, version: "v1" }
+  servers = List.filled(1 + rng.below(8), broken) + [good]
+  setup = Setup { file, servers, timeout: 30s, tick: 50ms }
+  alone = time_to_finish(Setup { ..setup, servers: [good] }, 200s)
+  expect time_to_finish(setup, 200s) <= alone + 15s
+}
