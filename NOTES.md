@@ -28,8 +28,8 @@ The numbers are the defaults in `Options`, except for the 30 s and the rules on 
 - Ranges are only split once there's nothing else to assign. An idle mirror then takes a tail of
   the range that would finish last, if it's faster and that saves 500 ms or more, allowing for both
   mirrors' delays. It's faster if its pace is higher, or if it could fetch all of that range sooner.
-- A mirror has a loss each time a whole range is taken from it, or a stall makes it give up blocks
-  that had to come from it alone. Up to six count, and finishing a range clears its record.
+- A mirror has a loss each time a whole range is taken from it, or a stall makes it give one up.
+  Up to six count, and finishing a range clears its record.
 - A request isn't split in its first 500 ms. That doubles for each whole range that was taken from
   its mirror, or from the one that would take it, or for each of that one's losses, whichever is
   most.

@@ -410,7 +410,7 @@ test "a refetch that stalls before its first byte goes to another mirror" {
   expect summary(director.fetches(2s)) == [(bob, 0, 100)]
 }
 
-test "a mirror that drops an ordinary range keeps its turn" {
+test "a mirror that drops an ordinary range loses its turn" {
   var director = download(300, 2)
   [first, second] = director.fetches() else panic("two mirrors")
   _ = director.deliver(first, 1s)
@@ -418,7 +418,7 @@ test "a mirror that drops an ordinary range keeps its turn" {
   request = director.fetches(2s)[0].request
   _ = director.received(request, "v1", span(200, 210), 2s)
   director.stalled(request, 2s)
-  expect summary(director.fetches(3s)) == [(ann, 210, 300)]
+  expect summary(director.fetches(3s)) == [(bob, 210, 300)]
 }
 
 // Bob has been blamed, and ann has stalled five times by 4 minutes.

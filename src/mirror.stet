@@ -57,8 +57,7 @@ pub data Mirror {
   is_suspect: Bool = false,
   // The number of stalls since its last new byte.
   stalls: Int = 0,
-  // The number of jobs that have been taken from it whole, and single-source jobs that it has
-  // dropped, since it last finished one.
+  // The number of jobs that it has dropped or had taken from it whole, since it last finished one.
   losses: Losses = 0,
   // How many of those were taken from it. This needs no limit, as each took as long as it earns.
   times_outrun: Int = 0,

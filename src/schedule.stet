@@ -137,8 +137,7 @@ pub fn Schedule.stall(edit self, id: MirrorId, edit ledger: Ledger, now: Time) {
     @mirror(id).open_job().request = request
     @mirror(id).meter.start_request(@now)
   } else {
-    // A block that has to be begun again is no progress, however much of it had come.
-    if @mirror(id).open_job().is_single_source { @mirror(id).record_loss() }
+    @mirror(id).record_loss()
     @release_job(id, edit ledger)
   }
 }
