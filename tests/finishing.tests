@@ -61,6 +61,15 @@ test "mirrors that drop each connection after a byte don't keep a range among th
   expect time_to_finish(Setup { file, servers, timeout: 30s, tick: 50ms }, 1h) <= 2s
 }
 
+test "a fast mirror that keeps being cut off doesn't keep a refetch" {
+  file = File { size: 16 * mib, block_size: 16 * mib, version: "v1" }
+  broken = Server { pace: 20 * mib, delay: 1s, lies: true, later: (6.6s, :drops_after(16 * kib)) }
+  servers = [broken, Server { pace: 256 * kib }]
+
+  // The drops begin just after the refetch does. The honest mirror would need 67 s alone.
+  expect time_to_finish(Setup { file, servers, timeout: 30s, tick: 10ms }, 1h) <= 90s
+}
+
 // Paces are from 16 bytes to 32 MiB a second, and delays are up to 1.28 s.
 fn draw_other_server(edit rng: random.Rng) -> Server {
   since: Time = 100ms * rng.below(1 << rng.below(8))

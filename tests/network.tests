@@ -135,7 +135,7 @@ fn Download.serve(edit self, connection: Connection) {
       pace * @setup.tick.ms() / 1000
     }
     :cuts_blocks_short => min(full_pace, block_size - 1 - connection.next % block_size)
-    :drops_after(limit) => min(full_pace, connection.start + limit - connection.next)
+    :drops_after(limit) => (connection.start + limit - connection.next).clamp(0, full_pace)
   }
 
   if size == 0 {
