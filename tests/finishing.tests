@@ -138,3 +138,17 @@ test "mirrors that all drop their connections don't keep work from one that does
   alone = time_to_finish(Setup { ..setup, servers: [good] }, 200s)
   expect time_to_finish(setup, 200s) <= alone + 15s
 }
+
+test "a refetch isn't held up by a mirror that begins to drop its connections" (seed: u32) {
+  set_time_limit(120s)
+  var rng = random.new(seed)
+  later: (Time, Fault) = (1s * rng.below(20), :drops_after(1 << rng.below(20)))
+  broken = Server { pace: mib << rng.below(6), delay: 100ms * rng.below(30), lies: true, later }
+  honest = Server { pace: (256 * kib) << rng.below(4) }
+  file = File { size: honest.pace * 30, block_size: honest.pace * 30, version: "v1" }
+  setup = Setup { file, servers: [broken, honest], timeout: 30s, tick: 10ms }
+
+  // The block may come three times: from both mirrors, from the liar, and from the honest one.
+  alone = time_to_finish(Setup { ..setup, servers: [honest] }, 1000s)
+  expect time_to_finish(setup, 1000s) <= alone * 3 + 15s
+}
