@@ -25,6 +25,7 @@ The numbers are the defaults in `Options`, except for the 30 s and the rules on 
   or with a block if it still holds four times the delay.
 - A mirror's delay is its latest wait for a reply's first byte. One of more than 5 s earns the same
   requests as 5 s. README.md has the rule for a reply that's reported whole.
+- The wait for a reply that then stalls counts against its mirror's pace.
 - Ranges are only split once there's nothing else to assign. An idle mirror then takes a tail of
   the range that would finish last, if it's faster and that saves 500 ms or more, allowing for both
   mirrors' delays. It's faster if its pace is higher, or if it could fetch all of that range sooner.

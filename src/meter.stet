@@ -24,6 +24,8 @@ pub type Meter {
   // The bytes that the mirror delivered lately, and the time that it spent on sending them.
   bytes: F64 = 0.0,
   seconds: F64 = 0.0,
+  // The rest of the latest request's time, which is taken as delay. It fades like those.
+  seconds_waited: F64 = 0.0,
   // The time from a request to its first byte. It's 0 until a reply has shown it.
   pub readonly delay: Time = 0s,
   reports: Reports = :no_reports,
@@ -35,6 +37,7 @@ pub fn Meter.new() -> Meter { Meter {} }
 // Begins to wait for a reply, and skips the time for which the mirror had nothing to do.
 pub fn Meter.start_request(edit self, now: Time) {
   @reports = :no_reports
+  @seconds_waited = 0.0
   @read_at = now
 }
 
@@ -69,6 +72,13 @@ pub fn Meter.record_silence(edit self, now: Time) {
   @add(0, (now - @read_at).float_seconds(), now)
 }
 
+// Records that a reply broke off. Its delay then counts against the pace, since a mirror that keeps
+// breaking off has to be waited for again and again.
+pub fn Meter.record_stall(edit self, now: Time) {
+  @record_silence(now)
+  @seconds += replace(edit @seconds_waited, 0.0)
+}
+
 // A reply's first bytes were sent in some part of the wait for them. They're taken to have come at
 // the known pace, as far as that and the delay allow, so a burst can't make a mirror look fast.
 fn Meter.add_first(edit self, bytes: Offset, delay: Duration, now: Time) {
@@ -79,9 +89,11 @@ fn Meter.add_first(edit self, bytes: Offset, delay: Duration, now: Time) {
 }
 
 fn Meter.add(edit self, bytes: Offset, seconds: F64, now: Time) {
-  weight = F64(0.5).pow((now - @read_at).float_seconds() / half_life.float_seconds())
+  elapsed = (now - @read_at).float_seconds()
+  weight = F64(0.5).pow(elapsed / half_life.float_seconds())
   @bytes = @bytes * weight + F64(bytes)
   @seconds = @seconds * weight + seconds
+  @seconds_waited = @seconds_waited * weight + (elapsed - seconds)
   @read_at = now
 }
 

@@ -116,7 +116,7 @@ pub fn Mirror.deliver(edit self, end: Offset, options: Options, now: Time) {
 }
 
 pub fn Mirror.record_stall(edit self, options: Options, now: Time) {
-  @meter.record_silence(now)
+  @meter.record_stall(now)
   @stalls += 1
   @rest = if @stalls == 1 { options.first_rest } else { @rest * 2 }
   @rests_until = now + @rest
