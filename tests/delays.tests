@@ -35,6 +35,14 @@ test "a distant mirror that slows down loses its tail" {
   expect time_to_finish(gibibyte([far, Server { pace: 10 * mib, delay: 50ms }]), 200s) <= 75s
 }
 
+test "a distant mirror isn't kept busy with what flaky ones leave behind" {
+  flaky = Server { pace: 100 * kib, delay: 50ms, fault: :drops_after(kib) }
+  servers = List.filled(3, flaky) + [Server { pace: 10 * mib, delay: 1.5s }]
+
+  // It would need 130 s alone.
+  expect time_to_finish(gibibyte(servers), 1h) <= 145s
+}
+
 test "a mirror that's really slow gets the smallest requests" {
   file = File { size: 8 * mib, block_size: mib, version: "v1" }
   servers = [Server { pace: 100 * kib, delay: 50ms }]
