@@ -2,7 +2,7 @@
 
 import random
 import /src/file { File, Positive }
-import ./network { Server, Setup, kib, largest_request, mib, time_to_finish, whole_replies }
+import ./network { Fault, Server, Setup, kib, largest_request, mib, time_to_finish, whole_replies }
 
 fn gibibyte(servers: List<Server>, block_size: Positive = mib) -> Setup {
   file = File { size: 1024 * mib, block_size, version: "v1" }
@@ -136,4 +136,21 @@ test "a distant mirror never holds up one that's nearby" (seed: u32) {
   // A range isn't split in its first 500 ms, nor to save less than that, and a split has its delay.
   alone = time_to_finish(Setup { ..setup, servers: [near] }, 200s)
   expect time_to_finish(setup, 200s) <= alone + 1.5s
+}
+
+test "a distant mirror is sending for half of its time beside mirrors that stall" (seed: u32) {
+  set_time_limit(120s)
+  var rng = random.new(seed)
+  far = Server { pace: draw_size(edit rng, mib, 5), delay: 10ms * rng.below(501) }
+  var servers: List<Server> = [far]
+  for _ in 0..1 + rng.below(4) {
+    pace = draw_size(edit rng, 16 * kib, 6)
+    fault: Fault = :drops_after(draw_size(edit rng, 1, 20))
+    servers.push(Server { pace, delay: 20ms * (1 << rng.below(7)), fault })
+  }
+
+  file = File { size: far.pace * 300, block_size: mib, version: "v1" }
+  setup = Setup { file, servers, timeout: 30s, tick: 100ms }
+  limit = time_allowed(setup, parts: 2)
+  expect time_to_finish(setup, limit) < limit
 }
