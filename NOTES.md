@@ -23,6 +23,8 @@ The numbers are the defaults in `Options`, except for the 30 s and the rules on 
 - A mirror's first request is 256 KiB. Later ones hold 2 s of sending at its recent pace, or five
   times its delay if that's longer, from 256 KiB to 256 MiB. One may be shorter, to end with a gap,
   or with a block if it still holds four times the delay.
+- A mirror is given the first gap that holds four times its delay or all of its request, or else
+  the longest. One with a loss is given the first gap of any size.
 - A mirror's delay is its latest wait for a reply's first byte. One of more than 5 s earns the same
   requests as 5 s. README.md has the rule for a reply that's reported whole.
 - The wait for a reply that then stalls counts against its mirror's pace.

@@ -455,3 +455,12 @@ test "a refetch that's resumed shows its mirror's delay, like any other request"
   _ = director.stream(director.fetches(2s), 5s, 6s)
   expect director.schedule.mirror(ann).meter.delay == 3s
 }
+
+test "a gap that isn't worth a mirror's delay is left to the one that dropped it" {
+  var director = download(10_000, 2)
+  [first, second] = director.fetches() else panic("two mirrors")
+  _ = director.stream([Fetch { ..first, range: span(0, 90) }, second], 1s, 2s)
+  director.stalled(first.request, 2s)
+  expect director.fetches(2s)[0].range.start == 200
+  expect summary(director.fetches(3s)) == [(ann, 90, 100)]
+}

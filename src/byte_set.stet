@@ -111,6 +111,18 @@ pub fn ByteSet.overlaps(self, range: Range) -> Bool {
   run.start < range.end
 }
 
+// Returns the first run that has at least this many bytes, or else the longest.
+pub fn ByteSet.run_for(self, size: Offset) -> Range? {
+  claim if result is some(run) {
+    run.start < run.end and @has_all(run)
+  } else {
+    every byte: Int { not @has(byte) }
+  }
+
+  at = @runs.find_where(run => run.size() >= size) else try @runs.find_max_by(run => run.size())
+  @runs[at]
+}
+
 pub fn ByteSet.add(edit self, range: Range) {
   claim every byte: Int { @has(byte) == ((old self).has(byte) or range.has(byte)) }
 

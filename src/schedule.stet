@@ -207,16 +207,21 @@ fn Schedule.assign_work(edit self, mirror: Mirror) -> Bool {
   }
 }
 
-// Gives a mirror as many of the first unassigned bytes as suit its pace.
+// Gives a mirror as many unassigned bytes as suit its pace.
 fn Schedule.assign_range(edit self, mirror: Mirror) -> Bool {
   proved require @is_sound() and @is_idle(mirror.id)
   claim @has_only_assigned(old self, mirror.id)
   claim result or identical(self, old self)
 
-  run = @unassigned.runs.first() else return false
-  prove @unassigned.has(run.start) and @unassigned.has(run.end - 1)
   size = @options.request_size(mirror.meter)
-  range = @file.first_part(run, size, least: least_worth_asking(mirror.meter))
+  least = least_worth_asking(mirror.meter)
+
+  // It passes over gaps that aren't worth its delay. Stalls leave those, so a mirror that has just
+  // lost a job takes any gap, or they would pile up.
+  shortest = if mirror.losses > 0 { 1 } else { min(least, size) }
+  run = @unassigned.run_for(shortest) else return false
+  prove @unassigned.has(run.start) and @unassigned.has(run.end - 1)
+  range = @file.first_part(run, size, least)
   @unassigned.remove(range)
   @start_job(mirror.id, range, is_single_source: false)
   true
