@@ -464,3 +464,12 @@ test "a gap that isn't worth a mirror's delay is left to the one that dropped it
   expect director.fetches(2s)[0].range.start == 200
   expect summary(director.fetches(3s)) == [(ann, 90, 100)]
 }
+
+test "a refetch of the old version isn't resumed after starting over" {
+  var director = after_mixed_failure(100, 2)
+  request = director.fetches(2s)[0].request
+  _ = director.received(request, "v1", span(0, 30), 2s)
+  director.stalled(request, 2s)
+  director.start_over(File { size: 10, block_size: 100, version: "v2" })
+  expect summary(director.fetches(2s)) == [(bob, 0, 10)]
+}
