@@ -50,11 +50,13 @@ pub fn Installer.start_over(edit self, file: File) {
 }
 
 pub fn Installer.plan(edit self) {
-  for order in @director.plan(@now) {
+  orders = @director.plan(@now)
+  for order in orders {
     match order {
       :fetch(request, range) => {
         expect range.start < range.end
           and not @requests.any(((id, _)) => id.number == request.number)
+        expect not orders.has(:cancel(request))
         @requests.push((request, range))
         @open.push(Connection { request, next: range.start, end: range.end, opened: @now })
       }
@@ -63,7 +65,10 @@ pub fn Installer.plan(edit self) {
         expect connection.next < end < connection.end
         connection.end = end
       }
-      :cancel(request) => @close(request)
+      :cancel(request) => {
+        expect @requests.any(((id, _)) => id == request)
+        @close(request)
+      }
     }
   }
 
