@@ -162,7 +162,7 @@ pub fn Schedule.set_aside(edit self, id: MirrorId, reason: Standing, edit ledger
 
 pub fn Schedule.start_over(edit self, file: File) {
   for i in 0..@mirrors.size {
-    if @mirror(MirrorId(i)).job.take() is some(job) { @orders.push(:cancel(job.request)) }
+    if @mirror(MirrorId(i)).job.take() is some(job) { @order_cancel(job.request) }
     if @mirror(MirrorId(i)).standing is :other_version(_) { @mirror(MirrorId(i)).reinstate() }
   }
 
@@ -287,9 +287,11 @@ fn Schedule.move_tail(
 
   job = @mirror(holder).open_job()
   @mirror(holder).give_up(tail.start, @now)
-  @orders.push(
-    if @is_open(job.request) { :shorten(job.request, tail.start) } else { :cancel(job.request) }
-  )
+  if @is_open(job.request) {
+    @orders.push(:shorten(job.request, tail.start))
+  } else {
+    @order_cancel(job.request)
+  }
 
   // The tail is now in no place, and doesn't reach into a block that another job has begun.
   prove @is_well_formed()
@@ -326,6 +328,15 @@ fn Schedule.order_fetch(edit self, id: MirrorId, range: Range) -> RequestId {
   request
 }
 
+// A request that the installer hasn't been given yet is just withdrawn.
+fn Schedule.order_cancel(edit self, request: RequestId) {
+  if @orders.find_where(order => order is :fetch(id, _) and id == request) is some(at) {
+    _ = @orders.remove(at)
+  } else {
+    @orders.push(:cancel(request))
+  }
+}
+
 // Takes a mirror's job away, so that others can be given what remains of it.
 fn Schedule.release_job(edit self, id: MirrorId, edit ledger: Ledger) {
   proved require @accounts_for(ledger)
@@ -346,6 +357,6 @@ fn Schedule.cancel_job(edit self, id: MirrorId, edit ledger: Ledger) {
   claim @accounts_for(ledger)
   claim identical(ledger.pending, old ledger.pending) and @mixes_no_more_than(old self)
 
-  if @mirror(id).job is some(job) { @orders.push(:cancel(job.request)) }
+  if @mirror(id).job is some(job) { @order_cancel(job.request) }
   @release_job(id, edit ledger)
 }
