@@ -12,6 +12,11 @@ const BLOCK_SIZE: usize = 32 * 1024;
 const FAST: usize = 4 << 20;
 
 fn run(wanted: &[u8], mirrors: Vec<Simulated>) -> (Outcome, Vec<u8>) {
+    run_over(Vec::new(), wanted, mirrors)
+}
+
+/// Downloads to a disk that already holds `old`.
+fn run_over(old: Vec<u8>, wanted: &[u8], mirrors: Vec<Simulated>) -> (Outcome, Vec<u8>) {
     let file =
         File { size: wanted.len() as i64, block_size: BLOCK_SIZE as i64, version: "v1".into() };
     let options = Options {
@@ -23,7 +28,7 @@ fn run(wanted: &[u8], mirrors: Vec<Simulated>) -> (Outcome, Vec<u8>) {
     };
     let mirrors: Vec<_> = mirrors.into_iter().map(|it| Arc::new(it) as Arc<dyn Mirror>).collect();
     let is_good = |index, block: &[u8]| wanted.chunks(BLOCK_SIZE).nth(index) == Some(block);
-    let mut disk = Cursor::new(Vec::new());
+    let mut disk = Cursor::new(old);
     let outcome = download(&file, &options, &mirrors, &mut disk, is_good, |_| {}).unwrap();
     (outcome, disk.into_inner())
 }
@@ -72,4 +77,16 @@ fn a_download_with_no_good_mirror_is_stuck_and_says_why() {
     assert_eq!(outcome.status, Status::Stuck);
     let other_version = Standing::OtherVersion("v2".into());
     assert_eq!(outcome.standings, [Standing::Blamed, other_version, Standing::Unresponsive]);
+}
+
+#[test]
+fn nothing_is_left_of_an_older_file_of_any_length() {
+    let sizes = [0, 1, BLOCK_SIZE, 3 * BLOCK_SIZE + 1];
+    for (old_size, size) in sizes.into_iter().flat_map(|old| sizes.map(|new| (old, new))) {
+        let wanted = content(size);
+        let mirrors = vec![Simulated::new(&wanted, FAST)];
+        let (outcome, disk) = run_over(vec![7; old_size], &wanted, mirrors);
+        assert_eq!(outcome.status, Status::Complete);
+        assert!(disk == wanted, "{size} bytes over {old_size}");
+    }
 }
