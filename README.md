@@ -59,8 +59,9 @@ fn main() -> Result<(), Box<dyn std::error::Error>> {
 | `start_over(file)` | Discards everything, and downloads another version. |
 
 **The installer's part:** write only what a receipt says, in the order of the receipts, and run a
-receipt's checks after its write. Report each reply's own label. The Director can't see the disk,
-so all that follows depends on this.
+receipt's checks after its write. Report each reply's own label. Cut the finished file to its size,
+since a longer version's tail may be left from before, or from before `start_over`. The Director
+can't see the disk, so all that follows depends on this.
 
 `cargo doc` describes the options, and [NOTES.md](NOTES.md) has the scheduling rules.
 

@@ -229,6 +229,7 @@ export fn Director.checked(edit self, check: Check, passed: Bool) -> Verdict {
 
 // Discards every byte, verified or not, and downloads this version instead. Open requests are
 // canceled, checks become outdated, and mirrors that had another version are tried again.
+// If this version is shorter, you have to cut the file on disk to its size.
 export fn Director.start_over(edit self, file: File) {
   claim @ledger.file == file and @ledger.history.is_empty() and @ledger.pending.is_empty()
 

@@ -30,6 +30,24 @@ pub struct Reply {
     pub body: Box<dyn Read>,
 }
 
+/// Where the file is written. It may hold an older version.
+pub trait Disk: Read + Write + Seek {
+    fn truncate(&mut self, size: u64) -> io::Result<()>;
+}
+
+impl Disk for std::fs::File {
+    fn truncate(&mut self, size: u64) -> io::Result<()> {
+        self.set_len(size)
+    }
+}
+
+impl Disk for io::Cursor<Vec<u8>> {
+    fn truncate(&mut self, size: u64) -> io::Result<()> {
+        self.get_mut().truncate(size as usize);
+        Ok(())
+    }
+}
+
 #[derive(Debug)]
 pub struct Outcome {
     /// Either complete or stuck.
@@ -57,7 +75,7 @@ pub fn download(
     file: &File,
     options: &Options,
     mirrors: &[Arc<dyn Mirror>],
-    disk: &mut (impl Read + Write + Seek),
+    disk: &mut impl Disk,
     is_good: impl Fn(usize, &[u8]) -> bool,
     mut log: impl FnMut(String),
 ) -> Result<Outcome, Box<dyn Error>> {
@@ -116,8 +134,13 @@ pub fn download(
         }
     }
 
+    let status = director.status()?;
+    if status == Status::Complete {
+        disk.truncate(file.size as u64)?;
+    }
+
     let standings = ids.iter().map(|&id| director.standing(id)).collect::<Result<_, _>>()?;
-    Ok(Outcome { status: director.status()?, standings, bytes_written })
+    Ok(Outcome { status, standings, bytes_written })
 }
 
 fn connect(
