@@ -1,7 +1,8 @@
 //! Runs the installer with real threads and a real clock.
 
 use std::io::Cursor;
-use std::sync::Arc;
+use std::sync::{mpsc, Arc};
+use std::thread;
 use std::time::Duration;
 
 use installer::simulated::{content, Simulated};
@@ -88,5 +89,24 @@ fn nothing_is_left_of_an_older_file_of_any_length() {
         let (outcome, disk) = run_over(vec![7; old_size], &wanted, mirrors);
         assert_eq!(outcome.status, Status::Complete);
         assert!(disk == wanted, "{size} bytes over {old_size}");
+    }
+}
+
+#[test]
+fn a_request_that_ends_without_a_byte_is_reported_for_what_it_was() {
+    let wanted = content(1000);
+    let empty = Simulated { drops_after: 0, ..Simulated::new(&wanted, FAST) };
+    let stale = Simulated { version: "v2", ..empty.clone() };
+    let panics = Simulated::new(&[], FAST);
+    for (mirror, standing) in [
+        (empty, Standing::Unresponsive),
+        (panics, Standing::Unresponsive),
+        (stale, Standing::OtherVersion("v2".into())),
+    ] {
+        let (sender, outcome) = mpsc::channel();
+        let wanted = wanted.clone();
+        thread::spawn(move || sender.send(run(&wanted, vec![mirror]).0));
+        let outcome = outcome.recv_timeout(Duration::from_secs(30)).expect("the download ends");
+        assert_eq!((outcome.status, outcome.standings), (Status::Stuck, vec![standing]));
     }
 }
