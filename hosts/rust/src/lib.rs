@@ -70,6 +70,25 @@ impl Drop for Connection {
     }
 }
 
+/// Dropping this reports the end of a request, even if its thread has panicked.
+struct Reporter {
+    request: RequestId,
+    events: SyncSender<(RequestId, Event)>,
+}
+
+impl Reporter {
+    fn send(&self, event: Event) {
+        // This only fails once the download is over.
+        let _ = self.events.send((self.request, event));
+    }
+}
+
+impl Drop for Reporter {
+    fn drop(&mut self) {
+        self.send(Event::Ended);
+    }
+}
+
 /// Downloads a file to `disk`. `is_good` checks a block, given its index and its bytes.
 pub fn download(
     file: &File,
@@ -152,19 +171,18 @@ fn connect(
     let is_closed = Arc::new(AtomicBool::new(false));
     let connection = Connection(is_closed.clone());
     thread::spawn(move || {
-        // An error is reported as an early end. A send only fails once the download is over.
+        // An error is reported as an early end.
+        let reporter = Reporter { request, events };
         if let Ok(Reply { version, mut body }) = mirror.get(range) {
             let mut start = range.start;
             while !is_closed.load(Ordering::Relaxed) && start < range.end {
                 let mut bytes = vec![0; CHUNK_SIZE];
                 let Ok(size @ 1..) = body.read(&mut bytes) else { break };
                 bytes.truncate(size);
-                let chunk = Event::Chunk { version: version.clone(), start, bytes };
-                let _ = events.send((request, chunk));
+                reporter.send(Event::Chunk { version: version.clone(), start, bytes });
                 start += size as i64;
             }
         }
-        let _ = events.send((request, Event::Ended));
     });
     connection
 }
