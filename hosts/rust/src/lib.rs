@@ -174,7 +174,9 @@ fn connect(
         // An error is reported as an early end.
         let reporter = Reporter { request, events };
         if let Ok(Reply { version, mut body }) = mirror.get(range) {
+            // The label goes first, since no bytes may follow.
             let mut start = range.start;
+            reporter.send(Event::Chunk { version: version.clone(), start, bytes: Vec::new() });
             while !is_closed.load(Ordering::Relaxed) && start < range.end {
                 let mut bytes = vec![0; CHUNK_SIZE];
                 let Ok(size @ 1..) = body.read(&mut bytes) else { break };
