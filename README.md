@@ -91,6 +91,8 @@ For any series of calls:
   version, and no byte from before it counts toward a complete file.
 - A failed check blames a mirror exactly when it was the last to write every byte of that block, all
   before the check was asked for. Nothing else marks a mirror as blamed.
+- A mirror is only set aside by its own stall, its own wrong label or being blamed, and it then has
+  no open request. Only `reinstate` lifts the blame, and `standing` returns what's recorded.
 - All of a bad block becomes missing again, and it's only checked again once a single mirror has
   written all of it. So a second failure never ends in mere suspicion.
 - A write only covers missing bytes, and never one that's verified or being checked. A request
@@ -109,8 +111,9 @@ with that record is only tested.
 have a request has one with bytes left, and a scheduled byte is within the file. If a bug broke one
 of these, the call would panic.
 
-**Only tested:** that a download finishes and how soon, the orders, who's named as a suspect, all
-sizing, splitting and resting, and the Rust installer. The tests:
+**Only tested:** that a download finishes and how soon, the orders, who's named as a suspect, that a
+stall ends its request, that a wrong label or enough stalls set a mirror aside, all sizing,
+splitting and resting, and the Rust installer. The tests:
 - compare random reports and small downloads with an installer that tracks each byte
 - time downloads from steady mirrors with drawn paces, delays, blocks and sizes of report, against
   the time that their bytes need

@@ -41,11 +41,23 @@ pub type Director { ledger: Ledger, schedule: Schedule }
   claim @schedule.accounts_for(@ledger)
   // A block that has failed is fetched again from a single mirror.
   claim @schedule.keeps_single_sources(@ledger.history)
+  // A mirror that's set aside has no open request, so nothing that it sends is written.
+  claim @schedule.asks_only_active_mirrors()
   // Only the result of a check can mark a mirror as blamed.
   claim every method except [checked] {
     every index: Int {
       if @schedule.is_blamed(index) { (old self).schedule.is_blamed(index) }
     }
+  }
+  // Only the installer can lift the blame.
+  claim every method except [reinstate] {
+    every index: Int {
+      if (old self).schedule.is_blamed(index) { @schedule.is_blamed(index) }
+    }
+  }
+  // No other call sets a mirror aside, or puts one back to work.
+  claim every method except [start_over, received, stalled, checked, reinstate] {
+    @schedule.keeps_standings((old self).schedule, but: none)
   }
   // The checks that have been handed out stay below `next_check`, even after starting over.
   claim every method { @ledger.next_check >= (old self).ledger.next_check }
@@ -136,6 +148,10 @@ export fn Director.received(
     succeeds and result.write == Range { start: awaited.start, end: min(range.end, awaited.end) }
   }
 
+  // Only another label sets a mirror aside, and only the one that gave it.
+  claim @schedule.keeps_standings(old @schedule, but: request.mirror)
+  claim if version == @ledger.file.version { @schedule.keeps_standings(old @schedule, but: none) }
+
   @schedule.check_id(request.mirror)
   if not @schedule.is_open(request) { return Receipt {} }
   if version != @ledger.file.version {
@@ -151,6 +167,8 @@ export fn Director.received(
 // Reports that a request has timed out, failed or ended early, and that you've closed it. A request
 // that was already over is ignored.
 export fn Director.stalled(edit self, request: RequestId, now: Time) fails Refusal {
+  claim @schedule.keeps_standings(old @schedule, but: request.mirror)
+
   @schedule.check_id(request.mirror)
   if @schedule.is_open(request) { @schedule.stall(request.mirror, edit @ledger, now) }
 }
@@ -203,6 +221,13 @@ export fn Director.checked(edit self, check: Check, passed: Bool) -> Verdict {
     }
   }
 
+  // No other mirror is set aside, not even a suspect.
+  claim if result is :blamed(mirror) {
+    @schedule.keeps_standings(old @schedule, but: mirror)
+  } else {
+    @schedule.keeps_standings(old @schedule, but: none)
+  }
+
   // All of a bad block has to be fetched again.
   claim if not passed and result is not :outdated { @ledger.missing.has_all(check.block) }
 
@@ -232,6 +257,11 @@ export fn Director.checked(edit self, check: Check, passed: Bool) -> Verdict {
 // If this version is shorter, you have to cut the file on disk to its size.
 export fn Director.start_over(edit self, file: File) {
   claim @ledger.file == file and @ledger.history.is_empty() and @ledger.pending.is_empty()
+  claim every mirror: MirrorId {
+    if (old @schedule).standing_of(mirror) is some(:active) {
+      @schedule.standing_of(mirror) is some(:active)
+    }
+  }
 
   @ledger.start_over(file)
   @schedule.start_over(file)
@@ -262,12 +292,17 @@ export fn Director.status(self) -> Status {
 
 // Says whether a mirror is given work, or else why not.
 export fn Director.standing(self, mirror: MirrorId) -> Standing fails Refusal {
+  claim @schedule.standing_of(mirror) == if succeeds { some(result) } else { none }
+
   @schedule.check_id(mirror)
   @schedule.mirror(mirror).standing
 }
 
 // Puts a mirror back to work, whatever it was set aside for.
 export fn Director.reinstate(edit self, mirror: MirrorId) fails Refusal {
+  claim @schedule.standing_of(mirror) == if succeeds { some(Standing.active) } else { none }
+  claim @schedule.keeps_standings(old @schedule, but: mirror)
+
   @schedule.check_id(mirror)
   @schedule.mirror(mirror).reinstate()
 }

@@ -31,6 +31,10 @@ pub spec fn Schedule.has_ready_mirror(self, now: Time) -> Bool {
   }
 }
 
+pub spec fn Schedule.asks_only_active_mirrors(self) -> Bool {
+  every mirror in @mirrors { mirror.job is none or mirror.standing is :active }
+}
+
 // The bytes that a request has still to deliver, or none if it's over.
 pub spec fn Schedule.awaited(self, request: RequestId) -> Range? {
   job = try (try @mirrors.get(Int(request.mirror))).job

@@ -76,6 +76,18 @@ pub spec fn Schedule.is_blamed(self, index: Int) -> Bool {
   0 <= index < @mirrors.size and @mirrors[index].standing is :blamed
 }
 
+// A mirror's standing, or none if there's no such mirror.
+pub spec fn Schedule.standing_of(self, id: MirrorId) -> Standing? {
+  if 0 <= Int(id) < @mirrors.size { @mirrors[Int(id)].standing } else { none }
+}
+
+// Whether each mirror stands as it did, apart from the one that's named.
+pub spec fn Schedule.keeps_standings(self, before: Schedule, but: MirrorId?) -> Bool {
+  before.mirrors.size <= @mirrors.size and every i in 0..before.mirrors.size {
+    but == MirrorId(i) or @mirrors[i].standing == before.mirrors[i].standing
+  }
+}
+
 pub fn Schedule.has_active_mirror(self) -> Bool {
   claim result == any mirror in @mirrors { mirror.standing is :active }
 
@@ -88,6 +100,7 @@ pub fn Schedule.plan(edit self, edit ledger: Ledger, now: Time) -> List<Order> {
   claim @accounts_for(ledger)
   claim identical(ledger.pending, old ledger.pending) and @mixes_no_more_than(old self)
   claim @has_no_work_waiting() or not @has_ready_mirror(now)
+  claim if (old self).asks_only_active_mirrors() { @asks_only_active_mirrors() }
 
   @set_time(now)
 
@@ -115,6 +128,9 @@ pub fn Schedule.advance(edit self, id: MirrorId, received: Range, now: Time) -> 
     received.start <= new.start < new.end <= received.end
   }
 
+  claim @keeps_standings(old self, but: none)
+  claim if (old self).asks_only_active_mirrors() { @asks_only_active_mirrors() }
+
   remaining = @mirror(id).open_job().remaining
   if received.start > remaining.start { fail Refusal.skipped_bytes(remaining.start) }
   end = min(received.end, remaining.end)
@@ -129,6 +145,7 @@ pub fn Schedule.stall(edit self, id: MirrorId, edit ledger: Ledger, now: Time) {
   proved require @accounts_for(ledger)
   claim @accounts_for(ledger)
   claim identical(ledger.pending, old ledger.pending) and @mixes_no_more_than(old self)
+  claim if (old self).asks_only_active_mirrors() { @asks_only_active_mirrors() }
 
   @set_time(now)
   @mirror(id).record_stall(@options, @now)
@@ -146,6 +163,8 @@ pub fn Schedule.set_aside(edit self, id: MirrorId, reason: Standing, edit ledger
   proved require @accounts_for(ledger)
   claim @accounts_for(ledger)
   claim identical(ledger.pending, old ledger.pending) and @mixes_no_more_than(old self)
+  claim @keeps_standings(old self, but: id)
+  claim if (old self).asks_only_active_mirrors() { @asks_only_active_mirrors() }
 
   claim every index: Int {
     @is_blamed(index)
