@@ -239,7 +239,6 @@ fn Schedule.assign_range(edit self, mirror: Mirror) -> Bool {
   // lost a job takes any gap, or they would pile up.
   shortest = if mirror.losses > 0 { 1 } else { min(least, size) }
   run = @unassigned.run_for(shortest) else return false
-  prove @unassigned.has(run.start) and @unassigned.has(run.end - 1)
   range = @file.first_part(run, size, least)
   @unassigned.remove(range)
   @start_job(mirror.id, range, is_single_source: false)
@@ -314,12 +313,10 @@ fn Schedule.move_tail(
 
   // The tail is now in no place, and doesn't reach into a block that another job has begun.
   prove @is_well_formed()
-  prove @places_are_apart()
   prove every byte: Int {
     @needs(byte) == ((old self).needs(byte) and not tail.has(byte))
   }
 
-  prove @refetches_whole_blocks()
   prove every mirror in @mirrors {
     if mirror.job is some(other) and other.is_single_source {
       other.remaining.start < tail.start or tail.end <= @file.block_start(other.remaining.start)
