@@ -1,7 +1,14 @@
 # Notes
 
 ## Open questions
-None.
+1. Should an idle mirror help one that's just as fast? The spec gives a tail to a faster mirror, so
+   equals can stand idle at the end: eight of 10 MiB/s with a 5 s delay take 54 s over 1 GiB, which
+   is 13 s of sending. The alternative is to split whenever that saves time, with more requests.
+2. Should a mirror get longer to send its first byte? It gets 500 ms, and after losing its range it
+   may not be tried for 30 s. So 64 KiB takes 98 s from a mirror with a 3 s delay beside one that
+   crawls. With a longer `patience`, every dead mirror would hold up the end for longer instead.
+3. Do replies that are reported whole, or delays of 20 s, need to be fast? Today they finish, within
+   the limits in README.md. Doing better needs a call that says that a reply has begun.
 
 ## Rules that must always hold
 1. I'm only told that the file is complete when every byte of it has passed a check since it was

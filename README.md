@@ -72,13 +72,16 @@ earns the same requests as 5 s.
 
 A reply that's reported whole doesn't show which was which. The rule there is that a reply of
 `min_request` or less is taken as all delay, up to 5 s, and a larger one can only shorten that. So
-a distant mirror still earns large requests, with two limits:
+a distant mirror still earns large requests, with three limits:
 - A mirror that's really slow looks distant too. It gets requests of up to about five times
   `min_request` (1.25 MiB), which can take it 25 s.
 - Any delay beyond 5 s is taken for slowness, so by 20 s a fast mirror may be used at a crawl. A
   delay that grows is too, unless that brings the requests down to `min_request`.
+- A reply that's under way looks like silence, so near the end an idle mirror may take its range and
+  begin it again. Among many slow mirrors, that has made a small file take twenty times as long.
 
-Replies that are reported in pieces larger than `min_request` have these limits too.
+Replies that are reported in pieces larger than `min_request` have these limits too. So does a
+mirror that's so fast that a reply of `min_request` arrives in one report.
 
 ## What's proved
 
@@ -119,15 +122,18 @@ splitting and resting, and the Rust installer. The tests:
   the time that their bytes need
 - time downloads of real sizes in which one mirror is honest, and up to eight others go silent,
   trickle, crawl, lie or cut blocks short, with and without reported stalls
+- time downloads beside mirrors that drop their connections, or whose fault changes partway
 - run the Rust installer with real threads.
 
 Bad mirrors can still cost time. In nine of ten drawn downloads it took under 1.5 times as long as
-the honest mirror alone plus 30 s, and in the worst of 24,000 it took 10.5 times that. The slow cases
-have an honest mirror that takes seconds to answer, which is only tried again every 30 s until it's
-given long enough.
+the honest mirror alone plus 30 s, and in the worst of 20,000 it took 9 times that. The slow cases
+have a block that's most of the file, or an honest mirror that takes seconds to answer, which is
+only tried again every 30 s until it's given long enough.
 
 ## Size
 
 Memory depends on the work in flight, and not on the file's size. Directing 1 TiB in 1 MiB blocks
 from 16 mirrors takes about half a second of CPU. The slow case is a very large number of separate
 bad blocks that are all waiting at once, whose cost is quadratic: 50,000 take about a second.
+Near the end of a download, `plan` compares each idle mirror with each busy one. That takes 6 µs
+with 16 mirrors, 0.2 ms with 100, and 25 ms with 1,000.
