@@ -46,13 +46,7 @@ fn take_step(edit installer: Installer, edit rng: random.Rng) {
   if rng.below(4) > 0 { installer.plan() }
 }
 
-test "the rules hold whatever is reported, and one honest mirror can then finish" (
-  size: FileSize,
-  block_size: Small,
-  min_request: Small,
-  steps: u8,
-  seed: u32,
-) {
+fn report_then_finish(size: FileSize, block_size: Small, min_request: Small, steps: u8, seed: u32) {
   var rng = random.new(seed)
   options = Options { min_request, max_request: 40, max_stalls: 3 }
   var installer = Installer(File { size, block_size, version: "v0" }, options, mirrors)
@@ -76,4 +70,18 @@ test "the rules hold whatever is reported, and one honest mirror can then finish
   }
 
   expect installer.ended_well(liars: List.filled_by(mirrors, i => MirrorId(i)))
+}
+
+test "the rules hold whatever is reported, and one honest mirror can then finish" (
+  size: FileSize,
+  block_size: Small,
+  min_request: Small,
+  steps: u8,
+  seed: u32,
+) {
+  report_then_finish(size, block_size, min_request, steps, seed)
+}
+
+test "a request that's resumed, shortened and then taken in one plan leaves no order" {
+  report_then_finish(size: 40, block_size: 14, min_request: 2, steps: 53, seed: 4)
 }
