@@ -21,6 +21,12 @@ pub type Order =
   // Close this request. Anything more that it delivers is ignored.
   | cancel(RequestId)
 
+fn Order.request(self) -> RequestId {
+  match self {
+    :fetch(request, _) | :shorten(request, _) | :cancel(request) => request
+  }
+}
+
 // Why a call was refused. It has changed nothing.
 pub type Refusal =
   // This Director has no such mirror.
@@ -344,13 +350,11 @@ fn Schedule.order_fetch(edit self, id: MirrorId, range: Range) -> RequestId {
   request
 }
 
-// A request that the installer hasn't been given yet is just withdrawn.
+// Withdraws a request's waiting orders, and has the installer close it if it was ever given it.
 fn Schedule.order_cancel(edit self, request: RequestId) {
-  if @orders.find_where(order => order is :fetch(id, _) and id == request) is some(at) {
-    _ = @orders.remove(at)
-  } else {
-    @orders.push(:cancel(request))
-  }
+  was_given = not @orders.any(order => order is :fetch(id, _) and id == request)
+  @orders.retain(order => order.request() != request)
+  if was_given { @orders.push(:cancel(request)) }
 }
 
 // Takes a mirror's job away, so that others can be given what remains of it.
