@@ -1,19 +1,12 @@
 # Notes
 
 ## Open questions
-1. Should an idle mirror help one that's just as fast? The spec gives a tail to a faster mirror, so
-   equals can stand idle at the end: eight of 10 MiB/s with a 5 s delay take 54 s over 1 GiB, which
-   is 13 s of sending. The alternative is to split whenever that saves time, with more requests.
-2. Should a mirror get longer to send its first byte? It gets 500 ms, and after losing its range it
-   may not be tried for 30 s. So 64 KiB takes 98 s from a mirror with a 3 s delay beside one that
-   crawls. With a longer `patience`, every dead mirror would hold up the end for longer instead.
-3. Do replies that are reported whole, or delays of 20 s, need to be fast? Today they finish, within
-   the limits in README.md. Doing better needs a call that says that a reply has begun.
+None.
 
 ## Rules that must always hold
 1. I'm only told that the file is complete when every byte of it has passed a check since it was
-   last written.
-2. My file never combines bytes from different versions.
+   last written, and since the download was last resumed.
+2. My file never combines bytes from different versions, even across a resume.
 3. A mirror is only blamed for a bad block if it supplied that whole block.
 4. A late or repeated delivery never overwrites bytes that I already have.
 5. No byte is forgotten, and no byte is assigned to two mirrors at once. While one honest mirror
@@ -21,6 +14,9 @@
 6. A block that failed its check is fetched again from a single mirror.
 7. A fast, steady mirror is used at close to its pace on a large file, even if it takes seconds to
    answer.
+8. No mirror is blamed or suspected for a block that holds a byte from before the resume.
+9. A kept byte is only fetched again if its block fails, or I start over.
+10. No bytes that I give as a record cause a panic.
 
 ## Other rules that a user would notice
 The numbers are the defaults in `Options`, except for the 30 s and the rules on delay and losses.
@@ -38,11 +34,12 @@ The numbers are the defaults in `Options`, except for the 30 s and the rules on 
 - Ranges are only split once there's nothing else to assign. An idle mirror then takes a tail of
   the range that would finish last, if it's faster and that saves 500 ms or more, allowing for both
   mirrors' delays. It's faster if its pace is higher, or if it could fetch all of that range sooner.
+  Equal mirrors don't share a tail, so some can stand idle at the end.
 - A mirror has a loss each time a whole range is taken from it, or a stall makes it give one up.
   Up to six count, and finishing a range clears its record.
 - A request isn't split in its first 500 ms. That doubles for each whole range that was taken from
   its mirror, or from the one that would take it, or for each of that one's losses, whichever is
-  most.
+  most. A first byte gets no longer than that.
 - When there isn't work for every idle mirror, it goes first to those with the fewest losses.
   Among equals it goes to suspects, and then to the fastest, but those with six take turns.
 - A mirror that's untried, or has been idle for 30 s, is assumed to be faster, so that it gets a
@@ -59,4 +56,11 @@ The numbers are the defaults in `Options`, except for the 30 s and the rules on 
   again.
 - `start_over` reinstates the mirrors that had another version, but not blamed or unresponsive ones.
 - A time that's earlier than one already seen counts as that later one.
-- A download isn't saved, so a new Director starts from nothing.
+- A suspect's unfinished block of its own is saved like a refetch: it's begun again, from a single
+  mirror.
+- A record with a right checksum is still damaged if no download could have written it: its ranges
+  don't fit its file, or it has counted more than 2^62 requests or checks.
+- A resumed download with missing bytes and no active mirror is stuck, even with rechecks left. They
+  can still be taken and answered.
+- The sample installer knows mirrors by their places in its list. On resuming, it adds those that
+  the record lacks, and one that only the record has counts as refusing every connection.
