@@ -123,6 +123,33 @@ pub fn ByteSet.run_for(self, size: Offset) -> Range? {
   @runs[at]
 }
 
+// Returns its first byte that's at or after `start`.
+pub fn ByteSet.first_from(self, start: Offset) -> Offset? {
+  claim if result is some(first) { start <= first and @has(first) }
+  claim every byte: Int {
+    if start <= byte and @has(byte) { result is some(first) and first <= byte }
+  }
+
+  run = try @runs.get(@count_ending_by(start))
+  max(run.start, start)
+}
+
+// Returns its bytes that the other set lacks.
+pub fn ByteSet.without(self, other: ByteSet) -> ByteSet {
+  claim every byte: Int { result.has(byte) == (@has(byte) and not other.has(byte)) }
+
+  // It's built from left to right, so that no run ever has to move.
+  var rest = ByteSet()
+  for run in @runs {
+    rest.add(run)
+    for i in other.count_ending_by(run.start)..other.count_starting_by(run.end) {
+      rest.remove(other.runs[i])
+    }
+  }
+
+  rest
+}
+
 pub fn ByteSet.add(edit self, range: Range) {
   claim every byte: Int { @has(byte) == ((old self).has(byte) or range.has(byte)) }
 

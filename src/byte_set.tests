@@ -41,3 +41,20 @@ test "a set agrees with a flag for each byte" (changes: List<Change>, a: Place, 
     expect set.is_empty() == not flags.has(true)
   }
 }
+
+fn set_of(flags: [Bool]) -> ByteSet {
+  var set = ByteSet()
+  for byte, flag in flags {
+    if flag { set.add(between(byte, byte + 1)) }
+  }
+
+  set
+}
+
+test "one set without another agrees with their flags" (a: [Bool; 12], b: [Bool; 12]) {
+  expect set_of(a).without(set_of(b)) == set_of(List.filled_by(12, i => a[i] and not b[i]))
+}
+
+test "the first byte from a place is the next flag" (flags: [Bool; 12], start: Place) {
+  expect set_of(flags).first_from(start).map(byte => byte - start) == flags[start..].find(true)
+}
