@@ -160,7 +160,7 @@ export fn Director.received(
   }
 
   write = @schedule.advance(request.mirror, range, now) else return Receipt { wants_more: true }
-  checks = @ledger.store(write, Source { mirror: request.mirror, version })
+  checks = @ledger.store(write, request.mirror, version)
   Receipt { write, checks, wants_more: @schedule.is_open(request) }
 }
 
@@ -237,6 +237,7 @@ export fn Director.checked(edit self, check: Check, passed: Bool) -> Verdict {
   verdict = @ledger.settle(check, passed)
   match verdict {
     :verified | :outdated => {}
+    :lost => @schedule.refetch(check.block)
     :blamed(mirror) => {
       @schedule.refetch(check.block)
       prove @schedule.keeps_single_sources(@ledger.history)

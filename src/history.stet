@@ -6,13 +6,21 @@ import ./byte_set { Range }
 // Names a mirror. They're numbered from 0, in the order that they were added.
 pub type MirrorId = distinct Int
 
-pub data Source { mirror: MirrorId, version: Text }
+// A resumed download's history begins with a write of each kept range, which has no mirror.
+pub data Source { mirror: MirrorId?, version: Text }
 
 // Checks are numbered in the order that they're asked for, so one whose id is below a write's
 // `next_check` was asked for before that write, and says nothing about its bytes.
 pub data Write { range: Range, source: Source, next_check: Int }
 
 pub type Event = wrote(Write) | passed(block: Range, check_id: Int) | failed(block: Range)
+
+// The history of a download that has just been resumed.
+pub spec fn kept_writes(ranges: [Range], version: Text, next_check: Int) -> [Event] {
+  range = ranges.last() else return []
+  write = Write { range, source: Source { mirror: none, version }, next_check }
+  kept_writes(ranges[..ranges.size - 1], version, next_check) + [:wrote(write)]
+}
 
 // The write that put a byte on disk.
 pub spec fn last_write(history: [Event], byte: Int) -> Write? {
@@ -44,6 +52,10 @@ pub spec fn count_passed(history: [Event], limit: Int) -> Int {
 
 pub spec fn is_from(history: [Event], byte: Int, mirror: MirrorId) -> Bool {
   last_write(history, byte) is some(write) and write.source.mirror == mirror
+}
+
+pub spec fn is_from_before_resume(history: [Event], byte: Int) -> Bool {
+  last_write(history, byte) is some(write) and write.source.mirror is none
 }
 
 pub spec fn is_all_from(history: [Event], block: Range, mirror: MirrorId) -> Bool {

@@ -4,11 +4,11 @@
 import ./byte_set { ByteSet, Offset, Range }
 import ./file { File, blocks_are_apart }
 import ./history {
-  Event, MirrorId, Source, Write, count_passed, has_passed, is_all_from, is_from, is_of_version,
-  is_older_than_check, last_write,
+  Event, MirrorId, Source, Write, count_passed, has_passed, is_all_from, is_from,
+  is_from_before_resume, is_of_version, is_older_than_check, kept_writes, last_write,
 }
 
-// Asks the installer to check a block, all of whose bytes it has now been told to write.
+// Asks the installer to check a block, all of whose bytes should now be on its disk.
 pub data Check {
   // Tells this check from earlier ones of the same block.
   id: Int,
@@ -26,33 +26,51 @@ pub type Verdict =
   | suspected(List<MirrorId>)
   // The check was already answered, or its bytes have been discarded. Nothing has changed.
   | outdated
+  // The block is bad, and it held a byte from before the resume, so the disk may be at fault.
+  | lost
 
 pub type Ledger {
   pub readonly file: File,
   pub readonly missing: ByteSet,
   pub readonly unverified: ByteSet,
-  // Who supplied the bytes that are neither missing nor verified.
+  // The bytes from before the resume, apart from those whose block has failed.
+  pub readonly kept: ByteSet = ByteSet(),
+  // Each block from here on that's wholly kept has yet to be given its recheck.
+  next_recheck: Offset = 0,
+  // Who supplied the bytes that aren't missing, kept or verified.
   supplied: Map<MirrorId, ByteSet> = Map(),
   // The id of each full block's check, until it's answered.
   pub readonly pending: Map<Range, Int> = Map(),
   pub readonly next_check: Int = 0,
   pub readonly history: ProofOnly<List<Event>> = proof_only([]),
 }
-  // Every byte that's kept is of the wanted version.
+  // Every byte that's held is of the wanted version.
   claim every byte in 0..@file.size {
     @missing.has(byte) or is_of_version(@history, byte, @file.version)
   }
-  // A byte counts as verified just when it has passed a check since it was written. It's then kept.
+  // A byte counts as verified just when it has passed a check since it was written. It's then held.
   claim every byte in 0..@file.size {
     @unverified.has(byte) != has_passed(@history, byte)
       and (@unverified.has(byte) or not @missing.has(byte))
   }
-  // A block is verified as a whole. Until then, it's either waiting for bytes or being checked.
+  // A block is verified as a whole. Until then, it's being checked, or waits for bytes or a
+  // recheck.
   claim every block: Range {
     if @file.is_block(block) {
       (@unverified.has_none(block) and not @pending.has(block))
-        or (@unverified.has_all(block) and (@pending.has(block) or not @missing.has_none(block)))
+        or (@unverified.has_all(block)
+          and (@pending.has(block) or not @missing.has_none(block) or @needs_recheck(block)))
     }
+  }
+  claim every block: Range {
+    if @needs_recheck(block) { @unverified.has_all(block) and not @pending.has(block) }
+  }
+  claim @file.is_boundary(@next_recheck)
+  claim every byte: Int {
+    @kept.has(byte)
+      == (0 <= byte < @file.size
+        and not @missing.has(byte)
+        and is_from_before_resume(@history, byte))
   }
   // A mirror is only credited with bytes that it was the last to write.
   claim every mirror, bytes in @supplied {
@@ -64,8 +82,9 @@ pub type Ledger {
   claim every byte in 0..@file.size {
     if @unverified.has(byte)
         and not @missing.has(byte)
-        and last_write(@history, byte) is some(write) {
-      @supplied.get(write.source.mirror) is some(bytes) and bytes.has(byte)
+        and last_write(@history, byte) is some(write)
+        and write.source.mirror is some(mirror) {
+      @supplied.get(mirror) is some(bytes) and bytes.has(byte)
     }
   }
   // A pending check is of a full block, which hasn't been written to since it was asked for.
@@ -78,7 +97,8 @@ pub type Ledger {
   claim every block, _ in @pending {
     if @history.has(:failed(block)) {
       last_write(@history, block.start) is some(write)
-        and is_all_from(@history, block, write.source.mirror)
+        and write.source.mirror is some(mirror)
+        and is_all_from(@history, block, mirror)
     }
   }
   claim every byte in 0..@file.size {
@@ -92,6 +112,32 @@ pub fn Ledger.new(file: File) -> Ledger {
   claim result.file == file and result.history.is_empty()
 
   Ledger { file, missing: ByteSet.of(file.whole()), unverified: ByteSet.of(file.whole()) }
+}
+
+// Goes on from the bytes that an earlier run held. None of them counts as verified.
+pub fn Ledger.resume(file: File, kept: ByteSet, next_check: Int) -> Ledger {
+  proved require every byte: Int {
+    if kept.has(byte) { byte < file.size }
+  }
+
+  claim result.file == file and result.kept == kept and result.next_check == next_check
+  claim result.pending.is_empty()
+  claim every byte in 0..file.size {
+    result.missing.has(byte) != kept.has(byte) and not has_passed(result.history, byte)
+  }
+
+  claim every block: Range {
+    result.needs_recheck(block) == (file.is_block(block) and kept.has_all(block))
+  }
+
+  Ledger {
+    file,
+    missing: ByteSet.of(file.whole()).without(kept),
+    unverified: ByteSet.of(file.whole()),
+    kept,
+    next_check,
+    history: proof_only(kept_writes(kept.runs, file.version, next_check)),
+  }
 }
 
 // Forgets every byte. Ids aren't reused, so that a late answer can't pass for a new block's.
@@ -118,8 +164,8 @@ pub fn Ledger.verified_bytes(self) -> Int {
 }
 
 // Records a write, and returns a check for each block that it fills.
-pub fn Ledger.store(edit self, range: Range, source: Source) -> List<Check> {
-  proved require source.version == @file.version
+pub fn Ledger.store(edit self, range: Range, mirror: MirrorId, version: Str) -> List<Check> {
+  proved require version == @file.version
   proved require every byte in range.start..range.end { @missing.has(byte) }
 
   // A block that has failed is never given a second source.
@@ -128,12 +174,11 @@ pub fn Ledger.store(edit self, range: Range, source: Source) -> List<Check> {
         and @history.has(:failed(block))
         and block.start < range.end
         and range.start < block.end {
-      every byte in block.start..block.end {
-        @missing.has(byte) or is_from(@history, byte, source.mirror)
-      }
+      every byte in block.start..block.end { @missing.has(byte) or is_from(@history, byte, mirror) }
     }
   }
 
+  spec source = Source { mirror, version }
   claim @history == old @history + [:wrote(Write { range, source, next_check: old @next_check })]
   claim @file == old @file and @next_check >= old @next_check
   claim every check in result {
@@ -150,7 +195,7 @@ pub fn Ledger.store(edit self, range: Range, source: Source) -> List<Check> {
   }
 
   @missing.remove(range)
-  @supplied.get_or_insert(source.mirror, ByteSet()).add(range)
+  @supplied.get_or_insert(mirror, ByteSet()).add(range)
   @history = proof_only(@history + [:wrote(Write { range, source, next_check: @next_check })])
 
   var checks = List<Check>(), at = range.start
@@ -181,6 +226,28 @@ pub fn Ledger.store(edit self, range: Range, source: Source) -> List<Check> {
     }
 
     at = block.end
+  }
+
+  checks
+}
+
+pub spec fn Ledger.needs_recheck(self, block: Range) -> Bool {
+  @file.is_block(block) and @next_recheck <= block.start and @kept.has_all(block)
+}
+
+// Begins the checks of the lowest blocks that need a recheck.
+pub fn Ledger.begin_rechecks(edit self, limit: Int) -> List<Check> {
+  var checks = List<Check>()
+  while checks.size < limit {
+    byte = @kept.first_from(@next_recheck) else break
+    block = @file.block_at(byte)
+    if @kept.covers(block) {
+      @pending[block] = @next_check
+      checks.push(Check { id: @next_check, block })
+      @next_check += 1
+    }
+
+    @next_recheck = block.end
   }
 
   checks
@@ -276,11 +343,14 @@ fn Ledger.discard(edit self, block: Range) {
   }
 
   for _, edit bytes in @supplied { bytes.remove(block) }
+  @kept.remove(block)
   @missing.add(block)
 }
 
 // Says who is behind a bad block.
 fn Ledger.trace(self, block: Range) -> Verdict {
+  if @kept.overlaps(block) { return :lost }
+
   var suspects = List<MirrorId>()
   for mirror, bytes in @supplied {
     if bytes.covers(block) { return :blamed(mirror) }

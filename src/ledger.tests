@@ -5,7 +5,7 @@ const bob = MirrorId(1)
 fn small_ledger() -> Ledger { Ledger(File { size: 25, block_size: 10, version: "v1" }) }
 
 fn Ledger.write(edit self, mirror: MirrorId, start: Offset, end: Offset) -> List<Check> {
-  @store(Range { start, end }, Source { mirror, version: "v1" })
+  @store(Range { start, end }, mirror, "v1")
 }
 
 test "a block is checked once its last byte arrives, in whatever order" {
@@ -62,4 +62,24 @@ test "nothing is remembered about who supplied a verified block" {
   checks = ledger.write(ann, 0, 15) + ledger.write(bob, 15, 25)
   for check in checks { _ = ledger.settle(check, true) }
   expect ledger.supplied.all((_, bytes) => bytes.is_empty())
+}
+
+fn resumed_ledger(kept: [(Offset, Offset)]) -> Ledger {
+  var set = ByteSet()
+  for (start, end) in kept { set.add(Range { start, end }) }
+  Ledger.resume(small_ledger().file, set, next_check: 7)
+}
+
+test "only the blocks that are wholly kept are rechecked, even once the others have filled" {
+  var ledger = resumed_ledger([(0, 12), (14, 15), (19, 25)])
+  expect ledger.write(ann, 12, 14).is_empty()
+  expect ledger.write(ann, 15, 19) == [Check { id: 7, block: Range { start: 10, end: 20 } }]
+  expect ledger.begin_rechecks(2).map(check => check.block.end) == [10, 25]
+  expect ledger.begin_rechecks(2).is_empty() and ledger.verified_bytes() == 0
+}
+
+test "one kept byte prevents blame, until the block is fetched again" {
+  var ledger = resumed_ledger([(9, 10)])
+  expect ledger.settle(ledger.write(ann, 0, 9)[0], false) == :lost
+  expect ledger.settle(ledger.write(ann, 0, 10)[0], false) == :blamed(ann)
 }
