@@ -20,6 +20,19 @@ pub type ByteSet { pub readonly runs: List<Range> = [] }
     every j in i + 1..@runs.size { @runs[i].end < @runs[j].start }
   }
 
+// A set is saved as its runs. Testing the claims above on those would take quadratic time.
+pub ByteSet is StandIn {
+  fn stand_in(self) -> List<Range> { copy @runs }
+
+  fn from_stand_in(take runs: List<Range>) -> ByteSet? {
+    for i, run in runs {
+      if run.is_empty() or (i > 0 and run.start <= runs[i - 1].end) { return none }
+    }
+
+    ByteSet { runs }
+  }
+}
+
 pub spec fn ByteSet.has(self, byte: Int) -> Bool {
   any run in @runs { run.has(byte) }
 }

@@ -58,3 +58,11 @@ test "one set without another agrees with their flags" (a: [Bool; 12], b: [Bool;
 test "the first byte from a place is the next flag" (flags: [Bool; 12], start: Place) {
   expect set_of(flags).first_from(start).map(byte => byte - start) == flags[start..].find(true)
 }
+
+test "saved runs are only read if a set could have them" (ends: List<(Place, Place)>) {
+  runs = ends.map(((a, b)) => between(a, b))
+  var set = ByteSet()
+  for run in runs { set.add(run) }
+  expect ByteSet.from_stand_in(set.stand_in()) == set
+  expect (ByteSet.from_stand_in(runs) is not none) == (runs == set.runs)
+}

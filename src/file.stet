@@ -58,6 +58,13 @@ pub fn File.first_block_in(self, run: Range) -> Range? {
   if run.start <= block.start and block.end <= run.end { block } else { none }
 }
 
+// Whether a run is made of whole blocks of this file.
+pub fn File.has_as_blocks(self, run: Range) -> Bool {
+  run.end <= @size
+    and run.start % @block_size == 0
+    and (run.end % @block_size == 0 or run.end == @size)
+}
+
 pub spec fn File.is_block(self, range: Range) -> Bool {
   range.start < @size
     and range.start % @block_size == 0
