@@ -14,6 +14,7 @@ import ./src/ledger { Check, Ledger, Verdict }
 import ./src/meter { Time }
 import ./src/mirror { RequestId, Standing }
 import ./src/options { Options }
+import ./src/record { BadRecord, Record }
 import ./src/schedule { Order, Refusal, Schedule }
 
 // What to do about some bytes that have arrived.
@@ -62,7 +63,7 @@ pub type Director { ledger: Ledger, schedule: Schedule }
   // The checks that have been handed out stay below `next_check`, even after starting over.
   claim every method { @ledger.next_check >= (old self).ledger.next_check }
   // No other call starts or ends a check.
-  claim every method except [start_over, received, checked] {
+  claim every method except [start_over, received, rechecks, checked] {
     @ledger.pending == (old self).ledger.pending
   }
   // No other call changes the wanted version, or adds to the history.
@@ -78,6 +79,24 @@ export fn Director.new(file: File, options: Options) -> Director {
 
   Director { ledger: Ledger(file), schedule: Schedule(file, options) }
 }
+
+// Goes on with a download from a record that `save` made. Stop the earlier run first.
+// Its mirrors keep their numbers, so don't add them again. Nothing counts as verified until it
+// passes again, so ask for `rechecks`.
+export fn Director.resume(record: [u8], file: File, options: Options) -> Director fails BadRecord {
+  saved = Record.decode(record) else fail :damaged
+  if saved.file != file { fail :other_file }
+  ledger = Ledger.resume(file, saved.kept, saved.next_check)
+  schedule = Schedule.resume(saved, ledger.missing, options)
+  Director { ledger, schedule }
+}
+
+// Returns a record of the download for you to store, at any time. The file needn't be synced first.
+export fn Director.save(self) -> List<u8> { @schedule.record(@ledger).encode() }
+
+// Returns up to `limit` checks of the blocks that were full when the download was resumed. Each is
+// given once, lowest block first. Answer them with `checked`.
+export fn Director.rechecks(edit self, limit: Int) -> List<Check> { @ledger.begin_rechecks(limit) }
 
 // Adds a mirror, at any time. It's given one request at a time.
 export fn Director.add_mirror(edit self) -> MirrorId { @schedule.add_mirror() }

@@ -473,3 +473,178 @@ test "a refetch of the old version isn't resumed after starting over" {
   director.start_over(File { size: 10, block_size: 100, version: "v2" })
   expect summary(director.fetches(2s)) == [(bob, 0, 10)]
 }
+
+const file_a = File { size: 400, block_size: 100, version: "v1" }
+
+// A record, with a request and the checks that were handed out before it was saved.
+data Saved { record: List<u8>, request: RequestId, checks: List<Check> }
+
+// Ann has delivered 0..250. The first block has passed, and the second's check isn't answered.
+fn saved_a() -> Saved {
+  var director = Director(file_a, Options {})
+  _ = director.add_mirror()
+  request = director.fetches()[0].request
+  checks = director.received(request, "v1", span(0, 250), 0s).checks
+  _ = director.checked(checks[0], true)
+  Saved { record: director.save(), request, checks }
+}
+
+fn resumed_a() -> Director { Director.resume(saved_a().record, file_a, Options {}) }
+
+fn Director.restarted(self) -> Director {
+  Director.resume(@save(), @ledger.file, Options { min_request: 50, max_request: 50 })
+}
+
+fn blocks_of(checks: [Check]) -> List<Range> { checks.map(check => check.block) }
+
+// Takes the rechecks of a download like A and fetches the rest. Returns its four checks, in order.
+fn Director.fill_a(edit self) -> List<Check> {
+  expect @status() == :downloading and @verified_bytes() == 0
+  [:fetch(request, range)] = @plan(0s) else panic("one fetch")
+  expect range == span(250, 400)
+  expect @rechecks(0).is_empty() and @rechecks(Int.min_value()).is_empty()
+  first = @rechecks(1)
+  second = @rechecks(10)
+  expect blocks_of(first) == [span(0, 100)] and blocks_of(second) == [span(100, 200)]
+  expect @rechecks(10).is_empty()
+  rest = @deliver(Fetch { request, range })
+  expect blocks_of(rest) == [span(200, 300), span(300, 400)]
+  first + second + rest
+}
+
+fn Director.finish_a(edit self, last: Int) {
+  var checks = @fill_a()
+  checks.swap(last, 3)
+  for check in checks[..3] { expect @checked(check, true) == :verified }
+  expect @status() == :downloading and @verified_bytes() == 300
+  expect @checked(checks[3], true) == :verified and @status() == :complete
+}
+
+test "a resumed download fetches what's missing, and is complete once every block passes again" {
+  var director = resumed_a()
+  director.finish_a(last: each(0..4))
+}
+
+test "a bad block with a kept byte is lost, and only its refetch can be blamed" {
+  var director = resumed_a()
+  checks = director.fill_a()
+  expect director.checked(checks[0], false) == :lost and director.checked(checks[2], false) == :lost
+  expect director.standing(ann) == :active and not director.schedule.mirror(ann).is_suspect
+  refetches = director.fetches()
+  expect summary(refetches) == [(ann, 0, 100)]
+  expect director.checked(director.deliver(refetches[0])[0], false) == :blamed(ann)
+}
+
+test "requests and checks from before the save are over" {
+  earlier = saved_a()
+  var director = resumed_a()
+  _ = director.plan(0s)
+  _ = director.rechecks(each(1, 2))
+  expect director.received(earlier.request, "v1", span(250, 300), 0s) == Receipt {}
+  for check in earlier.checks { expect director.checked(check, true) == :outdated }
+}
+
+test "a resumed download that's saved again loses nothing" {
+  var director = resumed_a()
+  _ = director.plan(0s)
+  expect director.checked(director.rechecks(1)[0], true) == :verified
+  director = Director.resume(director.save(), file_a, Options {})
+  director.finish_a(last: each(0..4))
+}
+
+test "starting over discards the kept bytes and their rechecks" {
+  var director = resumed_a()
+  _ = director.plan(0s)
+  recheck = director.rechecks(1)[0]
+  director.start_over(File { ..file_a, version: "v2" })
+  expect director.checked(recheck, true) == :outdated and director.rechecks(10).is_empty()
+  expect summary(director.fetches()) == [(ann, 0, 400)]
+}
+
+test "a record of another file is refused" {
+  file = each(
+    File { ..file_a, version: "v2" },
+    File { ..file_a, size: 401 },
+    File { ..file_a, block_size: 50 },
+  )
+  expect Director.resume(saved_a().record, file, Options {}) fails :other_file
+}
+
+test "a record that's cut short, added to or changed in one byte is damaged" {
+  record = saved_a().record
+  for at in 0..record.size {
+    expect Director.resume(record[..at], file_a, Options {}) fails :damaged
+    for flipped in 1..=255 {
+      var changed = copy record
+      changed[at] ^= u8(flipped)
+      expect Director.resume(changed, file_a, Options {}) fails :damaged
+    }
+  }
+
+  for added in 0..=255 {
+    expect Director.resume(record + [u8(added)], file_a, Options {}) fails :damaged
+  }
+}
+
+test "only blame keeps a mirror from work after a resume, when the clock begins again" {
+  file = File { size: 1 << 30, block_size: 1 << 20, version: "v1" }
+  var director = Director(file, Options { min_request: 1 << 20, max_stalls: 2 })
+  ids = List.filled_by(4, _ => director.add_mirror())
+  fetches = director.fetches(59m)
+  _ = director.checked(director.deliver(fetches[0], 59m)[0], false)
+  _ = director.received(fetches[2].request, "v0", span(0, 0), 59m)
+  director.stalled(fetches[1].request, 59m)
+  director.stalled(director.fetches(1h)[0].request, 1h)
+  director.stalled(fetches[3].request, 1h)
+  expect ids.map(id => director.standing(id))
+    == [:blamed, :unresponsive, :other_version("v0"), :active]
+
+  director = Director.resume(director.save(), file, Options {})
+  expect ids.map(id => director.standing(id)) == [:blamed, :active, :active, :active]
+  expect director.fetches(0s).map(fetch => fetch.request.mirror) == ids[1..]
+  expect director.add_mirror() == MirrorId(4)
+  director.reinstate(ann)
+  expect director.fetches(0s).map(fetch => fetch.request.mirror) == [ann, MirrorId(4)]
+}
+
+test "a refetch that's saved partway is begun again, still from a single mirror" {
+  var director = after_mixed_failure(100, 2)
+  _ = director.received(director.fetches(2s)[0].request, "v1", span(0, 30), 2s)
+  for _ in 0..each(1, 2) { director = director.restarted() }
+  expect director.rechecks(10).is_empty()
+  [:fetch(request, range)] = director.plan(0s) else panic("one fetch")
+  expect range == span(0, 100)
+  check = director.deliver(Fetch { request, range })[0]
+  expect director.checked(check, false) == :blamed(request.mirror)
+}
+
+test "suspects are still given whole blocks after a resume" {
+  var director = after_mixed_failure(1000, 3).restarted()
+  expect summary(director.fetches()) == [(ann, 0, 100), (bob, 100, 200), (MirrorId(2), 200, 250)]
+}
+
+test "a suspect's own block that's saved partway is begun again, and a full refetch is kept" {
+  var director = after_mixed_failure(200, 2)
+  [refetch, trial] = director.fetches(2s) else panic("two mirrors")
+  _ = director.deliver(refetch, 2s)
+  _ = director.received(trial.request, "v1", span(100, 130), 2s)
+  director = director.restarted()
+  expect blocks_of(director.rechecks(10)) == [span(0, 100)]
+
+  // Ann has finished a block of her own, so only bob is still a suspect.
+  expect summary(director.fetches()) == [(bob, 100, 200)]
+}
+
+test "a resumed download with no active mirror is only stuck once a byte is missing" {
+  var director = download(100, 1)
+  _ = director.deliver(director.fetches()[0])
+  director.schedule.mirror(ann).standing = :blamed
+  director = director.restarted()
+  expect director.status() == :downloading
+  expect director.checked(director.rechecks(1)[0], false) == :lost and director.status() == :stuck
+}
+
+test "an empty file resumes as complete" {
+  var director = download(0, each(0, 1)).restarted()
+  expect director.status() == :complete and director.rechecks(1).is_empty()
+}

@@ -20,6 +20,11 @@ pub data Job {
 
 pub fn Job.age(self, now: Time) -> F64 { (now - @started).float_seconds() }
 
+// What another mirror would have to fetch in place of a single-source job.
+pub fn Job.unfinished_blocks(self, file: File) -> Range {
+  Range { ..@remaining, start: file.block_start(@remaining.start) }
+}
+
 // A single-source job can only be cut at a block's start, which may be one that it has passed.
 pub spec fn Job.can_give_up(self, tail: Range, file: File) -> Bool {
   tail.start < tail.end

@@ -8,6 +8,7 @@ import ./ledger { Ledger }
 import ./meter { Time }
 import ./mirror { Job, Mirror, RequestId, Standing }
 import ./options { Options, least_worth_asking }
+import ./record { Record, SavedMirror }
 import ./split { tail_to_move }
 
 part accounting
@@ -58,6 +59,46 @@ pub type Schedule {
 
 pub fn Schedule.new(file: File, options: Options) -> Schedule {
   Schedule { file, options, unassigned: ByteSet.of(file.whole()) }
+}
+
+// Goes on from a record, with no request open and nothing known of any mirror's pace.
+pub fn Schedule.resume(record: Record, missing: ByteSet, options: Options) -> Schedule {
+  var mirrors = List<Mirror>()
+  for i, saved in record.mirrors {
+    standing: Standing = if saved.is_blamed { :blamed } else { :active }
+    mirrors.push(Mirror { id: MirrorId(i), standing, is_suspect: saved.is_suspect })
+  }
+
+  Schedule {
+    file: record.file,
+    options,
+    mirrors,
+    unassigned: missing.without(record.refetches),
+    refetches: record.refetches,
+    next_request: record.next_request,
+  }
+}
+
+// Records the download as it would be if every mirror's job were released.
+pub fn Schedule.record(self, ledger: Ledger) -> Record {
+  var refetches = @refetches
+  for mirror in @mirrors {
+    if mirror.job is some(job) and job.is_single_source {
+      refetches.add(job.unfinished_blocks(@file))
+    }
+  }
+
+  Record {
+    file: @file,
+    kept: ByteSet.of(@file.whole()).without(ledger.missing).without(refetches),
+    refetches,
+    mirrors: @mirrors.map(mirror => SavedMirror {
+      is_blamed: mirror.standing is :blamed,
+      is_suspect: mirror.is_suspect,
+    }),
+    next_request: @next_request,
+    next_check: ledger.next_check,
+  }
 }
 
 pub fn Schedule.add_mirror(edit self) -> MirrorId {
@@ -366,7 +407,7 @@ fn Schedule.release_job(edit self, id: MirrorId, edit ledger: Ledger) {
   job = @mirror(id).job.take() else return
   if job.is_single_source {
     ledger.begin_block_again(job.remaining.start)
-    @refetches.add(Range { ..job.remaining, start: @file.block_start(job.remaining.start) })
+    @refetches.add(job.unfinished_blocks(@file))
   } else {
     @unassigned.add(job.remaining)
   }
