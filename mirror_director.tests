@@ -1,3 +1,4 @@
+import crc
 import ./src/byte_set { Offset }
 import ./src/file { Positive }
 
@@ -647,4 +648,30 @@ test "a resumed download with no active mirror is only stuck once a byte is miss
 test "an empty file resumes as complete" {
   var director = download(0, each(0, 1)).restarted()
   expect director.status() == :complete and director.rechecks(1).is_empty()
+}
+
+test "a record that's forged with a right checksum is refused, or else can be finished" {
+  var earlier = after_mixed_failure(450, 3)
+  _ = earlier.deliver(earlier.fetches(2s)[2], 2s)
+  record = earlier.save()
+  var finished = 0
+  for at in 0..record.size - 4 {
+    for byte in 0..=255 {
+      var forged = copy record[..record.size - 4]
+      forged[at] = u8(byte)
+      forged.put_le32(crc.crc32(0, forged))
+      var director = Director.resume(forged, earlier.ledger.file, Options {}) catch _ { continue }
+      _ = director.add_mirror()
+      for _ in 0..3 {
+        var checks = director.rechecks(10)
+        for fetch in director.fetches() { checks += director.deliver(fetch) }
+        for check in checks { expect director.checked(check, true) == :verified }
+      }
+
+      expect director.status() == :complete
+      finished += 1
+    }
+  }
+
+  expect finished > record.size
 }

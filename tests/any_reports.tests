@@ -4,6 +4,7 @@ import random
 import /src/byte_set { Range }
 import /src/file { File }
 import /src/history { MirrorId }
+import /src/mirror { Standing }
 import /src/options { Options }
 import ./installer { Installer }
 
@@ -46,15 +47,44 @@ fn take_step(edit installer: Installer, edit rng: random.Rng) {
   if rng.below(4) > 0 { installer.plan() }
 }
 
-fn report_then_finish(size: FileSize, block_size: Small, min_request: Small, steps: u8, seed: u32) {
+fn maybe_restart(edit installer: Installer, options: Options, edit rng: random.Rng) {
+  match rng.below(20) {
+    0 => {
+      before = standings(installer)
+      start = rng.below(90)
+      installer.restart(options, lost: Range { start, end: start + rng.below(20) })
+      expect standings(installer)
+        == before.map(it => if it is :blamed { Standing.blamed } else { :active })
+    }
+    1..=3 => installer.take_rechecks(rng.below(5) - 1)
+    else => {}
+  }
+}
+
+fn standings(installer: Installer) -> List<Standing> {
+  List.filled_by(mirrors, i => installer.director.standing(MirrorId(i)))
+}
+
+fn report_then_finish(
+  size: FileSize,
+  block_size: Small,
+  min_request: Small,
+  steps: u8,
+  seed: u32,
+  restarts: Bool = false,
+) {
   var rng = random.new(seed)
   options = Options { min_request, max_request: 40, max_stalls: 3 }
   var installer = Installer(File { size, block_size, version: "v0" }, options, mirrors)
-  for _ in 0..steps { take_step(edit installer, edit rng) }
+  for _ in 0..steps {
+    take_step(edit installer, edit rng)
+    if restarts { maybe_restart(edit installer, options, edit rng) }
+  }
 
   // From here on, the first mirrors only stall.
   honest = installer.director.add_mirror()
   for _ in 0..300 {
+    installer.take_rechecks(3)
     installer.answer_all()
     installer.plan()
     if installer.director.status() == :complete { break }
@@ -80,6 +110,16 @@ test "the rules hold whatever is reported, and one honest mirror can then finish
   seed: u32,
 ) {
   report_then_finish(size, block_size, min_request, steps, seed)
+}
+
+test "the rules hold across restarts that lose writes, and one honest mirror can then finish" (
+  size: FileSize,
+  block_size: Small,
+  min_request: Small,
+  steps: u8,
+  seed: u32,
+) {
+  report_then_finish(size, block_size, min_request, steps, seed, restarts: true)
 }
 
 test "a request that's resumed, shortened and then taken in one plan leaves no order" {

@@ -10,12 +10,13 @@ import /src/meter { Time }
 import /src/mirror { RequestId }
 import /src/options { Options }
 
-data Byte { mirror: MirrorId, version: Text, is_good: Bool }
+// One that's from before a restart has no mirror.
+data Byte { mirror: MirrorId?, version: Text, is_good: Bool }
 
 // `next` and `end` bound the bytes that the Director is still waiting for.
 pub data Connection { request: RequestId, next: Offset, end: Offset, opened: Time, sent: Int = 0 }
 
-type Block = unchecked | awaited(Check) | failed | passed
+type Block = unchecked | to_recheck | awaited(Check) | failed | passed
 
 pub type Installer {
   pub director: Director,
@@ -29,6 +30,9 @@ pub type Installer {
   disk: List<Byte?>,
   blocks: List<Block>,
   ever_failed: Set<Int> = Set(),
+  ever_suspected: Set<MirrorId> = Set(),
+  // The blocks that one of those was asked for by themselves, which may need a single mirror.
+  trials: Set<Int> = Set(),
 }
 
 pub fn Installer.new(file: File, options: Options, mirrors: Int) -> Installer {
@@ -47,6 +51,35 @@ pub fn Installer.start_over(edit self, file: File) {
   @disk = List.filled(file.size, none)
   @blocks = new_blocks(file)
   @ever_failed = Set()
+  @trials = Set()
+}
+
+// Saves the download and resumes it, after the disk has lost these bytes.
+pub fn Installer.restart(edit self, options: Options, lost: Range) {
+  @director = Director.resume(@director.save(), @file, options)
+  expect @director.verified_bytes() == 0
+  @open = []
+  for edit block in @blocks {
+    if block is :awaited(_) | :passed { block = :to_recheck }
+  }
+
+  for at in 0..@file.size {
+    if @blocks[at / @file.block_size] is :failed { @disk[at] = none }
+    if edit @disk[at] is some(byte) {
+      byte.mirror = none
+      if lost.start <= at < lost.end { byte.is_good = false }
+    }
+  }
+}
+
+pub fn Installer.take_rechecks(edit self, limit: Int) {
+  due = List.filled_by(@blocks.size, i => i).filter(i => @blocks[i] is :to_recheck)
+  checks = @director.rechecks(limit)
+  expect checks.map(check => check.block.start / @file.block_size) == due.first_items(max(limit, 0))
+  for check in checks {
+    @blocks[check.block.start / @file.block_size] = :unchecked
+    @begin_check(check)
+  }
 }
 
 pub fn Installer.plan(edit self) {
@@ -57,6 +90,7 @@ pub fn Installer.plan(edit self) {
         expect range.start < range.end
           and not @requests.any(((id, _)) => id.number == request.number)
         expect not orders.has(:cancel(request))
+        @judge_fetch(request.mirror, range)
         @requests.push((request, range))
         @open.push(Connection { request, next: range.start, end: range.end, opened: @now })
       }
@@ -128,11 +162,15 @@ pub fn Installer.answer(edit self, check: Check, late_answer: Bool = true) {
 
   @ever_failed.add(index)
   suppliers = @suppliers_of(check)
-  if suppliers is [only] {
+  if suppliers.has(none) {
+    expect verdict == :lost
+  } else if suppliers is [some(only)] {
     expect verdict == :blamed(only)
     @blamed.push(only)
   } else {
-    expect verdict == :suspected(suppliers)
+    suspects = suppliers.filter_map(mirror => mirror).sorted()
+    expect verdict == :suspected(suspects)
+    @ever_suspected.extend(suspects)
   }
 
   for at in check.block.start..check.block.end { @disk[at] = none }
@@ -152,7 +190,19 @@ pub fn Installer.ended_well(self, liars: [MirrorId]) -> Bool {
     and @blamed.all(mirror => liars.has(mirror))
 }
 
+// No kept byte is fetched again, unless it was in a suspect's unfinished block.
+fn Installer.judge_fetch(edit self, mirror: MirrorId, range: Range) {
+  for at in range.start..range.end {
+    if @disk[at] is some(byte) and byte.mirror is none { expect @trials.has(at / @file.block_size) }
+  }
+
+  is_block = range.start % @file.block_size == 0
+    and range.end == min(range.start + @file.block_size, @file.size)
+  if is_block and @ever_suspected.has(mirror) { @trials.add(range.start / @file.block_size) }
+}
+
 fn Installer.begin_check(edit self, check: Check) {
+  expect not @checks.any(earlier => earlier.id == check.id)
   index = check.block.start / @file.block_size
   expect check.block.start == index * @file.block_size
   expect check.block.end == min((index + 1) * @file.block_size, @file.size)
@@ -166,8 +216,8 @@ fn Installer.bytes_of(self, check: Check) -> List<Byte> {
   @disk[check.block.start..check.block.end].map(byte => byte else panic("a checked block is full"))
 }
 
-fn Installer.suppliers_of(self, check: Check) -> List<MirrorId> {
-  Set.of(@bytes_of(check).map(byte => byte.mirror)).keys().sorted()
+fn Installer.suppliers_of(self, check: Check) -> List<MirrorId?> {
+  Set.of(@bytes_of(check).map(byte => byte.mirror)).keys()
 }
 
 fn Installer.close(edit self, request: RequestId) { @open.retain(it => it.request != request) }
