@@ -1,15 +1,19 @@
 //! Runs huge downloads through the built library, in simulated time and with no real bytes.
 
 use std::collections::BTreeMap;
+use std::time::{Duration, Instant};
 
 use stet_mirror_director::stet::Micros;
 use stet_mirror_director::{Director, File, Options, Order, Range, Status, Verdict};
 
 const MIB: i64 = 1 << 20;
 
+fn file(size: i64, block_size: i64) -> File {
+    File { size, block_size, version: "v1".into() }
+}
+
 fn director(size: i64, block_size: i64, options: &Options, mirrors: usize) -> Director {
-    let file = File { size, block_size, version: "v1".into() };
-    let mut director = Director::new(&file, options).unwrap();
+    let mut director = Director::new(&file(size, block_size), options).unwrap();
     for _ in 0..mirrors {
         director.add_mirror().unwrap();
     }
@@ -79,8 +83,93 @@ fn every_other_block_fails_after_the_whole_file_has_arrived() {
     assert_eq!(director.status().unwrap(), Status::Complete);
 }
 
+/// Has each mirror send 10 MB every 100 ms, from time zero until `goal` bytes are verified.
+fn fetch_evenly(director: &mut Director, goal: i64) {
+    let mut open = BTreeMap::new();
+    let mut now = Micros(0);
+    while director.verified_bytes().unwrap() < goal {
+        for order in director.plan(now).unwrap() {
+            match order {
+                Order::Fetch { request, range } => drop(open.insert(request, range.start)),
+                Order::Shorten { .. } => {}
+                Order::Cancel(request) => drop(open.remove(&request)),
+            }
+        }
+
+        now.0 += 100_000;
+        open.retain(|request, next| {
+            let range = Range { start: *next, end: *next + 10_000_000 };
+            let receipt = director.received(request, "v1", &range, now).unwrap();
+            for check in receipt.checks {
+                assert_eq!(director.checked(&check, true).unwrap(), Verdict::Verified);
+            }
+            *next = range.end;
+            receipt.wants_more
+        });
+    }
+}
+
+fn resume(record: &[u8], size: i64, block_size: i64) -> Director {
+    Director::resume(record, &file(size, block_size), &Options::with_defaults()).unwrap()
+}
+
 #[test]
-fn the_largest_file_can_be_finished() {
+fn half_a_tebibyte_is_saved_in_4_kib_and_resumed_in_10_ms() {
+    const SIZE: i64 = 1 << 40;
+    let mut director = director(SIZE, MIB, &Options::with_defaults(), 16);
+    fetch_evenly(&mut director, SIZE / 2);
+    assert!(director.save().unwrap().len() < 4096);
+
+    // The best of several leaves out the time that other tests take from this one.
+    let times = (0..5).map(|_| {
+        let started = Instant::now();
+        let rechecks = resume(&director.save().unwrap(), SIZE, MIB).rechecks(10).unwrap();
+        assert_eq!(rechecks.len(), 10);
+        started.elapsed()
+    });
+    assert!(times.min().unwrap() < Duration::from_millis(10));
+}
+
+#[test]
+fn a_complete_tebibyte_resumes_with_only_rechecks_to_do() {
+    const SIZE: i64 = 1 << 40;
+    let mut director = director(SIZE, MIB, &Options::with_defaults(), 16);
+    fetch_evenly(&mut director, SIZE);
+    assert_eq!(director.status().unwrap(), Status::Complete);
+
+    let mut director = resume(&director.save().unwrap(), SIZE, MIB);
+    assert_eq!(director.plan(Micros(0)).unwrap(), []);
+    let rechecks = director.rechecks(i64::MAX).unwrap();
+    assert_eq!(rechecks.len(), 1_048_576);
+    for check in rechecks {
+        assert_eq!(director.status().unwrap(), Status::Downloading);
+        assert_eq!(director.checked(&check, true).unwrap(), Verdict::Verified);
+    }
+    assert_eq!(director.status().unwrap(), Status::Complete);
+}
+
+/// This gives a record as many gaps as whole blocks can.
+#[test]
+fn every_other_block_is_lost_and_the_download_is_resumed_again() {
+    const BLOCKS: i64 = 100_000;
+    let mut director = director(BLOCKS * MIB, MIB, &Options::with_defaults(), 2);
+    fetch_evenly(&mut director, BLOCKS * MIB);
+    let mut director = resume(&director.save().unwrap(), BLOCKS * MIB, MIB);
+    for check in director.rechecks(BLOCKS).unwrap().iter().step_by(2) {
+        assert_eq!(director.checked(check, false).unwrap(), Verdict::Lost);
+    }
+
+    let mut director = resume(&director.save().unwrap(), BLOCKS * MIB, MIB);
+    fetch_evenly(&mut director, BLOCKS / 2 * MIB);
+    for check in director.rechecks(BLOCKS).unwrap() {
+        assert_eq!(check.block.start / MIB % 2, 1);
+        assert_eq!(director.checked(&check, true).unwrap(), Verdict::Verified);
+    }
+    assert_eq!(director.status().unwrap(), Status::Complete);
+}
+
+#[test]
+fn the_largest_file_can_be_finished_and_resumed() {
     let options =
         Options { min_request: 1 << 60, max_request: i64::MAX, ..Options::with_defaults() };
     let mut director = director(i64::MAX, (1 << 61) + 1, &options, 3);
@@ -91,6 +180,12 @@ fn the_largest_file_can_be_finished() {
                 director.checked(&check, true).unwrap();
             }
         }
+    }
+    assert_eq!(director.verified_bytes().unwrap(), i64::MAX);
+
+    let mut director = resume(&director.save().unwrap(), i64::MAX, (1 << 61) + 1);
+    for check in director.rechecks(i64::MAX).unwrap() {
+        director.checked(&check, true).unwrap();
     }
     assert_eq!(director.verified_bytes().unwrap(), i64::MAX);
 }
