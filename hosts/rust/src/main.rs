@@ -5,7 +5,7 @@ use std::io::Cursor;
 use std::sync::Arc;
 
 use installer::simulated::{content, Simulated};
-use installer::{download, Mirror};
+use installer::{download, Mirror, Records};
 use stet_mirror_director::{File, Options};
 
 const BLOCK_SIZE: usize = 1 << 20;
@@ -29,7 +29,12 @@ fn main() -> Result<(), Box<dyn Error>> {
         File { size: wanted.len() as i64, block_size: BLOCK_SIZE as i64, version: "v1".into() };
     let mut disk = Cursor::new(Vec::new());
     let log = |line| println!("{line}");
-    let outcome = download(&file, &Options::with_defaults(), &mirrors, &mut disk, is_good, log)?;
+
+    // A real installer would store each record, and start from the last one after a restart.
+    let mut store = |record: Vec<u8>| println!("a record of {} bytes", record.len());
+    let records = Records { start_from: None, store: &mut store };
+    let options = Options::with_defaults();
+    let outcome = download(&file, &options, &mirrors, &mut disk, records, is_good, log)?;
 
     for (id, name) in names.iter().enumerate() {
         let (bytes, standing) = (outcome.bytes_written[id], &outcome.standings[id]);

@@ -6,7 +6,7 @@ use std::thread;
 use std::time::Duration;
 
 use installer::simulated::{content, Simulated};
-use installer::{download, Mirror, Outcome};
+use installer::{download, Mirror, Outcome, Records};
 use stet_mirror_director::{File, Options, Standing, Status};
 
 const BLOCK_SIZE: usize = 32 * 1024;
@@ -30,7 +30,8 @@ fn run_over(old: Vec<u8>, wanted: &[u8], mirrors: Vec<Simulated>) -> (Outcome, V
     let mirrors: Vec<_> = mirrors.into_iter().map(|it| Arc::new(it) as Arc<dyn Mirror>).collect();
     let is_good = |index, block: &[u8]| wanted.chunks(BLOCK_SIZE).nth(index) == Some(block);
     let mut disk = Cursor::new(old);
-    let outcome = download(&file, &options, &mirrors, &mut disk, is_good, |_| {}).unwrap();
+    let records = Records { start_from: None, store: &mut drop };
+    let outcome = download(&file, &options, &mirrors, &mut disk, records, is_good, |_| {}).unwrap();
     (outcome, disk.into_inner())
 }
 
