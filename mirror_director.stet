@@ -87,7 +87,7 @@ export fn Director.resume(record: [u8], file: File, options: Options) -> Directo
   saved = Record.decode(record) else fail :damaged
   if saved.file != file { fail :other_file }
   ledger = Ledger.resume(file, saved.kept, saved.next_check)
-  schedule = Schedule.resume(saved, ledger.missing, options)
+  schedule = Schedule.resume(saved, ledger, options)
   Director { ledger, schedule }
 }
 

@@ -153,9 +153,19 @@ pub fn ByteSet.without(self, other: ByteSet) -> ByteSet {
 
   // It's built from left to right, so that no run ever has to move.
   var rest = ByteSet()
-  for run in @runs {
+  for at, run in @runs {
+    invariant every byte: Int {
+      rest.has(byte) == (@has(byte) and not other.has(byte) and at > 0 and byte < @runs[at - 1].end)
+    }
+
     rest.add(run)
+    spec before = rest
     for i in other.count_ending_by(run.start)..other.count_starting_by(run.end) {
+      invariant every byte: Int {
+        rest.has(byte)
+          == (before.has(byte) and not (other.has(byte) and i > 0 and byte < other.runs[i - 1].end))
+      }
+
       rest.remove(other.runs[i])
     }
   }

@@ -17,6 +17,21 @@ pub type Event = wrote(Write) | passed(block: Range, check_id: Int) | failed(blo
 
 // The history of a download that has just been resumed.
 pub spec fn kept_writes(ranges: [Range], version: Text, next_check: Int) -> [Event] {
+  claim every byte: Int {
+    if last_write(result, byte) is some(write) {
+      write.source.mirror is none
+        and write.source.version == version
+        and write.next_check == next_check
+    }
+  }
+
+  claim every byte: Int {
+    (last_write(result, byte) is not none) == any range in ranges { range.has(byte) }
+  }
+
+  claim every byte: Int { not has_passed(result, byte) }
+  claim every event in result { event is :wrote(_) }
+
   range = ranges.last() else return []
   write = Write { range, source: Source { mirror: none, version }, next_check }
   kept_writes(ranges[..ranges.size - 1], version, next_check) + [:wrote(write)]

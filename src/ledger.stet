@@ -72,6 +72,10 @@ pub type Ledger {
         and not @missing.has(byte)
         and is_from_before_resume(@history, byte))
   }
+  // A block that has failed holds nothing from before the resume.
+  claim every block: Range {
+    if @history.has(:failed(block)) { @kept.has_none(block) }
+  }
   // A mirror is only credited with bytes that it was the last to write.
   claim every mirror, bytes in @supplied {
     every byte: Int {
@@ -121,7 +125,7 @@ pub fn Ledger.resume(file: File, kept: ByteSet, next_check: Int) -> Ledger {
   }
 
   claim result.file == file and result.kept == kept and result.next_check == next_check
-  claim result.pending.is_empty()
+  claim result.pending.is_empty() and every event in result.history { event is :wrote(_) }
   claim every byte in 0..file.size {
     result.missing.has(byte) != kept.has(byte) and not has_passed(result.history, byte)
   }

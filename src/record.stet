@@ -69,6 +69,14 @@ pub spec fn Record.is_sound(self) -> Bool {
 fn Record.fits_its_file(self) -> Bool {
   claim result == @is_sound()
 
+  prove every run in @kept.runs { @kept.has(run.end - 1) }
+  prove every run in @refetches.runs {
+    @refetches.has(run.start)
+      and @refetches.has(run.end - 1)
+      and not @refetches.has(run.start - 1)
+      and not @refetches.has(run.end)
+  }
+
   @kept.runs.all(run => run.end <= @file.size)
     and @refetches.runs.all(run => @file.has_as_blocks(run) and not @kept.overlaps(run))
 }

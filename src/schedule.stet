@@ -62,9 +62,20 @@ pub fn Schedule.new(file: File, options: Options) -> Schedule {
 }
 
 // Goes on from a record, with no request open and nothing known of any mirror's pace.
-pub fn Schedule.resume(record: Record, missing: ByteSet, options: Options) -> Schedule {
+pub fn Schedule.resume(record: Record, ledger: Ledger, options: Options) -> Schedule {
+  proved require record.is_sound() and ledger.file == record.file and ledger.kept == record.kept
+  proved require every byte in 0..ledger.file.size {
+    ledger.missing.has(byte) or ledger.kept.has(byte)
+  }
+
+  claim result.accounts_for(ledger)
+  claim every mirror in result.mirrors { mirror.job is none }
+
   var mirrors = List<Mirror>()
   for i, saved in record.mirrors {
+    invariant mirrors.size == i
+      and every k, mirror in mirrors { Int(mirror.id) == k and mirror.job is none }
+
     standing: Standing = if saved.is_blamed { :blamed } else { :active }
     mirrors.push(Mirror { id: MirrorId(i), standing, is_suspect: saved.is_suspect })
   }
@@ -73,7 +84,7 @@ pub fn Schedule.resume(record: Record, missing: ByteSet, options: Options) -> Sc
     file: record.file,
     options,
     mirrors,
-    unassigned: missing.without(record.refetches),
+    unassigned: ledger.missing.without(record.refetches),
     refetches: record.refetches,
     next_request: record.next_request,
   }
