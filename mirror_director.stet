@@ -7,8 +7,8 @@ must only panic explicitly
 import ./src/byte_set { Range }
 import ./src/file { File }
 import ./src/history {
-  MirrorId, Source, Write, count_passed, has_passed, is_all_from, is_from, is_of_version,
-  is_older_than_check,
+  MirrorId, Source, Write, count_passed, has_byte_from_before_resume, has_passed, is_all_from,
+  is_from, is_of_version, is_older_than_check,
 }
 import ./src/ledger { Check, Ledger, Verdict }
 import ./src/meter { Time }
@@ -251,7 +251,18 @@ export fn Director.checked(edit self, check: Check, passed: Bool) -> Verdict {
   claim if not passed and result is not :outdated { @ledger.missing.has_all(check.block) }
 
   // A block that fails a second time always shows who's at fault.
-  claim if (old @ledger).history.has(:failed(check.block)) { result is not :suspected(_) }
+  claim if (old @ledger).history.has(:failed(check.block)) { result is not :suspected(_) | :lost }
+
+  // A bad block is lost just when it holds a byte from before the resume.
+  claim (result is :lost)
+    == (not passed
+      and result is not :outdated
+      and has_byte_from_before_resume(old @ledger.history, check.block))
+
+  // No mirror is blamed or suspected for such a block, or treated any differently.
+  claim if has_byte_from_before_resume(old @ledger.history, check.block) {
+    result is :verified | :outdated | :lost and @schedule.has_same_mirrors(old @schedule)
+  }
 
   verdict = @ledger.settle(check, passed)
   match verdict {

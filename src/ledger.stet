@@ -4,8 +4,9 @@
 import ./byte_set { ByteSet, Offset, Range }
 import ./file { File, blocks_are_apart }
 import ./history {
-  Event, MirrorId, Source, Write, count_passed, has_passed, is_all_from, is_from,
-  is_from_before_resume, is_of_version, is_older_than_check, kept_writes, last_write,
+  Event, MirrorId, Source, Write, count_passed, has_byte_from_before_resume, has_passed,
+  is_all_from, is_from, is_from_before_resume, is_of_version, is_older_than_check, kept_writes,
+  last_write,
 }
 
 // Asks the installer to check a block, all of whose bytes should now be on its disk.
@@ -298,7 +299,11 @@ pub fn Ledger.settle(edit self, check: Check, passed: Bool) -> Verdict {
       }
   }
 
-  claim if (old @history).has(:failed(check.block)) { result is not :suspected(_) }
+  claim if (old @history).has(:failed(check.block)) { result is not :suspected(_) | :lost }
+  claim (result is :lost)
+    == (not passed
+      and result is not :outdated
+      and has_byte_from_before_resume(old @history, check.block))
 
   if @pending.get(check.block) != check.id { return :outdated }
   if not passed {
@@ -353,6 +358,14 @@ fn Ledger.discard(edit self, block: Range) {
 
 // Says who is behind a bad block.
 fn Ledger.trace(self, block: Range) -> Verdict {
+  proved require @pending.has(block)
+  claim result is :lost | :blamed(_) | :suspected(_)
+  claim (result is :lost) == has_byte_from_before_resume(@history, block)
+  claim every mirror: MirrorId {
+    (result == :blamed(mirror)) == is_all_from(@history, block, mirror)
+  }
+
+  prove @file.is_block(block) and block.has(block.start) and @unverified.has_all(block)
   if @kept.overlaps(block) { return :lost }
 
   var suspects = List<MirrorId>()

@@ -146,6 +146,10 @@ pub spec fn Schedule.keeps_standings(self, before: Schedule, but: MirrorId?) -> 
   }
 }
 
+pub spec fn Schedule.has_same_mirrors(self, before: Schedule) -> Bool {
+  identical(@mirrors, before.mirrors)
+}
+
 pub fn Schedule.has_active_mirror(self) -> Bool {
   claim result == any mirror in @mirrors { mirror.standing is :active }
 
