@@ -66,6 +66,13 @@ pub type Director { ledger: Ledger, schedule: Schedule }
   claim every method except [start_over, received, rechecks, checked] {
     @ledger.pending == (old self).ledger.pending
   }
+  // No other call gives up a kept byte, and none is waiting or requested until it's given up.
+  claim every method except [start_over, checked] {
+    every byte: Int {
+      if (old self).ledger.kept.has(byte) { @ledger.kept.has(byte) }
+    }
+  }
+  claim every byte: Int { not (@ledger.kept.has(byte) and @schedule.needs(byte)) }
   // No other call changes the wanted version, or adds to the history.
   claim every method except [start_over] { @ledger.file == (old self).ledger.file }
   claim every method except [start_over, received, checked] {
@@ -262,6 +269,12 @@ export fn Director.checked(edit self, check: Check, passed: Bool) -> Verdict {
   // No mirror is blamed or suspected for such a block, or treated any differently.
   claim if has_byte_from_before_resume(old @ledger.history, check.block) {
     result is :verified | :outdated | :lost and @schedule.has_same_mirrors(old @schedule)
+  }
+
+  // A kept byte is only given up if its own block is lost.
+  claim every byte: Int {
+    @ledger.kept.has(byte)
+      == ((old @ledger).kept.has(byte) and not (result is :lost and check.block.has(byte)))
   }
 
   verdict = @ledger.settle(check, passed)

@@ -121,6 +121,18 @@ spec fn Schedule.allows_any_source(self, byte: Int) -> Bool {
   }
 }
 
+// Whether a single-source job has delivered this byte of a block that isn't full yet.
+pub spec fn Schedule.has_begun_with(self, byte: Int) -> Bool {
+  any mirror in @mirrors { mirror.has_begun_with(byte, @file) }
+}
+
+// Whether those are the only bytes that have gone missing again.
+pub spec fn Schedule.explains_discards(self, before: Ledger, after: Ledger) -> Bool {
+  every byte: Int {
+    if after.missing.has(byte) { before.missing.has(byte) or @has_begun_with(byte) }
+  }
+}
+
 // Whether a change keeps `keeps_single_sources` true for any history.
 spec fn Schedule.mixes_no_more_than(self, before: Schedule) -> Bool {
   @mirrors.size == before.mirrors.size

@@ -161,6 +161,7 @@ pub fn Schedule.plan(edit self, edit ledger: Ledger, now: Time) -> List<Order> {
   proved require @accounts_for(ledger)
   claim @accounts_for(ledger)
   claim identical(ledger.pending, old ledger.pending) and @mixes_no_more_than(old self)
+  claim (old self).explains_discards(old ledger, ledger)
   claim @has_no_work_waiting() or not @has_ready_mirror(now)
   claim if (old self).asks_only_active_mirrors() { @asks_only_active_mirrors() }
 
@@ -207,6 +208,7 @@ pub fn Schedule.stall(edit self, id: MirrorId, edit ledger: Ledger, now: Time) {
   proved require @accounts_for(ledger)
   claim @accounts_for(ledger)
   claim identical(ledger.pending, old ledger.pending) and @mixes_no_more_than(old self)
+  claim (old self).explains_discards(old ledger, ledger)
   claim if (old self).asks_only_active_mirrors() { @asks_only_active_mirrors() }
 
   @set_time(now)
@@ -225,6 +227,7 @@ pub fn Schedule.set_aside(edit self, id: MirrorId, reason: Standing, edit ledger
   proved require @accounts_for(ledger)
   claim @accounts_for(ledger)
   claim identical(ledger.pending, old ledger.pending) and @mixes_no_more_than(old self)
+  claim (old self).explains_discards(old ledger, ledger)
   claim @keeps_standings(old self, but: id)
   claim if (old self).asks_only_active_mirrors() { @asks_only_active_mirrors() }
 
@@ -344,6 +347,7 @@ fn Schedule.assign_tail(edit self, taker: Mirror, edit ledger: Ledger) {
   proved require @accounts_for(ledger) and @is_idle(taker.id)
   claim @accounts_for(ledger) and @keeps_others_idle(old self, taker.id)
   claim identical(ledger.pending, old ledger.pending) and @mixes_no_more_than(old self)
+  claim (old self).explains_discards(old ledger, ledger)
   claim if (old self).has_no_work_waiting() { @has_no_work_waiting() }
 
   offers = @mirrors.filter_map(
@@ -364,6 +368,7 @@ fn Schedule.move_tail(
   proved require @mirrors[Int(holder)].job is some(held) and held.can_give_up(tail, @file)
   claim @accounts_for(ledger) and @keeps_others_idle(old self, taker)
   claim identical(ledger.pending, old ledger.pending) and @mixes_no_more_than(old self)
+  claim (old self).explains_discards(old ledger, ledger)
 
   job = @mirror(holder).open_job()
   @mirror(holder).give_up(tail.start, @now)
@@ -418,6 +423,7 @@ fn Schedule.release_job(edit self, id: MirrorId, edit ledger: Ledger) {
   proved require @accounts_for(ledger)
   claim @accounts_for(ledger)
   claim identical(ledger.pending, old ledger.pending) and @mixes_no_more_than(old self)
+  claim (old self).explains_discards(old ledger, ledger)
 
   job = @mirror(id).job.take() else return
   if job.is_single_source {
@@ -432,6 +438,7 @@ fn Schedule.cancel_job(edit self, id: MirrorId, edit ledger: Ledger) {
   proved require @accounts_for(ledger)
   claim @accounts_for(ledger)
   claim identical(ledger.pending, old ledger.pending) and @mixes_no_more_than(old self)
+  claim (old self).explains_discards(old ledger, ledger)
 
   if @mirror(id).job is some(job) { @order_cancel(job.request) }
   @release_job(id, edit ledger)
