@@ -103,7 +103,34 @@ export fn Director.save(self) -> List<u8> { @schedule.record(@ledger).encode() }
 
 // Returns up to `limit` checks of the blocks that were full when the download was resumed. Each is
 // given once, lowest block first. Answer them with `checked`.
-export fn Director.rechecks(edit self, limit: Int) -> List<Check> { @ledger.begin_rechecks(limit) }
+export fn Director.rechecks(edit self, limit: Int) -> List<Check> {
+  // It begins just the checks that it returns, and ends none.
+  claim every block, id in old @ledger.pending { @ledger.pending.get(block) == id }
+  claim every block, id in @ledger.pending {
+    (old @ledger.pending).get(block) == id or result.has(Check { id, block })
+  }
+
+  claim every check in result {
+    (old @ledger).needs_recheck(check.block) and @ledger.pending.get(check.block) == check.id
+  }
+
+  // A block needs its recheck until it's given it, and never again.
+  claim every block: Range {
+    @ledger.needs_recheck(block)
+      == ((old @ledger).needs_recheck(block) and not @ledger.pending.has(block))
+  }
+
+  // They come lowest first, and as many as were asked for, unless none is left.
+  claim result.size <= max(limit, 0)
+  claim every i in 1..result.size { result[i - 1].block.end <= result[i].block.start }
+  claim every block: Range {
+    if @ledger.needs_recheck(block) {
+      result.size >= limit and every check in result { check.block.end <= block.start }
+    }
+  }
+
+  @ledger.begin_rechecks(limit)
+}
 
 // Adds a mirror, at any time. It's given one request at a time.
 export fn Director.add_mirror(edit self) -> MirrorId { @schedule.add_mirror() }

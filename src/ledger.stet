@@ -242,8 +242,41 @@ pub spec fn Ledger.needs_recheck(self, block: Range) -> Bool {
 
 // Begins the checks of the lowest blocks that need a recheck.
 pub fn Ledger.begin_rechecks(edit self, limit: Int) -> List<Check> {
+  claim every block, id in old @pending { @pending.get(block) == id }
+  claim every block, id in @pending {
+    (old @pending).get(block) == id or result.has(Check { id, block })
+  }
+
+  claim every check in result {
+    (old self).needs_recheck(check.block) and @pending.get(check.block) == check.id
+  }
+
+  claim every block: Range {
+    @needs_recheck(block) == ((old self).needs_recheck(block) and not @pending.has(block))
+  }
+
+  claim result.size <= max(limit, 0)
+  claim every i in 1..result.size { result[i - 1].block.end <= result[i].block.start }
+  claim every block: Range {
+    if @needs_recheck(block) {
+      result.size >= limit and every check in result { check.block.end <= block.start }
+    }
+  }
+
   var checks = List<Check>()
   while checks.size < limit {
+    invariant old @next_recheck <= @next_recheck and checks.size <= max(limit, 0)
+    invariant every check in checks {
+      (old self).needs_recheck(check.block)
+        and @pending.get(check.block) == check.id
+        and check.block.end <= @next_recheck
+    }
+
+    invariant every i in 1..checks.size { checks[i - 1].block.end <= checks[i].block.start }
+    invariant every block: Range {
+      if (old self).needs_recheck(block) and block.start < @next_recheck { @pending.has(block) }
+    }
+
     byte = @kept.first_from(@next_recheck) else break
     block = @file.block_at(byte)
     if @kept.covers(block) {
