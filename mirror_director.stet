@@ -8,7 +8,7 @@ import ./src/byte_set { Range }
 import ./src/file { File }
 import ./src/history {
   MirrorId, Source, Write, count_passed, has_byte_from_before_resume, has_passed, is_all_from,
-  is_from, is_of_version, is_older_than_check,
+  is_from, is_from_before_resume, is_of_version, is_older_than_check,
 }
 import ./src/ledger { Check, Ledger, Verdict }
 import ./src/meter { Time }
@@ -91,6 +91,25 @@ export fn Director.new(file: File, options: Options) -> Director {
 // Its mirrors keep their numbers, so don't add them again. Nothing counts as verified until it
 // passes again, so ask for `rechecks`.
 export fn Director.resume(record: [u8], file: File, options: Options) -> Director fails BadRecord {
+  claim never panics
+  claim if Record.decode(record) is some(decoded) {
+    if decoded.file == file {
+      succeeds and result.ledger.kept == decoded.kept and result.schedule.is_resumed_from(decoded)
+    } else {
+      fails :other_file
+    }
+  } else {
+    fails :damaged
+  }
+
+  // No byte has passed a check, and each is either missing or from before the resume.
+  claim if succeeds {
+    result.ledger.file == file and result.ledger.pending.is_empty() and every byte in 0..file.size {
+      not has_passed(result.ledger.history, byte)
+        and result.ledger.missing.has(byte) != is_from_before_resume(result.ledger.history, byte)
+    }
+  }
+
   saved = Record.decode(record) else fail :damaged
   if saved.file != file { fail :other_file }
   ledger = Ledger.resume(file, saved.kept, saved.next_check)
@@ -99,7 +118,13 @@ export fn Director.resume(record: [u8], file: File, options: Options) -> Directo
 }
 
 // Returns a record of the download for you to store, at any time. The file needn't be synced first.
-export fn Director.save(self) -> List<u8> { @schedule.record(@ledger).encode() }
+export fn Director.save(self) -> List<u8> {
+  claim if @schedule.has_real_counts(@ledger) {
+    Record.decode(result) is some(record) and @schedule.is_saved_as(record, @ledger)
+  }
+
+  @schedule.record(@ledger).encode()
+}
 
 // Returns up to `limit` checks of the blocks that were full when the download was resumed. Each is
 // given once, lowest block first. Answer them with `checked`.

@@ -126,6 +126,36 @@ pub spec fn Schedule.has_begun_with(self, byte: Int) -> Bool {
   any mirror in @mirrors { mirror.has_begun_with(byte, @file) }
 }
 
+pub spec fn Schedule.has_real_counts(self, ledger: Ledger) -> Bool {
+  0 <= @next_request <= max_count and 0 <= ledger.next_check <= max_count
+}
+
+// A record keeps every byte that's held, apart from those. All that has to come from a single
+// mirror still has to.
+pub spec fn Schedule.is_saved_as(self, record: Record, ledger: Ledger) -> Bool {
+  record.file == ledger.file
+    and record.next_check == ledger.next_check
+    and record.next_request == @next_request
+    and @has_mirrors_of(record)
+    and every byte in 0..@file.size {
+      record.kept.has(byte) == not (ledger.missing.has(byte) or @has_begun_with(byte))
+        and record.refetches.has(byte) == not (record.kept.has(byte) or @allows_any_source(byte))
+    }
+}
+
+pub spec fn Schedule.is_resumed_from(self, record: Record) -> Bool {
+  @refetches == record.refetches
+    and @next_request == record.next_request
+    and @has_mirrors_of(record)
+    and every mirror in @mirrors { mirror.job is none and mirror.standing is :active | :blamed }
+}
+
+spec fn Schedule.has_mirrors_of(self, record: Record) -> Bool {
+  @mirrors.size == record.mirrors.size and every i, saved in record.mirrors {
+    saved.is_blamed == @is_blamed(i) and saved.is_suspect == @mirrors[i].is_suspect
+  }
+}
+
 // Whether those are the only bytes that have gone missing again.
 pub spec fn Schedule.explains_discards(self, before: Ledger, after: Ledger) -> Bool {
   every byte: Int {

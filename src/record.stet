@@ -8,7 +8,7 @@ import ./file { File }
 const checksum_size = 4
 
 // No real download counts this far, and a forged count near 2^63 would overflow in a later call.
-const max_count = 1 << 62
+pub const max_count = 1 << 62
 
 pub data SavedMirror { is_blamed: Bool, is_suspect: Bool }
 
@@ -43,6 +43,8 @@ BadRecord is Shown {
 }
 
 pub fn Record.encode(self) -> List<u8> {
+  claim if @is_sound() and @has_real_counts() { Record.decode(result) == self }
+
   var saved = bytes.encode(self)
   saved.put_le32(crc.crc32(0, saved))
   saved

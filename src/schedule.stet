@@ -8,7 +8,7 @@ import ./ledger { Ledger }
 import ./meter { Time }
 import ./mirror { Job, Mirror, RequestId, Standing }
 import ./options { Options, least_worth_asking }
-import ./record { Record, SavedMirror }
+import ./record { Record, SavedMirror, max_count }
 import ./split { tail_to_move }
 
 part accounting
@@ -68,13 +68,16 @@ pub fn Schedule.resume(record: Record, ledger: Ledger, options: Options) -> Sche
     ledger.missing.has(byte) or ledger.kept.has(byte)
   }
 
-  claim result.accounts_for(ledger)
-  claim every mirror in result.mirrors { mirror.job is none }
+  claim result.accounts_for(ledger) and result.is_resumed_from(record)
 
   var mirrors = List<Mirror>()
   for i, saved in record.mirrors {
-    invariant mirrors.size == i
-      and every k, mirror in mirrors { Int(mirror.id) == k and mirror.job is none }
+    invariant mirrors.size == i and every k, mirror in mirrors {
+      Int(mirror.id) == k
+        and mirror.job is none
+        and mirror.standing == if record.mirrors[k].is_blamed { Standing.blamed } else { :active }
+        and mirror.is_suspect == record.mirrors[k].is_suspect
+    }
 
     standing: Standing = if saved.is_blamed { :blamed } else { :active }
     mirrors.push(Mirror { id: MirrorId(i), standing, is_suspect: saved.is_suspect })
@@ -92,8 +95,21 @@ pub fn Schedule.resume(record: Record, ledger: Ledger, options: Options) -> Sche
 
 // Records the download as it would be if every mirror's job were released.
 pub fn Schedule.record(self, ledger: Ledger) -> Record {
+  proved require @accounts_for(ledger)
+  claim result.is_sound() and @is_saved_as(result, ledger)
+
   var refetches = @refetches
-  for mirror in @mirrors {
+  for at, mirror in @mirrors {
+    invariant @file.is_whole_blocks(refetches)
+    invariant every byte: Int {
+      refetches.has(byte)
+        == (@refetches.has(byte) or any i in 0..at {
+          @mirrors[i].job is some(job)
+            and job.is_single_source
+            and @file.block_start(job.remaining.start) <= byte < job.remaining.end
+        })
+    }
+
     if mirror.job is some(job) and job.is_single_source {
       refetches.add(job.unfinished_blocks(@file))
     }
