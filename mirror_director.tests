@@ -1,3 +1,4 @@
+import codec
 import crc
 import ./src/byte_set { Offset }
 import ./src/file { Positive }
@@ -524,6 +525,14 @@ fn Director.finish_a(edit self, last: Int) {
 test "a resumed download fetches what's missing, and is complete once every block passes again" {
   var director = resumed_a()
   director.finish_a(last: each(0..4))
+}
+
+test "a record that the first version wrote still opens" {
+  hex = "869c26718338affac078c7a9fd02a102fb58888e0000a102241ff461"
+    + "18fa000160837a05e6e8fcfa1864427631199001c6b91071"
+  record = codec.from_hex(hex) else panic("it's hex")
+  var director = Director.resume(record, file_a, Options {})
+  director.finish_a(last: 3)
 }
 
 test "a bad block with a kept byte is lost, and only its refetch can be blamed" {
