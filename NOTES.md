@@ -64,3 +64,5 @@ The numbers are the defaults in `Options`, except for the 30 s and the rules on 
   can still be taken and answered.
 - The sample installer knows mirrors by their places in its list. On resuming, it adds those that
   the record lacks, and one that only the record has counts as refusing every connection.
+- The sample installer also hands over a record when a disk error ends it. If the record that it's
+  to start from is refused, it returns that error, and hands over none.

@@ -53,10 +53,13 @@ fn main() -> Result<(), Box<dyn std::error::Error>> {
 | `plan(now)` | Returns orders to fetch, shorten or cancel requests. Call it after each report, and a few times a second in between. |
 | `received(request, version, range, now)` | Reports bytes, in order within their request. The receipt says which to write, which blocks to check, and whether to read on. |
 | `stalled(request, now)` | Reports a request that timed out, failed or ended early. |
-| `checked(check, passed)` | Reports a block's check. The verdict is verified, blamed, suspected or outdated. |
+| `checked(check, passed)` | Reports a block's check. The verdict is verified, blamed, suspected, lost or outdated. |
 | `status()`, `verified_bytes()` | Downloading, complete or stuck, and the progress so far. |
 | `add_mirror()`, `standing(mirror)`, `reinstate(mirror)` | Adds a mirror, says why one was set aside, and puts it back to work. |
 | `start_over(file)` | Discards everything, and downloads another version. |
+| `save()` | Returns a record of the download, as bytes for you to store. It changes nothing. |
+| `Director::resume(record, file, options)` | Goes on from a record, or refuses it as damaged or as being for another file. |
+| `rechecks(limit)` | Returns up to `limit` checks of blocks from before the resume, each once and lowest first. |
 
 **The installer's part:** write only what a receipt says, in the order of the receipts, and run a
 receipt's checks after its write. Report each reply's own label. Cut the finished file to its size,
@@ -83,9 +86,42 @@ a distant mirror still earns large requests, with three limits:
 Replies that are reported in pieces larger than `min_request` have these limits too. So does a
 mirror that's so fast that a reply of `min_request` arrives in one report.
 
+## Resume after a restart
+
+```rust
+let record = director.save()?; // Store this, every second or so. The file needn't be synced.
+
+// In the next run:
+let mut director = Director::resume(&record, &file, &Options::with_defaults())?;
+for check in director.rechecks(8)? { // Ask for more as you go, between `plan`'s orders.
+    let passed = true; // Hash `check.block`. It fails if it lies past the end of the file.
+    director.checked(&check, passed)?;
+}
+```
+
+**Stop the earlier run first.** The resumed Director ignores the requests and checks that were
+handed out before the save. But it can't stop another run from writing over a block that it has
+verified, or tell that run's later requests and checks from its own.
+
+- Every byte is kept, in whole blocks or not. The exception is an unfinished block that has to come
+  from a single mirror, which is begun again.
+- The disk isn't trusted, so nothing counts as verified at first. Each full block needs its
+  recheck, and the download won't complete unless you ask for them. Missing bytes are fetched
+  meanwhile, and a partly kept block is checked when it fills.
+- A bad block that holds a kept byte is *lost*. It's fetched again, and nobody is blamed or
+  suspected.
+- Mirrors keep their numbers, so don't add them again. Blamed ones stay blamed, suspects stay
+  suspects, and the rest are active. Paces, delays, stalls, rests and losses are forgotten, and your
+  clock may begin again at zero.
+- A record has a checksum against accidents. It isn't a signature.
+
+The sample installer's `download` takes a `Records`, with a record to start from and a function to
+store new ones. It rechecks a block whenever no report is waiting. It hashes on the thread that
+writes, so a very large block holds up the mirrors and the next record while it's being checked.
+
 ## What's proved
 
-For any series of calls:
+For any series of calls, on a new download or a resumed one:
 - The status is complete exactly when every byte has passed a check that was asked for after that
   byte was last written. `verified_bytes` is the number of bytes that have.
 - A block that fills up gets a check, in the receipt that filled it. Only that check's answer, or
@@ -93,11 +129,12 @@ For any series of calls:
 - A byte is only written if it came with the wanted version's label. Only `start_over` changes that
   version, and no byte from before it counts toward a complete file.
 - A failed check blames a mirror exactly when it was the last to write every byte of that block, all
-  before the check was asked for. Nothing else marks a mirror as blamed.
+  before the check was asked for. Nothing else marks a mirror as blamed, though a resume keeps
+  the mark.
 - A mirror is only set aside by its own stall, its own wrong label or being blamed, and it then has
   no open request. Only `reinstate` lifts the blame, and `standing` returns what's recorded.
 - All of a bad block becomes missing again, and it's only checked again once a single mirror has
-  written all of it. So a second failure never ends in mere suspicion.
+  written all of it. So a second failure in the same run never ends in mere suspicion.
 - A write only covers missing bytes, and never one that's verified or being checked. A request
   that's over writes nothing, and an open one's next bytes are accepted if their label is right.
 - Each missing byte is either waiting or in exactly one mirror's open request, and no other byte is
@@ -106,9 +143,23 @@ For any series of calls:
   exactly when a byte is missing and no mirror is active.
 - No index or arithmetic can panic, short of a counter passing 2^63.
 
-**Where the proofs stop:** "written" means that a receipt told the installer to write it, and "open
-request" means the Director's own record. That `plan`'s orders keep the installer's requests in step
-with that record is only tested.
+And of saving and resuming:
+- A record reads back with the file, the mirrors, who's blamed or a suspect, and every byte that was
+  held, apart from the unfinished blocks of single-mirror requests. That's so unless the download
+  has counted more than 2^62 requests or checks. It resumes for that file, and is refused for any
+  other.
+- No bytes that are given as a record make `resume` panic.
+- No byte has passed a check when a download is resumed, so completion takes a new one for each.
+- Each wholly kept block is given its recheck once, lowest first, and as many at a time as you ask.
+- A failed check is lost exactly when its block holds a byte from before the resume, and every
+  mirror is then left as it was.
+- A kept byte is never waiting or requested, until its own block is lost or you start over.
+
+**Where the proofs stop:** the Director takes a kept byte to be of the record's version. If the disk
+has changed since, as when the earlier run started over after saving, only your checks can tell.
+"Written" means that a receipt told the installer to write it, and "open request" means the
+Director's own list. That `plan`'s orders keep the installer's requests in step with that list is
+only tested.
 
 **Checked on every call:** a mirror id that the Director has stored is valid, a mirror that should
 have a request has one with bytes left, and a scheduled byte is within the file. If a bug broke one
@@ -116,8 +167,12 @@ of these, the call would panic.
 
 **Only tested:** that a download finishes and how soon, the orders, who's named as a suspect, that a
 stall ends its request, that a wrong label or enough stalls set a mirror aside, all sizing,
-splitting and resting, and the Rust installer. The tests:
-- compare random reports and small downloads with an installer that tracks each byte
+splitting and resting, and the Rust installer. So is that a damaged record is refused, that requests
+and checks from before a save are over, and that a refetch still comes from a single mirror after a
+resume. The tests:
+- compare random reports, restarts that lose writes, and small downloads with an installer that
+  tracks each byte
+- cut a record short, add to it and change each byte, with and without mending its checksum
 - time downloads from steady mirrors with drawn paces, delays, blocks and sizes of report, against
   the time that their bytes need
 - time downloads of real sizes in which one mirror is honest, and up to eight others go silent,
@@ -137,3 +192,8 @@ from 16 mirrors takes about half a second of CPU. The slow case is a very large 
 bad blocks that are all waiting at once, whose cost is quadratic: 50,000 take about a second.
 Near the end of a download, `plan` compares each idle mirror with each busy one. That takes 6 µs
 with 16 mirrors, 0.2 ms with 100, and 25 ms with 1,000.
+
+A record grows with the mirrors and the gaps. Halfway through that 1 TiB it's under 300 bytes, and
+saving, resuming and taking ten rechecks need 0.1 ms together. Directing all 1,048,576 rechecks
+takes about a second. If every other block is lost, the record is 13 MB, and takes 0.2 s to save or
+resume.

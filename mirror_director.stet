@@ -119,6 +119,7 @@ export fn Director.resume(record: [u8], file: File, options: Options) -> Directo
 
 // Returns a record of the download for you to store, at any time. The file needn't be synced first.
 export fn Director.save(self) -> List<u8> {
+  // The record reads back, with all that a resume needs.
   claim if @schedule.has_real_counts(@ledger) {
     Record.decode(result) is some(record) and @schedule.is_saved_as(record, @ledger)
   }

@@ -122,7 +122,7 @@ spec fn Schedule.allows_any_source(self, byte: Int) -> Bool {
 }
 
 // Whether a single-source job has delivered this byte of a block that isn't full yet.
-pub spec fn Schedule.has_begun_with(self, byte: Int) -> Bool {
+spec fn Schedule.has_begun_with(self, byte: Int) -> Bool {
   any mirror in @mirrors { mirror.has_begun_with(byte, @file) }
 }
 
@@ -130,8 +130,8 @@ pub spec fn Schedule.has_real_counts(self, ledger: Ledger) -> Bool {
   0 <= @next_request <= max_count and 0 <= ledger.next_check <= max_count
 }
 
-// A record keeps every byte that's held, apart from those. All that has to come from a single
-// mirror still has to.
+// A record keeps every byte that's held, apart from a single-source job's unfinished block. All
+// that has to come from a single mirror still has to.
 pub spec fn Schedule.is_saved_as(self, record: Record, ledger: Ledger) -> Bool {
   record.file == ledger.file
     and record.next_check == ledger.next_check
@@ -156,7 +156,7 @@ spec fn Schedule.has_mirrors_of(self, record: Record) -> Bool {
   }
 }
 
-// Whether those are the only bytes that have gone missing again.
+// Whether only the unfinished blocks of single-source jobs have gone missing again.
 pub spec fn Schedule.explains_discards(self, before: Ledger, after: Ledger) -> Bool {
   every byte: Int {
     if after.missing.has(byte) { before.missing.has(byte) or @has_begun_with(byte) }
