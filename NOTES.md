@@ -7,7 +7,8 @@ None.
 1. I'm only told that the file is complete when every byte of it has passed a check since it was
    last written, and since the download was last resumed.
 2. My file never combines bytes from different versions, even across a resume.
-3. A mirror is only blamed for a bad block if it supplied that whole block.
+3. A mirror is only blamed for a bad block if it supplied that whole block. One that replaces
+   another is a different mirror, though it has the same number.
 4. A late or repeated delivery never overwrites bytes that I already have.
 5. No byte is forgotten, and no byte is assigned to two mirrors at once. While one honest mirror
    keeps working, the download finishes.
@@ -17,11 +18,15 @@ None.
 8. No mirror is blamed or suspected for a block that holds a byte from before the resume.
 9. A kept byte is only fetched again if its block fails, or I start over.
 10. No bytes that I give as a record cause a panic.
+11. Nothing that a mirror sends after I've replaced it is written, or changes how the new one
+    stands.
+12. Replacing a mirror never undoes a verified block, or changes another mirror's standing or open
+    request.
 
 ## Other rules that a user would notice
 The numbers are the defaults in `Options`, except for the 30 s and the rules on delay and losses.
 - The installer names the version, and the library never picks one by itself.
-- One blamed block sets a mirror aside until the installer reinstates it.
+- One blamed block sets a mirror aside until the installer reinstates or replaces it.
 - A mirror has one request at a time. To open two connections to a server, add it twice.
 - A mirror's first request is 256 KiB. Later ones hold 2 s of sending at its recent pace, or five
   times its delay if that's longer, from 256 KiB to 256 MiB. One may be shorter, to end with a gap,
@@ -51,6 +56,8 @@ The numbers are the defaults in `Options`, except for the 30 s and the rules on 
 - When a block from several mirrors fails, they all become suspects. Others leave the refetch to
   them while there's other work. Each suspect's next job is whole blocks from it alone, if any are
   left.
+- Nobody answers for a replaced mirror's bytes. If a block that holds some fails, the other mirrors
+  that supplied it become suspects. The new mirror is only one of those if it sent a part itself.
 - A refetch is at least one block, whatever the mirror's pace. If it's cut off after some progress,
   the same mirror resumes it at once. If it changes hands, the block that's under way is begun
   again.
