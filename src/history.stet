@@ -3,17 +3,23 @@
 
 import ./byte_set { Range }
 
-// Names a mirror. They're numbered from 0, in the order that they were added.
+// Names a mirror. They're numbered from 0, in the order that they were added, and one that replaces
+// another takes its number.
 pub type MirrorId = distinct Int
 
 // A resumed download's history begins with a write of each kept range, which has no mirror.
-pub data Source { mirror: MirrorId?, version: Text }
+// Once a write's mirror is replaced, its number names another, which had no part in that write.
+pub data Source { mirror: MirrorId?, version: Text, is_replaced: Bool = false }
 
 // Checks are numbered in the order that they're asked for, so one whose id is below a write's
 // `next_check` was asked for before that write, and says nothing about its bytes.
 pub data Write { range: Range, source: Source, next_check: Int }
 
-pub type Event = wrote(Write) | passed(block: Range, check_id: Int) | failed(block: Range)
+pub type Event =
+  | wrote(Write)
+  | passed(block: Range, check_id: Int)
+  | failed(block: Range)
+  | replaced(MirrorId)
 
 // The history of a download that has just been resumed.
 pub spec fn kept_writes(ranges: [Range], version: Text, next_check: Int) -> [Event] {
@@ -37,11 +43,16 @@ pub spec fn kept_writes(ranges: [Range], version: Text, next_check: Int) -> [Eve
   kept_writes(ranges[..ranges.size - 1], version, next_check) + [:wrote(write)]
 }
 
-// The write that put a byte on disk.
+// The write that put a byte on disk. Its source says whether that mirror has been replaced since.
 pub spec fn last_write(history: [Event], byte: Int) -> Write? {
   last = try history.last()
   if last is :wrote(write) and write.range.has(byte) { return write }
-  last_write(history[..history.size - 1], byte)
+  earlier = try last_write(history[..history.size - 1], byte)
+  if last is :replaced(mirror) and earlier.source.mirror == mirror {
+    Write { ..earlier, source: Source { ..earlier.source, is_replaced: true } }
+  } else {
+    earlier
+  }
 }
 
 pub spec fn is_older_than_check(history: [Event], byte: Int, check_id: Int) -> Bool {
@@ -65,8 +76,11 @@ pub spec fn count_passed(history: [Event], limit: Int) -> Int {
   range_list(0, limit).count(byte => has_passed(history, byte))
 }
 
+// Whether a byte is from the mirror that has this number now.
 pub spec fn is_from(history: [Event], byte: Int, mirror: MirrorId) -> Bool {
-  last_write(history, byte) is some(write) and write.source.mirror == mirror
+  last_write(history, byte) is some(write)
+    and write.source.mirror == mirror
+    and not write.source.is_replaced
 }
 
 pub spec fn is_from_before_resume(history: [Event], byte: Int) -> Bool {

@@ -24,6 +24,7 @@ pub type Verdict =
   // The block is bad, and this mirror supplied all of it.
   | blamed(MirrorId)
   // The block is bad, and each of these mirrors supplied only a part of it, so none is blamed.
+  // Mirrors that have been replaced are left out, so the list may be empty.
   | suspected(List<MirrorId>)
   // The check was already answered, or its bytes have been discarded. Nothing has changed.
   | outdated
@@ -38,7 +39,7 @@ pub type Ledger {
   pub readonly kept: ByteSet = ByteSet(),
   // Each block from here on that's wholly kept has yet to be given its recheck.
   next_recheck: Offset = 0,
-  // Who supplied the bytes that aren't missing, kept or verified.
+  // Who supplied the bytes that aren't missing, kept or verified, unless it has been replaced.
   supplied: Map<MirrorId, ByteSet> = Map(),
   // The id of each full block's check, until it's answered.
   pub readonly pending: Map<Range, Int> = Map(),
@@ -353,6 +354,12 @@ pub fn Ledger.settle(edit self, check: Check, passed: Bool) -> Verdict {
   @history = proof_only(@history + [:passed(check.block, check.id)])
   prove every byte: Int { last_write(@history, byte) == last_write(old @history, byte) }
   :verified
+}
+
+// Keeps a replaced mirror's bytes, but doesn't hold them against the next one with its number.
+pub fn Ledger.forget_mirror(edit self, mirror: MirrorId) {
+  _ = @supplied.swap_remove(mirror)
+  @history = proof_only(@history + [:replaced(mirror)])
 }
 
 // Forgets whatever has been written to the block that a missing byte is in.

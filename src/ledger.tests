@@ -64,6 +64,26 @@ test "nothing is remembered about who supplied a verified block" {
   expect ledger.supplied.all((_, bytes) => bytes.is_empty())
 }
 
+test "a forgotten mirror's bytes are kept, and its number only answers for later ones" {
+  var ledger = small_ledger()
+  whole = ledger.write(ann, 0, 15)[0]
+  _ = ledger.write(ann, 20, 24)
+  ledger.forget_mirror(ann)
+  expect ledger.missing.runs == [Range { start: 15, end: 20 }, Range { start: 24, end: 25 }]
+  expect ledger.settle(whole, false) == :suspected([])
+  expect ledger.settle(ledger.write(ann, 15, 20)[0], false) == :suspected([ann])
+  expect ledger.settle(ledger.write(bob, 24, 25)[0], false) == :suspected([bob])
+  expect ledger.settle(ledger.write(ann, 0, 10)[0], false) == :blamed(ann)
+}
+
+test "forgetting one mirror doesn't let another off" {
+  var ledger = small_ledger()
+  _ = ledger.write(ann, 0, 10)
+  check = ledger.write(bob, 10, 20)[0]
+  ledger.forget_mirror(ann)
+  expect ledger.settle(check, false) == :blamed(bob)
+}
+
 fn resumed_ledger(kept: [(Offset, Offset)]) -> Ledger {
   var set = ByteSet()
   for (start, end) in kept { set.add(Range { start, end }) }
