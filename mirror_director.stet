@@ -33,7 +33,7 @@ pub type Status =
   | downloading
   // Every byte of the file is verified.
   | complete
-  // Bytes are missing, and no mirror is active. Add or reinstate one to go on.
+  // Bytes are missing, and no mirror is active. Add, replace or reinstate one to go on.
   | stuck
 
 // The state of one download.
@@ -160,6 +160,15 @@ export fn Director.rechecks(edit self, limit: Int) -> List<Check> {
 
 // Adds a mirror, at any time. It's given one request at a time.
 export fn Director.add_mirror(edit self) -> MirrorId { @schedule.add_mirror() }
+
+// Puts a new mirror in another's place, at any time. It takes that number, and begins like one that
+// has just been added. The old one's request is canceled. Its bytes are kept, but the new one is
+// never blamed or suspected for them.
+export fn Director.replace_mirror(edit self, mirror: MirrorId) fails Refusal {
+  @schedule.check_id(mirror)
+  @schedule.replace_mirror(mirror, edit @ledger)
+  @ledger.forget_mirror(mirror)
+}
 
 // Returns what to do now, in order. Call it after each report, and a few times a second in between.
 export fn Director.plan(edit self, now: Time) -> List<Order> {

@@ -481,13 +481,23 @@ const file_a = File { size: 400, block_size: 100, version: "v1" }
 // A record, with a request and the checks that were handed out before it was saved.
 data Saved { record: List<u8>, request: RequestId, checks: List<Check> }
 
+fn download_a(options: Options = Options {}, mirrors: Int = 1) -> Director {
+  var director = Director(file_a, options)
+  for _ in 0..mirrors { _ = director.add_mirror() }
+  director
+}
+
 // Ann has delivered 0..250. The first block has passed, and the second's check isn't answered.
-fn saved_a() -> Saved {
-  var director = Director(file_a, Options {})
-  _ = director.add_mirror()
+fn partway_a() -> (Director, RequestId, List<Check>) {
+  var director = download_a()
   request = director.fetches()[0].request
   checks = director.received(request, "v1", span(0, 250), 0s).checks
   _ = director.checked(checks[0], true)
+  (director, request, checks)
+}
+
+fn saved_a() -> Saved {
+  (director, request, checks) = partway_a()
   Saved { record: director.save(), request, checks }
 }
 
@@ -683,4 +693,154 @@ test "a record that's forged with a right checksum is refused, or else can be fi
   }
 
   expect finished > record.size
+}
+
+test "a replacement goes on from the old mirror's bytes, and the old request is ignored" {
+  var (director, withdrawn, earlier) = partway_a()
+  director.replace_mirror(ann)
+  expect director.status() == :downloading and director.verified_bytes() == 100
+  [:cancel(canceled), :fetch(request, range)] = director.plan(0s) else panic("a cancel and a fetch")
+  expect canceled == withdrawn and request.mirror == ann and request.number != withdrawn.number
+  expect range == span(250, 400)
+
+  if each(false, true) {
+    expect director.received(withdrawn, "v1", span(250, 300), 0s) == Receipt {}
+    expect director.received(withdrawn, "v0", span(0, 0), 0s) == Receipt {}
+    for _ in 0..5 { director.stalled(withdrawn, 0s) }
+    expect director.standing(ann) == :active and director.plan(0s).is_empty()
+  }
+
+  checks = director.deliver(Fetch { request, range })
+  expect blocks_of(checks) == [span(200, 300), span(300, 400)]
+  for check in checks + [earlier[1]] { expect director.checked(check, true) == :verified }
+  expect director.status() == :complete
+}
+
+test "replacing a mirror that has another version gets a stuck download going" {
+  var director = download_a()
+  _ = director.received(director.fetches()[0].request, "v0", span(0, 0), 0s)
+  expect director.status() == :stuck
+  director.replace_mirror(ann)
+  expect director.status() == :downloading and director.standing(ann) == :active
+  expect summary(director.fetches()) == [(ann, 0, 400)]
+}
+
+test "a replacement has no stalls or rest, and is only set aside by its own fifth stall" {
+  (stalls, status) = each((4, Status.downloading), (5, Status.stuck))
+  var director = download_a()
+  for minute in 1..=stalls {
+    director.stalled(director.fetches(1m * minute)[0].request, 1m * minute)
+  }
+
+  expect director.plan(1m * stalls).is_empty() and director.status() == status
+  director.replace_mirror(ann)
+  for minute in stalls..stalls + 5 {
+    expect director.status() == :downloading and director.standing(ann) == :active
+    fetches = director.fetches(1m * minute)
+    expect summary(fetches) == [(ann, 0, 400)]
+    director.stalled(fetches[0].request, 1m * minute)
+  }
+
+  expect director.standing(ann) == :unresponsive
+}
+
+test "a replacement doesn't inherit the old mirror's pace" {
+  var director = Director(File { size: 1 << 30, block_size: 1 << 20, version: "v1" }, Options {})
+  _ = director.add_mirror()
+  var now = 0s
+  while now < 10s {
+    fetches = director.fetches(now)
+    end = now + 1s * fetches[0].range.size() / (50 << 20)
+    _ = director.stream(fetches, now, end)
+    now = end
+  }
+
+  if each(false, true) { expect director.fetches(now)[0].range.size() > (90 << 20) }
+  director.replace_mirror(ann)
+  expect director.fetches(now).map(fetch => fetch.range.size()) == [256 << 10]
+}
+
+test "a suspect's replacement isn't a suspect" {
+  var director = download_a(Options { min_request: 50, max_request: 50 }, mirrors: 2)
+  checks = director.stream(director.fetches(), 0s, 0s)
+  expect director.checked(checks[0], false) == :suspected([ann, bob])
+  director.replace_mirror(ann)
+  [:fetch(first, refetch), :fetch(second, range)] = director.plan(0s) else panic("two fetches")
+  expect first.mirror == bob and refetch == span(0, 100)
+  expect second.mirror == ann and range == span(100, 150)
+}
+
+test "replacing a mirror twice cancels once, and leaves the other mirrors and numbers alone" {
+  var director = download_a(Options { min_request: 100, max_request: 100 }, mirrors: 2)
+  [first, second] = director.fetches() else panic("two mirrors")
+  for stranger in [MirrorId(2), MirrorId(-1)] {
+    expect director.replace_mirror(stranger) fails :unknown_mirror(_)
+  }
+
+  expect director.plan(0s).is_empty()
+  for _ in 0..2 { director.replace_mirror(bob) }
+  [:cancel(canceled), :fetch(request, range)] = director.plan(0s) else panic("a cancel and a fetch")
+  expect canceled == second.request and request.mirror == bob and range == span(100, 200)
+  expect director.received(first.request, "v1", span(0, 100), 0s).write == span(0, 100)
+  expect director.add_mirror() == MirrorId(2)
+}
+
+test "a record has the mirror that was in each place when it was saved" {
+  var director = download_a()
+  checks = director.deliver(director.fetches()[0])
+  expect director.checked(checks[0], false) == :blamed(ann)
+  for check in checks[1..] { expect director.checked(check, true) == :verified }
+  before = director.save()
+  director.replace_mirror(ann)
+
+  if each(false, true) {
+    director = Director.resume(director.save(), file_a, Options {})
+  } else {
+    director = Director.resume(before, file_a, Options {})
+    expect director.standing(ann) == :blamed and director.status() == :stuck
+    director.replace_mirror(ann)
+  }
+
+  expect director.standing(ann) == :active and director.status() == :downloading
+  [:fetch(request, range)] = director.plan(0s) else panic("one fetch")
+  expect request.mirror == ann and range == span(0, 100)
+}
+
+test "a complete download stays complete when a mirror is replaced" {
+  var director = download_a()
+  for check in director.deliver(director.fetches()[0]) { _ = director.checked(check, true) }
+  director.replace_mirror(ann)
+  expect director.status() == :complete and director.verified_bytes() == 400
+  expect director.plan(0s).is_empty()
+}
+
+test "a replacement only answers for the bytes that it sent itself" {
+  var (director, _, earlier) = partway_a()
+  director.replace_mirror(ann)
+  fetch = director.fetches()[0]
+  expect director.checked(earlier[1], false) == :suspected([])
+  expect director.standing(ann) == :active and not director.schedule.mirror(ann).is_suspect
+
+  [mixed, own] = director.deliver(fetch) else panic("its request is still open")
+  expect director.checked(mixed, false) == :suspected([ann]) and director.standing(ann) == :active
+  expect director.checked(own, false) == :blamed(ann)
+}
+
+test "a refetch is begun again by its mirror's replacement, even if it was about to be resumed" {
+  var director = after_mixed_failure(100, 2)
+  withdrawn = director.fetches(2s)[0].request
+  _ = director.received(withdrawn, "v1", span(0, 30), 2s)
+  if each(false, true) { director.stalled(withdrawn, 2s) }
+  for mirror in [ann, bob] { director.replace_mirror(mirror) }
+  again = director.fetches(2s)
+  expect summary(again) == [(ann, 0, 100)]
+  expect director.checked(director.deliver(again[0], 3s)[0], false) == :blamed(ann)
+}
+
+test "a refetch that fails after its mirror was replaced is fetched whole once more" {
+  var director = after_mixed_failure(100, 2)
+  check = director.deliver(director.fetches(2s)[0], 2s)[0]
+  director.replace_mirror(ann)
+  expect director.checked(check, false) == :suspected([]) and director.standing(ann) == :active
+  expect summary(director.fetches(2s)) == [(bob, 0, 100)]
 }

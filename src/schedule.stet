@@ -134,6 +134,14 @@ pub fn Schedule.add_mirror(edit self) -> MirrorId {
   id
 }
 
+// Cancels a mirror's job, and gives its number to an untried mirror.
+pub fn Schedule.replace_mirror(edit self, id: MirrorId, edit ledger: Ledger) {
+  proved require @accounts_for(ledger)
+
+  @cancel_job(id, edit ledger)
+  @mirror(id) = Mirror { id }
+}
+
 pub fn Schedule.mirror(self, id: MirrorId) -> edit Mirror {
   @mirrors.get(Int(id)) else panic("an id is checked where it comes in")
 }
