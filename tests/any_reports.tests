@@ -61,6 +61,27 @@ fn maybe_restart(edit installer: Installer, options: Options, edit rng: random.R
   }
 }
 
+fn maybe_replace(edit installer: Installer, edit rng: random.Rng) {
+  if rng.below(8) > 0 { return }
+  index = rng.below(mirrors)
+  var expected = standings(installer)
+  expected[index] = :active
+  installer.replace_mirror(MirrorId(index))
+
+  // The old server's reports may still be on their way.
+  for (request, asked) in copy installer.requests {
+    if request.mirror != MirrorId(index) { continue }
+    match rng.below(8) {
+      0 => installer.receive(request, copy installer.file.version, asked, false)
+      1 => installer.receive(request, "other", asked, false)
+      2 => installer.stall(request)
+      else => {}
+    }
+  }
+
+  expect standings(installer) == expected
+}
+
 fn standings(installer: Installer) -> List<Standing> {
   List.filled_by(mirrors, i => installer.director.standing(MirrorId(i)))
 }
@@ -72,6 +93,7 @@ fn report_then_finish(
   steps: u8,
   seed: u32,
   restarts: Bool = false,
+  replacements: Bool = false,
 ) {
   var rng = random.new(seed)
   options = Options { min_request, max_request: 40, max_stalls: 3 }
@@ -79,6 +101,7 @@ fn report_then_finish(
   for _ in 0..steps {
     take_step(edit installer, edit rng)
     if restarts { maybe_restart(edit installer, options, edit rng) }
+    if replacements { maybe_replace(edit installer, edit rng) }
   }
 
   // From here on, the first mirrors only stall.
@@ -120,6 +143,17 @@ test "the rules hold across restarts that lose writes, and one honest mirror can
   seed: u32,
 ) {
   report_then_finish(size, block_size, min_request, steps, seed, restarts: true)
+}
+
+test "the rules hold as mirrors are replaced, and one honest mirror can then finish" (
+  size: FileSize,
+  block_size: Small,
+  min_request: Small,
+  steps: u8,
+  seed: u32,
+  restarts: Bool,
+) {
+  report_then_finish(size, block_size, min_request, steps, seed, restarts, replacements: true)
 }
 
 test "a request that's resumed, shortened and then taken in one plan leaves no order" {

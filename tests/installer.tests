@@ -1,7 +1,7 @@
 // An installer that knows the origin of each byte on its disk. It checks every answer from the
 // Director against the rules in NOTES.md, and shares no logic with it.
 
-import /mirror_director { Director }
+import /mirror_director { Director, Receipt }
 import /src/byte_set { Offset, Range }
 import /src/file { File }
 import /src/history { MirrorId }
@@ -10,8 +10,8 @@ import /src/meter { Time }
 import /src/mirror { RequestId }
 import /src/options { Options }
 
-// One that's from before a restart has no mirror.
-data Byte { mirror: MirrorId?, version: Text, is_good: Bool }
+// One that's from before a restart has no mirror. `server` is the one that had that number then.
+data Byte { mirror: MirrorId?, server: Int, version: Text, is_good: Bool }
 
 // `next` and `end` bound the bytes that the Director is still waiting for.
 pub data Connection { request: RequestId, next: Offset, end: Offset, opened: Time, sent: Int = 0 }
@@ -33,6 +33,9 @@ pub type Installer {
   ever_suspected: Set<MirrorId> = Set(),
   // The blocks that one of those was asked for by themselves, which may need a single mirror.
   trials: Set<Int> = Set(),
+  // How many times each mirror has been replaced, and the requests to the servers that are gone.
+  servers: Map<MirrorId, Int> = Map(),
+  withdrawn: Set<RequestId> = Set(),
 }
 
 pub fn Installer.new(file: File, options: Options, mirrors: Int) -> Installer {
@@ -72,6 +75,18 @@ pub fn Installer.restart(edit self, options: Options, lost: Range) {
   }
 }
 
+// Leaves the old server's connection open, since it's for the Director to cancel that.
+pub fn Installer.replace_mirror(edit self, mirror: MirrorId) {
+  verified = @director.verified_bytes()
+  @director.replace_mirror(mirror)
+  expect @director.verified_bytes() == verified
+  @servers.increment(mirror)
+  _ = @ever_suspected.swap_remove(mirror)
+  for (request, _) in @requests {
+    if request.mirror == mirror { @withdrawn.add(request) }
+  }
+}
+
 pub fn Installer.take_rechecks(edit self, limit: Int) {
   due = List.filled_by(@blocks.size, i => i).filter(i => @blocks[i] is :to_recheck)
   checks = @director.rechecks(limit)
@@ -108,6 +123,7 @@ pub fn Installer.plan(edit self) {
 
   for i, a in @open {
     expect a.end <= @file.size and @director.standing(a.request.mirror) == :active
+    expect not @withdrawn.has(a.request)
     for b in @open[..i] {
       expect a.request.mirror != b.request.mirror and (a.end <= b.next or b.end <= a.next)
     }
@@ -118,10 +134,11 @@ pub fn Installer.plan(edit self) {
 
 pub fn Installer.receive(edit self, request: RequestId, version: Str, range: Range, is_good: Bool) {
   receipt = @director.received(request, version, range, @now) catch :skipped_bytes(next) {
-    expect next < range.start
+    expect next < range.start and not @withdrawn.has(request)
     return
   }
 
+  if @withdrawn.has(request) { expect receipt == Receipt {} }
   if receipt.write is some(write) {
     edit connection = @open.first_where(it => it.request == request) else panic("it's open")
     expect write == Range { start: connection.next, end: min(range.end, connection.end) }
@@ -130,7 +147,7 @@ pub fn Installer.receive(edit self, request: RequestId, version: Str, range: Ran
     connection.sent += write.end - write.start
     for at in write.start..write.end {
       expect @blocks[at / @file.block_size] is :unchecked | :failed
-      @disk[at] = Byte { mirror: request.mirror, version, is_good }
+      @disk[at] = Byte { mirror: request.mirror, server: @server(request.mirror), version, is_good }
     }
 
     expect @disk.all(byte => byte is none or byte?.version == @file.version)
@@ -162,13 +179,15 @@ pub fn Installer.answer(edit self, check: Check, late_answer: Bool = true) {
 
   @ever_failed.add(index)
   suppliers = @suppliers_of(check)
-  if suppliers.has(none) {
+  if suppliers.any(((mirror, _)) => mirror is none) {
     expect verdict == :lost
-  } else if suppliers is [some(only)] {
+  } else if suppliers is [(some(only), server)] and server == @server(only) {
     expect verdict == :blamed(only)
     @blamed.push(only)
   } else {
-    suspects = suppliers.filter_map(mirror => mirror).sorted()
+    suspects = suppliers
+      .filter_map(((mirror, server)) => if server == @server(try mirror) { mirror } else { none })
+      .sorted()
     expect verdict == :suspected(suspects)
     @ever_suspected.extend(suspects)
   }
@@ -216,8 +235,10 @@ fn Installer.bytes_of(self, check: Check) -> List<Byte> {
   @disk[check.block.start..check.block.end].map(byte => byte else panic("a checked block is full"))
 }
 
-fn Installer.suppliers_of(self, check: Check) -> List<MirrorId?> {
-  Set.of(@bytes_of(check).map(byte => byte.mirror)).keys()
+fn Installer.suppliers_of(self, check: Check) -> List<(MirrorId?, Int)> {
+  Set.of(@bytes_of(check).map(byte => (byte.mirror, byte.server))).keys()
 }
+
+fn Installer.server(self, mirror: MirrorId) -> Int { @servers.get(mirror) else 0 }
 
 fn Installer.close(edit self, request: RequestId) { @open.retain(it => it.request != request) }
