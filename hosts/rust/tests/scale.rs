@@ -4,7 +4,7 @@ use std::collections::BTreeMap;
 use std::time::{Duration, Instant};
 
 use stet_mirror_director::stet::Micros;
-use stet_mirror_director::{Director, File, Options, Order, Range, Status, Verdict};
+use stet_mirror_director::{Director, File, MirrorId, Options, Order, Range, Status, Verdict};
 
 const MIB: i64 = 1 << 20;
 
@@ -165,6 +165,35 @@ fn every_other_block_is_lost_and_the_download_is_resumed_again() {
         assert_eq!(check.block.start / MIB % 2, 1);
         assert_eq!(director.checked(&check, true).unwrap(), Verdict::Verified);
     }
+    assert_eq!(director.status().unwrap(), Status::Complete);
+}
+
+/// No check is answered until the end, so each mirror leaves many unverified bytes behind.
+#[test]
+fn a_tebibyte_arrives_from_mirrors_that_are_each_replaced_partway_through_a_request() {
+    const SIZE: i64 = 1 << 40;
+    let options = Options { min_request: 2 * MIB, ..Options::with_defaults() };
+    let mut director = director(SIZE, MIB, &options, 16);
+    assert!(director.replace_mirror(MirrorId(16)).is_err());
+
+    let mut checks = Vec::new();
+    while let orders @ [_, ..] = &director.plan(Micros(0)).unwrap()[..] {
+        for order in orders {
+            let Order::Fetch { request, range } = order else { continue };
+            let part = Range { start: range.start, end: range.start + MIB };
+            checks.extend(director.received(request, "v1", &part, Micros(0)).unwrap().checks);
+            director.replace_mirror(request.mirror).unwrap();
+            assert_eq!(director.received(request, "v1", range, Micros(0)).unwrap().write, None);
+        }
+    }
+
+    assert_eq!(checks.len(), 1_048_576);
+    checks.sort_by_key(|check| check.block.start);
+    assert_eq!(director.checked(&checks[0], false).unwrap(), Verdict::Suspected(vec![]));
+    for check in &checks[1..] {
+        assert_eq!(director.checked(check, true).unwrap(), Verdict::Verified);
+    }
+    fetch_evenly(&mut director, SIZE);
     assert_eq!(director.status().unwrap(), Status::Complete);
 }
 
