@@ -8,7 +8,7 @@ import ./src/byte_set { Range }
 import ./src/file { File }
 import ./src/history {
   MirrorId, Source, Write, count_passed, has_byte_from_before_resume, has_passed, is_all_from,
-  is_from, is_from_before_resume, is_of_version, is_older_than_check,
+  is_all_from_replaced_mirror, is_from, is_from_before_resume, is_of_version, is_older_than_check,
 }
 import ./src/ledger { Check, Ledger, Verdict }
 import ./src/meter { Time }
@@ -51,13 +51,13 @@ pub type Director { ledger: Ledger, schedule: Schedule }
     }
   }
   // Only the installer can lift the blame.
-  claim every method except [reinstate] {
+  claim every method except [reinstate, replace_mirror] {
     every index: Int {
       if (old self).schedule.is_blamed(index) { @schedule.is_blamed(index) }
     }
   }
   // No other call sets a mirror aside, or puts one back to work.
-  claim every method except [start_over, received, stalled, checked, reinstate] {
+  claim every method except [start_over, received, stalled, checked, reinstate, replace_mirror] {
     @schedule.keeps_standings((old self).schedule, but: none)
   }
   // The checks that have been handed out stay below `next_check`, even after starting over.
@@ -75,7 +75,7 @@ pub type Director { ledger: Ledger, schedule: Schedule }
   claim every byte: Int { not (@ledger.kept.has(byte) and @schedule.needs(byte)) }
   // No other call changes the wanted version, or adds to the history.
   claim every method except [start_over] { @ledger.file == (old self).ledger.file }
-  claim every method except [start_over, received, checked] {
+  claim every method except [start_over, received, checked, replace_mirror] {
     @ledger.history == (old self).ledger.history
   }
 
@@ -165,6 +165,14 @@ export fn Director.add_mirror(edit self) -> MirrorId { @schedule.add_mirror() }
 // has just been added. The old one's request is canceled. Its bytes are kept, but the new one is
 // never blamed or suspected for them.
 export fn Director.replace_mirror(edit self, mirror: MirrorId) fails Refusal {
+  claim if (old @schedule).standing_of(mirror) is none {
+    fails :unknown_mirror(_) and identical(self, old self)
+  } else {
+    succeeds
+      and @schedule.has_only_replaced(old @schedule, mirror)
+      and @ledger.history == old @ledger.history + [:replaced(mirror)]
+  }
+
   @schedule.check_id(mirror)
   @schedule.replace_mirror(mirror, edit @ledger)
   @ledger.forget_mirror(mirror)
@@ -218,6 +226,15 @@ export fn Director.received(
 
   claim if succeeds {
     every check in result.checks { @ledger.pending.get(check.block) == check.id }
+  }
+
+  // A block that has failed is only checked again when this very mirror has written all of it.
+  claim if succeeds {
+    every check in result.checks {
+      if @ledger.history.has(:failed(check.block)) {
+        is_all_from(@ledger.history, check.block, request.mirror)
+      }
+    }
   }
 
   // A request that's over writes nothing, and no write touches a byte that's verified or being
@@ -319,8 +336,11 @@ export fn Director.checked(edit self, check: Check, passed: Bool) -> Verdict {
   // All of a bad block has to be fetched again.
   claim if not passed and result is not :outdated { @ledger.missing.has_all(check.block) }
 
-  // A block that fails a second time always shows who's at fault.
-  claim if (old @ledger).history.has(:failed(check.block)) { result is not :suspected(_) | :lost }
+  // A block that fails a second time always shows who's at fault, unless that one has been
+  // replaced.
+  claim if (old @ledger).history.has(:failed(check.block)) and result is :suspected(_) | :lost {
+    result is :suspected(_) and is_all_from_replaced_mirror(old @ledger.history, check.block)
+  }
 
   // A bad block is lost just when it holds a byte from before the resume.
   claim (result is :lost)

@@ -100,6 +100,13 @@ spec fn Schedule.has_only_assigned(self, before: Schedule, id: MirrorId) -> Bool
     and every byte: Int { @needs(byte) == before.needs(byte) }
 }
 
+// Whether one mirror is as if just added, and each of the others is exactly as it was.
+pub spec fn Schedule.has_only_replaced(self, before: Schedule, id: MirrorId) -> Bool {
+  @mirrors.size == before.mirrors.size and every i, mirror in @mirrors {
+    identical(mirror, if i == Int(id) { Mirror { id } } else { before.mirrors[i] })
+  }
+}
+
 // A block that has failed is only given out in single-source jobs, and what such a job has passed
 // of its current block was written by its own mirror.
 pub spec fn Schedule.keeps_single_sources(self, history: [Event]) -> Bool {

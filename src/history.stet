@@ -95,6 +95,23 @@ pub spec fn is_all_from(history: [Event], block: Range, mirror: MirrorId) -> Boo
   every byte in block.start..block.end { is_from(history, byte, mirror) }
 }
 
+pub spec fn is_all_from_replaced_mirror(history: [Event], block: Range) -> Bool {
+  every byte in block.start..block.end {
+    last_write(history, byte) is some(write) and write.source.is_replaced
+  }
+}
+
+// Whether every byte has the same mirror as the first, be it a present one or a replaced one.
+pub spec fn has_single_source(history: [Event], block: Range) -> Bool {
+  last_write(history, block.start) is some(first)
+    and first.source.mirror is not none
+    and every byte in block.start..block.end {
+      last_write(history, byte) is some(write)
+        and write.source.mirror == first.source.mirror
+        and write.source.is_replaced == first.source.is_replaced
+    }
+}
+
 pub spec fn is_of_version(history: [Event], byte: Int, version: Str) -> Bool {
   last_write(history, byte) is some(write) and write.source.version == version
 }

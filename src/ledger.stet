@@ -5,8 +5,8 @@ import ./byte_set { ByteSet, Offset, Range }
 import ./file { File, blocks_are_apart }
 import ./history {
   Event, MirrorId, Source, Write, count_passed, has_byte_from_before_resume, has_passed,
-  is_all_from, is_from, is_from_before_resume, is_of_version, is_older_than_check, kept_writes,
-  last_write,
+  has_single_source, is_all_from, is_all_from_replaced_mirror, is_from, is_from_before_resume,
+  is_of_version, is_older_than_check, kept_writes, last_write,
 }
 
 // Asks the installer to check a block, all of whose bytes should now be on its disk.
@@ -84,11 +84,12 @@ pub type Ledger {
       if bytes.has(byte) { not @missing.has(byte) and is_from(@history, byte, mirror) }
     }
   }
-  // It's credited with all of those, until they're verified.
+  // It's credited with all of those, until they're verified or it's replaced.
   claim every byte in 0..@file.size {
     if @unverified.has(byte)
         and not @missing.has(byte)
         and last_write(@history, byte) is some(write)
+        and not write.source.is_replaced
         and write.source.mirror is some(mirror) {
       @supplied.get(mirror) is some(bytes) and bytes.has(byte)
     }
@@ -101,11 +102,7 @@ pub type Ledger {
   }
   // A block that has failed is only ever checked again when one mirror has written all of it.
   claim every block, _ in @pending {
-    if @history.has(:failed(block)) {
-      last_write(@history, block.start) is some(write)
-        and write.source.mirror is some(mirror)
-        and is_all_from(@history, block, mirror)
-    }
+    if @history.has(:failed(block)) { has_single_source(@history, block) }
   }
   claim every byte in 0..@file.size {
     @missing.has(byte) or is_older_than_check(@history, byte, @next_check)
@@ -333,7 +330,10 @@ pub fn Ledger.settle(edit self, check: Check, passed: Bool) -> Verdict {
       }
   }
 
-  claim if (old @history).has(:failed(check.block)) { result is not :suspected(_) | :lost }
+  claim if (old @history).has(:failed(check.block)) and result is :suspected(_) | :lost {
+    result is :suspected(_) and is_all_from_replaced_mirror(old @history, check.block)
+  }
+
   claim (result is :lost)
     == (not passed
       and result is not :outdated
@@ -358,6 +358,8 @@ pub fn Ledger.settle(edit self, check: Check, passed: Bool) -> Verdict {
 
 // Keeps a replaced mirror's bytes, but doesn't hold them against the next one with its number.
 pub fn Ledger.forget_mirror(edit self, mirror: MirrorId) {
+  claim @history == old @history + [:replaced(mirror)]
+
   _ = @supplied.swap_remove(mirror)
   @history = proof_only(@history + [:replaced(mirror)])
 }

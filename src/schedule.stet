@@ -137,6 +137,9 @@ pub fn Schedule.add_mirror(edit self) -> MirrorId {
 // Cancels a mirror's job, and gives its number to an untried mirror.
 pub fn Schedule.replace_mirror(edit self, id: MirrorId, edit ledger: Ledger) {
   proved require @accounts_for(ledger)
+  claim @accounts_for(ledger) and @has_only_replaced(old self, id)
+  claim identical(ledger.pending, old ledger.pending) and @mixes_no_more_than(old self)
+  claim (old self).explains_discards(old ledger, ledger)
 
   @cancel_job(id, edit ledger)
   @mirror(id) = Mirror { id }
