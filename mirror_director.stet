@@ -7,8 +7,9 @@ must only panic explicitly
 import ./src/byte_set { Range }
 import ./src/file { File }
 import ./src/history {
-  MirrorId, Source, Write, count_passed, has_byte_from_before_resume, has_passed, is_all_from,
-  is_all_from_replaced_mirror, is_from, is_from_before_resume, is_of_version, is_older_than_check,
+  MirrorId, Source, Write, count_passed, has_byte_from, has_byte_from_before_resume, has_passed,
+  is_all_from, is_all_from_replaced_mirror, is_from, is_from_before_resume, is_of_version,
+  is_older_than_check,
 }
 import ./src/ledger { Check, Ledger, Verdict }
 import ./src/meter { Time }
@@ -173,6 +174,18 @@ export fn Director.replace_mirror(edit self, mirror: MirrorId) fails Refusal {
       and @ledger.history == old @ledger.history + [:replaced(mirror)]
   }
 
+  // No earlier byte counts as the new mirror's, so it can't be blamed or suspected for one.
+  claim if succeeds {
+    every byte: Int { not is_from(@ledger.history, byte, mirror) }
+  }
+
+  // Verified bytes stay so. Only the old mirror's unfinished single-source block is discarded.
+  claim every byte: Int {
+    has_passed(@ledger.history, byte) == has_passed(old @ledger.history, byte)
+      and @ledger.missing.has(byte)
+        == ((old @ledger).missing.has(byte) or (old @schedule).is_begun_by(byte, mirror))
+  }
+
   @schedule.check_id(mirror)
   @schedule.replace_mirror(mirror, edit @ledger)
   @ledger.forget_mirror(mirror)
@@ -324,6 +337,11 @@ export fn Director.checked(edit self, check: Check, passed: Bool) -> Verdict {
         and is_all_from(old @ledger.history, check.block, mirror) {
       result == :blamed(mirror) and @schedule.is_blamed(Int(mirror))
     }
+  }
+
+  // A mirror is only named as a suspect if it supplied some of the block itself.
+  claim if result is :suspected(mirrors) {
+    every mirror in mirrors { has_byte_from(old @ledger.history, check.block, mirror) }
   }
 
   // No other mirror is set aside, not even a suspect.

@@ -133,6 +133,11 @@ spec fn Schedule.has_begun_with(self, byte: Int) -> Bool {
   any mirror in @mirrors { mirror.has_begun_with(byte, @file) }
 }
 
+// Whether it's this mirror's job that has.
+pub spec fn Schedule.is_begun_by(self, byte: Int, id: MirrorId) -> Bool {
+  @mirrors.get(Int(id)) is some(mirror) and mirror.has_begun_with(byte, @file)
+}
+
 pub spec fn Schedule.has_real_counts(self, ledger: Ledger) -> Bool {
   0 <= @next_request <= max_count and 0 <= ledger.next_check <= max_count
 }

@@ -91,6 +91,10 @@ pub spec fn has_byte_from_before_resume(history: [Event], block: Range) -> Bool 
   any byte in block.start..block.end { is_from_before_resume(history, byte) }
 }
 
+pub spec fn has_byte_from(history: [Event], block: Range, mirror: MirrorId) -> Bool {
+  any byte in block.start..block.end { is_from(history, byte, mirror) }
+}
+
 pub spec fn is_all_from(history: [Event], block: Range, mirror: MirrorId) -> Bool {
   every byte in block.start..block.end { is_from(history, byte, mirror) }
 }

@@ -4,9 +4,9 @@
 import ./byte_set { ByteSet, Offset, Range }
 import ./file { File, blocks_are_apart }
 import ./history {
-  Event, MirrorId, Source, Write, count_passed, has_byte_from_before_resume, has_passed,
-  has_single_source, is_all_from, is_all_from_replaced_mirror, is_from, is_from_before_resume,
-  is_of_version, is_older_than_check, kept_writes, last_write,
+  Event, MirrorId, Source, Write, count_passed, has_byte_from, has_byte_from_before_resume,
+  has_passed, has_single_source, is_all_from, is_all_from_replaced_mirror, is_from,
+  is_from_before_resume, is_of_version, is_older_than_check, kept_writes, last_write,
 }
 
 // Asks the installer to check a block, all of whose bytes should now be on its disk.
@@ -315,6 +315,10 @@ pub fn Ledger.settle(edit self, check: Check, passed: Bool) -> Verdict {
     }
   }
 
+  claim if result is :suspected(mirrors) {
+    every mirror in mirrors { has_byte_from(old @history, check.block, mirror) }
+  }
+
   claim every byte: Int {
     @missing.has(byte)
       == ((old @missing).has(byte)
@@ -407,11 +411,17 @@ fn Ledger.trace(self, block: Range) -> Verdict {
     (result == :blamed(mirror)) == is_all_from(@history, block, mirror)
   }
 
+  claim if result is :suspected(mirrors) {
+    every mirror in mirrors { has_byte_from(@history, block, mirror) }
+  }
+
   prove @file.is_block(block) and block.has(block.start) and @unverified.has_all(block)
   if @kept.overlaps(block) { return :lost }
 
   var suspects = List<MirrorId>()
   for mirror, bytes in @supplied {
+    invariant every suspect in suspects { has_byte_from(@history, block, suspect) }
+
     if bytes.covers(block) { return :blamed(mirror) }
     if bytes.overlaps(block) { suspects.push(mirror) }
   }

@@ -138,6 +138,10 @@ pub fn Schedule.add_mirror(edit self) -> MirrorId {
 pub fn Schedule.replace_mirror(edit self, id: MirrorId, edit ledger: Ledger) {
   proved require @accounts_for(ledger)
   claim @accounts_for(ledger) and @has_only_replaced(old self, id)
+  claim every byte: Int {
+    ledger.missing.has(byte) == ((old ledger).missing.has(byte) or (old self).is_begun_by(byte, id))
+  }
+
   claim identical(ledger.pending, old ledger.pending) and @mixes_no_more_than(old self)
   claim (old self).explains_discards(old ledger, ledger)
 
