@@ -45,6 +45,13 @@ pub type Director { ledger: Ledger, schedule: Schedule }
   claim @schedule.keeps_single_sources(@ledger.history)
   // A mirror that's set aside has no open request, so nothing that it sends is written.
   claim @schedule.asks_only_active_mirrors()
+  // A request that's over stays so, whoever has its mirror's number later.
+  claim @schedule.has_numbered_its_jobs()
+  claim every method {
+    every request: RequestId {
+      if (old self).schedule.is_over(request) { @schedule.is_over(request) }
+    }
+  }
   // Only the result of a check can mark a mirror as blamed.
   claim every method except [checked] {
     every index: Int {
@@ -174,6 +181,13 @@ export fn Director.replace_mirror(edit self, mirror: MirrorId) fails Refusal {
       and @ledger.history == old @ledger.history + [:replaced(mirror)]
   }
 
+  // The old mirror's request is over, so reports on it change nothing from now on.
+  claim every request: RequestId {
+    if request.mirror == mirror and (old @schedule).awaited(request) is not none {
+      @schedule.is_over(request)
+    }
+  }
+
   // No earlier byte counts as the new mirror's, so it can't be blamed or suspected for one.
   claim if succeeds {
     every byte: Int { not is_from(@ledger.history, byte, mirror) }
@@ -259,6 +273,9 @@ export fn Director.received(
     }
   }
 
+  // It changes nothing else either, whatever its label.
+  claim if (old @schedule).awaited(request) is none { identical(self, old self) }
+
   // An open request's next bytes are always accepted, as far as its end.
   claim if (old @schedule).awaited(request) is some(awaited)
       and version == @ledger.file.version
@@ -286,6 +303,7 @@ export fn Director.received(
 // that was already over is ignored.
 export fn Director.stalled(edit self, request: RequestId, now: Time) fails Refusal {
   claim @schedule.keeps_standings(old @schedule, but: request.mirror)
+  claim if (old @schedule).awaited(request) is none { identical(self, old self) }
 
   @schedule.check_id(request.mirror)
   if @schedule.is_open(request) { @schedule.stall(request.mirror, edit @ledger, now) }

@@ -41,6 +41,27 @@ pub spec fn Schedule.awaited(self, request: RequestId) -> Range? {
   if job.request == request { job.remaining } else { none }
 }
 
+// Whether a request's number has been used, and it isn't open.
+pub spec fn Schedule.is_over(self, request: RequestId) -> Bool {
+  request.number < @next_request and @awaited(request) is none
+}
+
+// Whether each job has the request that it had before, or else one with a new number.
+spec fn Schedule.reopens_nothing(self, before: Schedule) -> Bool {
+  before.next_request <= @next_request and every i, mirror in @mirrors {
+    if mirror.job is some(job) {
+      before.next_request <= job.request.number < @next_request
+        or (i < before.mirrors.size and before.mirrors[i].job?.request == job.request)
+    }
+  }
+}
+
+pub spec fn Schedule.has_numbered_its_jobs(self) -> Bool {
+  every mirror in @mirrors {
+    if mirror.job is some(job) { job.request.number < @next_request }
+  }
+}
+
 spec fn Schedule.is_sound(self) -> Bool {
   @is_well_formed() and @places_are_apart() and @refetches_whole_blocks()
 }
@@ -97,6 +118,7 @@ spec fn Schedule.has_only_assigned(self, before: Schedule, id: MirrorId) -> Bool
     and @file == before.file
     and @mixes_no_more_than(before)
     and @keeps_others_idle(before, id)
+    and @reopens_nothing(before)
     and every byte: Int { @needs(byte) == before.needs(byte) }
 }
 

@@ -192,6 +192,10 @@ pub fn Ledger.store(edit self, range: Range, mirror: MirrorId, version: Str) -> 
     (old @pending).get(block) == id or result.has(Check { id, block })
   }
 
+  claim every check in result {
+    if @history.has(:failed(check.block)) { is_all_from(@history, check.block, mirror) }
+  }
+
   claim every block, id in old @pending { @pending.get(block) == id }
   claim every byte: Int {
     @missing.has(byte) == ((old @missing).has(byte) and not range.has(byte))

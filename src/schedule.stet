@@ -194,6 +194,7 @@ pub fn Schedule.plan(edit self, edit ledger: Ledger, now: Time) -> List<Order> {
   claim identical(ledger.pending, old ledger.pending) and @mixes_no_more_than(old self)
   claim (old self).explains_discards(old ledger, ledger)
   claim @has_no_work_waiting() or not @has_ready_mirror(now)
+  claim @reopens_nothing(old self)
   claim if (old self).asks_only_active_mirrors() { @asks_only_active_mirrors() }
 
   @set_time(now)
@@ -204,6 +205,7 @@ pub fn Schedule.plan(edit self, edit ledger: Ledger, now: Time) -> List<Order> {
   for at, mirror in idle {
     // A mirror is still idle when its turn comes, so a new job never replaces an open one.
     invariant every k in at..idle.size { @is_idle(idle[k].id) }
+    invariant @reopens_nothing(old self)
     invariant @has_no_work_waiting() or every other in @mirrors {
       if other.is_ready(now) {
         any k in at..idle.size { idle[k].id == other.id }
@@ -377,6 +379,7 @@ fn Schedule.assign_trial(edit self, mirror: Mirror) -> Bool {
 fn Schedule.assign_tail(edit self, taker: Mirror, edit ledger: Ledger) {
   proved require @accounts_for(ledger) and @is_idle(taker.id)
   claim @accounts_for(ledger) and @keeps_others_idle(old self, taker.id)
+  claim @reopens_nothing(old self)
   claim identical(ledger.pending, old ledger.pending) and @mixes_no_more_than(old self)
   claim (old self).explains_discards(old ledger, ledger)
   claim if (old self).has_no_work_waiting() { @has_no_work_waiting() }
@@ -398,6 +401,7 @@ fn Schedule.move_tail(
   proved require @accounts_for(ledger) and @is_idle(taker) and 0 <= Int(holder) < @mirrors.size
   proved require @mirrors[Int(holder)].job is some(held) and held.can_give_up(tail, @file)
   claim @accounts_for(ledger) and @keeps_others_idle(old self, taker)
+  claim @reopens_nothing(old self)
   claim identical(ledger.pending, old ledger.pending) and @mixes_no_more_than(old self)
   claim (old self).explains_discards(old ledger, ledger)
 
