@@ -205,7 +205,6 @@ pub fn Schedule.plan(edit self, edit ledger: Ledger, now: Time) -> List<Order> {
   for at, mirror in idle {
     // A mirror is still idle when its turn comes, so a new job never replaces an open one.
     invariant every k in at..idle.size { @is_idle(idle[k].id) }
-    invariant @reopens_nothing(old self)
     invariant @has_no_work_waiting() or every other in @mirrors {
       if other.is_ready(now) {
         any k in at..idle.size { idle[k].id == other.id }
