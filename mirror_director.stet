@@ -407,7 +407,12 @@ export fn Director.checked(edit self, check: Check, passed: Bool) -> Verdict {
     :suspected(mirrors) => {
       @schedule.refetch(check.block)
       prove @schedule.keeps_single_sources(@ledger.history)
-      for mirror in mirrors { @schedule.suspect(mirror) }
+      for mirror in mirrors {
+        // Marking a suspect leaves its request alone.
+        invariant @schedule.reopens_nothing(old @schedule)
+
+        @schedule.suspect(mirror)
+      }
     }
   }
 

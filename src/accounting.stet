@@ -47,7 +47,7 @@ pub spec fn Schedule.is_over(self, request: RequestId) -> Bool {
 }
 
 // Whether each job has the request that it had before, or else one with a new number.
-spec fn Schedule.reopens_nothing(self, before: Schedule) -> Bool {
+pub spec fn Schedule.reopens_nothing(self, before: Schedule) -> Bool {
   before.next_request <= @next_request and every i, mirror in @mirrors {
     if mirror.job is some(job) {
       before.next_request <= job.request.number < @next_request

@@ -260,7 +260,7 @@ pub fn Schedule.set_aside(edit self, id: MirrorId, reason: Standing, edit ledger
   claim @accounts_for(ledger)
   claim identical(ledger.pending, old ledger.pending) and @mixes_no_more_than(old self)
   claim (old self).explains_discards(old ledger, ledger)
-  claim @keeps_standings(old self, but: id)
+  claim @keeps_standings(old self, but: id) and @reopens_nothing(old self)
   claim if (old self).asks_only_active_mirrors() { @asks_only_active_mirrors() }
 
   claim every index: Int {
