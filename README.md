@@ -56,6 +56,7 @@ fn main() -> Result<(), Box<dyn std::error::Error>> {
 | `checked(check, passed)` | Reports a block's check. The verdict is verified, blamed, suspected, lost or outdated. |
 | `status()`, `verified_bytes()` | Downloading, complete or stuck, and the progress so far. |
 | `add_mirror()`, `standing(mirror)`, `reinstate(mirror)` | Adds a mirror, says why one was set aside, and puts it back to work. |
+| `replace_mirror(mirror)` | Gives that number to a new, untried mirror, at any time. The old one's request is canceled. |
 | `start_over(file)` | Discards everything, and downloads another version. |
 | `save()` | Returns a record of the download, as bytes for you to store. It changes nothing. |
 | `Director::resume(record, file, options)` | Goes on from a record, or refuses it as damaged or as being for another file. |
@@ -67,6 +68,11 @@ since a longer version's tail may be left from before, or from before `start_ove
 can't see the disk, so all that follows depends on this.
 
 `cargo doc` describes the options, and [NOTES.md](NOTES.md) has the scheduling rules.
+
+**A replaced mirror's bytes are kept,** as when a mirror is set aside, and their checks still count.
+If one of those fails, the block is fetched again, and the new mirror isn't held to account for the
+old one's bytes. The verdict is then suspected, and names only the present mirrors that sent a part,
+so its list may be empty. It's lost instead if the block holds a byte from before a resume.
 
 **Report bytes as they arrive,** so that the Director can tell a mirror's delay from its pace. It
 takes a few requests to learn both. A mirror with a delay of up to 5 s then sends for about four
@@ -129,19 +135,31 @@ For any series of calls, on a new download or a resumed one:
 - A byte is only written if it came with the wanted version's label. Only `start_over` changes that
   version, and no byte from before it counts toward a complete file.
 - A failed check blames a mirror exactly when it was the last to write every byte of that block, all
-  before the check was asked for. Nothing else marks a mirror as blamed, though a resume keeps
-  the mark.
+  before the check was asked for, and hasn't been replaced. Nothing else marks a mirror as blamed,
+  though a resume keeps the mark. A verdict only names a suspect that wrote some of the block.
 - A mirror is only set aside by its own stall, its own wrong label or being blamed, and it then has
-  no open request. Only `reinstate` lifts the blame, and `standing` returns what's recorded.
+  no open request. Only `reinstate` or `replace_mirror` lifts the blame, and `standing` returns
+  what's recorded.
 - All of a bad block becomes missing again, and it's only checked again once a single mirror has
-  written all of it. So a second failure in the same run never ends in mere suspicion.
+  written all of it. So a second failure in the same run never ends in mere suspicion, unless that
+  mirror has been replaced.
 - A write only covers missing bytes, and never one that's verified or being checked. A request
-  that's over writes nothing, and an open one's next bytes are accepted if their label is right.
+  that's over stays over, and reports on it write nothing and change nothing. An open one's next
+  bytes are accepted if their label is right.
 - Each missing byte is either waiting or in exactly one mirror's open request, and no other byte is
   in either.
 - `plan` leaves no byte waiting while an active mirror is idle and not resting. The status is stuck
   exactly when a byte is missing and no mirror is active.
 - No index or arithmetic can panic, short of a counter passing 2^63.
+
+Of replacing a mirror:
+- It's refused exactly when no mirror has that number, and then nothing changes.
+- The new mirror is as if just added. The number of mirrors stays the same, and so does all about
+  each other one, including its standing and its open request.
+- The old mirror's request is over, and none of its bytes counts as the new one's for blame or for
+  naming suspects.
+- Verified bytes stay verified, and checks stay open. Every byte is kept, apart from the old
+  mirror's unfinished block if that has to come from a single mirror.
 
 And of saving and resuming:
 - A record reads back with the file, the mirrors, who's blamed or a suspect, and every byte that was
@@ -165,13 +183,13 @@ only tested.
 have a request has one with bytes left, and a scheduled byte is within the file. If a bug broke one
 of these, the call would panic.
 
-**Only tested:** that a download finishes and how soon, the orders, who's named as a suspect, that a
-stall ends its request, that a wrong label or enough stalls set a mirror aside, all sizing,
-splitting and resting, and the Rust installer. So is that a damaged record is refused, that requests
-and checks from before a save are over, and that a refetch still comes from a single mirror after a
-resume. The tests:
-- compare random reports, restarts that lose writes, and small downloads with an installer that
-  tracks each byte
+**Only tested:** that a download finishes and how soon, the orders, that no suspect is left out,
+that just the named ones are treated as suspects, that a stall ends its request, that a wrong label
+or enough stalls set a mirror aside, all sizing, splitting and resting, and the Rust installer. So
+is that a damaged record is refused, that requests and checks from before a save are over, and that
+a refetch still comes from a single mirror after a resume. The tests:
+- compare random reports, replacements, restarts that lose writes, and small downloads with an
+  installer that tracks each byte
 - cut a record short, add to it and change each byte, with and without mending its checksum
 - time downloads from steady mirrors with drawn paces, delays, blocks and sizes of report, against
   the time that their bytes need
@@ -191,7 +209,8 @@ Memory depends on the work in flight, and not on the file's size. Directing 1 Ti
 from 16 mirrors takes about half a second of CPU. The slow case is a very large number of separate
 bad blocks that are all waiting at once, whose cost is quadratic: 50,000 take about a second.
 Near the end of a download, `plan` compares each idle mirror with each busy one. That takes 6 µs
-with 16 mirrors, 0.2 ms with 100, and 25 ms with 1,000.
+with 16 mirrors, 0.2 ms with 100, and 25 ms with 1,000. Replacing a mirror after each MiB of that
+1 TiB, a million times in all, brings it to about 3 s.
 
 A record grows with the mirrors and the gaps. Halfway through that 1 TiB it's under 300 bytes, and
 saving, resuming and taking ten rechecks need 0.1 ms together. Directing all 1,048,576 rechecks
