@@ -127,6 +127,9 @@ writes, so a very large block holds up the mirrors and the next record while it'
 
 ## What's proved
 
+Two kinds of block have to come from a single mirror: one that has failed, and one that a suspect is
+given to itself. A *kept* byte is one from before a resume.
+
 For any series of calls, on a new download or a resumed one:
 - The status is complete exactly when every byte has passed a check that was asked for after that
   byte was last written. `verified_bytes` is the number of bytes that have.
@@ -134,38 +137,39 @@ For any series of calls, on a new download or a resumed one:
   `start_over`, ends the wait for it.
 - A byte is only written if it came with the wanted version's label. Only `start_over` changes that
   version, and no byte from before it counts toward a complete file.
-- A failed check blames a mirror exactly when it was the last to write every byte of that block, all
-  before the check was asked for, and hasn't been replaced. Nothing else marks a mirror as blamed,
-  though a resume keeps the mark. A verdict only names a suspect that wrote some of the block.
+- A mirror is blamed for a bad block exactly when it supplied all of the bytes that were checked,
+  and hasn't been replaced since. Nothing else marks a mirror as blamed, though a resume keeps the
+  mark. A verdict only names a suspect that wrote some of the block.
 - A mirror is only set aside by its own stall, its own wrong label or being blamed, and it then has
   no open request. Only `reinstate` or `replace_mirror` lifts the blame, and `standing` returns
   what's recorded.
 - All of a bad block becomes missing again, and it's only checked again once a single mirror has
-  written all of it. So a second failure in the same run never ends in mere suspicion, unless that
-  mirror has been replaced.
-- A write only covers missing bytes, and never one that's verified or being checked. A request
-  that's over stays over, and reports on it write nothing and change nothing. An open one's next
-  bytes are accepted if their label is right.
-- Each missing byte is either waiting or in exactly one mirror's open request, and no other byte is
-  in either.
+  written all of it. So if it fails again, that mirror is blamed, unless it has been replaced. This
+  is proved up to the next resume or `start_over`.
+- A write only covers missing bytes, and never one that's verified or being checked.
+- A request that's over stays over, and reports on it write nothing and change nothing. An open
+  one's next bytes are accepted if their label is right.
+- Each missing byte is either waiting for a mirror or in exactly one open request. No other byte is
+  waiting or requested.
 - `plan` leaves no byte waiting while an active mirror is idle and not resting. The status is stuck
   exactly when a byte is missing and no mirror is active.
 - No index or arithmetic can panic, short of a counter passing 2^63.
 
 Of replacing a mirror:
 - It's refused exactly when no mirror has that number, and then nothing changes.
-- The new mirror is as if just added. The number of mirrors stays the same, and so does all about
-  each other one, including its standing and its open request.
-- The old mirror's request is over, and none of its bytes counts as the new one's for blame or for
-  naming suspects.
-- Verified bytes stay verified, and checks stay open. Every byte is kept, apart from the old
+- The new mirror is as if just added. The others don't change, and keep their numbers, standings and
+  open requests.
+- The old mirror's request is over. The new one is never blamed, or named as a suspect, for the old
+  one's bytes.
+- Verified bytes stay verified, and checks stay open. No byte is discarded, apart from the old
   mirror's unfinished block if that has to come from a single mirror.
 
 And of saving and resuming:
-- A record reads back with the file, the mirrors, who's blamed or a suspect, and every byte that was
-  held, apart from the unfinished blocks of single-mirror requests. That's so unless the download
-  has counted more than 2^62 requests or checks. It resumes for that file, and is refused for any
-  other.
+- A record resumes for its own file, and is refused for any other. That's proved for downloads of up
+  to 2^62 requests and checks.
+- A resumed download has the same mirrors, with the same ones blamed or suspected. It keeps every
+  byte that had arrived and was still held, apart from unfinished blocks that have to come from a
+  single mirror.
 - No bytes that are given as a record make `resume` panic.
 - No byte has passed a check when a download is resumed, so completion takes a new one for each.
 - Each wholly kept block is given its recheck once, lowest first, and as many at a time as you ask.
@@ -173,21 +177,32 @@ And of saving and resuming:
   mirror is then left as it was.
 - A kept byte is never waiting or requested, until its own block is lost or you start over.
 
-**Where the proofs stop:** the Director takes a kept byte to be of the record's version. If the disk
-has changed since, as when the earlier run started over after saving, only your checks can tell.
-"Written" means that a receipt told the installer to write it, and "open request" means the
-Director's own list. That `plan`'s orders keep the installer's requests in step with that list is
-only tested.
+**Where the proofs stop:**
+- They can't see the disk. "Written" means that a receipt said to write it, and "passed" that you
+  said so. A kept byte is taken to be of the record's version. If the disk has changed since, as
+  when the earlier run started over after saving, only your checks can tell.
+- They cover one run at a time. If the earlier run goes on after its save, its checks can pass for
+  the resumed one's, and complete the file.
+- "Open request" means one on the Director's own list. That `plan`'s orders and a receipt's
+  `wants_more` keep your requests in step with that list is only tested.
+- They take the Director's word for which blocks have to come from a single mirror. A failed block
+  is proved to be one. That ordinary blocks aren't, so that their unfinished parts survive a stall,
+  a replacement or a resume, is only tested.
 
 **Checked on every call:** a mirror id that the Director has stored is valid, a mirror that should
 have a request has one with bytes left, and a scheduled byte is within the file. If a bug broke one
 of these, the call would panic.
 
-**Only tested:** that a download finishes and how soon, the orders, that no suspect is left out,
-that just the named ones are treated as suspects, that a stall ends its request, that a wrong label
-or enough stalls set a mirror aside, all sizing, splitting and resting, and the Rust installer. So
-is that a damaged record is refused, that requests and checks from before a save are over, and that
-a refetch still comes from a single mirror after a resume. The tests:
+**Only tested:**
+- that a download finishes and how soon, with all sizing, splitting and resting
+- that a verdict names every suspect, and that only those are treated as suspects
+- that a stall ends its request, and that a wrong label or enough stalls set a mirror aside
+- that a damaged record is refused
+- that after a resume, requests and checks from before the save are over, and a refetch still comes
+  from a single mirror
+- the Rust installer.
+
+The tests:
 - compare random reports, replacements, restarts that lose writes, and small downloads with an
   installer that tracks each byte
 - cut a record short, add to it and change each byte, with and without mending its checksum
@@ -201,7 +216,9 @@ a refetch still comes from a single mirror after a resume. The tests:
 Bad mirrors can still cost time. In nine of ten drawn downloads it took under 1.5 times as long as
 the honest mirror alone plus 30 s, and in the worst of 20,000 it took 9 times that. The slow cases
 have a block that's most of the file, or an honest mirror that takes seconds to answer, which is
-only tried again every 30 s until it's given long enough.
+only tried again every 30 s until it's given long enough. Those downloads leave out two cases, which
+[REVIEWS.md](REVIEWS.md) reports as bugs: short outages can keep a refetch from ever finishing, and
+connections that begin slowly can bring a distant mirror to a crawl.
 
 ## Size
 
