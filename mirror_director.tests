@@ -844,3 +844,26 @@ test "a refetch that fails after its mirror was replaced is fetched whole once m
   expect director.checked(check, false) == :suspected([]) and director.standing(ann) == :active
   expect summary(director.fetches(2s)) == [(bob, 0, 100)]
 }
+
+// Ann, the only mirror, has sent 90 bytes of a refetch. She has then stalled twice, at 0 s.
+fn with_resting_refetch() -> Director {
+  var director = download(100, 1)
+  _ = director.checked(director.deliver(director.fetches()[0])[0], false)
+  director.replace_mirror(ann)
+  refetches = director.fetches()
+  expect summary(refetches) == [(ann, 0, 100)]
+  _ = director.received(refetches[0].request, "v1", span(0, 90), 0s)
+  director.stalled(refetches[0].request, 0s)
+  resumed = director.fetches()
+  expect summary(resumed) == [(ann, 90, 100)]
+  director.stalled(resumed[0].request, 0s)
+  director
+}
+
+test "a refetch goes on where it stopped after its mirror's rest, and that mirror answers for it" {
+  var director = with_resting_refetch()
+  expect director.plan(2s - 1us).is_empty()
+  rest = director.fetches(2s)
+  expect summary(rest) == [(ann, 90, 100)]
+  expect director.checked(director.deliver(rest[0], 2s)[0], false) == :blamed(ann)
+}

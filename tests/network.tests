@@ -3,6 +3,8 @@
 import /mirror_director { Director }
 import /src/byte_set { ByteSet, Offset, Range }
 import /src/file { File }
+import /src/history { MirrorId }
+import /src/ledger { Check }
 import /src/meter { Time }
 import /src/mirror { RequestId }
 import /src/options { Options }
@@ -22,6 +24,13 @@ pub type Fault =
   | cuts_blocks_short
   // It closes each connection after this many bytes.
   | drops_after(Int)
+  // It can't be reached during these spells, so each request to it is reported as a stall.
+  | goes_out(Spells)
+
+// The last `length` of each period.
+pub data Spells { length: Duration, period: Duration = 1m }
+
+fn Spells.has(self, now: Time) -> Bool { now.ms() % @period.ms() >= (@period - @length).ms() }
 
 pub data Server {
   // In bytes per second.
@@ -56,6 +65,8 @@ pub data Setup {
   tick: Duration,
   // The installer holds back fewer bytes than this, unless they end the reply.
   least_report: Int = 1,
+  // The blocks with these bytes fail their first check, whoever sent them.
+  spoiled: Range = Range { start: 0, end: 0 },
 }
 
 pub const whole_replies = Int.max_value()
@@ -66,6 +77,7 @@ type Download {
   now: Time = 0s,
   open: List<Connection> = [],
   corrupt: ByteSet = ByteSet(),
+  spoiled: ByteSet,
   largest_request: Int = 0,
 }
 
@@ -77,8 +89,15 @@ pub fn time_to_finish(setup: Setup, limit: Duration) -> Duration {
 // Returns the size of the largest request that's made by the limit.
 pub fn largest_request(setup: Setup, limit: Duration) -> Int { run(setup, limit).largest_request }
 
+// Returns the positions of the servers that are blamed by the limit.
+pub fn blamed(setup: Setup, limit: Duration) -> List<Int> {
+  director = run(setup, limit).director
+  List.filled_by(setup.servers.size, i => i).filter(i => director.standing(MirrorId(i)) == :blamed)
+}
+
 fn run(setup: Setup, limit: Duration) -> Download {
-  var download = Download { setup, director: Director(setup.file, Options {}) }
+  director = Director(setup.file, Options {})
+  var download = Download { setup, director, spoiled: ByteSet.of(setup.spoiled) }
   for _ in setup.servers { _ = download.director.add_mirror() }
   while download.director.status() != :complete {
     if download.now >= limit { return download }
@@ -120,13 +139,17 @@ fn Download.follow_orders(edit self) {
 // Runs a connection for one tick, and puts it back if it's still open.
 fn Download.serve(edit self, connection: Connection) {
   server = @setup.servers[Int(connection.request.mirror)]
+  fault = server.fault_at(@now)
+  if fault is :goes_out(spells) and spells.has(@now) {
+    return @director.stalled(connection.request, @now)
+  }
+
   if @now - connection.opened <= server.delay { return @open.push(connection) }
 
   full_pace = server.pace * @setup.tick.ms() / 1000
   block_size = @setup.file.block_size
-  fault = server.fault_at(@now)
   size = match fault {
-    :no_fault => full_pace
+    :no_fault | :goes_out(_) => full_pace
     :goes_silent(since) => if @now <= since { full_pace } else { 0 }
     :trickles(since) => if @now <= since { full_pace } else { Int(@now - connection.heard >= 10s) }
     :slows_down(since, pace) => if @now <= since {
@@ -159,11 +182,14 @@ fn Download.serve(edit self, connection: Connection) {
     if server.lies { @corrupt.add(write) } else { @corrupt.remove(write) }
   }
 
-  for check in receipt.checks {
-    _ = @director.checked(check, not @corrupt.overlaps(check.block))
-  }
-
+  for check in receipt.checks { @answer(check) }
   if receipt.wants_more {
     @open.push(Connection { ..connection, reported: range.end, next: range.end, heard: @now })
   }
+}
+
+fn Download.answer(edit self, check: Check) {
+  passed = not (@corrupt.overlaps(check.block) or @spoiled.overlaps(check.block))
+  _ = @director.checked(check, passed)
+  @spoiled.remove(check.block)
 }
