@@ -305,6 +305,9 @@ export fn Director.stalled(edit self, request: RequestId, now: Time) fails Refus
   claim @schedule.keeps_standings(old @schedule, but: request.mirror)
   claim if (old @schedule).awaited(request) is none { identical(self, old self) }
 
+  // No stall costs a byte that has arrived.
+  claim every byte: Int { @ledger.missing.has(byte) == (old @ledger).missing.has(byte) }
+
   @schedule.check_id(request.mirror)
   if @schedule.is_open(request) { @schedule.stall(request.mirror, edit @ledger, now) }
 }
