@@ -11,7 +11,7 @@ None.
    another is a different mirror, though it has the same number.
 4. A late or repeated delivery never overwrites bytes that I already have.
 5. No byte is forgotten, and no byte is assigned to two mirrors at once. While one honest mirror
-   keeps working, the download finishes.
+   keeps working, even with short outages, the download finishes.
 6. A block that failed its check is fetched again from a single mirror.
 7. A fast, steady mirror is used at close to its pace on a large file, even if it takes seconds to
    answer.
@@ -58,9 +58,11 @@ The numbers are the defaults in `Options`, except for the 30 s and the rules on 
   left.
 - Nobody answers for a replaced mirror's bytes. If a block that holds some fails, the other mirrors
   that supplied it become suspects. The new mirror is only one of those if it sent a part itself.
-- A refetch is at least one block, whatever the mirror's pace. If it's cut off after some progress,
-  the same mirror resumes it at once. If it changes hands, the block that's under way is begun
-  again.
+- A refetch is at least one block, whatever the mirror's pace. If it's cut off within a block, the
+  same mirror resumes it at once. After further stalls, that mirror keeps just that block, and goes
+  on with it after each rest. The rests count against its pace.
+- A refetch's unfinished block is begun again if it changes hands, or if its mirror is blamed or
+  gives another label. One that stalls have set aside keeps it until another mirror is free.
 - `start_over` reinstates the mirrors that had another version, but not blamed or unresponsive ones.
 - A time that's earlier than one already seen counts as that later one.
 - A suspect's unfinished block of its own is saved like a refetch: it's begun again, from a single

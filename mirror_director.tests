@@ -245,10 +245,12 @@ test "a refetch that's cut off is resumed by its mirror, or else begun again by 
   resumed = director.fetches(2s)
   expect summary(resumed) == [(ann, 30, 100)]
 
+  // She keeps the block at first, but nothing more comes from her.
   director.stalled(resumed[0].request, 2s)
-  again = director.fetches(2s)
+  expect director.plan(2s).is_empty()
+  again = director.fetches(12s)
   expect summary(again) == [(bob, 0, 100)]
-  expect director.checked(director.deliver(again[0], 3s)[0], false) == :blamed(bob)
+  expect director.checked(director.deliver(again[0], 13s)[0], false) == :blamed(bob)
 }
 
 test "bad blocks that are side by side are refetched in one request" {
@@ -866,4 +868,36 @@ test "a refetch goes on where it stopped after its mirror's rest, and that mirro
   rest = director.fetches(2s)
   expect summary(rest) == [(ann, 90, 100)]
   expect director.checked(director.deliver(rest[0], 2s)[0], false) == :blamed(ann)
+}
+
+test "a mirror that stalls set aside keeps its block until another mirror is free to take it" {
+  var director = with_resting_refetch()
+  for now in [2s, 6s, 14s] { director.stalled(director.fetches(now)[0].request, now) }
+  expect director.plan(1m).is_empty() and director.status() == :stuck
+  if each(false, true) {
+    director.reinstate(ann)
+    expect summary(director.fetches(1m)) == [(ann, 90, 100)]
+  } else {
+    _ = director.add_mirror()
+    expect summary(director.fetches(1m)) == [(bob, 0, 100)]
+  }
+}
+
+test "a resting mirror's block is begun again after a replacement or a restart" {
+  var director = with_resting_refetch()
+  if each(false, true) { director.replace_mirror(ann) } else { director = director.restarted() }
+  [:fetch(_, range)] = director.plan(0s) else panic("a fetch, and nothing to cancel")
+  expect range == span(0, 100)
+}
+
+test "a resting mirror only keeps the block that it has begun" {
+  var director = download(300, 2, min_request: 300)
+  for check in director.deliver(director.fetches()[0]) { _ = director.checked(check, false) }
+  request = director.fetches()[0].request
+  _ = director.received(request, "v1", span(0, 130), 0s)
+  director.stalled(request, 0s)
+  director.stalled(director.fetches()[0].request, 0s)
+  director.reinstate(ann)
+  expect summary(director.fetches()) == [(ann, 200, 300)]
+  expect summary(director.fetches(2s)) == [(bob, 130, 200)]
 }

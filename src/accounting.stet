@@ -32,7 +32,7 @@ pub spec fn Schedule.has_ready_mirror(self, now: Time) -> Bool {
 }
 
 pub spec fn Schedule.asks_only_active_mirrors(self) -> Bool {
-  every mirror in @mirrors { mirror.job is none or mirror.standing is :active }
+  every mirror in @mirrors { mirror.job?.request is none or mirror.standing is :active }
 }
 
 // The bytes that a request has still to deliver, or none if it's over.
@@ -49,16 +49,16 @@ pub spec fn Schedule.is_over(self, request: RequestId) -> Bool {
 // Whether each job has the request that it had before, or else one with a new number.
 pub spec fn Schedule.reopens_nothing(self, before: Schedule) -> Bool {
   before.next_request <= @next_request and every i, mirror in @mirrors {
-    if mirror.job is some(job) {
-      before.next_request <= job.request.number < @next_request
-        or (i < before.mirrors.size and before.mirrors[i].job?.request == job.request)
+    if mirror.job?.request is some(request) {
+      before.next_request <= request.number < @next_request
+        or (i < before.mirrors.size and before.mirrors[i].job?.request == request)
     }
   }
 }
 
 pub spec fn Schedule.has_numbered_its_jobs(self) -> Bool {
   every mirror in @mirrors {
-    if mirror.job is some(job) { job.request.number < @next_request }
+    if mirror.job?.request is some(request) { request.number < @next_request }
   }
 }
 

@@ -10,7 +10,8 @@ import ./options { Options }
 pub data RequestId { mirror: MirrorId, number: Int }
 
 pub data Job {
-  request: RequestId,
+  // It has none while a mirror that has stalled keeps a block that it has begun.
+  request: RequestId?,
   // The bytes that are still to come.
   remaining: Range,
   // Each of its blocks has to come from one mirror, so it can't change hands within a block.
@@ -19,6 +20,11 @@ pub data Job {
 }
 
 pub fn Job.age(self, now: Time) -> F64 { (now - @started).float_seconds() }
+
+// Whether it's partway through a block that another mirror would have to begin again.
+pub fn Job.has_progress_to_lose(self, file: File) -> Bool {
+  @is_single_source and file.block_start(@remaining.start) < @remaining.start
+}
 
 // What another mirror would have to fetch in place of a single-source job.
 pub fn Job.unfinished_blocks(self, file: File) -> Range {
@@ -77,6 +83,11 @@ pub fn Mirror.is_ready(self, now: Time) -> Bool {
   @is_active() and @job is none and @rests_until <= now
 }
 
+// Whether it has rested, and should be asked for the rest of the block that it has kept.
+pub fn Mirror.is_ready_to_go_on(self, now: Time) -> Bool {
+  @is_active() and @job is some(job) and job.request is none and @rests_until <= now
+}
+
 pub fn Mirror.is_working_on(self, request: RequestId) -> Bool { @job?.request == request }
 
 pub spec fn Mirror.is_fetching(self, byte: Int) -> Bool {
@@ -90,7 +101,7 @@ pub spec fn Mirror.has_begun_with(self, byte: Int, file: File) -> Bool {
     and file.block_start(job.remaining.start) <= byte < job.remaining.start
 }
 
-pub fn Mirror.open_job(self) -> edit Job { @job else panic("the mirror has an open request") }
+pub fn Mirror.open_job(self) -> edit Job { @job else panic("the mirror has a job") }
 
 pub fn Mirror.start(edit self, job: Job, now: Time) {
   @job = job
@@ -136,14 +147,6 @@ pub fn Mirror.record_loss(edit self) { @losses = min(@losses + 1, max_losses) }
 pub fn Mirror.place_in_line(self) -> (Int, Duration, Bool, F64) {
   idle_since = if @losses == max_losses { @meter.read_at } else { 0s }
   (@losses, idle_since, not @is_suspect, -@meter.pace())
-}
-
-// Whether it should be asked at once for the rest of a block that it was cut off in. Another mirror
-// would have to begin the block again, and mirrors that often drop connections might never finish.
-pub fn Mirror.should_resume(self, file: File) -> Bool {
-  job = @open_job()
-  is_mid_block = file.block_start(job.remaining.start) < job.remaining.start
-  job.is_single_source and is_mid_block and @stalls == 1 and @is_active()
 }
 
 // Whether its job has run for long enough for the taker to split it. That doubles each time that

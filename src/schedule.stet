@@ -198,6 +198,7 @@ pub fn Schedule.plan(edit self, edit ledger: Ledger, now: Time) -> List<Order> {
   claim if (old self).asks_only_active_mirrors() { @asks_only_active_mirrors() }
 
   @set_time(now)
+  @settle_kept_blocks(edit ledger)
 
   // There may not be work for all of them.
   var idle = @mirrors.filter(mirror => mirror.is_ready(@now))
@@ -236,22 +237,24 @@ pub fn Schedule.advance(edit self, id: MirrorId, received: Range, now: Time) -> 
   Range { start: remaining.start, end }
 }
 
+// Ends a mirror's request. It keeps a block that another mirror would have to begin again, or one
+// that often drops its connection might never finish. After a first stall, it goes on at once.
 pub fn Schedule.stall(edit self, id: MirrorId, edit ledger: Ledger, now: Time) {
   proved require @accounts_for(ledger)
   claim @accounts_for(ledger)
   claim identical(ledger.pending, old ledger.pending) and @mixes_no_more_than(old self)
-  claim (old self).explains_discards(old ledger, ledger)
+  claim every byte: Int { ledger.missing.has(byte) == (old ledger).missing.has(byte) }
   claim if (old self).asks_only_active_mirrors() { @asks_only_active_mirrors() }
 
   @set_time(now)
   @mirror(id).record_stall(@options, @now)
-  if @mirror(id).should_resume(@file) {
-    request = @order_fetch(id, @mirror(id).open_job().remaining)
-    @mirror(id).open_job().request = request
-    @mirror(id).meter.start_request(@now)
-  } else {
+  if not @mirror(id).open_job().has_progress_to_lose(@file) {
     @mirror(id).record_loss()
     @release_job(id, edit ledger)
+  } else if @mirror(id).stalls == 1 and @mirror(id).is_active() {
+    @ask_again(id)
+  } else {
+    @keep_only_block(id)
   }
 }
 
@@ -278,7 +281,7 @@ pub fn Schedule.set_aside(edit self, id: MirrorId, reason: Standing, edit ledger
 
 pub fn Schedule.start_over(edit self, file: File) {
   for i in 0..@mirrors.size {
-    if @mirror(MirrorId(i)).job.take() is some(job) { @order_cancel(job.request) }
+    if @mirror(MirrorId(i)).job.take() is some(job) { @order_cancel(job) }
     if @mirror(MirrorId(i)).standing is :other_version(_) { @mirror(MirrorId(i)).reinstate() }
   }
 
@@ -301,6 +304,26 @@ pub fn Schedule.suspect(edit self, id: MirrorId) { @mirror(id).is_suspect = true
 
 // Reports from several threads can arrive a little out of order, so time never moves back.
 fn Schedule.set_time(edit self, now: Time) { @now = max(@now, now) }
+
+// Asks each mirror that has rested for the rest of its block. One that was set aside only keeps its
+// block until another mirror is free to take it.
+fn Schedule.settle_kept_blocks(edit self, edit ledger: Ledger) {
+  proved require @accounts_for(ledger)
+  claim @accounts_for(ledger) and @reopens_nothing(old self)
+  claim identical(ledger.pending, old ledger.pending) and @mixes_no_more_than(old self)
+  claim (old self).explains_discards(old ledger, ledger)
+  claim if (old self).asks_only_active_mirrors() { @asks_only_active_mirrors() }
+
+  has_taker = @mirrors.any(mirror => mirror.is_ready(@now))
+  for i in 0..@mirrors.size {
+    id = MirrorId(i)
+    if @mirror(id).is_ready_to_go_on(@now) {
+      @ask_again(id)
+    } else if has_taker and not @mirror(id).is_active() {
+      @release_job(id, edit ledger)
+    }
+  }
+}
 
 // Gives a mirror work that nobody has, and returns whether there was any.
 fn Schedule.assign_work(edit self, mirror: Mirror) -> Bool {
@@ -406,10 +429,10 @@ fn Schedule.move_tail(
 
   job = @mirror(holder).open_job()
   @mirror(holder).give_up(tail.start, @now)
-  if @is_open(job.request) {
-    @orders.push(:shorten(job.request, tail.start))
+  if job.request is some(request) and @is_open(request) {
+    @orders.push(:shorten(request, tail.start))
   } else {
-    @order_cancel(job.request)
+    @order_cancel(job)
   }
 
   // The tail is now in no place, and doesn't reach into a block that another job has begun.
@@ -438,6 +461,26 @@ fn Schedule.start_job(edit self, id: MirrorId, range: Range, is_single_source: B
   @mirror(id).start(Job { request, remaining: range, is_single_source, started: @now }, @now)
 }
 
+// Gives a job that has stalled a new request. The time since then counts against its mirror's pace.
+fn Schedule.ask_again(edit self, id: MirrorId) {
+  request = @order_fetch(id, @mirror(id).open_job().remaining)
+  @mirror(id).open_job().request = request
+  @mirror(id).meter.record_silence(@now)
+  @mirror(id).meter.start_request(@now)
+}
+
+// Leaves a mirror the block that it has begun, with no request. Others can have its later blocks.
+fn Schedule.keep_only_block(edit self, id: MirrorId) {
+  proved require @is_sound() and 0 <= Int(id) < @mirrors.size
+  proved require @mirrors[Int(id)].job is some(job) and job.is_single_source
+
+  remaining = @mirror(id).open_job().remaining
+  end = @file.block_at(remaining.start).end
+  @refetches.add(Range { start: end, end: remaining.end })
+  @mirror(id).open_job().remaining.end = end
+  @mirror(id).open_job().request = none
+}
+
 fn Schedule.order_fetch(edit self, id: MirrorId, range: Range) -> RequestId {
   request = RequestId { mirror: id, number: @next_request }
   @next_request += 1
@@ -445,8 +488,10 @@ fn Schedule.order_fetch(edit self, id: MirrorId, range: Range) -> RequestId {
   request
 }
 
-// Withdraws a request's waiting orders, and has the installer close it if it was ever given it.
-fn Schedule.order_cancel(edit self, request: RequestId) {
+// Withdraws the waiting orders for a job's request, and has the installer close it if it was ever
+// given it.
+fn Schedule.order_cancel(edit self, job: Job) {
+  request = job.request else return
   was_given = not @orders.any(order => order is :fetch(id, _) and id == request)
   @orders.retain(order => order.request() != request)
   if was_given { @orders.push(:cancel(request)) }
@@ -474,6 +519,6 @@ fn Schedule.cancel_job(edit self, id: MirrorId, edit ledger: Ledger) {
   claim identical(ledger.pending, old ledger.pending) and @mixes_no_more_than(old self)
   claim (old self).explains_discards(old ledger, ledger)
 
-  if @mirror(id).job is some(job) { @order_cancel(job.request) }
+  if @mirror(id).job is some(job) { @order_cancel(job) }
   @release_job(id, edit ledger)
 }

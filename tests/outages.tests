@@ -30,16 +30,17 @@ fn draw_spells(edit rng: random.Rng) -> Spells {
   Spells { length: 100ms * (1 + rng.below(50)), period: 20s + 100ms * rng.below(600) }
 }
 
-test "a mirror with outages refetches a block about as fast as it fetches a new one" (seed: u32) {
+test "an outage costs a refetch no more than its mirror's rests" (seed: u32) {
   set_time_limit(120s)
   var rng = random.new(seed)
-  honest = Server { ..steady, fault: :goes_out(draw_spells(edit rng)) }
-  size = (1 + rng.below(300)) * mib
-  file = File { size, block_size: size, version: "v1" }
-  setup = Setup { file, servers: [honest], timeout: none, tick: 50ms }
+  spells = draw_spells(edit rng)
+  seconds = 1 + rng.below(300)
+  file = File { size: seconds * mib, block_size: seconds * mib, version: "v1" }
+  servers = [Server { pace: 200 * mib, lies: true }, Server { ..steady, fault: :goes_out(spells) }]
 
-  // The liar needs 3 s at most to spoil the block. The mirror may then meet one more outage.
-  limit = time_to_finish(setup, 1h) * 11 / 10 + 15s
-  servers = [Server { pace: 200 * mib, lies: true }, honest]
-  expect time_to_finish(Setup { ..setup, servers }, limit) < limit
+  // The mirror is tried again after 2 s, and then after 4 s more. The liar needs 3 s at most to
+  // spoil the block, and the mirror may meet one more outage than its share.
+  away = if spells.length < 2s { 2.5s } else { 6.5s }
+  limit = spells.period * (seconds * 1000) / (spells.period - away).ms() + 3s + away
+  expect time_to_finish(Setup { file, servers, timeout: none, tick: 50ms }, limit) < limit
 }
