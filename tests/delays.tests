@@ -154,3 +154,10 @@ test "a distant mirror is sending for half of its time beside mirrors that stall
   limit = time_allowed(setup, parts: 2)
   expect time_to_finish(setup, limit) < limit
 }
+
+test "a fast, distant mirror earns large requests though its connections begin slowly" {
+  (round_trip, limit) =
+    each((200ms, 200s), (250ms, 200s), (300ms, 200s), (400ms, 200s), (600ms, 240s))
+  setup = Setup { ..gibibyte([Server { pace: 10 * mib, round_trip }]), largest_report: 16 * kib }
+  expect time_to_finish(setup, limit) < limit
+}

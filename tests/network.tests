@@ -36,6 +36,10 @@ pub data Server {
   // In bytes per second.
   pace: Int,
   delay: Duration = 80ms,
+  // If it has a round trip, its connections begin as TCP's do, in place of that delay. The first
+  // bytes come together after `handshake` round trips, and twice as many after each further one.
+  round_trip: Duration? = none,
+  handshake: Int = 2,
   lies: Bool = false,
   fault: Fault = :no_fault,
   // After this time, it has this fault instead.
@@ -44,6 +48,19 @@ pub data Server {
 
 fn Server.fault_at(self, now: Time) -> Fault {
   if @later is some((since, fault)) and now > since { fault } else { @fault }
+}
+
+// How many bytes a connection with this round trip has sent by this age.
+fn Server.sent_by(self, age: Duration, round_trip: Duration) -> Int {
+  var sent = 0, burst = 14_600, due = round_trip * @handshake
+  while due <= age {
+    if burst >= @pace * round_trip.ms() / 1000 { return sent + @pace * (age - due).ms() / 1000 }
+    sent += burst
+    burst *= 2
+    due += round_trip
+  }
+
+  sent
 }
 
 // The bytes before `next` have arrived, and those before `reported` have been reported.
@@ -65,6 +82,8 @@ pub data Setup {
   tick: Duration,
   // The installer holds back fewer bytes than this, unless they end the reply.
   least_report: Int = 1,
+  // It reports more bytes than this in several pieces.
+  largest_report: Int = Int.max_value(),
   // The blocks with these bytes fail their first check, whoever sent them.
   spoiled: Range = Range { start: 0, end: 0 },
 }
@@ -144,9 +163,14 @@ fn Download.serve(edit self, connection: Connection) {
     return @director.stalled(connection.request, @now)
   }
 
-  if @now - connection.opened <= server.delay { return @open.push(connection) }
+  age = @now - connection.opened
+  var full_pace = server.pace * @setup.tick.ms() / 1000
+  if server.round_trip is some(round_trip) {
+    full_pace = server.sent_by(age, round_trip) - server.sent_by(age - @setup.tick, round_trip)
+  } else if age <= server.delay {
+    return @open.push(connection)
+  }
 
-  full_pace = server.pace * @setup.tick.ms() / 1000
   block_size = @setup.file.block_size
   size = match fault {
     :no_fault | :goes_out(_) => full_pace
@@ -177,15 +201,25 @@ fn Download.serve(edit self, connection: Connection) {
     return @open.push(Connection { ..connection, next: range.end, heard: @now })
   }
 
-  receipt = @director.received(connection.request, "v1", range, @now)
+  var start = range.start
+  while start < range.end {
+    end = start + min(range.end - start, @setup.largest_report)
+    if not @report(connection.request, Range { start, end }, server.lies) { return }
+    start = end
+  }
+
+  @open.push(Connection { ..connection, reported: range.end, next: range.end, heard: @now })
+}
+
+// Reports some bytes and answers their checks. Returns whether to read on.
+fn Download.report(edit self, request: RequestId, range: Range, is_wrong: Bool) -> Bool {
+  receipt = @director.received(request, "v1", range, @now)
   if receipt.write is some(write) {
-    if server.lies { @corrupt.add(write) } else { @corrupt.remove(write) }
+    if is_wrong { @corrupt.add(write) } else { @corrupt.remove(write) }
   }
 
   for check in receipt.checks { @answer(check) }
-  if receipt.wants_more {
-    @open.push(Connection { ..connection, reported: range.end, next: range.end, heard: @now })
-  }
+  receipt.wants_more
 }
 
 fn Download.answer(edit self, check: Check) {
