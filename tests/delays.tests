@@ -2,7 +2,9 @@
 
 import random
 import /src/file { File, Positive }
-import ./network { Fault, Server, Setup, kib, largest_request, mib, time_to_finish, whole_replies }
+import ./network {
+  Fault, Server, Setup, kib, largest_request, mib, start_up_time, time_to_finish, whole_replies,
+}
 
 fn gibibyte(servers: List<Server>, block_size: Positive = mib) -> Setup {
   file = File { size: 1024 * mib, block_size, version: "v1" }
@@ -160,4 +162,34 @@ test "a fast, distant mirror earns large requests though its connections begin s
     each((200ms, 200s), (250ms, 200s), (300ms, 200s), (400ms, 200s), (600ms, 240s))
   setup = Setup { ..gibibyte([Server { pace: 10 * mib, round_trip }]), largest_report: 16 * kib }
   expect time_to_finish(setup, limit) < limit
+}
+
+// One mirror of 256 KiB to 64 MiB a second, with a round trip of up to 1.5 s.
+fn draw_slow_starter(edit rng: random.Rng) -> Server {
+  round_trip = 10ms * (1 + rng.below(150))
+  Server { pace: draw_size(edit rng, 256 * kib, 8), round_trip, handshake: 1 + rng.below(3) }
+}
+
+test "a mirror that begins slowly is used near its pace, whatever its round trip" (seed: u32) {
+  set_time_limit(120s)
+  var rng = random.new(seed)
+  server = draw_slow_starter(edit rng)
+  size = server.pace * 600
+  block_size = max(size / 5000, draw_size(edit rng, kib, 16))
+  file = File { size, block_size, version: "v1" }
+  largest_report = max(server.pace / 100, draw_size(edit rng, kib, 10))
+  setup = Setup { file, servers: [server], timeout: none, tick: 50ms, largest_report }
+
+  // Each request loses this much, so the mirror is to do as well as one with such a delay.
+  delay = start_up_time(server)
+  limit = time_allowed(Setup { ..setup, servers: [Server { pace: server.pace, delay }] }, parts: 3)
+  expect time_to_finish(setup, limit) < limit
+}
+
+test "a slow mirror gets small requests, though its connections begin slowly too" (seed: u32) {
+  var rng = random.new(seed)
+  server = Server { pace: draw_size(edit rng, 3 * kib, 4), round_trip: 10ms * (1 + rng.below(30)) }
+  file = File { size: 2 * mib, block_size: mib, version: "v1" }
+  setup = Setup { file, servers: [server], timeout: none, tick: 50ms, largest_report: 16 * kib }
+  expect largest_request(setup, 1h) == 256 * kib
 }

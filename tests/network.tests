@@ -63,6 +63,12 @@ fn Server.sent_by(self, age: Duration, round_trip: Duration) -> Int {
   sent
 }
 
+// How much longer a large request takes than its bytes would at the server's pace.
+pub fn start_up_time(server: Server) -> Duration {
+  round_trip = server.round_trip else return server.delay
+  1m - 1s * server.sent_by(1m, round_trip) / server.pace
+}
+
 // The bytes before `next` have arrived, and those before `reported` have been reported.
 data Connection {
   request: RequestId,
