@@ -14,7 +14,7 @@ None.
    keeps working, even with short outages, the download finishes.
 6. A block that failed its check is fetched again from a single mirror.
 7. A fast, steady mirror is used at close to its pace on a large file, even if it takes seconds to
-   answer.
+   answer, or its connections begin slowly.
 8. No mirror is blamed or suspected for a block that holds a byte from before the resume.
 9. A kept byte is only fetched again if its block fails, or I start over.
 10. No bytes that I give as a record cause a panic.
@@ -29,12 +29,14 @@ The numbers are the defaults in `Options`, except for the 30 s and the rules on 
 - One blamed block sets a mirror aside until the installer reinstates or replaces it.
 - A mirror has one request at a time. To open two connections to a server, add it twice.
 - A mirror's first request is 256 KiB. Later ones hold 2 s of sending at its recent pace, or five
-  times its delay if that's longer, from 256 KiB to 256 MiB. One may be shorter, to end with a gap,
-  or with a block if it still holds four times the delay.
-- A mirror is given the first gap that holds four times its delay or all of its request, or else
-  the longest. One with a loss is given the first gap of any size.
+  times its start-up if that's longer, from 256 KiB to 256 MiB. One may be shorter, to end with a
+  gap, or with a block if it still holds four times the start-up.
+- A mirror is given the first gap that holds four times its start-up or all of its request, or
+  else the longest. One with a loss is given the first gap of any size.
 - A mirror's delay is its latest wait for a reply's first byte. One of more than 5 s earns the same
   requests as 5 s. README.md has the rule for a reply that's reported whole.
+- A mirror's start-up is its delay, and the time that its latest reply then lost by beginning
+  slowly. Together they count as 13 times the wait for that reply's first bytes at most.
 - The wait for a reply that then stalls counts against its mirror's pace.
 - Ranges are only split once there's nothing else to assign. An idle mirror then takes a tail of
   the range that would finish last, if it's faster and that saves 500 ms or more, allowing for both

@@ -1,6 +1,7 @@
 // Measures how long a mirror takes to answer a request, and how fast it then sends.
 
 import ./byte_set { Offset }
+import ./ramp { Ramp }
 
 // The time since a start of the installer's choice, by a clock that doesn't jump.
 pub type Time = Duration where it >= 0s
@@ -15,7 +16,7 @@ const shortest_time = 1ms
 const shelf_life = 30s
 
 // A longer delay earns no larger requests, and is never assumed until a reply has shown it.
-pub const longest_delay = 5s
+const longest_delay = 5s
 
 // How many reports of bytes the latest request has had, and how long the first one took to come.
 type Reports = no_reports | one_report(wait: Duration) | several_reports
@@ -28,7 +29,10 @@ pub type Meter {
   seconds_waited: F64 = 0.0,
   // The time from a request to its first byte. It's 0 until a reply has shown it.
   pub readonly delay: Time = 0s,
+  // When the latest request was made, and how its reply has gone.
+  asked_at: Time = 0s,
   reports: Reports = :no_reports,
+  ramp: Ramp = Ramp(),
   pub readonly read_at: Time = 0s,
 }
 
@@ -36,7 +40,9 @@ pub fn Meter.new() -> Meter { Meter {} }
 
 // Begins to wait for a reply, and skips the time for which the mirror had nothing to do.
 pub fn Meter.start_request(edit self, now: Time) {
+  @asked_at = now
   @reports = :no_reports
+  @ramp = Ramp()
   @seconds_waited = 0.0
   @read_at = now
 }
@@ -45,6 +51,7 @@ pub fn Meter.is_waiting(self) -> Bool { @reports is :no_reports }
 
 // Records a part of a reply.
 pub fn Meter.record(edit self, bytes: Offset, now: Time) {
+  @ramp.record(bytes, (now - @asked_at).float_seconds())
   elapsed = now - @read_at
   if @is_waiting() {
     @reports = :one_report(elapsed)
@@ -104,6 +111,12 @@ fn Meter.due(self) -> Time {
 
 // How much of its usual delay the mirror still has to wait out.
 pub fn Meter.delay_left(self, now: Time) -> Duration { max(@due() - now, 0s) }
+
+// The seconds that its latest reply lost by beginning slowly, on top of its delay.
+pub fn Meter.slow_start(self) -> F64 { max(@ramp.seconds_lost - @delay.float_seconds(), 0.0) }
+
+// The seconds that each request costs it, which the request's size has to make up for.
+pub fn Meter.start_up(self) -> F64 { min(@delay, longest_delay).float_seconds() + @slow_start() }
 
 // The bytes per second at the last reading. It's 0 until a byte has arrived.
 pub fn Meter.pace(self) -> F64 { @bytes / max(@seconds, shortest_time.float_seconds()) }

@@ -66,3 +66,20 @@ test "a trickle doesn't pass for a delay" {
     expect meter.delay == 0s
   }
 }
+
+test "a reply that begins slowly has a longer start-up than its delay, and a steady one doesn't" {
+  var meter = Meter()
+  for round in 0..5 { meter.record(100 << round, 2s + 1s * round) }
+
+  // At the last round's pace, the 3100 bytes would have taken 1.94 of those 6 s.
+  expect meter.delay == 1s and meter.start_up() == 4.0625
+  expect distant().slow_start() < 0.001
+}
+
+test "a pause doesn't pass for a slow start" {
+  var meter = Meter()
+  meter.record(100, 10ms)
+  meter.record(100, 1m)
+  meter.run(1000, 10)
+  expect meter.start_up() < 0.2
+}

@@ -1,13 +1,13 @@
 // The settings that tune a download. None of them affects what counts as complete, or who's blamed.
 
 import ./file { Positive }
-import ./meter { Meter, longest_delay }
+import ./meter { Meter }
 
-// A request should keep its mirror sending for at least this many times its delay.
-const sending_per_delay = 5
+// A request should keep its mirror sending for at least this many times its start-up time.
+const sending_per_start_up = 5.0
 
 // It may be cut to this many, to end with a block.
-const least_sending_per_delay = 4
+const least_sending_per_start_up = 4.0
 
 pub type Interval = Duration where it > 0s
 
@@ -27,16 +27,16 @@ pub data Options {
   max_stalls: Positive = 5,
 } where min_request <= max_request
 
-// How many bytes to ask of a mirror with this pace and delay.
+// How many bytes to ask of a mirror with this pace and start-up time.
 pub fn Options.request_size(self, meter: Meter) -> Positive {
-  time = max(@request_time, min(meter.delay, longest_delay) * sending_per_delay)
-  (meter.pace() * time.float_seconds()).to_int_clamped(@min_request, @max_request)
+  seconds = max(@request_time.float_seconds(), meter.start_up() * sending_per_start_up)
+  (meter.pace() * seconds).to_int_clamped(@min_request, @max_request)
 }
 
-// The fewest bytes that are worth this mirror's delay.
+// The fewest bytes that are worth this mirror's start-up time.
 pub fn least_worth_asking(meter: Meter) -> Positive {
-  time = min(meter.delay, longest_delay) * least_sending_per_delay
-  (meter.pace() * time.float_seconds()).to_int_clamped(1, Int.max_value())
+  seconds = meter.start_up() * least_sending_per_start_up
+  (meter.pace() * seconds).to_int_clamped(1, Int.max_value())
 }
 
 // The pace that a first request suits.

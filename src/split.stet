@@ -35,7 +35,7 @@ pub fn tail_to_move(
   size = job.remaining.size()
   if size == 0 { panic("a job ends with its last byte") }
   alone = holder.seconds_left(now)
-  taker_delay = taker.meter.delay.float_seconds()
+  taker_delay = taker.meter.delay.float_seconds() + taker.meter.slow_start()
   if fast <= slow and taker_delay + F64(size) / fast >= alone { return none }
 
   // The holder keeps what it can fetch in the time that the taker needs for the rest.
