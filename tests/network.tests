@@ -8,6 +8,7 @@ import /src/ledger { Check }
 import /src/meter { Time }
 import /src/mirror { RequestId }
 import /src/options { Options }
+import /src/record { Record }
 
 pub const kib = 1024
 pub const mib = 1024 * kib
@@ -26,6 +27,8 @@ pub type Fault =
   | drops_after(Int)
   // It can't be reached during these spells, so each request to it is reported as a stall.
   | goes_out(Spells)
+  // Nothing arrives during these spells, and it then goes on where it stopped.
+  | pauses(Spells)
 
 // The last `length` of each period.
 pub data Spells { length: Duration, period: Duration = 1m }
@@ -92,6 +95,8 @@ pub data Setup {
   largest_report: Int = Int.max_value(),
   // The blocks with these bytes fail their first check, whoever sent them.
   spoiled: Range = Range { start: 0, end: 0 },
+  // The download is resumed with this many of the file's first bytes kept.
+  kept: Offset = 0,
 }
 
 pub const whole_replies = Int.max_value()
@@ -120,10 +125,24 @@ pub fn blamed(setup: Setup, limit: Duration) -> List<Int> {
   List.filled_by(setup.servers.size, i => i).filter(i => director.standing(MirrorId(i)) == :blamed)
 }
 
+fn start(setup: Setup) -> Director {
+  if setup.kept == 0 { return Director(setup.file, Options {}) }
+  record = Record {
+    file: setup.file,
+    kept: ByteSet.of(Range { start: 0, end: setup.kept }),
+    refetches: ByteSet(),
+    mirrors: [],
+    next_request: 0,
+    next_check: 0,
+  }
+
+  Director.resume(record.encode(), setup.file, Options {})
+}
+
 fn run(setup: Setup, limit: Duration) -> Download {
-  director = Director(setup.file, Options {})
-  var download = Download { setup, director, spoiled: ByteSet.of(setup.spoiled) }
+  var download = Download { setup, director: start(setup), spoiled: ByteSet.of(setup.spoiled) }
   for _ in setup.servers { _ = download.director.add_mirror() }
+  for check in download.director.rechecks(Int.max_value()) { download.answer(check) }
   while download.director.status() != :complete {
     if download.now >= limit { return download }
     download.follow_orders()
@@ -180,6 +199,7 @@ fn Download.serve(edit self, connection: Connection) {
   block_size = @setup.file.block_size
   size = match fault {
     :no_fault | :goes_out(_) => full_pace
+    :pauses(spells) => if spells.has(@now) { 0 } else { full_pace }
     :goes_silent(since) => if @now <= since { full_pace } else { 0 }
     :trickles(since) => if @now <= since { full_pace } else { Int(@now - connection.heard >= 10s) }
     :slows_down(since, pace) => if @now <= since {

@@ -1,9 +1,9 @@
-// Times refetches of large blocks from mirrors that are sometimes out, with the default options.
+// Times refetches of large blocks from mirrors that pause or are out, with the default options.
 
 import random
 import /src/byte_set { Range }
 import /src/file { File }
-import ./network { Server, Setup, Spells, blamed, mib, time_to_finish }
+import ./network { Fault, Server, Setup, Spells, blamed, mib, time_to_finish }
 
 const first_byte = Range { start: 0, end: 1 }
 const steady = Server { pace: mib, delay: 50ms }
@@ -43,4 +43,25 @@ test "an outage costs a refetch no more than its mirror's rests" (seed: u32) {
   away = if spells.length < 2s { 2.5s } else { 6.5s }
   limit = spells.period * (seconds * 1000) / (spells.period - away).ms() + 3s + away
   expect time_to_finish(Setup { file, servers, timeout: none, tick: 50ms }, limit) < limit
+}
+
+// A resumed download that has lost just its first block.
+fn with_lost_block(setup: Setup) -> Setup {
+  Setup { ..setup, kept: setup.file.size, spoiled: first_byte }
+}
+
+test "equal mirrors that pause together don't take a refetch from each other" {
+  pausing = Server { ..steady, fault: :pauses(Spells { length: 5s }) }
+  setup = with_lost_block(gibibyte(List.filled(each(1, 2, 4, 8), pausing)))
+  expect time_to_finish(setup, 100s) < 100s
+}
+
+test "a mirror that dies near the end of a refetch still loses it" {
+  out = Fault.goes_out(Spells { length: 1m })
+  (fault, limit) = each((Fault.goes_silent(55s), 240s), (out, 150s))
+
+  // Either of them may have the refetch by then.
+  var servers = List.filled(2, steady)
+  servers[each(0, 1)].later = (55s, fault)
+  expect time_to_finish(with_lost_block(gibibyte(servers)), limit) < limit
 }
