@@ -30,10 +30,12 @@ pub type Fault =
   // Nothing arrives during these spells, and it then goes on where it stopped.
   | pauses(Spells)
 
-// The last `length` of each period.
-pub data Spells { length: Duration, period: Duration = 1m }
+// The last `length` of each period, or that much `earlier`.
+pub data Spells { length: Duration, period: Duration = 1m, earlier: Duration = 0s }
 
-fn Spells.has(self, now: Time) -> Bool { now.ms() % @period.ms() >= (@period - @length).ms() }
+fn Spells.has(self, now: Time) -> Bool {
+  (now + @earlier).ms() % @period.ms() >= (@period - @length).ms()
+}
 
 pub data Server {
   // In bytes per second.

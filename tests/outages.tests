@@ -65,3 +65,50 @@ test "a mirror that dies near the end of a refetch still loses it" {
   servers[each(0, 1)].later = (55s, fault)
   expect time_to_finish(with_lost_block(gibibyte(servers)), limit) < limit
 }
+
+// One lost block, which takes a steady mirror this long.
+fn lost_block(seconds: Int, servers: List<Server>) -> Setup {
+  require 1 <= seconds <= 1000
+
+  file = File { size: seconds * mib, block_size: seconds * mib, version: "v1" }
+  with_lost_block(Setup { file, servers, timeout: none, tick: 50ms })
+}
+
+test "more mirrors take about as long as one, whenever their link pauses or is out" (seed: u32) {
+  set_time_limit(120s)
+  var rng = random.new(seed)
+  spells = Spells { ..draw_spells(edit rng), earlier: 100ms * rng.below(800) }
+  fault: Fault = if rng.below(2) == 0 { :pauses(spells) } else { :goes_out(spells) }
+  server = Server { ..steady, fault }
+  count = 2 + rng.below(7)
+
+  // A longer refetch isn't well under way after 30 s, when an idle mirror is due for another try.
+  seconds = 1 + rng.below(100)
+  alone = time_to_finish(lost_block(seconds, [server]), 1h)
+
+  // Each mirror has one try. A spell may cost progress that's no longer than itself and the rest
+  // after it, and that may bring one more spell into the download.
+  limit = alone + 1s * count + (spells.length + 4s) * 2
+  expect time_to_finish(lost_block(seconds, List.filled(count, server)), limit) < limit
+}
+
+test "a mirror that lets a refetch down is waited for as long as it had worked" (seed: u32) {
+  set_time_limit(120s)
+  var rng = random.new(seed)
+  seconds = 20 + rng.below(130)
+  worked = 1s * rng.below(seconds)
+  fault: Fault = match rng.below(4) {
+    0 => :goes_silent(worked)
+    1 => :trickles(worked)
+    2 => :slows_down(worked, 20 << rng.below(12))
+    else => :pauses(Spells { length: 58s, earlier: 1s * rng.below(60) })
+  }
+
+  var servers = List.filled(2, steady)
+  servers[rng.below(2)].later = (worked, fault)
+
+  // It may take 15 s to tell that the last bytes aren't coming. The other mirror has been idle, so
+  // it isn't trusted to beat a crawl that will end within eight times as long as the work took.
+  limit = worked * (if fault is :slows_down(_, _) { 10 } else { 2 }) + 1s * seconds + 15s
+  expect time_to_finish(lost_block(seconds, servers), limit) < limit
+}
