@@ -63,6 +63,8 @@ The numbers are the defaults in `Options`, except for the 30 s and the rules on 
 - A refetch is at least one block, whatever the mirror's pace. If it's cut off within a block, the
   same mirror resumes it at once. After further stalls, that mirror keeps just that block, and goes
   on with it after each rest. The rests count against its pace.
+- README.md has the rule for when another mirror takes a refetch's unfinished block. A block that a
+  suspect has to itself is treated the same way.
 - A refetch's unfinished block is begun again if it changes hands, or if its mirror is blamed or
   gives another label. One that stalls have set aside keeps it until another mirror is free.
 - `start_over` reinstates the mirrors that had another version, but not blamed or unresponsive ones.

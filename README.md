@@ -74,6 +74,15 @@ If one of those fails, the block is fetched again, and the new mirror isn't held
 old one's bytes. The verdict is then suspected, and names only the present mirrors that sent a part,
 so its list may be empty. It's lost instead if the block holds a byte from before a resume.
 
+**A refetch's progress is given up** when another mirror should finish the block sooner, even from
+its start. Pauses aren't held against the first mirror until they add up to as long as it has been
+sending on that refetch. A rest counts as a pause, and so does a crawl at under half of its average
+pace. A pause looks just like a mirror that has died, so this has a limit on each side:
+- A mirror that goes silent after a minute of sending holds the block up for another minute. If you
+  report its stalls, it loses the block sooner, once they've set it aside.
+- Mirrors that pause for longer than they've sent, as early in a refetch or on a link that's down
+  for half the time, can still take the block from each other.
+
 **Report bytes as they arrive,** so that the Director can tell a mirror's delay from its pace. It
 takes a few requests to learn both. A mirror with a delay of up to 5 s then sends for about four
 fifths of its time or more, unless that needs requests of more than `max_request`. A longer delay

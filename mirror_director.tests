@@ -337,6 +337,23 @@ test "a refetch that's well under way isn't thrown away on a guess" {
   expect director.plan(40s).is_empty()
 }
 
+test "a silent mirror keeps its block until it has been silent for as long as it sent" {
+  var director = after_mixed_failure(100, 2)
+  refetch = director.fetches(2s)[0]
+  _ = director.stream([Fetch { ..refetch, range: span(0, 90) }], 2s, 12s)
+  expect director.plan(21.9s).is_empty()
+  expect summary(director.fetches(22s)) == [(bob, 0, 100)]
+}
+
+test "a silent mirror that keeps its block doesn't keep the later ones" {
+  var director = download(300, 2, min_request: 300)
+  for check in director.deliver(director.fetches()[0]) { _ = director.checked(check, false) }
+  refetch = director.fetches()[0]
+  _ = director.stream([Fetch { ..refetch, range: span(0, 90) }], 0s, 10s)
+  director.replace_mirror(ann)
+  expect summary(director.fetches(19s)) == [(ann, 100, 300)]
+}
+
 test "the range that would finish last is the one that's split" {
   var director = download(3000, 3, min_request: 1000)
   fetches = director.fetches()

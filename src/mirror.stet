@@ -17,9 +17,24 @@ pub data Job {
   // Each of its blocks has to come from one mirror, so it can't change hands within a block.
   is_single_source: Bool,
   started: Time,
+  // The bytes that have come, and how much of its age its mirror has spent on sending them.
+  bytes_sent: F64 = 0.0,
+  seconds_sending: F64 = 0.0,
 }
 
 pub fn Job.age(self, now: Time) -> F64 { (now - @started).float_seconds() }
+
+// Records the bytes that came in these last seconds, and the recent pace that they leave. A mirror
+// that's at under half of the job's average pace doesn't count as sending.
+fn Job.record(edit self, bytes: Offset, seconds: F64, pace: F64, now: Time) {
+  @bytes_sent += F64(bytes)
+  if 2.0 * pace * @age(now) >= @bytes_sent { @seconds_sending += seconds }
+}
+
+// Its mirror's pace while sending, or 0 once that's been for no more than half of its age.
+pub fn Job.pace_between_pauses(self, now: Time) -> F64 {
+  if 2.0 * @seconds_sending > @age(now) { @bytes_sent / @seconds_sending } else { 0.0 }
+}
 
 // Whether it's partway through a block that another mirror would have to begin again.
 pub fn Job.has_progress_to_lose(self, file: File) -> Bool {
@@ -114,6 +129,7 @@ pub fn Mirror.deliver(edit self, end: Offset, options: Options, now: Time) {
 
   job = @open_job()
   bytes = end - job.remaining.start
+  seconds = (now - @meter.read_at).float_seconds()
   if @meter.is_waiting() and end >= job.remaining.end {
     @meter.record_whole(bytes, is_small: bytes <= options.min_request, now: now)
   } else {
@@ -123,6 +139,7 @@ pub fn Mirror.deliver(edit self, end: Offset, options: Options, now: Time) {
   @stalls = 0
   if end < job.remaining.end {
     @open_job().remaining.start = end
+    @open_job().record(bytes, seconds, @meter.pace(), now)
   } else {
     if job.is_single_source { @is_suspect = false }
     @losses = 0

@@ -7,7 +7,7 @@ import ./mirror { Mirror }
 import ./options { Options }
 
 // A mirror of unknown pace only begins a block again if the holder still needs this many times as
-// long as it has had. A wrong guess then wastes little.
+// long as it has sent for. A wrong guess then wastes little.
 const odds_for_a_guess = 8.0
 
 // Returns the tail of the holder's job that the taker should fetch, if that would save time.
@@ -44,14 +44,22 @@ pub fn tail_to_move(
   kept = ((F64(size) + head_start) * slow / (slow + fast)).to_int_clamped(0, size - 1)
   var cut = job.remaining.end - min(size - kept, options.request_size(taker.meter))
   if job.is_single_source { cut = file.block_start(cut) }
-  tail = Range { start: cut, end: job.remaining.end }
+
+  // A pause isn't held against a holder whose progress would be discarded. If it keeps its block,
+  // the taker may still have the later ones.
+  patience = options.patience.float_seconds()
+  if cut < job.remaining.start {
+    needed = min(alone, F64(size) / job.pace_between_pauses(now))
+    is_wild_guess = is_guess and needed < odds_for_a_guess * job.seconds_sending
+    if is_wild_guess or needed - taker_delay - F64(job.remaining.end - cut) / fast < patience {
+      cut = file.block_at(job.remaining.start).end
+      if cut >= job.remaining.end { return none }
+    }
+  }
 
   // Both mirrors have to finish well before the holder would have alone.
+  tail = Range { start: cut, end: job.remaining.end }
   spared = if tail.size() < size { F64(tail.size()) / slow } else { alone }
   saving = min(spared, alone - taker_delay - F64(tail.size()) / fast)
-  if saving < options.patience.float_seconds() { return none }
-
-  wastes_bytes = cut < job.remaining.start
-  if is_guess and wastes_bytes and alone < odds_for_a_guess * job.age(now) { return none }
-  tail
+  if saving < patience { none } else { tail }
 }
