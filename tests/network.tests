@@ -49,6 +49,8 @@ pub data Server {
   fault: Fault = :no_fault,
   // After this time, it has this fault instead.
   later: (Time, Fault)? = none,
+  // When it's added, which is never before the servers that are listed before it.
+  joins: Time = 0s,
 }
 
 fn Server.fault_at(self, now: Time) -> Fault {
@@ -107,6 +109,7 @@ type Download {
   setup: Setup,
   director: Director,
   now: Time = 0s,
+  mirrors: Int = 0,
   open: List<Connection> = [],
   corrupt: ByteSet = ByteSet(),
   spoiled: ByteSet,
@@ -143,10 +146,10 @@ fn start(setup: Setup) -> Director {
 
 fn run(setup: Setup, limit: Duration) -> Download {
   var download = Download { setup, director: start(setup), spoiled: ByteSet.of(setup.spoiled) }
-  for _ in setup.servers { _ = download.director.add_mirror() }
   for check in download.director.rechecks(Int.max_value()) { download.answer(check) }
   while download.director.status() != :complete {
     if download.now >= limit { return download }
+    download.add_mirrors()
     download.follow_orders()
     download.now += setup.tick
     for connection in replace(edit download.open, []) { download.serve(connection) }
@@ -154,6 +157,13 @@ fn run(setup: Setup, limit: Duration) -> Download {
 
   expect download.corrupt.is_empty()
   download
+}
+
+fn Download.add_mirrors(edit self) {
+  while @setup.servers.get(@mirrors) is some(server) and server.joins <= @now {
+    _ = @director.add_mirror()
+    @mirrors += 1
+  }
 }
 
 fn Download.follow_orders(edit self) {
