@@ -3,7 +3,8 @@
 import random
 import /src/file { File, Positive }
 import ./network {
-  Fault, Server, Setup, kib, largest_request, mib, start_up_time, time_to_finish, whole_replies,
+  Fault, Server, Setup, draw_size, kib, largest_request, mib, start_up_time, time_to_finish,
+  whole_replies,
 }
 
 fn gibibyte(servers: List<Server>, block_size: Positive = mib) -> Setup {
@@ -49,12 +50,6 @@ test "a mirror that's really slow gets the smallest requests" {
   file = File { size: 8 * mib, block_size: mib, version: "v1" }
   servers = [Server { pace: 100 * kib, delay: 50ms }]
   expect largest_request(Setup { file, servers, timeout: none, tick: 10ms }, 200s) == 256 * kib
-}
-
-// Returns a number from `low` up to `low << doublings`, of which each doubling is as likely.
-fn draw_size(edit rng: random.Rng, low: Int, doublings: Int) -> Int {
-  floor = low << rng.below(doublings)
-  floor + rng.below(floor)
 }
 
 // One steady mirror of 16 KiB to 256 MiB a second, with a delay of up to 5 s, and a file that takes

@@ -1,5 +1,6 @@
 // Runs downloads of real sizes in simulated time, with the default options and no real bytes.
 
+import random
 import /mirror_director { Director }
 import /src/byte_set { ByteSet, Offset, Range }
 import /src/file { File }
@@ -12,6 +13,12 @@ import /src/record { Record }
 
 pub const kib = 1024
 pub const mib = 1024 * kib
+
+// Returns a number from `low` up to `low << doublings`, of which each doubling is as likely.
+pub fn draw_size(edit rng: random.Rng, low: Int, doublings: Int) -> Int {
+  floor = low << rng.below(doublings)
+  floor + rng.below(floor)
+}
 
 pub type Fault =
   | no_fault
