@@ -41,7 +41,8 @@ The numbers are the defaults in `Options`, except for the 30 s and the rules on 
 - Ranges are only split once there's nothing else to assign. An idle mirror then takes a tail of
   the range that would finish last, if it's faster and that saves 500 ms or more, allowing for both
   mirrors' delays. It's faster if its pace is higher, or if it could fetch all of that range sooner.
-  Equal mirrors don't share a tail, so some can stand idle at the end.
+  Equal mirrors don't share a tail, so some can stand idle at the end. The saving is that of the
+  taker's whole share, though it's given no more at once than its pace has earned.
 - A mirror has a loss each time a whole range is taken from it, or a stall makes it give one up.
   Up to six count, and finishing a range clears its record.
 - A request isn't split in its first 500 ms. That doubles for each whole range that was taken from
@@ -50,7 +51,8 @@ The numbers are the defaults in `Options`, except for the 30 s and the rules on 
 - When there isn't work for every idle mirror, it goes first to those with the fewest losses.
   Among equals it goes to suspects, and then to the fastest, but those with six take turns.
 - A mirror that's untried, or has been idle for 30 s, is assumed to be faster, so that it gets a
-  try.
+  try. That takes two tails, and one more for each that raises its pace by a quarter. After the
+  first, it's only given one that saves time at the pace that it has shown.
 - A mirror rests for 1 s after a stall, and twice as long after each further one. Five in a row,
   with no new byte between them, set it aside. The installer decides what counts as a stall.
 - A mirror that gives another label is set aside but not blamed, and its earlier bytes are kept.

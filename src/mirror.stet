@@ -74,6 +74,9 @@ const max_losses = 6
 
 type Losses = Int where 0 <= it <= max_losses
 
+// A small tail shows little of a mirror's pace, so a try goes on while each raises it this much.
+const growth_on_try = 1.25
+
 pub data Mirror {
   id: MirrorId,
   standing: Standing = :active,
@@ -87,6 +90,8 @@ pub data Mirror {
   losses: Losses = 0,
   // How many of those were taken from it. This needs no limit, as each took as long as it earns.
   times_outrun: Int = 0,
+  // If its latest job was a try at a tail, the pace that earns it another.
+  pace_to_beat: F64? = none,
   // The length of its latest rest, and when that ends.
   rest: Duration = 0s,
   rests_until: Duration = 0s,
@@ -120,7 +125,16 @@ pub fn Mirror.open_job(self) -> edit Job { @job else panic("the mirror has a job
 
 pub fn Mirror.start(edit self, job: Job, now: Time) {
   @job = job
+  @pace_to_beat = none
   @meter.start_request(now)
+}
+
+pub fn Mirror.is_on_try(self) -> Bool { @pace_to_beat is some(pace) and @meter.pace() > pace }
+
+// What `pace_to_beat` becomes if it's given a tail now.
+pub fn Mirror.next_pace_to_beat(self, now: Time) -> F64? {
+  if not @meter.is_recent(now) { return 0.0 }
+  if @is_on_try() { @meter.pace() * growth_on_try } else { none }
 }
 
 // Records that the job's bytes have arrived as far as `end`.

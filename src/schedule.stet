@@ -453,7 +453,9 @@ fn Schedule.move_tail(
 
   if tail.start < job.remaining.start { ledger.begin_block_again(job.remaining.start) }
   prove every byte: Int { ledger.missing.has(byte) == (@needs(byte) or tail.has(byte)) }
+  pace_to_beat = @mirror(taker).next_pace_to_beat(@now)
   @start_job(taker, tail, job.is_single_source)
+  @mirror(taker).pace_to_beat = pace_to_beat
 }
 
 fn Schedule.start_job(edit self, id: MirrorId, range: Range, is_single_source: Bool) {

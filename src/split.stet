@@ -32,17 +32,20 @@ pub fn tail_to_move(
   if is_guess { fast = max(fast, max(2.0 * slow, options.starting_pace())) }
 
   // A taker with a lower pace is still the faster one if it could fetch the whole job sooner.
+  // One that's on try may yet turn out to be.
   size = job.remaining.size()
   if size == 0 { panic("a job ends with its last byte") }
   alone = holder.seconds_left(now)
   taker_delay = taker.meter.delay.float_seconds() + taker.meter.slow_start()
-  if fast <= slow and taker_delay + F64(size) / fast >= alone { return none }
+  is_slower = fast <= slow and taker_delay + F64(size) / fast >= alone
+  if is_slower and not taker.is_on_try() { return none }
 
   // The holder keeps what it can fetch in the time that the taker needs for the rest.
   holder_delay = holder.meter.delay_left(now).float_seconds()
   head_start = (taker_delay - holder_delay) * fast
   kept = ((F64(size) + head_start) * slow / (slow + fast)).to_int_clamped(0, size - 1)
-  var cut = job.remaining.end - min(size - kept, options.request_size(taker.meter))
+  share = size - kept
+  var cut = job.remaining.end - min(share, options.request_size(taker.meter))
   if job.is_single_source { cut = file.block_start(cut) }
 
   // A pause isn't held against a holder whose progress would be discarded. If it keeps its block,
@@ -57,9 +60,10 @@ pub fn tail_to_move(
     }
   }
 
-  // Both mirrors have to finish well before the holder would have alone.
+  // Both mirrors have to finish well before the holder would have alone. The taker's share may
+  // take it several requests, so all of that counts, however small the first one is.
   tail = Range { start: cut, end: job.remaining.end }
-  spared = if tail.size() < size { F64(tail.size()) / slow } else { alone }
+  spared = if tail.size() < size { F64(max(tail.size(), share)) / slow } else { alone }
   saving = min(spared, alone - taker_delay - F64(tail.size()) / fast)
   if saving < patience { none } else { tail }
 }
