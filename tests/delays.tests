@@ -1,6 +1,7 @@
 // Times downloads from mirrors that take a while to answer, with the default options.
 
 import random
+import /src/byte_set { Offset, Range }
 import /src/file { File, Positive }
 import ./network {
   Fault, Server, Setup, draw_size, kib, largest_request, mib, start_up_time, time_to_finish,
@@ -187,4 +188,22 @@ test "a slow mirror gets small requests, though its connections begin slowly too
   file = File { size: 2 * mib, block_size: mib, version: "v1" }
   setup = Setup { file, servers: [server], timeout: none, tick: 50ms, largest_report: 16 * kib }
   expect largest_request(setup, 1h) == 256 * kib
+}
+
+// Resumes a download that had this many bytes, after its file has been deleted.
+fn after_deletion(setup: Setup, kept: Offset) -> Setup {
+  Setup { ..setup, kept, spoiled: Range { start: 0, end: kept } }
+}
+
+test "a distant mirror fetches a lost file as fast as a new one, if replies are reported whole" {
+  (delay, block_size, percent, limit) =
+    each((1s, mib, 100, 160s), (3s, mib, 100, 175s), (1s, 4 * mib, 100, 160s), (1s, mib, 90, 160s))
+  new = gibibyte([Server { pace: 10 * mib, delay }], block_size)
+  setup = Setup { ..new, least_report: whole_replies, plans_first: each(false, true) }
+  expect time_to_finish(after_deletion(setup, 1024 * mib * percent / 100), limit) < limit
+}
+
+test "a distant mirror fetches a lost file quickly, if each block arrives in one report" {
+  setup = gibibyte([Server { pace: 110 * mib, delay: 1s }])
+  expect time_to_finish(after_deletion(setup, 1024 * mib), 25s) < 25s
 }

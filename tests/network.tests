@@ -108,6 +108,9 @@ pub data Setup {
   spoiled: Range = Range { start: 0, end: 0 },
   // The download is resumed with this many of the file's first bytes kept.
   kept: Offset = 0,
+  // It answers this many rechecks before each call of `plan`, or else after it.
+  rechecks: Int = Int.max_value(),
+  plans_first: Bool = false,
 }
 
 pub const whole_replies = Int.max_value()
@@ -153,11 +156,12 @@ fn start(setup: Setup) -> Director {
 
 fn run(setup: Setup, limit: Duration) -> Download {
   var download = Download { setup, director: start(setup), spoiled: ByteSet.of(setup.spoiled) }
-  for check in download.director.rechecks(Int.max_value()) { download.answer(check) }
   while download.director.status() != :complete {
     if download.now >= limit { return download }
     download.add_mirrors()
+    if not setup.plans_first { download.recheck() }
     download.follow_orders()
+    if setup.plans_first { download.recheck() }
     download.now += setup.tick
     for connection in replace(edit download.open, []) { download.serve(connection) }
   }
@@ -171,6 +175,10 @@ fn Download.add_mirrors(edit self) {
     _ = @director.add_mirror()
     @mirrors += 1
   }
+}
+
+fn Download.recheck(edit self) {
+  for check in @director.rechecks(@setup.rechecks) { @answer(check) }
 }
 
 fn Download.follow_orders(edit self) {
