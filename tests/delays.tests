@@ -207,3 +207,32 @@ test "a distant mirror fetches a lost file quickly, if each block arrives in one
   setup = gibibyte([Server { pace: 110 * mib, delay: 1s }])
   expect time_to_finish(after_deletion(setup, 1024 * mib), 25s) < 25s
 }
+
+test "a steady mirror is used as well for a lost file as for a new one" (seed: u32) {
+  set_time_limit(120s)
+  var rng = random.new(seed)
+  (least_report, parts) = match rng.below(3) {
+    0 => (1, 3)
+    1 => (whole_replies, 2)
+    else => (draw_size(edit rng, 64 * kib, 9), 2)
+  }
+
+  rechecks = 100 << rng.below(8)
+  plans_first = rng.below(2) == 0
+  setup = Setup { ..draw_download(edit rng), least_report, rechecks, plans_first }
+  size = setup.file.size
+  kept = if rng.below(2) == 0 { size } else { setup.file.block_start(rng.below(size)) }
+
+  // Whole blocks may only fill half of the largest request.
+  wait = setup.servers[0].delay + setup.tick
+  limit = time_allowed(setup, parts) + wait * (size / (256 * mib))
+  expect time_to_finish(after_deletion(setup, kept), limit) < limit
+}
+
+test "a slow mirror that answers at once is asked for a lost file a block at a time" (seed: u32) {
+  var rng = random.new(seed)
+  server = Server { pace: draw_size(edit rng, 16 * kib, 4), delay: 10ms * rng.below(11) }
+  file = File { size: 8 * mib, block_size: mib, version: "v1" }
+  setup = Setup { file, servers: [server], timeout: none, tick: 50ms }
+  expect largest_request(after_deletion(setup, file.size), 1h) == mib
+}
