@@ -14,7 +14,7 @@ None.
    keeps working, even with short outages, the download finishes.
 6. A block that failed its check is fetched again from a single mirror.
 7. A fast, steady mirror is used at close to its pace on a large file, even if it takes seconds to
-   answer, or its connections begin slowly.
+   answer, its connections begin slowly, or the bytes are refetches.
 8. No mirror is blamed or suspected for a block that holds a byte from before the resume.
 9. A kept byte is only fetched again if its block fails, or I start over.
 10. No bytes that I give as a record cause a panic.
@@ -62,9 +62,10 @@ The numbers are the defaults in `Options`, except for the 30 s and the rules on 
   left.
 - Nobody answers for a replaced mirror's bytes. If a block that holds some fails, the other mirrors
   that supplied it become suspects. The new mirror is only one of those if it sent a part itself.
-- A refetch is at least one block, whatever the mirror's pace. If it's cut off within a block, the
-  same mirror resumes it at once. After further stalls, that mirror keeps just that block, and goes
-  on with it after each rest. The rests count against its pace.
+- A refetch is whole blocks that lie side by side, and at least one, whatever the mirror's pace.
+  It's rounded up if it would hold less than four times the start-up, as far as 256 MiB allows.
+- If a refetch is cut off within a block, the same mirror resumes it at once. After further stalls,
+  that mirror keeps just that block, and goes on with it after each rest.
 - README.md has the rule for when another mirror takes a refetch's unfinished block. A block that a
   suspect has to itself is treated the same way.
 - A refetch's unfinished block is begun again if it changes hands, or if its mirror is blamed or

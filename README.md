@@ -89,10 +89,11 @@ fifths of its time or more, unless that needs requests of more than `max_request
 earns the same requests as 5 s.
 
 A reply that's reported whole doesn't show which was which. The rule there is that a reply of
-`min_request` or less is taken as all delay, up to 5 s, and a larger one can only shorten that. So
-a distant mirror still earns large requests, with three limits:
+`min_request` or less is taken as all delay, up to 5 s, and a larger one can only shorten that. A
+refetch of one block counts as such a small reply while more are waiting, or if its mirror's delay
+isn't known yet. So a distant mirror still earns large requests, with three limits:
 - A mirror that's really slow looks distant too. It gets requests of up to about five times
-  `min_request` (1.25 MiB), which can take it 25 s.
+  `min_request` (1.25 MiB), or five blocks after such a refetch, which can take it 25 s.
 - Any delay beyond 5 s is taken for slowness, so by 20 s a fast mirror may be used at a crawl. A
   delay that grows is too, unless that brings the requests down to `min_request`.
 - A reply that's under way looks like silence, so near the end an idle mirror may take its range and

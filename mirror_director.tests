@@ -109,6 +109,17 @@ test "a small reply that's reported whole is taken as all delay, up to five seco
   expect director.fetches(took)[0].range.size() == next
 }
 
+test "a lone refetch that's reported whole doesn't lengthen a delay that's known" {
+  var director = download(10_000, 1, min_request: 50)
+  _ = director.deliver(director.fetches()[0], 1s)
+  checks = director.deliver(director.fetches(1s)[0], 2s)
+  _ = director.checked(checks[0], false)
+  director.reinstate(ann)
+  refetch = director.fetches(2s)[0]
+  _ = director.deliver(refetch, 6s)
+  expect refetch.range == span(0, 100) and director.schedule.mirror(ann).meter.delay == 1s
+}
+
 test "the last range goes to the fastest mirror" {
   var director = download(300, 2)
   fetches = director.fetches()

@@ -137,15 +137,16 @@ pub fn Mirror.next_pace_to_beat(self, now: Time) -> F64? {
   if @is_on_try() { @meter.pace() * growth_on_try } else { none }
 }
 
-// Records that the job's bytes have arrived as far as `end`.
-pub fn Mirror.deliver(edit self, end: Offset, options: Options, now: Time) {
+// Records that the job's bytes have arrived as far as `end`. A whole reply of up to `small` bytes
+// is taken as all delay.
+pub fn Mirror.deliver(edit self, end: Offset, small: Int, now: Time) {
   require @job is some(open) and open.remaining.start < end
 
   job = @open_job()
   bytes = end - job.remaining.start
   seconds = (now - @meter.read_at).float_seconds()
   if @meter.is_waiting() and end >= job.remaining.end {
-    @meter.record_whole(bytes, is_small: bytes <= options.min_request, now: now)
+    @meter.record_whole(bytes, is_small: bytes <= small, now: now)
   } else {
     @meter.record(bytes, now)
   }

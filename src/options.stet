@@ -33,6 +33,15 @@ pub fn Options.request_size(self, meter: Meter) -> Positive {
   (meter.pace() * seconds).to_int_clamped(@min_request, @max_request)
 }
 
+// The most to ask for in whole blocks. That's one at least, and rounding down to a block's end
+// still leaves what's worth the mirror's start-up time, as far as `max_request` allows.
+pub fn Options.refetch_size(self, meter: Meter, block_size: Positive) -> Positive {
+  claim result >= block_size
+
+  worthwhile = min(least_worth_asking(meter).saturating_add(block_size - 1), @max_request)
+  max(@request_size(meter), max(worthwhile, block_size))
+}
+
 // The fewest bytes that are worth this mirror's start-up time.
 pub fn least_worth_asking(meter: Meter) -> Positive {
   seconds = meter.start_up() * least_sending_per_start_up

@@ -233,7 +233,7 @@ pub fn Schedule.advance(edit self, id: MirrorId, received: Range, now: Time) -> 
   if end <= remaining.start { return none }
 
   @set_time(now)
-  @mirror(id).deliver(end, @options, @now)
+  @mirror(id).deliver(end, @smallest_request(@mirror(id)), @now)
   Range { start: remaining.start, end }
 }
 
@@ -305,6 +305,14 @@ pub fn Schedule.suspect(edit self, id: MirrorId) { @mirror(id).is_suspect = true
 // Reports from several threads can arrive a little out of order, so time never moves back.
 fn Schedule.set_time(edit self, now: Time) { @now = max(@now, now) }
 
+// The size that a mirror's requests would be stuck at, if its delay were taken for slowness. A lone
+// refetch doesn't count once the delay is known, or it would make a slow mirror look distant.
+fn Schedule.smallest_request(self, mirror: Mirror) -> Int {
+  is_lone = @refetches.is_empty() and mirror.meter.delay > 0s
+  if is_lone or not mirror.open_job().is_single_source { return @options.min_request }
+  max(@options.min_request, @file.block_size)
+}
+
 // Asks each mirror that has rested for the rest of its block. One that was set aside only keeps its
 // block until another mirror is free to take it.
 fn Schedule.settle_kept_blocks(edit self, edit ledger: Ledger) {
@@ -374,7 +382,7 @@ fn Schedule.assign_refetch(edit self, mirror: Mirror) -> Bool {
   run = @refetches.runs.first() else return false
   prove @refetches.has(run.start) and @refetches.has(run.end - 1)
   prove @file.is_boundary(run.start) and @file.is_boundary(run.end)
-  range = @file.first_part(run, max(@options.request_size(mirror.meter), @file.block_size))
+  range = @file.first_part(run, @options.refetch_size(mirror.meter, @file.block_size))
   @refetches.remove(range)
   @start_job(mirror.id, range, is_single_source: true)
   true
