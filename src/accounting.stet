@@ -103,12 +103,17 @@ spec fn Schedule.refetches_whole_blocks(self) -> Bool {
 }
 
 spec fn Schedule.is_idle(self, id: MirrorId) -> Bool {
-  0 <= Int(id) < @mirrors.size and @mirrors[Int(id)].job is none
+  0 <= Int(id) < @mirrors.size and @mirrors[Int(id)].job is none and @mirrors[Int(id)].is_active()
 }
 
+// Whether no other mirror has been given a job or a request, and each mirror stands as it did.
 spec fn Schedule.keeps_others_idle(self, before: Schedule, id: MirrorId) -> Bool {
   @mirrors.size == before.mirrors.size and every i in 0..@mirrors.size {
-    if i != Int(id) and before.mirrors[i].job is none { @mirrors[i].job is none }
+    @mirrors[i].standing == before.mirrors[i].standing
+      and if i != Int(id) {
+        (if before.mirrors[i].job is none { @mirrors[i].job is none })
+          and if before.mirrors[i].job?.request is none { @mirrors[i].job?.request is none }
+      }
   }
 }
 

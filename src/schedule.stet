@@ -206,6 +206,7 @@ pub fn Schedule.plan(edit self, edit ledger: Ledger, now: Time) -> List<Order> {
   for at, mirror in idle {
     // A mirror is still idle when its turn comes, so a new job never replaces an open one.
     invariant every k in at..idle.size { @is_idle(idle[k].id) }
+    invariant if (old self).asks_only_active_mirrors() { @asks_only_active_mirrors() }
     invariant @has_no_work_waiting() or every other in @mirrors {
       if other.is_ready(now) {
         any k in at..idle.size { idle[k].id == other.id }
@@ -226,6 +227,17 @@ pub fn Schedule.advance(edit self, id: MirrorId, received: Range, now: Time) -> 
 
   claim @keeps_standings(old self, but: none)
   claim if (old self).asks_only_active_mirrors() { @asks_only_active_mirrors() }
+
+  // A block that has to come from a single mirror only gains the bytes that are returned.
+  claim if succeeds and result is some(new) {
+    every i in 0..@mirrors.size {
+      every byte: Int {
+        if @mirrors[i].has_begun_with(byte, @file) {
+          (old @mirrors)[i].has_begun_with(byte, @file) or (i == Int(id) and new.has(byte))
+        }
+      }
+    }
+  }
 
   remaining = @mirror(id).open_job().remaining
   if received.start > remaining.start { fail Refusal.skipped_bytes(remaining.start) }
