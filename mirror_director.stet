@@ -209,6 +209,11 @@ export fn Director.replace_mirror(edit self, mirror: MirrorId) fails Refusal {
 export fn Director.plan(edit self, now: Time) -> List<Order> {
   // No byte is left waiting while a mirror that could fetch it stands idle.
   claim @schedule.has_no_work_waiting() or not @schedule.has_ready_mirror(now)
+  claim @schedule.has_no_kept_block_waiting(now)
+
+  // No byte is discarded unless there's a mirror to fetch it again.
+  claim (old @schedule).has_ready_mirror(max(now, (old @schedule).latest_time()))
+    or @ledger.missing == old @ledger.missing
 
   @schedule.plan(edit @ledger, now)
 }

@@ -31,6 +31,16 @@ pub spec fn Schedule.has_ready_mirror(self, now: Time) -> Bool {
   }
 }
 
+// A mirror only has a job with no request while it rests, or while it's set aside and no other
+// mirror is free.
+pub spec fn Schedule.has_no_kept_block_waiting(self, now: Time) -> Bool {
+  every mirror in @mirrors {
+    if mirror.job is some(job) and job.request is none {
+      if mirror.standing is :active { now < mirror.rests_until } else { not @has_ready_mirror(now) }
+    }
+  }
+}
+
 pub spec fn Schedule.asks_only_active_mirrors(self) -> Bool {
   every mirror in @mirrors { mirror.job?.request is none or mirror.standing is :active }
 }
@@ -117,12 +127,23 @@ spec fn Schedule.keeps_others_idle(self, before: Schedule, id: MirrorId) -> Bool
   }
 }
 
+// Whether each job with no request had none before, and each mirror's rest ends when it did.
+spec fn Schedule.keeps_no_more_blocks(self, before: Schedule) -> Bool {
+  @mirrors.size == before.mirrors.size and every i, mirror in @mirrors {
+    mirror.rests_until == before.mirrors[i].rests_until
+      and if mirror.job is some(job) and job.request is none {
+        before.mirrors[i].job is some(earlier) and earlier.request is none
+      }
+  }
+}
+
 // Whether all that changed is that an idle mirror may have been given waiting bytes.
 spec fn Schedule.has_only_assigned(self, before: Schedule, id: MirrorId) -> Bool {
   @is_sound()
     and @file == before.file
     and @mixes_no_more_than(before)
     and @keeps_others_idle(before, id)
+    and @keeps_no_more_blocks(before)
     and @reopens_nothing(before)
     and every byte: Int { @needs(byte) == before.needs(byte) }
 }

@@ -161,6 +161,8 @@ pub fn Schedule.is_open(self, request: RequestId) -> Bool {
   @mirror(request.mirror).is_working_on(request)
 }
 
+pub spec fn Schedule.latest_time(self) -> Time { @now }
+
 pub spec fn Schedule.is_blamed(self, index: Int) -> Bool {
   0 <= index < @mirrors.size and @mirrors[index].standing is :blamed
 }
@@ -194,11 +196,15 @@ pub fn Schedule.plan(edit self, edit ledger: Ledger, now: Time) -> List<Order> {
   claim identical(ledger.pending, old ledger.pending) and @mixes_no_more_than(old self)
   claim (old self).explains_discards(old ledger, ledger)
   claim @has_no_work_waiting() or not @has_ready_mirror(now)
+  claim @has_no_kept_block_waiting(now)
+  claim (old self).has_ready_mirror(max(now, old @now)) or ledger.missing == old ledger.missing
   claim @reopens_nothing(old self)
   claim if (old self).asks_only_active_mirrors() { @asks_only_active_mirrors() }
 
   @set_time(now)
   @settle_kept_blocks(edit ledger)
+  spec settled = self
+  spec settled_ledger = ledger
 
   // There may not be work for all of them.
   var idle = @mirrors.filter(mirror => mirror.is_ready(@now))
@@ -206,6 +212,8 @@ pub fn Schedule.plan(edit self, edit ledger: Ledger, now: Time) -> List<Order> {
   for at, mirror in idle {
     // A mirror is still idle when its turn comes, so a new job never replaces an open one.
     invariant every k in at..idle.size { @is_idle(idle[k].id) }
+    invariant @keeps_no_more_blocks(settled) and @keeps_standings(settled, but: none)
+    invariant at > 0 or (identical(self, settled) and identical(ledger, settled_ledger))
     invariant if (old self).asks_only_active_mirrors() { @asks_only_active_mirrors() }
     invariant @has_no_work_waiting() or every other in @mirrors {
       if other.is_ready(now) {
@@ -333,9 +341,22 @@ fn Schedule.settle_kept_blocks(edit self, edit ledger: Ledger) {
   claim identical(ledger.pending, old ledger.pending) and @mixes_no_more_than(old self)
   claim (old self).explains_discards(old ledger, ledger)
   claim if (old self).asks_only_active_mirrors() { @asks_only_active_mirrors() }
+  claim @now == old @now and @has_ready_mirror(@now) == (old self).has_ready_mirror(@now)
+  claim @has_no_kept_block_waiting(@now)
+  claim @has_ready_mirror(@now) or ledger.missing == old ledger.missing
 
   has_taker = @mirrors.any(mirror => mirror.is_ready(@now))
   for i in 0..@mirrors.size {
+    invariant @now == old @now and @mirrors.size == old @mirrors.size
+    invariant has_taker or ledger.missing == old ledger.missing
+    invariant every k, mirror in @mirrors {
+      mirror.is_ready(@now) == (old @mirrors)[k].is_ready(@now)
+        and if k < i {
+          not mirror.is_ready_to_go_on(@now)
+            and (mirror.is_active() or mirror.job is none or not has_taker)
+        }
+    }
+
     id = MirrorId(i)
     if @mirror(id).is_ready_to_go_on(@now) {
       @ask_again(id)
@@ -421,6 +442,7 @@ fn Schedule.assign_trial(edit self, mirror: Mirror) -> Bool {
 fn Schedule.assign_tail(edit self, taker: Mirror, edit ledger: Ledger) {
   proved require @accounts_for(ledger) and @is_idle(taker.id)
   claim @accounts_for(ledger) and @keeps_others_idle(old self, taker.id)
+  claim @keeps_no_more_blocks(old self)
   claim @reopens_nothing(old self)
   claim identical(ledger.pending, old ledger.pending) and @mixes_no_more_than(old self)
   claim (old self).explains_discards(old ledger, ledger)
@@ -443,6 +465,7 @@ fn Schedule.move_tail(
   proved require @accounts_for(ledger) and @is_idle(taker) and 0 <= Int(holder) < @mirrors.size
   proved require @mirrors[Int(holder)].job is some(held) and held.can_give_up(tail, @file)
   claim @accounts_for(ledger) and @keeps_others_idle(old self, taker)
+  claim @keeps_no_more_blocks(old self)
   claim @reopens_nothing(old self)
   claim identical(ledger.pending, old ledger.pending) and @mixes_no_more_than(old self)
   claim (old self).explains_discards(old ledger, ledger)
