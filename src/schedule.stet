@@ -204,7 +204,6 @@ pub fn Schedule.plan(edit self, edit ledger: Ledger, now: Time) -> List<Order> {
   @set_time(now)
   @settle_kept_blocks(edit ledger)
   spec settled = self
-  spec settled_ledger = ledger
 
   // There may not be work for all of them.
   var idle = @mirrors.filter(mirror => mirror.is_ready(@now))
@@ -213,8 +212,6 @@ pub fn Schedule.plan(edit self, edit ledger: Ledger, now: Time) -> List<Order> {
     // A mirror is still idle when its turn comes, so a new job never replaces an open one.
     invariant every k in at..idle.size { @is_idle(idle[k].id) }
     invariant @keeps_no_more_blocks(settled) and @keeps_standings(settled, but: none)
-    invariant at > 0 or (identical(self, settled) and identical(ledger, settled_ledger))
-    invariant if (old self).asks_only_active_mirrors() { @asks_only_active_mirrors() }
     invariant @has_no_work_waiting() or every other in @mirrors {
       if other.is_ready(now) {
         any k in at..idle.size { idle[k].id == other.id }
@@ -347,7 +344,6 @@ fn Schedule.settle_kept_blocks(edit self, edit ledger: Ledger) {
 
   has_taker = @mirrors.any(mirror => mirror.is_ready(@now))
   for i in 0..@mirrors.size {
-    invariant @now == old @now and @mirrors.size == old @mirrors.size
     invariant has_taker or ledger.missing == old ledger.missing
     invariant every k, mirror in @mirrors {
       mirror.is_ready(@now) == (old @mirrors)[k].is_ready(@now)
@@ -498,6 +494,9 @@ fn Schedule.move_tail(
   prove every byte: Int { ledger.missing.has(byte) == (@needs(byte) or tail.has(byte)) }
   pace_to_beat = @mirror(taker).next_pace_to_beat(@now)
   @start_job(taker, tail, job.is_single_source)
+
+  // The tail has its place again, and marking a try moves no byte.
+  prove @accounts_for(ledger)
   @mirror(taker).pace_to_beat = pace_to_beat
 }
 
