@@ -1,9 +1,9 @@
 // Times refetches of large blocks from mirrors that pause or are out, with the default options.
 
 import random
-import /src/byte_set { Range }
+import /src/byte_set { Offset, Range }
 import /src/file { File }
-import ./network { Fault, Server, Setup, Spells, blamed, mib, time_to_finish }
+import ./network { Fault, Server, Setup, Spells, blamed, kib, mib, time_to_finish }
 
 const first_byte = Range { start: 0, end: 1 }
 const steady = Server { pace: mib, delay: 50ms }
@@ -111,4 +111,20 @@ test "a mirror that lets a refetch down is waited for as long as it had worked" 
   // it isn't trusted to beat a crawl that will end within eight times as long as the work took.
   limit = worked * (if fault is :slows_down(_, _) { 10 } else { 2 }) + 1s * seconds + 15s
   expect time_to_finish(lost_block(seconds, servers), limit) < limit
+}
+
+// A file of one block, which a steady liar is slow to spoil and an honest mirror could fetch
+// sooner.
+fn beside_slow_liar(size: Offset, liar_pace: Int, honest: Server) -> Setup {
+  file = File { size, block_size: max(size, 1), version: "v1" }
+  liar = Server { pace: liar_pace, delay: 320ms, lies: true }
+  Setup { file, servers: [liar, honest], timeout: 30s, tick: 100ms }
+}
+
+test "a mirror isn't set aside because its tries each meet another short outage" {
+  spells = Spells { length: 4.6s, period: 32.8s, earlier: 60.1s }
+  honest = Server { pace: 128 * kib, delay: 40ms, fault: :goes_out(spells) }
+
+  // The liar needs 416 s for the block, and may hold it for all that time.
+  expect time_to_finish(beside_slow_liar(26 * 128 * kib, 8 * kib, honest), 1000s) < 1000s
 }
