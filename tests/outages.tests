@@ -128,3 +128,19 @@ test "a mirror isn't set aside because its tries each meet another short outage"
   // The liar needs 416 s for the block, and may hold it for all that time.
   expect time_to_finish(beside_slow_liar(26 * 128 * kib, 8 * kib, honest), 1000s) < 1000s
 }
+
+test "an honest mirror finishes beside a liar, though its outages keep time with its tries" (
+  seed: u32,
+) {
+  set_time_limit(120s)
+  var rng = random.new(seed)
+  period = 30s + 100ms * rng.below(10)
+  spells = Spells { length: 3s + 100ms * rng.below(21), period, earlier: 100ms * rng.below(300) }
+  honest = Server { ..steady, fault: :goes_out(spells) }
+  seconds = 10 + rng.below(30)
+  times_slower = 8 << rng.below(3)
+
+  // At worst the liar's tries are cut short until it's given time for the whole block.
+  limit = 1s * (seconds * times_slower) * 4 + 2m
+  expect time_to_finish(beside_slow_liar(seconds * mib, mib / times_slower, honest), limit) < limit
+}
