@@ -54,7 +54,8 @@ The numbers are the defaults in `Options`, except for the 30 s and the rules on 
   try. That takes two tails, and one more for each that raises its pace by a quarter. After the
   first, it's only given one that saves time at the pace that it has shown.
 - A mirror rests for 1 s after a stall, and twice as long after each further one. Five in a row,
-  with no new byte between them, set it aside. The installer decides what counts as a stall.
+  with no new byte between them, set it aside. A try after 30 s of idleness begins a new row. The
+  installer decides what counts as a stall.
 - A mirror that gives another label is set aside but not blamed, and its earlier bytes are kept.
   Labels are compared exactly, so the installer has to map each server's own form to one label.
 - When a block from several mirrors fails, they all become suspects. Others leave the refetch to

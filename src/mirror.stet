@@ -84,7 +84,7 @@ pub data Mirror {
   meter: Meter = Meter(),
   // It supplied a part of a bad block, and hasn't finished a single-source job since.
   is_suspect: Bool = false,
-  // The number of stalls since its last new byte.
+  // The number of stalls since its last new byte, or since it was last due for a try.
   stalls: Int = 0,
   // The number of jobs that it has dropped or had taken from it whole, since it last finished one.
   losses: Losses = 0,
@@ -123,19 +123,20 @@ pub spec fn Mirror.has_begun_with(self, byte: Int, file: File) -> Bool {
 
 pub fn Mirror.open_job(self) -> edit Job { @job else panic("the mirror has a job") }
 
-pub fn Mirror.start(edit self, job: Job, now: Time) {
+pub fn Mirror.start(edit self, job: Job, now: Time, is_tail: Bool = false) {
+  if is_tail and not @meter.is_recent(now) {
+    // Stalls that are this far apart aren't in a row, since it may have been working between them.
+    @stalls = 0
+    @pace_to_beat = 0.0
+  } else {
+    @pace_to_beat = if is_tail and @is_on_try() { @meter.pace() * growth_on_try } else { none }
+  }
+
   @job = job
-  @pace_to_beat = none
   @meter.start_request(now)
 }
 
 pub fn Mirror.is_on_try(self) -> Bool { @pace_to_beat is some(pace) and @meter.pace() > pace }
-
-// What `pace_to_beat` becomes if it's given a tail now.
-pub fn Mirror.next_pace_to_beat(self, now: Time) -> F64? {
-  if not @meter.is_recent(now) { return 0.0 }
-  if @is_on_try() { @meter.pace() * growth_on_try } else { none }
-}
 
 // Records that the job's bytes have arrived as far as `end`. A whole reply of up to `small` bytes
 // is taken as all delay.

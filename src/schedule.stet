@@ -492,17 +492,19 @@ fn Schedule.move_tail(
 
   if tail.start < job.remaining.start { ledger.begin_block_again(job.remaining.start) }
   prove every byte: Int { ledger.missing.has(byte) == (@needs(byte) or tail.has(byte)) }
-  pace_to_beat = @mirror(taker).next_pace_to_beat(@now)
-  @start_job(taker, tail, job.is_single_source)
-
-  // The tail has its place again, and marking a try moves no byte.
-  prove @accounts_for(ledger)
-  @mirror(taker).pace_to_beat = pace_to_beat
+  @start_job(taker, tail, job.is_single_source, is_tail: true)
 }
 
-fn Schedule.start_job(edit self, id: MirrorId, range: Range, is_single_source: Bool) {
+fn Schedule.start_job(
+  edit self,
+  id: MirrorId,
+  range: Range,
+  is_single_source: Bool,
+  is_tail: Bool = false,
+) {
   request = @order_fetch(id, range)
-  @mirror(id).start(Job { request, remaining: range, is_single_source, started: @now }, @now)
+  job = Job { request, remaining: range, is_single_source, started: @now }
+  @mirror(id).start(job, @now, is_tail)
 }
 
 // Gives a job that has stalled a new request. The time since then counts against its mirror's pace.
