@@ -24,7 +24,8 @@ None.
     request.
 
 ## Other rules that a user would notice
-The numbers are the defaults in `Options`, except for the 30 s and the rules on delay and losses.
+The numbers are the defaults in `Options`, except for the 30 s and the rules on start-up, tries and
+losses.
 - The installer names the version, and the library never picks one by itself.
 - One blamed block sets a mirror aside until the installer reinstates or replaces it.
 - A mirror has one request at a time. To open two connections to a server, add it twice.
@@ -67,10 +68,10 @@ The numbers are the defaults in `Options`, except for the 30 s and the rules on 
   It's rounded up if it would hold less than four times the start-up, as far as 256 MiB allows.
 - If a refetch is cut off within a block, the same mirror resumes it at once. After further stalls,
   that mirror keeps just that block, and goes on with it after each rest.
-- README.md has the rule for when another mirror takes a refetch's unfinished block. A block that a
-  suspect has to itself is treated the same way.
 - A refetch's unfinished block is begun again if it changes hands, or if its mirror is blamed or
   gives another label. One that stalls have set aside keeps it until another mirror is free.
+  README.md has the rule for when it's taken from an active one. A block that a suspect has to
+  itself is treated the same way.
 - `start_over` reinstates the mirrors that had another version, but not blamed or unresponsive ones.
 - A time that's earlier than one already seen counts as that later one.
 - A suspect's unfinished block of its own is saved like a refetch: it's begun again, from a single

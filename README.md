@@ -86,7 +86,8 @@ pace. A pause looks just like a mirror that has died, so this has a limit on eac
 **Report bytes as they arrive,** so that the Director can tell a mirror's delay from its pace. It
 takes a few requests to learn both. A mirror with a delay of up to 5 s then sends for about four
 fifths of its time or more, unless that needs requests of more than `max_request`. A longer delay
-earns the same requests as 5 s.
+earns the same requests as 5 s. The time that a connection loses by beginning slowly earns larger
+requests too. A mirror also stands idle between a reply's last byte and your report of it.
 
 A reply that's reported whole doesn't show which was which. The rule there is that a reply of
 `min_request` or less is taken as all delay, up to 5 s, and a larger one can only shorten that. A
@@ -101,6 +102,23 @@ isn't known yet. So a distant mirror still earns large requests, with three limi
 
 Replies that are reported in pieces larger than `min_request` have these limits too. So does a
 mirror that's so fast that a reply of `min_request` arrives in one report.
+
+## Other limits
+
+- An untried mirror needn't get a refetch that's well under way, and a try may discard one that
+  isn't. A refetch is well under way once it needs less than eight times as long as it has been
+  sending. Idle mirrors are tried every 30 s, so a very long refetch can be begun many times: one
+  block that takes one mirror 1,024 s takes eight equal ones 2,106 s.
+- A restart begins an unfinished refetch again, so a block that has failed has to arrive within one
+  run. The earlier run has to be stopped first.
+- Equal or slightly slower mirrors don't share a tail, apart from their tries. They can stand idle
+  while a throttled mirror finishes a large request.
+- Very many checks are slow if they're answered in a random order. A million take about 40 s.
+- Beside a mirror that trickles, no finish is promised from one that drops every connection. That
+  includes one whose outages come too often for it to finish a request.
+- A network outage of 16 s can set every mirror aside, if its failures are reported at once. The
+  status is then stuck until you reinstate them.
+- A request is one range, so bad blocks that lie apart are fetched one request each.
 
 ## Resume after a restart
 
@@ -159,10 +177,12 @@ For any series of calls, on a new download or a resumed one:
 - A write only covers missing bytes, and never one that's verified or being checked.
 - A request that's over stays over, and reports on it write nothing and change nothing. An open
   one's next bytes are accepted if their label is right.
-- Each missing byte is either waiting for a mirror or in exactly one open request. No other byte is
-  waiting or requested.
-- `plan` leaves no byte waiting while an active mirror is idle and not resting. The status is stuck
-  exactly when a byte is missing and no mirror is active.
+- Each missing byte is either waiting or assigned to exactly one mirror. No other byte is either.
+- `plan` leaves no byte waiting while a mirror is *free*: active, not resting and with nothing
+  assigned. It only leaves a mirror bytes with no open request while that mirror rests, or while
+  it's set aside and no other is free.
+- A stall discards no byte that has arrived. `plan` discards none unless a mirror was free.
+- The status is stuck exactly when a byte is missing and no mirror is active.
 - No index or arithmetic can panic, short of a counter passing 2^63.
 
 Of replacing a mirror:
@@ -185,7 +205,7 @@ And of saving and resuming:
 - Each wholly kept block is given its recheck once, lowest first, and as many at a time as you ask.
 - A failed check is lost exactly when its block holds a byte from before the resume, and every
   mirror is then left as it was.
-- A kept byte is never waiting or requested, until its own block is lost or you start over.
+- A kept byte is never waiting or assigned, until its own block is lost or you start over.
 
 **Where the proofs stop:**
 - They can't see the disk. "Written" means that a receipt said to write it, and "passed" that you
@@ -196,15 +216,16 @@ And of saving and resuming:
 - "Open request" means one on the Director's own list. That `plan`'s orders and a receipt's
   `wants_more` keep your requests in step with that list is only tested.
 - They take the Director's word for which blocks have to come from a single mirror. A failed block
-  is proved to be one. That ordinary blocks aren't, so that their unfinished parts survive a stall,
+  is proved to be one. That ordinary blocks aren't, so that their unfinished parts survive a split,
   a replacement or a resume, is only tested.
 
 **Checked on every call:** a mirror id that the Director has stored is valid, a mirror that should
-have a request has one with bytes left, and a scheduled byte is within the file. If a bug broke one
+have bytes assigned has some, and a scheduled byte is within the file. If a bug broke one
 of these, the call would panic.
 
 **Only tested:**
-- that a download finishes and how soon, with all sizing, splitting and resting
+- that a download finishes and how soon, with all sizing, splitting and resting, and the rule for
+  giving up a refetch's progress
 - that a verdict names every suspect, and that only those are treated as suspects
 - that a stall ends its request, and that a wrong label or enough stalls set a mirror aside
 - that a damaged record is refused
@@ -216,8 +237,10 @@ The tests:
 - compare random reports, replacements, restarts that lose writes, and small downloads with an
   installer that tracks each byte
 - cut a record short, add to it and change each byte, with and without mending its checksum
-- time downloads from steady mirrors with drawn paces, delays, blocks and sizes of report, against
-  the time that their bytes need
+- time new downloads and lost files from steady mirrors with drawn paces, delays, blocks and sizes
+  of report, and from mirrors whose connections begin slowly, against the time that their bytes need
+- time refetches from up to eight mirrors that pause, are out or die, and spares that join late or
+  recover beside a throttled mirror
 - time downloads of real sizes in which one mirror is honest, and up to eight others go silent,
   trickle, crawl, lie or cut blocks short, with and without reported stalls
 - time downloads beside mirrors that drop their connections, or whose fault changes partway
@@ -226,9 +249,8 @@ The tests:
 Bad mirrors can still cost time. In nine of ten drawn downloads it took under 1.5 times as long as
 the honest mirror alone plus 30 s, and in the worst of 20,000 it took 9 times that. The slow cases
 have a block that's most of the file, or an honest mirror that takes seconds to answer, which is
-only tried again every 30 s until it's given long enough. Those downloads leave out two cases, which
-[REVIEWS.md](REVIEWS.md) reports as bugs: short outages can keep a refetch from ever finishing, and
-connections that begin slowly can bring a distant mirror to a crawl.
+only tried again every 30 s until it's given long enough. In those downloads the honest mirror is
+steady. If it has short outages too, the worst cases are much slower.
 
 ## Size
 

@@ -1,5 +1,8 @@
 # Reviews
 
+Each review describes the code at its own commit. Bugs 1 to 5 have since been fixed, and the owner
+has settled the questions as they stood. README.md gives the limits that remain.
+
 ## 2027-01-07, at afc032e
 Two bugs. Both cost time, and the first can cost all of it. I saw no wrong write, blame or
 completion, and no panic.
