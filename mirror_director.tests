@@ -12,7 +12,10 @@ fn span(start: Offset, end: Offset) -> Range { Range { start, end } }
 
 // A download of version "v1", in blocks of 100 bytes.
 fn download(size: Offset, mirrors: Int, min_request: Positive = 100) -> Director {
-  options = Options { min_request, max_request: 5000 }
+  download_with(size, mirrors, Options { min_request, max_request: 5000 })
+}
+
+fn download_with(size: Offset, mirrors: Int, options: Options) -> Director {
   var director = Director(File { size, block_size: 100, version: "v1" }, options)
   for _ in 0..mirrors { _ = director.add_mirror() }
   director
@@ -100,6 +103,12 @@ test "a request holds two seconds of its mirror's work, within the limits" {
   expect director.fetches(10s).map(fetch => fetch.range.size()) == [5000, 800, 100]
 }
 
+test "a request holds as much of its mirror's work as `request_time` says" {
+  var director = download_with(100_000, 1, Options { min_request: 100, request_time: 10s })
+  _ = director.stream(director.fetches(), 0s, 500ms)
+  expect summary(director.fetches(500ms)) == [(ann, 100, 2100)]
+}
+
 test "a small reply that's reported whole is taken as all delay, up to five seconds" {
   (took, next) = each((1s, 5000), (5s, 5000), (10s, 2500), (30s, 1000))
   options = Options { min_request: 1000 }
@@ -160,6 +169,19 @@ test "a mirror rests for longer after each stall, and is set aside after the fif
 
   director.reinstate(ann)
   expect director.status() == :downloading and summary(director.fetches(1h)) == [(ann, 0, 100)]
+}
+
+test "rests and the limit on stalls follow `first_rest` and `max_stalls`" {
+  var director = download_with(100, 1, Options { first_rest: 3s, max_stalls: 3 })
+  var request = director.fetches()[0].request
+  for (stall, retry) in [(1s, 4s), (5s, 11s)] {
+    director.stalled(request, stall)
+    expect director.plan(retry - 1ms).is_empty()
+    request = director.fetches(retry)[0].request
+  }
+
+  director.stalled(request, 12s)
+  expect director.standing(ann) == :unresponsive
 }
 
 test "a mirror that delivers something between its stalls stays active" {
@@ -322,6 +344,14 @@ test "a silent mirror loses its whole range to an untried one, once it has had i
   expect canceled == request and next.mirror == bob and range == span(0, 100)
 }
 
+test "a silent mirror has as long as `patience` says" {
+  var director = download_with(100, 2, Options { patience: 2s })
+  [silent] = director.fetches() else panic("one fetch")
+  expect summary([silent]) == [(ann, 0, 100)] and director.plan(1999ms).is_empty()
+  [:cancel(canceled), :fetch(next, range)] = director.plan(2s) else panic("a takeover")
+  expect canceled == silent.request and next.mirror == bob and range == span(0, 100)
+}
+
 test "a mirror that was once slow is tried again after half a minute" {
   var director = download(100, 2)
   director.stalled(director.fetches()[0].request, 1s)
@@ -380,6 +410,21 @@ test "a tail is no larger than its taker's pace has earned" {
   expect summary(director.fetches()) == [(ann, 100, 5100)]
   _ = director.add_mirror()
   expect summary(director.fetches(20s)) == [(bob, 5000, 5100)]
+}
+
+test "a try's second tail is as large as the pace of its first has earned" {
+  var director = download_with(10_000, 1, Options { min_request: 100, max_request: 10_000 })
+  _ = director.deliver(director.fetches()[0])
+  slow = director.fetches()[0]
+  expect slow.range == span(100, 10_000)
+  _ = director.received(slow.request, "v1", span(100, 200), 20s)
+  _ = director.add_mirror()
+  for (now, start, end) in [(20s, 9900, 10_000), (20.5s, 9500, 9900)] {
+    [:shorten(shortened, at), :fetch(request, range)] = director.plan(now) else panic("a split")
+    expect shortened == slow.request and at == start
+    expect request.mirror == bob and range == span(start, end)
+    _ = director.stream([Fetch { request, range }], now, now + 500ms)
+  }
 }
 
 test "a refetch waits for a busy suspect while others have work to do" {
@@ -928,4 +973,54 @@ test "a resting mirror only keeps the block that it has begun" {
   director.reinstate(ann)
   expect summary(director.fetches()) == [(ann, 200, 300)]
   expect summary(director.fetches(2s)) == [(bob, 130, 200)]
+}
+
+// Ann, the only mirror, has sent 0..130 of a refetch of both blocks, and stalled twice at 0 s. This
+// also returns the first block's check.
+fn resting_in_second_block() -> (Director, Check) {
+  var director = download_with(200, 1, Options {})
+  for check in director.deliver(director.fetches()[0]) { _ = director.checked(check, false) }
+  director.replace_mirror(ann)
+  refetches = director.fetches()
+  expect summary(refetches) == [(ann, 0, 200)]
+  check = director.received(refetches[0].request, "v1", span(0, 130), 0s).checks[0]
+  director.stalled(refetches[0].request, 0s)
+  rest = director.fetches()
+  expect summary(rest) == [(ann, 130, 200)] and check.block == span(0, 100)
+  director.stalled(rest[0].request, 0s)
+  (director, check)
+}
+
+test "a resting mirror that's blamed loses its block, and has no request to cancel" {
+  var (director, check) = resting_in_second_block()
+  expect director.checked(check, false) == :blamed(ann)
+  expect director.plan(0s).is_empty() and director.status() == :stuck
+  director.reinstate(ann)
+  expect summary(director.fetches()) == [(ann, 0, 200)]
+}
+
+test "starting over takes a resting mirror's block, and doesn't end its rest" {
+  var (director, check) = resting_in_second_block()
+  director.start_over(File { size: 150, block_size: 100, version: "v2" })
+  expect director.checked(check, each(true, false)) == :outdated
+  expect director.plan(1999ms).is_empty()
+  expect summary(director.fetches(2s)) == [(ann, 0, 150)]
+}
+
+test "a suspect goes on with its own block after a rest, and answers for it" {
+  var director = download_with(200, 2, Options { min_request: 50, max_request: 50 })
+  checks = director.stream(director.fetches(), 0s, 0s)
+  expect director.checked(checks[0], false) == :suspected([ann, bob])
+  fetches = director.fetches()
+  expect summary(fetches) == [(ann, 0, 100), (bob, 100, 200)]
+  _ = director.received(fetches[1].request, "v1", span(100, 130), 0s)
+  director.stalled(fetches[1].request, 0s)
+  rest = director.fetches()
+  expect summary(rest) == [(bob, 130, 200)]
+  director.stalled(rest[0].request, 0s)
+
+  expect director.plan(1999ms).is_empty()
+  again = director.fetches(2s)
+  expect summary(again) == [(bob, 130, 200)]
+  expect director.checked(director.deliver(again[0], 2s)[0], false) == :blamed(bob)
 }
