@@ -5,6 +5,7 @@ import ./file { File }
 import ./history { MirrorId }
 import ./meter { Meter, Time }
 import ./options { Options }
+import ./tries { TryStage }
 
 // Names a request. No two of a Director's requests have the same number.
 pub data RequestId { mirror: MirrorId, number: Int }
@@ -74,9 +75,6 @@ const max_losses = 6
 
 type Losses = Int where 0 <= it <= max_losses
 
-// A small tail shows little of a mirror's pace, so a try goes on while each raises it this much.
-const growth_on_try = 1.25
-
 pub data Mirror {
   id: MirrorId,
   standing: Standing = :active,
@@ -90,8 +88,7 @@ pub data Mirror {
   losses: Losses = 0,
   // How many of those were taken from it. This needs no limit, as each took as long as it earns.
   times_outrun: Int = 0,
-  // If its latest job was a try at a tail, the pace that earns it another.
-  pace_to_beat: F64? = none,
+  try_stage: TryStage = :no_try,
   // The length of its latest rest, and when that ends.
   rest: Duration = 0s,
   rests_until: Duration = 0s,
@@ -123,20 +120,23 @@ pub spec fn Mirror.has_begun_with(self, byte: Int, file: File) -> Bool {
 
 pub fn Mirror.open_job(self) -> edit Job { @job else panic("the mirror has a job") }
 
-pub fn Mirror.start(edit self, job: Job, now: Time, is_tail: Bool = false) {
-  if is_tail and not @meter.is_recent(now) {
-    // Stalls that are this far apart aren't in a row, since it may have been working between them.
-    @stalls = 0
-    @pace_to_beat = 0.0
-  } else {
-    @pace_to_beat = if is_tail and @is_on_try() { @meter.pace() * growth_on_try } else { none }
-  }
-
+pub fn Mirror.start(edit self, job: Job, now: Time) {
+  @try_stage = :no_try
   @job = job
   @meter.start_request(now)
 }
 
-pub fn Mirror.is_on_try(self) -> Bool { @pace_to_beat is some(pace) and @meter.pace() > pace }
+// Starts on a tail of another mirror's job, which may begin a try or go on with one.
+pub fn Mirror.start_tail(edit self, job: Job, now: Time) {
+  stage = @try_stage.next(@meter, now)
+  @start(job, now)
+  @try_stage = stage
+
+  // Stalls that are this far apart aren't in a row, since it may have been working between them.
+  if stage is :first_tail { @stalls = 0 }
+}
+
+pub fn Mirror.is_on_try(self) -> Bool { @try_stage.goes_on(@meter) }
 
 // Records that the job's bytes have arrived as far as `end`. A whole reply of up to `small` bytes
 // is taken as all delay.

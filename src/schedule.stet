@@ -492,19 +492,19 @@ fn Schedule.move_tail(
 
   if tail.start < job.remaining.start { ledger.begin_block_again(job.remaining.start) }
   prove every byte: Int { ledger.missing.has(byte) == (@needs(byte) or tail.has(byte)) }
-  @start_job(taker, tail, job.is_single_source, is_tail: true)
+  taken = @order_job(taker, tail, job.is_single_source)
+  @mirror(taker).start_tail(taken, @now)
 }
 
-fn Schedule.start_job(
-  edit self,
-  id: MirrorId,
-  range: Range,
-  is_single_source: Bool,
-  is_tail: Bool = false,
-) {
+fn Schedule.start_job(edit self, id: MirrorId, range: Range, is_single_source: Bool) {
+  job = @order_job(id, range, is_single_source)
+  @mirror(id).start(job, @now)
+}
+
+// Orders a fetch, and returns the job for its mirror to start.
+fn Schedule.order_job(edit self, id: MirrorId, range: Range, is_single_source: Bool) -> Job {
   request = @order_fetch(id, range)
-  job = Job { request, remaining: range, is_single_source, started: @now }
-  @mirror(id).start(job, @now, is_tail)
+  Job { request, remaining: range, is_single_source, started: @now }
 }
 
 // Gives a job that has stalled a new request. The time since then counts against its mirror's pace.

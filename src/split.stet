@@ -5,6 +5,7 @@ import ./file { File }
 import ./meter { Time }
 import ./mirror { Mirror }
 import ./options { Options }
+import ./tries { guess_pace, is_due_for_try }
 
 // A mirror of unknown pace only begins a block again if the holder still needs this many times as
 // long as it has sent for. A wrong guess then wastes little.
@@ -24,12 +25,9 @@ pub fn tail_to_move(
   job = try holder.job
   if not holder.has_had_time(taker, options, now) { return none }
 
-  // A mirror that hasn't been measured lately gets the benefit of the doubt, or it might never be
-  // tried. How much it may take still depends on the pace that it has shown.
-  is_guess = not taker.meter.is_recent(now)
+  is_guess = is_due_for_try(taker.meter, now)
   slow = holder.meter.pace_at(now)
-  var fast = taker.meter.pace()
-  if is_guess { fast = max(fast, max(2.0 * slow, options.starting_pace())) }
+  fast = if is_guess { guess_pace(taker.meter, slow, options) } else { taker.meter.pace() }
 
   // A taker with a lower pace is still the faster one if it could fetch the whole job sooner.
   // One that's on try may yet turn out to be.
