@@ -90,7 +90,7 @@ pub fn Meter.record_stall(edit self, now: Time) {
 // the known pace, as far as that and the delay allow, so a burst can't make a mirror look fast.
 fn Meter.add_first(edit self, bytes: Offset, delay: Duration, now: Time) {
   elapsed = now - @read_at
-  at_known_pace = F64(bytes) / @pace()
+  at_known_pace = seconds_to_send(bytes, @pace())
   seconds = max(at_known_pace, (elapsed - delay).float_seconds())
   @add(bytes, min(seconds, elapsed.float_seconds()), now)
 }
@@ -113,10 +113,16 @@ fn Meter.due(self) -> Time {
 pub fn Meter.delay_left(self, now: Time) -> Duration { max(@due() - now, 0s) }
 
 // The seconds that its latest reply lost by beginning slowly, on top of its delay.
-pub fn Meter.slow_start(self) -> F64 { max(@ramp.seconds_lost - @delay.float_seconds(), 0.0) }
+fn Meter.slow_start(self) -> F64 { max(@ramp.seconds_lost - @delay.float_seconds(), 0.0) }
 
-// The seconds that each request costs it, which the request's size has to make up for.
-pub fn Meter.start_up(self) -> F64 { min(@delay, longest_delay).float_seconds() + @slow_start() }
+// The seconds that each request costs it. That all counts toward when it would finish a tail.
+pub fn Meter.start_up(self) -> F64 { @delay.float_seconds() + @slow_start() }
+
+// The part of that which a request's size has to make up for. A longer delay is waited out like any
+// other, but earns no larger requests.
+pub fn Meter.capped_start_up(self) -> F64 {
+  min(@delay, longest_delay).float_seconds() + @slow_start()
+}
 
 // The bytes per second at the last reading. It's 0 until a byte has arrived.
 pub fn Meter.pace(self) -> F64 { @bytes / max(@seconds, shortest_time.float_seconds()) }
@@ -131,3 +137,7 @@ pub fn Meter.pace_at(self, now: Time) -> F64 {
 pub fn Meter.is_recent(self, now: Time) -> Bool {
   (@bytes > 0.0 or @seconds > 0.0) and now - @read_at < shelf_life
 }
+
+// How long some bytes take at a pace. That's infinite for a pace of 0, which is what a mirror has
+// until it delivers, so any mirror that's sending compares as faster.
+pub fn seconds_to_send(bytes: Offset, pace: F64) -> F64 { F64(bytes) / pace }

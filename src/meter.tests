@@ -72,8 +72,15 @@ test "a reply that begins slowly has a longer start-up than its delay, and a ste
   for round in 0..5 { meter.record(100 << round, 2s + 1s * round) }
 
   // At the last round's pace, the 3100 bytes would have taken 1.94 of those 6 s.
-  expect meter.delay == 1s and meter.start_up() == 4.0625
+  expect meter.delay == 1s and meter.capped_start_up() == 4.0625
   expect distant().slow_start() < 0.001
+}
+
+test "a delay counts in full toward the start-up, but only up to five seconds for sizing" {
+  var meter = Meter()
+  meter.record(100, 21s)
+  meter.record(100, 22s)
+  expect meter.start_up() == 20.0 and meter.capped_start_up() == 5.0
 }
 
 test "a pause doesn't pass for a slow start" {
@@ -81,5 +88,5 @@ test "a pause doesn't pass for a slow start" {
   meter.record(100, 10ms)
   meter.record(100, 1m)
   meter.run(1000, 10)
-  expect meter.start_up() < 0.2
+  expect meter.capped_start_up() < 0.2
 }

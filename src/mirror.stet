@@ -1,9 +1,9 @@
 // One mirror, and the request that it's working on.
 
 import ./byte_set { Offset, Range }
-import ./file { File }
+import ./file { File, Positive }
 import ./history { MirrorId }
-import ./meter { Meter, Time }
+import ./meter { Meter, Time, seconds_to_send }
 import ./options { Options }
 import ./tries { TryStage }
 
@@ -45,6 +45,20 @@ pub fn Job.has_progress_to_lose(self, file: File) -> Bool {
 // What another mirror would have to fetch in place of a single-source job.
 pub fn Job.unfinished_blocks(self, file: File) -> Range {
   Range { ..@remaining, start: file.block_start(@remaining.start) }
+}
+
+// Its last `size` bytes. A single-source job's tail reaches back to the start of their block.
+pub fn Job.tail(self, size: Positive, file: File) -> Range {
+  require size <= @remaining.size()
+
+  start = @remaining.end - size
+  Range { ..@remaining, start: if @is_single_source { file.block_start(start) } else { start } }
+}
+
+// What remains after the block that it's in, if anything does.
+pub fn Job.later_blocks(self, file: File) -> Range? {
+  start = file.block_at(@remaining.start).end
+  if start < @remaining.end { Range { ..@remaining, start } } else { none }
 }
 
 // A single-source job can only be cut at a block's start, which may be one that it has passed.
@@ -192,7 +206,8 @@ pub fn Mirror.has_had_time(self, taker: Mirror, options: Options, now: Time) -> 
 
 // How long its job should still take. That's infinite if its pace is 0.
 pub fn Mirror.seconds_left(self, now: Time) -> F64 {
-  @meter.delay_left(now).float_seconds() + F64(@open_job().remaining.size()) / @meter.pace_at(now)
+  sending = seconds_to_send(@open_job().remaining.size(), @meter.pace_at(now))
+  @meter.delay_left(now).float_seconds() + sending
 }
 
 // Gives up the part of its job from `cut` on, which may be all of it.

@@ -29,7 +29,7 @@ pub data Options {
 
 // How many bytes to ask of a mirror with this pace and start-up time.
 pub fn Options.request_size(self, meter: Meter) -> Positive {
-  seconds = max(@request_time.float_seconds(), meter.start_up() * sending_per_start_up)
+  seconds = max(@request_time.float_seconds(), meter.capped_start_up() * sending_per_start_up)
   (meter.pace() * seconds).to_int_clamped(@min_request, @max_request)
 }
 
@@ -44,7 +44,7 @@ pub fn Options.refetch_size(self, meter: Meter, block_size: Positive) -> Positiv
 
 // The fewest bytes that are worth this mirror's start-up time.
 pub fn least_worth_asking(meter: Meter) -> Positive {
-  seconds = meter.start_up() * least_sending_per_start_up
+  seconds = meter.capped_start_up() * least_sending_per_start_up
   (meter.pace() * seconds).to_int_clamped(1, Int.max_value())
 }
 

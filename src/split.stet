@@ -1,9 +1,10 @@
-// Decides how much of a slow mirror's job an idle mirror should take.
+// Decides how much of a slow mirror's job a free mirror should take. The first is the holder, and
+// the second is the taker.
 
 import ./byte_set { Range }
-import ./file { File }
-import ./meter { Time }
-import ./mirror { Mirror }
+import ./file { File, Positive }
+import ./meter { Time, seconds_to_send }
+import ./mirror { Job, Mirror }
 import ./options { Options }
 import ./tries { guess_pace, is_due_for_try }
 
@@ -25,43 +26,97 @@ pub fn tail_to_move(
   job = try holder.job
   if not holder.has_had_time(taker, options, now) { return none }
 
+  // A slower taker that's on try may yet turn out to be the faster one.
+  forecast = Forecast(holder, taker, options, now)
+  if forecast.is_taker_slower() and not taker.is_on_try() { return none }
+
+  // Its pace may be a guess, so it's given no more at once than the pace that it has shown earns.
+  share = forecast.taker_share()
+  wanted = job.tail(min(share, options.request_size(taker.meter)), file)
+
+  // If the holder's block isn't worth beginning again, the taker may still have the later ones.
+  least_seconds = options.patience.float_seconds()
+  leaves_block =
+    wanted.start < job.remaining.start and forecast.should_wait_for(job, wanted, least_seconds, now)
+  tail = if leaves_block { try job.later_blocks(file) } else { wanted }
+
+  if forecast.seconds_saved(tail, share) < least_seconds { none } else { tail }
+}
+
+// What's expected of the two mirrors. Paces are in bytes per second.
+type Forecast {
+  bytes_left: Positive,
+  holder_pace: F64,
+  // The seconds until the holder's next byte is due, and until it would finish with no help.
+  holder_wait_seconds: F64,
+  holder_seconds_left: F64,
+  taker_pace: F64,
+  is_taker_pace_a_guess: Bool,
+  taker_start_up_seconds: F64,
+}
+
+fn Forecast.new(holder: Mirror, taker: Mirror, options: Options, now: Time) -> Forecast {
+  bytes_left = holder.open_job().remaining.size()
+  if bytes_left == 0 { panic("a job ends with its last byte") }
+  holder_pace = holder.meter.pace_at(now)
   is_guess = is_due_for_try(taker.meter, now)
-  slow = holder.meter.pace_at(now)
-  fast = if is_guess { guess_pace(taker.meter, slow, options) } else { taker.meter.pace() }
-
-  // A taker with a lower pace is still the faster one if it could fetch the whole job sooner.
-  // One that's on try may yet turn out to be.
-  size = job.remaining.size()
-  if size == 0 { panic("a job ends with its last byte") }
-  alone = holder.seconds_left(now)
-  taker_delay = taker.meter.delay.float_seconds() + taker.meter.slow_start()
-  is_slower = fast <= slow and taker_delay + F64(size) / fast >= alone
-  if is_slower and not taker.is_on_try() { return none }
-
-  // The holder keeps what it can fetch in the time that the taker needs for the rest.
-  holder_delay = holder.meter.delay_left(now).float_seconds()
-  head_start = (taker_delay - holder_delay) * fast
-  kept = ((F64(size) + head_start) * slow / (slow + fast)).to_int_clamped(0, size - 1)
-  share = size - kept
-  var cut = job.remaining.end - min(share, options.request_size(taker.meter))
-  if job.is_single_source { cut = file.block_start(cut) }
-
-  // A pause isn't held against a holder whose progress would be discarded. If it keeps its block,
-  // the taker may still have the later ones.
-  patience = options.patience.float_seconds()
-  if cut < job.remaining.start {
-    needed = min(alone, F64(size) / job.pace_between_pauses(now))
-    is_wild_guess = is_guess and needed < odds_for_a_guess * job.seconds_sending
-    if is_wild_guess or needed - taker_delay - F64(job.remaining.end - cut) / fast < patience {
-      cut = file.block_at(job.remaining.start).end
-      if cut >= job.remaining.end { return none }
-    }
+  taker_pace = if is_guess {
+    guess_pace(taker.meter, holder_pace, options)
+  } else {
+    taker.meter.pace()
   }
 
-  // Both mirrors have to finish well before the holder would have alone. The taker's share may
-  // take it several requests, so all of that counts, however small the first one is.
-  tail = Range { start: cut, end: job.remaining.end }
-  spared = if tail.size() < size { F64(max(tail.size(), share)) / slow } else { alone }
-  saving = min(spared, alone - taker_delay - F64(tail.size()) / fast)
-  if saving < patience { none } else { tail }
+  Forecast {
+    bytes_left,
+    holder_pace,
+    holder_wait_seconds: holder.meter.delay_left(now).float_seconds(),
+    holder_seconds_left: holder.seconds_left(now),
+    taker_pace,
+    is_taker_pace_a_guess: is_guess,
+    taker_start_up_seconds: taker.meter.start_up(),
+  }
+}
+
+// A taker with a lower pace is still the faster one if it could fetch the whole job sooner.
+fn Forecast.is_taker_slower(self) -> Bool {
+  @taker_pace <= @holder_pace
+    and @taker_start_up_seconds + seconds_to_send(@bytes_left, @taker_pace) >= @holder_seconds_left
+}
+
+// How many bytes the taker should have for both to finish together. The holder's share is what it
+// can fetch in the time that the taker needs for the rest.
+fn Forecast.taker_share(self) -> Positive {
+  claim result <= @bytes_left
+
+  // The paces can't both be 0, since a taker with none is the slower one, and isn't on try.
+  head_start_bytes = (@taker_start_up_seconds - @holder_wait_seconds) * @taker_pace
+  holder_share = (F64(@bytes_left) + head_start_bytes) * @holder_pace / (@holder_pace + @taker_pace)
+  @bytes_left - holder_share.to_int_clamped(0, @bytes_left - 1)
+}
+
+// Whether the holder should be left the block that it has begun, when this tail would discard that
+// progress. A pause isn't held against it then, so it's judged by its pace between pauses too.
+fn Forecast.should_wait_for(self, job: Job, tail: Range, least_seconds: F64, now: Time) -> Bool {
+  holder_seconds =
+    min(@holder_seconds_left, seconds_to_send(@bytes_left, job.pace_between_pauses(now)))
+  is_well_under_way = holder_seconds < odds_for_a_guess * job.seconds_sending
+  if @is_taker_pace_a_guess and is_well_under_way { return true }
+  @seconds_ahead(tail, holder_seconds) < least_seconds
+}
+
+// Both mirrors have to finish sooner than the holder would have alone. The taker's share may take
+// it several requests, so the holder is spared all of that, however small this tail is.
+fn Forecast.seconds_saved(self, tail: Range, share: Positive) -> F64 {
+  holder_seconds_spared = if tail.size() < @bytes_left {
+    seconds_to_send(max(tail.size(), share), @holder_pace)
+  } else {
+    @holder_seconds_left
+  }
+
+  min(holder_seconds_spared, @seconds_ahead(tail, @holder_seconds_left))
+}
+
+// By how many seconds the taker would finish this tail before a holder that needs `holder_seconds`.
+fn Forecast.seconds_ahead(self, tail: Range, holder_seconds: F64) -> F64 {
+  holder_seconds - @taker_start_up_seconds - seconds_to_send(tail.size(), @taker_pace)
 }
