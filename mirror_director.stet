@@ -95,7 +95,7 @@ export fn Director.new(file: File, options: Options) -> Director {
   Director { ledger: Ledger(file), schedule: Schedule(file, options) }
 }
 
-// Goes on with a download from a record that `save` made. Stop the earlier run first.
+// Resumes a download from a record that `save` made. Stop the earlier run first.
 // Its mirrors keep their numbers, so don't add them again. Nothing counts as verified until it
 // passes again, so ask for `rechecks`.
 export fn Director.resume(record: [u8], file: File, options: Options) -> Director fails BadRecord {
@@ -170,7 +170,7 @@ export fn Director.rechecks(edit self, limit: Int) -> List<Check> {
 export fn Director.add_mirror(edit self) -> MirrorId { @schedule.add_mirror() }
 
 // Puts a new mirror in another's place, at any time. It takes that number, and begins like one that
-// has just been added. The old one's request is canceled. Its bytes are kept, but the new one is
+// has just been added. The old one's request is canceled. Its bytes stay, but the new one is
 // never blamed or suspected for them.
 export fn Director.replace_mirror(edit self, mirror: MirrorId) fails Refusal {
   claim if (old @schedule).standing_of(mirror) is none {
@@ -209,7 +209,7 @@ export fn Director.replace_mirror(edit self, mirror: MirrorId) fails Refusal {
 export fn Director.plan(edit self, now: Time) -> List<Order> {
   // No byte is left waiting while a mirror that could fetch it stands idle.
   claim @schedule.has_no_work_waiting() or not @schedule.has_ready_mirror(now)
-  claim @schedule.has_no_kept_block_waiting(now)
+  claim @schedule.has_no_reserved_block_waiting(now)
 
   // No byte is discarded unless there's a mirror to fetch it again.
   claim (old @schedule).has_ready_mirror(max(now, (old @schedule).latest_time()))

@@ -205,7 +205,7 @@ test "a download with no mirrors is stuck until one is added" {
   expect director.add_mirror() == ann and director.status() == :downloading
 }
 
-test "a mirror that changes version is set aside, and only its earlier bytes are kept" {
+test "a mirror that changes version is set aside, and only its earlier bytes stay" {
   var director = download(100, 2)
   request = director.fetches()[0].request
   _ = director.received(request, "v1", span(0, 40), 0s)
@@ -270,16 +270,16 @@ test "if the refetch passes, the other suspect is judged on a block of its own" 
   expect director.checked(director.deliver(trial, 6s)[0], false) == :blamed(bob)
 }
 
-test "a refetch that's cut off is resumed by its mirror, or else begun again by another" {
+test "a refetch that's cut off is continued by its mirror, or else begun again by another" {
   var director = after_mixed_failure(100, 2)
   request = director.fetches(2s)[0].request
   _ = director.received(request, "v1", span(0, 30), 2s)
   director.stalled(request, 2s)
-  resumed = director.fetches(2s)
-  expect summary(resumed) == [(ann, 30, 100)]
+  rest = director.fetches(2s)
+  expect summary(rest) == [(ann, 30, 100)]
 
-  // She keeps the block at first, but nothing more comes from her.
-  director.stalled(resumed[0].request, 2s)
+  // The block is reserved for her at first, but nothing more comes from her.
+  director.stalled(rest[0].request, 2s)
   expect director.plan(2s).is_empty()
   again = director.fetches(12s)
   expect summary(again) == [(bob, 0, 100)]
@@ -378,7 +378,7 @@ test "a refetch that's well under way isn't thrown away on a guess" {
   expect director.plan(40s).is_empty()
 }
 
-test "a silent mirror keeps its block until it has been silent for as long as it sent" {
+test "a silent mirror is left its block until it has been silent for as long as it sent" {
   var director = after_mixed_failure(100, 2)
   refetch = director.fetches(2s)[0]
   _ = director.stream([Fetch { ..refetch, range: span(0, 90) }], 2s, 12s)
@@ -386,7 +386,7 @@ test "a silent mirror keeps its block until it has been silent for as long as it
   expect summary(director.fetches(22s)) == [(bob, 0, 100)]
 }
 
-test "a silent mirror that keeps its block doesn't keep the later ones" {
+test "a silent mirror that's left its block still loses the later ones" {
   var director = download(300, 2, min_request: 300)
   for check in director.deliver(director.fetches()[0]) { _ = director.checked(check, false) }
   refetch = director.fetches()[0]
@@ -442,7 +442,7 @@ test "a suspect goes back to ordinary requests once it has supplied a whole bloc
   expect summary(director.fetches(6s)) == [(ann, 200, 250)]
 }
 
-test "a mirror that's set aside by a stall isn't asked to resume its refetch" {
+test "a mirror that's set aside by a stall isn't asked to continue its refetch" {
   var director =
     Director(File { size: 100, block_size: 100, version: "v1" }, Options { max_stalls: 1 })
   _ = director.add_mirror()
@@ -524,7 +524,7 @@ test "a mirror that's reinstated works at once, and its stalls are counted afres
   expect director.standing(ann) == :active
 }
 
-test "a refetch that's resumed shows its mirror's delay, like any other request" {
+test "a refetch that's continued shows its mirror's delay, like any other request" {
   var director = after_mixed_failure(100, 2)
   request = director.fetches(2s)[0].request
   _ = director.received(request, "v1", span(0, 30), 2s)
@@ -542,7 +542,7 @@ test "a gap that isn't worth a mirror's delay is left to the one that dropped it
   expect summary(director.fetches(3s)) == [(ann, 90, 100)]
 }
 
-test "a refetch of the old version isn't resumed after starting over" {
+test "a refetch of the old version isn't continued after starting over" {
   var director = after_mixed_failure(100, 2)
   request = director.fetches(2s)[0].request
   _ = director.received(request, "v1", span(0, 30), 2s)
@@ -901,7 +901,7 @@ test "a replacement only answers for the bytes that it sent itself" {
   expect director.checked(own, false) == :blamed(ann)
 }
 
-test "a refetch is begun again by its mirror's replacement, even if it was about to be resumed" {
+test "a refetch is begun again by its mirror's replacement, even if it was about to be continued" {
   var director = after_mixed_failure(100, 2)
   withdrawn = director.fetches(2s)[0].request
   _ = director.received(withdrawn, "v1", span(0, 30), 2s)
@@ -921,7 +921,7 @@ test "a refetch that fails after its mirror was replaced is fetched whole once m
 }
 
 // Ann, the only mirror, has sent 90 bytes of a refetch. She has then stalled twice, at 0 s.
-fn with_resting_refetch() -> Director {
+fn with_reserved_block() -> Director {
   var director = download(100, 1)
   _ = director.checked(director.deliver(director.fetches()[0])[0], false)
   director.replace_mirror(ann)
@@ -929,22 +929,22 @@ fn with_resting_refetch() -> Director {
   expect summary(refetches) == [(ann, 0, 100)]
   _ = director.received(refetches[0].request, "v1", span(0, 90), 0s)
   director.stalled(refetches[0].request, 0s)
-  resumed = director.fetches()
-  expect summary(resumed) == [(ann, 90, 100)]
-  director.stalled(resumed[0].request, 0s)
+  rest = director.fetches()
+  expect summary(rest) == [(ann, 90, 100)]
+  director.stalled(rest[0].request, 0s)
   director
 }
 
-test "a refetch goes on where it stopped after its mirror's rest, and that mirror answers for it" {
-  var director = with_resting_refetch()
+test "a mirror continues with its reserved block after its rest, and answers for it" {
+  var director = with_reserved_block()
   expect director.plan(2s - 1us).is_empty()
   rest = director.fetches(2s)
   expect summary(rest) == [(ann, 90, 100)]
   expect director.checked(director.deliver(rest[0], 2s)[0], false) == :blamed(ann)
 }
 
-test "a mirror that stalls set aside keeps its block until another mirror is free to take it" {
-  var director = with_resting_refetch()
+test "a block is reserved for an unresponsive mirror until another is free to take it" {
+  var director = with_reserved_block()
   for now in [2s, 6s, 14s] { director.stalled(director.fetches(now)[0].request, now) }
   expect director.plan(1m).is_empty() and director.status() == :stuck
   if each(false, true) {
@@ -956,14 +956,14 @@ test "a mirror that stalls set aside keeps its block until another mirror is fre
   }
 }
 
-test "a resting mirror's block is begun again after a replacement or a restart" {
-  var director = with_resting_refetch()
+test "a reserved block is begun again after a replacement or a restart" {
+  var director = with_reserved_block()
   if each(false, true) { director.replace_mirror(ann) } else { director = director.restarted() }
   [:fetch(_, range)] = director.plan(0s) else panic("a fetch, and nothing to cancel")
   expect range == span(0, 100)
 }
 
-test "a resting mirror only keeps the block that it has begun" {
+test "only the block that a resting mirror has begun is reserved for it" {
   var director = download(300, 2, min_request: 300)
   for check in director.deliver(director.fetches()[0]) { _ = director.checked(check, false) }
   request = director.fetches()[0].request
@@ -977,7 +977,7 @@ test "a resting mirror only keeps the block that it has begun" {
 
 // Ann, the only mirror, has sent 0..130 of a refetch of both blocks, and stalled twice at 0 s. This
 // also returns the first block's check.
-fn resting_in_second_block() -> (Director, Check) {
+fn with_second_block_reserved() -> (Director, Check) {
   var director = download_with(200, 1, Options {})
   for check in director.deliver(director.fetches()[0]) { _ = director.checked(check, false) }
   director.replace_mirror(ann)
@@ -991,23 +991,23 @@ fn resting_in_second_block() -> (Director, Check) {
   (director, check)
 }
 
-test "a resting mirror that's blamed loses its block, and has no request to cancel" {
-  var (director, check) = resting_in_second_block()
+test "a mirror that's blamed loses its reserved block, and has no request to cancel" {
+  var (director, check) = with_second_block_reserved()
   expect director.checked(check, false) == :blamed(ann)
   expect director.plan(0s).is_empty() and director.status() == :stuck
   director.reinstate(ann)
   expect summary(director.fetches()) == [(ann, 0, 200)]
 }
 
-test "starting over takes a resting mirror's block, and doesn't end its rest" {
-  var (director, check) = resting_in_second_block()
+test "starting over discards a reserved block, and doesn't end its mirror's rest" {
+  var (director, check) = with_second_block_reserved()
   director.start_over(File { size: 150, block_size: 100, version: "v2" })
   expect director.checked(check, each(true, false)) == :outdated
   expect director.plan(1999ms).is_empty()
   expect summary(director.fetches(2s)) == [(ann, 0, 150)]
 }
 
-test "a suspect goes on with its own block after a rest, and answers for it" {
+test "a suspect continues with its own block after a rest, and answers for it" {
   var director = download_with(200, 2, Options { min_request: 50, max_request: 50 })
   checks = director.stream(director.fetches(), 0s, 0s)
   expect director.checked(checks[0], false) == :suspected([ann, bob])

@@ -31,9 +31,8 @@ pub spec fn Schedule.has_ready_mirror(self, now: Time) -> Bool {
   }
 }
 
-// A mirror only has a job with no request while it rests, or while it's set aside and no other
-// mirror is free.
-pub spec fn Schedule.has_no_kept_block_waiting(self, now: Time) -> Bool {
+// A block is only reserved while its mirror rests, or while that's set aside and no other is free.
+pub spec fn Schedule.has_no_reserved_block_waiting(self, now: Time) -> Bool {
   every mirror in @mirrors {
     if mirror.job is some(job) and job.request is none {
       if mirror.standing is :active { now < mirror.rests_until } else { not @has_ready_mirror(now) }
@@ -127,8 +126,8 @@ spec fn Schedule.keeps_others_idle(self, before: Schedule, id: MirrorId) -> Bool
   }
 }
 
-// Whether each job with no request had none before, and each mirror's rest ends when it did.
-spec fn Schedule.keeps_no_more_blocks(self, before: Schedule) -> Bool {
+// Whether each reserved block was reserved before, and each mirror's rest ends when it did.
+spec fn Schedule.reserves_no_more_blocks(self, before: Schedule) -> Bool {
   @mirrors.size == before.mirrors.size and every i, mirror in @mirrors {
     mirror.rests_until == before.mirrors[i].rests_until
       and if mirror.job is some(job) and job.request is none {
@@ -143,7 +142,7 @@ spec fn Schedule.has_only_assigned(self, before: Schedule, id: MirrorId) -> Bool
     and @file == before.file
     and @mixes_no_more_than(before)
     and @keeps_others_idle(before, id)
-    and @keeps_no_more_blocks(before)
+    and @reserves_no_more_blocks(before)
     and @reopens_nothing(before)
     and every byte: Int { @needs(byte) == before.needs(byte) }
 }

@@ -1,4 +1,4 @@
-// Ranges of a file's bytes, and sets of bytes that are kept as ranges.
+// Ranges of a file's bytes, and sets of bytes that are stored as ranges.
 
 // A position in the file, or a number of bytes.
 pub type Offset = Int where it >= 0
@@ -199,10 +199,10 @@ pub fn ByteSet.remove(edit self, range: Range) {
   if first >= after { return }
 
   // Of the runs that the range overlaps, only the first and the last can stick out of it.
-  var kept = List<Range>()
-  if @runs[first].start < range.start { kept.push(Range { ..@runs[first], end: range.start }) }
-  if range.end < @runs[after - 1].end { kept.push(Range { ..@runs[after - 1], start: range.end }) }
-  splice(edit @runs, first, after, kept)
+  var ends = List<Range>()
+  if @runs[first].start < range.start { ends.push(Range { ..@runs[first], end: range.start }) }
+  if range.end < @runs[after - 1].end { ends.push(Range { ..@runs[after - 1], start: range.end }) }
+  splice(edit @runs, first, after, ends)
 }
 
 fn ByteSet.count_ending_by(self, limit: Int) -> Size {

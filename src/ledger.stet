@@ -117,7 +117,7 @@ pub fn Ledger.new(file: File) -> Ledger {
   Ledger { file, missing: ByteSet.of(file.whole()), unverified: ByteSet.of(file.whole()) }
 }
 
-// Goes on from the bytes that an earlier run held. None of them counts as verified.
+// Resumes from the bytes that an earlier run held. None of them counts as verified.
 pub fn Ledger.resume(file: File, kept: ByteSet, next_check: Int) -> Ledger {
   proved require every byte: Int {
     if kept.has(byte) { byte < file.size }
@@ -364,7 +364,7 @@ pub fn Ledger.settle(edit self, check: Check, passed: Bool) -> Verdict {
   :verified
 }
 
-// Keeps a replaced mirror's bytes, but doesn't hold them against the next one with its number.
+// Leaves a replaced mirror's bytes, but doesn't hold them against the next one with its number.
 pub fn Ledger.forget_mirror(edit self, mirror: MirrorId) {
   claim @history == old @history + [:replaced(mirror)]
 

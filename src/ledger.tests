@@ -64,7 +64,7 @@ test "nothing is remembered about who supplied a verified block" {
   expect ledger.supplied.all((_, bytes) => bytes.is_empty())
 }
 
-test "a forgotten mirror's bytes are kept, and its number only answers for later ones" {
+test "a forgotten mirror's bytes stay, and its number only answers for later ones" {
   var ledger = small_ledger()
   whole = ledger.write(ann, 0, 15)[0]
   _ = ledger.write(ann, 20, 24)

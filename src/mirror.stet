@@ -11,7 +11,7 @@ import ./tries { TryStage }
 pub data RequestId { mirror: MirrorId, number: Int }
 
 pub data Job {
-  // It has none while a mirror that has stalled keeps a block that it has begun.
+  // It has none while its block is reserved for a mirror that has stalled partway through it.
   request: RequestId?,
   // The bytes that are still to come.
   remaining: Range,
@@ -114,8 +114,8 @@ pub fn Mirror.is_ready(self, now: Time) -> Bool {
   @is_active() and @job is none and @rests_until <= now
 }
 
-// Whether it has rested, and should be asked for the rest of the block that it has kept.
-pub fn Mirror.is_ready_to_go_on(self, now: Time) -> Bool {
+// Whether it has rested, and should continue with the block that's reserved for it.
+pub fn Mirror.is_due_to_continue(self, now: Time) -> Bool {
   @is_active() and @job is some(job) and job.request is none and @rests_until <= now
 }
 

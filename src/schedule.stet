@@ -61,7 +61,7 @@ pub fn Schedule.new(file: File, options: Options) -> Schedule {
   Schedule { file, options, unassigned: ByteSet.of(file.whole()) }
 }
 
-// Goes on from a record, with no request open and nothing known of any mirror's pace.
+// Resumes from a record, with no request open and nothing known of any mirror's pace.
 pub fn Schedule.resume(record: Record, ledger: Ledger, options: Options) -> Schedule {
   proved require record.is_sound() and ledger.file == record.file and ledger.kept == record.kept
   proved require every byte in 0..ledger.file.size {
@@ -196,13 +196,13 @@ pub fn Schedule.plan(edit self, edit ledger: Ledger, now: Time) -> List<Order> {
   claim identical(ledger.pending, old ledger.pending) and @mixes_no_more_than(old self)
   claim (old self).explains_discards(old ledger, ledger)
   claim @has_no_work_waiting() or not @has_ready_mirror(now)
-  claim @has_no_kept_block_waiting(now)
+  claim @has_no_reserved_block_waiting(now)
   claim (old self).has_ready_mirror(max(now, old @now)) or ledger.missing == old ledger.missing
   claim @reopens_nothing(old self)
   claim if (old self).asks_only_active_mirrors() { @asks_only_active_mirrors() }
 
   @set_time(now)
-  @settle_kept_blocks(edit ledger)
+  @settle_reserved_blocks(edit ledger)
   spec settled = self
 
   // There may not be work for all of them.
@@ -211,7 +211,7 @@ pub fn Schedule.plan(edit self, edit ledger: Ledger, now: Time) -> List<Order> {
   for at, mirror in idle {
     // A mirror is still idle when its turn comes, so a new job never replaces an open one.
     invariant every k in at..idle.size { @is_idle(idle[k].id) }
-    invariant @keeps_no_more_blocks(settled) and @keeps_standings(settled, but: none)
+    invariant @reserves_no_more_blocks(settled) and @keeps_standings(settled, but: none)
     invariant @has_no_work_waiting() or every other in @mirrors {
       if other.is_ready(now) {
         any k in at..idle.size { idle[k].id == other.id }
@@ -254,8 +254,9 @@ pub fn Schedule.advance(edit self, id: MirrorId, received: Range, now: Time) -> 
   Range { start: remaining.start, end }
 }
 
-// Ends a mirror's request. It keeps a block that another mirror would have to begin again, or one
-// that often drops its connection might never finish. After a first stall, it goes on at once.
+// Ends a mirror's request. It isn't made to give up a block that another mirror would have to begin
+// again, or one that often drops its connection might never finish. It continues at once after a
+// first stall, and after a later one the block is reserved for it.
 pub fn Schedule.stall(edit self, id: MirrorId, edit ledger: Ledger, now: Time) {
   proved require @accounts_for(ledger)
   claim @accounts_for(ledger)
@@ -269,9 +270,9 @@ pub fn Schedule.stall(edit self, id: MirrorId, edit ledger: Ledger, now: Time) {
     @mirror(id).record_loss()
     @release_job(id, edit ledger)
   } else if @mirror(id).stalls == 1 and @mirror(id).is_active() {
-    @ask_again(id)
+    @continue_job(id)
   } else {
-    @keep_only_block(id)
+    @reserve_block(id)
   }
 }
 
@@ -330,16 +331,16 @@ fn Schedule.smallest_request(self, mirror: Mirror) -> Int {
   max(@options.min_request, @file.block_size)
 }
 
-// Asks each mirror that has rested for the rest of its block. One that was set aside only keeps its
-// block until another mirror is free to take it.
-fn Schedule.settle_kept_blocks(edit self, edit ledger: Ledger) {
+// Has each mirror that has rested continue with its reserved block. One that was set aside loses
+// its block once another mirror is free to take it.
+fn Schedule.settle_reserved_blocks(edit self, edit ledger: Ledger) {
   proved require @accounts_for(ledger)
   claim @accounts_for(ledger) and @reopens_nothing(old self)
   claim identical(ledger.pending, old ledger.pending) and @mixes_no_more_than(old self)
   claim (old self).explains_discards(old ledger, ledger)
   claim if (old self).asks_only_active_mirrors() { @asks_only_active_mirrors() }
   claim @now == old @now and @has_ready_mirror(@now) == (old self).has_ready_mirror(@now)
-  claim @has_no_kept_block_waiting(@now)
+  claim @has_no_reserved_block_waiting(@now)
   claim @has_ready_mirror(@now) or ledger.missing == old ledger.missing
 
   has_taker = @mirrors.any(mirror => mirror.is_ready(@now))
@@ -348,14 +349,14 @@ fn Schedule.settle_kept_blocks(edit self, edit ledger: Ledger) {
     invariant every k, mirror in @mirrors {
       mirror.is_ready(@now) == (old @mirrors)[k].is_ready(@now)
         and if k < i {
-          not mirror.is_ready_to_go_on(@now)
+          not mirror.is_due_to_continue(@now)
             and (mirror.is_active() or mirror.job is none or not has_taker)
         }
     }
 
     id = MirrorId(i)
-    if @mirror(id).is_ready_to_go_on(@now) {
-      @ask_again(id)
+    if @mirror(id).is_due_to_continue(@now) {
+      @continue_job(id)
     } else if has_taker and not @mirror(id).is_active() {
       @release_job(id, edit ledger)
     }
@@ -438,7 +439,7 @@ fn Schedule.assign_trial(edit self, mirror: Mirror) -> Bool {
 fn Schedule.assign_tail(edit self, taker: Mirror, edit ledger: Ledger) {
   proved require @accounts_for(ledger) and @is_idle(taker.id)
   claim @accounts_for(ledger) and @keeps_others_idle(old self, taker.id)
-  claim @keeps_no_more_blocks(old self)
+  claim @reserves_no_more_blocks(old self)
   claim @reopens_nothing(old self)
   claim identical(ledger.pending, old ledger.pending) and @mixes_no_more_than(old self)
   claim (old self).explains_discards(old ledger, ledger)
@@ -461,7 +462,7 @@ fn Schedule.move_tail(
   proved require @accounts_for(ledger) and @is_idle(taker) and 0 <= Int(holder) < @mirrors.size
   proved require @mirrors[Int(holder)].job is some(held) and held.can_give_up(tail, @file)
   claim @accounts_for(ledger) and @keeps_others_idle(old self, taker)
-  claim @keeps_no_more_blocks(old self)
+  claim @reserves_no_more_blocks(old self)
   claim @reopens_nothing(old self)
   claim identical(ledger.pending, old ledger.pending) and @mixes_no_more_than(old self)
   claim (old self).explains_discards(old ledger, ledger)
@@ -508,15 +509,15 @@ fn Schedule.order_job(edit self, id: MirrorId, range: Range, is_single_source: B
 }
 
 // Gives a job that has stalled a new request. The time since then counts against its mirror's pace.
-fn Schedule.ask_again(edit self, id: MirrorId) {
+fn Schedule.continue_job(edit self, id: MirrorId) {
   request = @order_fetch(id, @mirror(id).open_job().remaining)
   @mirror(id).open_job().request = request
   @mirror(id).meter.record_silence(@now)
   @mirror(id).meter.start_request(@now)
 }
 
-// Leaves a mirror the block that it has begun, with no request. Others can have its later blocks.
-fn Schedule.keep_only_block(edit self, id: MirrorId) {
+// Reserves the block that a mirror has begun, with no request. Others can have its later blocks.
+fn Schedule.reserve_block(edit self, id: MirrorId) {
   proved require @is_sound() and 0 <= Int(id) < @mirrors.size
   proved require @mirrors[Int(id)].job is some(job) and job.is_single_source
 

@@ -156,6 +156,6 @@ test "the rules hold as mirrors are replaced, and one honest mirror can then fin
   report_then_finish(size, block_size, min_request, steps, seed, restarts, replacements: true)
 }
 
-test "a request that's resumed, shortened and then taken in one plan leaves no order" {
+test "a request that's continued, shortened and then taken in one plan leaves no order" {
   report_then_finish(size: 40, block_size: 14, min_request: 2, steps: 53, seed: 4)
 }

@@ -51,7 +51,7 @@ impl Disk for io::Cursor<Vec<u8>> {
 
 /// How a download outlives a restart.
 pub struct Records<'a> {
-    /// An earlier run's record to go on from. That run has to have stopped, and its mirrors have to
+    /// An earlier run's record to resume from. That run has to have stopped, and its mirrors have to
     /// keep their places in the list.
     pub start_from: Option<&'a [u8]>,
     /// Is given a record about once a second, and when the download ends, even in an error.
