@@ -207,12 +207,12 @@ export fn Director.replace_mirror(edit self, mirror: MirrorId) fails Refusal {
 
 // Returns what to do now, in order. Call it after each report, and a few times a second in between.
 export fn Director.plan(edit self, now: Time) -> List<Order> {
-  // No byte is left waiting while a mirror that could fetch it stands idle.
-  claim @schedule.has_no_work_waiting() or not @schedule.has_ready_mirror(now)
+  // No byte is left waiting while a mirror is free to fetch it.
+  claim @schedule.has_no_work_waiting() or not @schedule.has_free_mirror(now)
   claim @schedule.has_no_reserved_block_waiting(now)
 
   // No byte is discarded unless there's a mirror to fetch it again.
-  claim (old @schedule).has_ready_mirror(max(now, (old @schedule).latest_time()))
+  claim (old @schedule).has_free_mirror(max(now, (old @schedule).latest_time()))
     or @ledger.missing == old @ledger.missing
 
   @schedule.plan(edit @ledger, now)
@@ -428,7 +428,7 @@ export fn Director.checked(edit self, check: Check, passed: Bool) -> Verdict {
 }
 
 // Discards every byte, verified or not, and downloads this version instead. Open requests are
-// canceled, checks become outdated, and mirrors that had another version are tried again.
+// canceled, checks become outdated, and mirrors that had another version are reinstated.
 // If this version is shorter, you have to cut the file on disk to its size.
 export fn Director.start_over(edit self, file: File) {
   claim @ledger.file == file and @ledger.history.is_empty() and @ledger.pending.is_empty()

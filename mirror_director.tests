@@ -262,12 +262,12 @@ test "a mixed bad block is refetched whole by a suspect, who's blamed if it fail
   expect director.checked(director.deliver(fetches[0], 3s)[0], false) == :blamed(ann)
 }
 
-test "if the refetch passes, the other suspect is judged on a block of its own" {
+test "if the refetch passes, the other suspect is judged on a solo block" {
   var director = after_mixed_failure(1000, 2)
-  [refetch, trial] = director.fetches(2s) else panic("two mirrors")
+  [refetch, solo] = director.fetches(2s) else panic("two mirrors")
   expect director.checked(director.deliver(refetch, 6s)[0], true) == :verified
   expect director.standing(bob) == :active
-  expect director.checked(director.deliver(trial, 6s)[0], false) == :blamed(bob)
+  expect director.checked(director.deliver(solo, 6s)[0], false) == :blamed(bob)
 }
 
 test "a refetch that's cut off is continued by its mirror, or else begun again by another" {
@@ -292,7 +292,7 @@ test "bad blocks that are side by side are refetched in one request" {
   expect summary(director.fetches()) == [(bob, 0, 350)]
 }
 
-// After 10 s, ann is idle and has shown this pace. Bob has delivered 1000..1100 of 1000..2000.
+// After 10 s, ann is free and has shown this pace. Bob has delivered 1000..1100 of 1000..2000.
 fn with_slow_bob(ann_pace: Int) -> (Director, RequestId) {
   var director = download(2000, 2, min_request: 1000)
   [first, second] = director.fetches() else panic("two mirrors")
@@ -718,11 +718,11 @@ test "suspects are still given whole blocks after a resume" {
   expect summary(director.fetches()) == [(ann, 0, 100), (bob, 100, 200), (MirrorId(2), 200, 250)]
 }
 
-test "a suspect's own block that's saved partway is begun again, and a full refetch is kept" {
+test "a solo block that's saved partway is begun again, and a full refetch is kept" {
   var director = after_mixed_failure(200, 2)
-  [refetch, trial] = director.fetches(2s) else panic("two mirrors")
+  [refetch, solo] = director.fetches(2s) else panic("two mirrors")
   _ = director.deliver(refetch, 2s)
-  _ = director.received(trial.request, "v1", span(100, 130), 2s)
+  _ = director.received(solo.request, "v1", span(100, 130), 2s)
   director = director.restarted()
   expect blocks_of(director.rechecks(10)) == [span(0, 100)]
 
@@ -1007,7 +1007,7 @@ test "starting over discards a reserved block, and doesn't end its mirror's rest
   expect summary(director.fetches(2s)) == [(ann, 0, 150)]
 }
 
-test "a suspect continues with its own block after a rest, and answers for it" {
+test "a suspect continues with its solo block after a rest, and answers for it" {
   var director = download_with(200, 2, Options { min_request: 50, max_request: 50 })
   checks = director.stream(director.fetches(), 0s, 0s)
   expect director.checked(checks[0], false) == :suspected([ann, bob])

@@ -25,7 +25,7 @@ pub spec fn Schedule.has_no_work_waiting(self) -> Bool {
 }
 
 // Whether a mirror is active, has no job and isn't resting.
-pub spec fn Schedule.has_ready_mirror(self, now: Time) -> Bool {
+pub spec fn Schedule.has_free_mirror(self, now: Time) -> Bool {
   any mirror in @mirrors {
     mirror.standing is :active and mirror.job is none and mirror.rests_until <= now
   }
@@ -35,7 +35,7 @@ pub spec fn Schedule.has_ready_mirror(self, now: Time) -> Bool {
 pub spec fn Schedule.has_no_reserved_block_waiting(self, now: Time) -> Bool {
   every mirror in @mirrors {
     if mirror.job is some(job) and job.request is none {
-      if mirror.standing is :active { now < mirror.rests_until } else { not @has_ready_mirror(now) }
+      if mirror.standing is :active { now < mirror.rests_until } else { not @has_free_mirror(now) }
     }
   }
 }
@@ -111,12 +111,12 @@ spec fn Schedule.refetches_whole_blocks(self) -> Bool {
   }
 }
 
-spec fn Schedule.is_idle(self, id: MirrorId) -> Bool {
-  0 <= Int(id) < @mirrors.size and @mirrors[Int(id)].job is none and @mirrors[Int(id)].is_active()
+spec fn Schedule.is_free(self, id: MirrorId) -> Bool {
+  0 <= Int(id) < @mirrors.size and @mirrors[Int(id)].is_free(@now)
 }
 
 // Whether no other mirror has been given a job or a request, and each mirror stands as it did.
-spec fn Schedule.keeps_others_idle(self, before: Schedule, id: MirrorId) -> Bool {
+spec fn Schedule.starts_no_other_job(self, before: Schedule, id: MirrorId) -> Bool {
   @mirrors.size == before.mirrors.size and every i in 0..@mirrors.size {
     @mirrors[i].standing == before.mirrors[i].standing
       and if i != Int(id) {
@@ -136,12 +136,12 @@ spec fn Schedule.reserves_no_more_blocks(self, before: Schedule) -> Bool {
   }
 }
 
-// Whether all that changed is that an idle mirror may have been given waiting bytes.
+// Whether all that changed is that a free mirror may have been given waiting bytes.
 spec fn Schedule.has_only_assigned(self, before: Schedule, id: MirrorId) -> Bool {
   @is_sound()
     and @file == before.file
     and @mixes_no_more_than(before)
-    and @keeps_others_idle(before, id)
+    and @starts_no_other_job(before, id)
     and @reserves_no_more_blocks(before)
     and @reopens_nothing(before)
     and every byte: Int { @needs(byte) == before.needs(byte) }

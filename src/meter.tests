@@ -2,7 +2,7 @@ fn Meter.run(edit self, pace: Offset, seconds: Int) {
   for _ in 0..seconds * 10 { @record(pace / 10, @read_at + 100ms) }
 }
 
-test "a steady pace is measured exactly, and idle time doesn't lower it" {
+test "a steady pace is measured exactly, and the time between requests doesn't lower it" {
   var meter = Meter()
   meter.run(5000, 3)
   meter.start_request(1h)

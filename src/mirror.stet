@@ -110,7 +110,8 @@ pub data Mirror {
 
 pub fn Mirror.is_active(self) -> Bool { @standing is :active }
 
-pub fn Mirror.is_ready(self, now: Time) -> Bool {
+// Whether it can be given a job: it's active, has none, and isn't resting.
+pub fn Mirror.is_free(self, now: Time) -> Bool {
   @is_active() and @job is none and @rests_until <= now
 }
 
@@ -132,7 +133,8 @@ pub spec fn Mirror.has_begun_with(self, byte: Int, file: File) -> Bool {
     and file.block_start(job.remaining.start) <= byte < job.remaining.start
 }
 
-pub fn Mirror.open_job(self) -> edit Job { @job else panic("the mirror has a job") }
+// The job of a mirror that has one. Its request may be open, or its block reserved.
+pub fn Mirror.current_job(self) -> edit Job { @job else panic("the mirror has a job") }
 
 pub fn Mirror.start(edit self, job: Job, now: Time) {
   @try_stage = :no_try
@@ -157,7 +159,7 @@ pub fn Mirror.is_on_try(self) -> Bool { @try_stage.goes_on(@meter) }
 pub fn Mirror.deliver(edit self, end: Offset, small: Int, now: Time) {
   require @job is some(open) and open.remaining.start < end
 
-  job = @open_job()
+  job = @current_job()
   bytes = end - job.remaining.start
   seconds = (now - @meter.read_at).float_seconds()
   if @meter.is_waiting() and end >= job.remaining.end {
@@ -168,8 +170,8 @@ pub fn Mirror.deliver(edit self, end: Offset, small: Int, now: Time) {
 
   @stalls = 0
   if end < job.remaining.end {
-    @open_job().remaining.start = end
-    @open_job().record(bytes, seconds, @meter.pace(), now)
+    @current_job().remaining.start = end
+    @current_job().record(bytes, seconds, @meter.pace(), now)
   } else {
     if job.is_single_source { @is_suspect = false }
     @losses = 0
@@ -188,12 +190,12 @@ pub fn Mirror.record_stall(edit self, options: Options, now: Time) {
 
 pub fn Mirror.record_loss(edit self) { @losses = min(@losses + 1, max_losses) }
 
-// Idle mirrors are offered work in this order. Those that keep losing their jobs go last, or they
+// Free mirrors are offered work in this order. Those that keep losing their jobs go last, or they
 // could pass the last bytes among themselves for ever, and those with the most losses take turns.
 // Otherwise it's suspects, and then the fastest.
 pub fn Mirror.place_in_line(self) -> (Int, Duration, Bool, F64) {
-  idle_since = if @losses == max_losses { @meter.read_at } else { 0s }
-  (@losses, idle_since, not @is_suspect, -@meter.pace())
+  last_heard = if @losses == max_losses { @meter.read_at } else { 0s }
+  (@losses, last_heard, not @is_suspect, -@meter.pace())
 }
 
 // Whether its job has run for long enough for the taker to split it. That doubles each time that
@@ -201,19 +203,19 @@ pub fn Mirror.place_in_line(self) -> (Int, Duration, Bool, F64) {
 // taker's losses too, or a broken mirror could go on interrupting one that works.
 pub fn Mirror.has_had_time(self, taker: Mirror, options: Options, now: Time) -> Bool {
   doublings = max(@times_outrun, max(taker.times_outrun, taker.losses))
-  @open_job().age(now) >= options.patience.float_seconds() * F64(2.0).pow(F64(doublings))
+  @current_job().age(now) >= options.patience.float_seconds() * F64(2.0).pow(F64(doublings))
 }
 
 // How long its job should still take. That's infinite if its pace is 0.
 pub fn Mirror.seconds_left(self, now: Time) -> F64 {
-  sending = seconds_to_send(@open_job().remaining.size(), @meter.pace_at(now))
+  sending = seconds_to_send(@current_job().remaining.size(), @meter.pace_at(now))
   @meter.delay_left(now).float_seconds() + sending
 }
 
 // Gives up the part of its job from `cut` on, which may be all of it.
 pub fn Mirror.give_up(edit self, cut: Offset, now: Time) {
-  if cut > @open_job().remaining.start {
-    @open_job().remaining.end = cut
+  if cut > @current_job().remaining.start {
+    @current_job().remaining.end = cut
   } else {
     @meter.record_silence(now)
     @record_loss()

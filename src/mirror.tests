@@ -38,7 +38,7 @@ test "dropped jobs earn a holder no time, and cost a taker 32 s at most" {
   expect holder.has_had_time(dropper, Options {}, 32s)
 }
 
-test "of the mirrors with the most losses, the one that has been idle longest goes first" {
+test "of the mirrors with the most losses, the one that has waited longest goes first" {
   var slow = rival(max_losses), fast = Mirror { ..rival(max_losses), is_suspect: true }
   slow.meter.record(1, 1s)
   fast.meter.record(1000, 2s)

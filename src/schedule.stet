@@ -189,15 +189,15 @@ pub fn Schedule.has_active_mirror(self) -> Bool {
   @mirrors.any(mirror => mirror.is_active())
 }
 
-// Finds work for each idle mirror, and returns all the orders that are waiting.
+// Finds work for each free mirror, and returns all the orders that are waiting.
 pub fn Schedule.plan(edit self, edit ledger: Ledger, now: Time) -> List<Order> {
   proved require @accounts_for(ledger)
   claim @accounts_for(ledger)
   claim identical(ledger.pending, old ledger.pending) and @mixes_no_more_than(old self)
   claim (old self).explains_discards(old ledger, ledger)
-  claim @has_no_work_waiting() or not @has_ready_mirror(now)
+  claim @has_no_work_waiting() or not @has_free_mirror(now)
   claim @has_no_reserved_block_waiting(now)
-  claim (old self).has_ready_mirror(max(now, old @now)) or ledger.missing == old ledger.missing
+  claim (old self).has_free_mirror(max(now, old @now)) or ledger.missing == old ledger.missing
   claim @reopens_nothing(old self)
   claim if (old self).asks_only_active_mirrors() { @asks_only_active_mirrors() }
 
@@ -206,15 +206,15 @@ pub fn Schedule.plan(edit self, edit ledger: Ledger, now: Time) -> List<Order> {
   spec settled = self
 
   // There may not be work for all of them.
-  var idle = @mirrors.filter(mirror => mirror.is_ready(@now))
-  idle.sort_by(mirror => mirror.place_in_line())
-  for at, mirror in idle {
-    // A mirror is still idle when its turn comes, so a new job never replaces an open one.
-    invariant every k in at..idle.size { @is_idle(idle[k].id) }
+  var free = @mirrors.filter(mirror => mirror.is_free(@now))
+  free.sort_by(mirror => mirror.place_in_line())
+  for at, mirror in free {
+    // A mirror is still free when its turn comes, so a new job never replaces an open one.
+    invariant every k in at..free.size { @is_free(free[k].id) }
     invariant @reserves_no_more_blocks(settled) and @keeps_standings(settled, but: none)
     invariant @has_no_work_waiting() or every other in @mirrors {
-      if other.is_ready(now) {
-        any k in at..idle.size { idle[k].id == other.id }
+      if other.is_free(now) {
+        any k in at..free.size { free[k].id == other.id }
       }
     }
 
@@ -244,7 +244,7 @@ pub fn Schedule.advance(edit self, id: MirrorId, received: Range, now: Time) -> 
     }
   }
 
-  remaining = @mirror(id).open_job().remaining
+  remaining = @mirror(id).current_job().remaining
   if received.start > remaining.start { fail Refusal.skipped_bytes(remaining.start) }
   end = min(received.end, remaining.end)
   if end <= remaining.start { return none }
@@ -266,7 +266,7 @@ pub fn Schedule.stall(edit self, id: MirrorId, edit ledger: Ledger, now: Time) {
 
   @set_time(now)
   @mirror(id).record_stall(@options, @now)
-  if not @mirror(id).open_job().has_progress_to_lose(@file) {
+  if not @mirror(id).current_job().has_progress_to_lose(@file) {
     @mirror(id).record_loss()
     @release_job(id, edit ledger)
   } else if @mirror(id).stalls == 1 and @mirror(id).is_active() {
@@ -327,7 +327,7 @@ fn Schedule.set_time(edit self, now: Time) { @now = max(@now, now) }
 // refetch doesn't count once the delay is known, or it would make a slow mirror look distant.
 fn Schedule.smallest_request(self, mirror: Mirror) -> Int {
   is_lone = @refetches.is_empty() and mirror.meter.delay > 0s
-  if is_lone or not mirror.open_job().is_single_source { return @options.min_request }
+  if is_lone or not mirror.current_job().is_single_source { return @options.min_request }
   max(@options.min_request, @file.block_size)
 }
 
@@ -339,15 +339,15 @@ fn Schedule.settle_reserved_blocks(edit self, edit ledger: Ledger) {
   claim identical(ledger.pending, old ledger.pending) and @mixes_no_more_than(old self)
   claim (old self).explains_discards(old ledger, ledger)
   claim if (old self).asks_only_active_mirrors() { @asks_only_active_mirrors() }
-  claim @now == old @now and @has_ready_mirror(@now) == (old self).has_ready_mirror(@now)
+  claim @now == old @now and @has_free_mirror(@now) == (old self).has_free_mirror(@now)
   claim @has_no_reserved_block_waiting(@now)
-  claim @has_ready_mirror(@now) or ledger.missing == old ledger.missing
+  claim @has_free_mirror(@now) or ledger.missing == old ledger.missing
 
-  has_taker = @mirrors.any(mirror => mirror.is_ready(@now))
+  has_taker = @mirrors.any(mirror => mirror.is_free(@now))
   for i in 0..@mirrors.size {
     invariant has_taker or ledger.missing == old ledger.missing
     invariant every k, mirror in @mirrors {
-      mirror.is_ready(@now) == (old @mirrors)[k].is_ready(@now)
+      mirror.is_free(@now) == (old @mirrors)[k].is_free(@now)
         and if k < i {
           not mirror.is_due_to_continue(@now)
             and (mirror.is_active() or mirror.job is none or not has_taker)
@@ -365,17 +365,17 @@ fn Schedule.settle_reserved_blocks(edit self, edit ledger: Ledger) {
 
 // Gives a mirror work that nobody has, and returns whether there was any.
 fn Schedule.assign_work(edit self, mirror: Mirror) -> Bool {
-  proved require @is_sound() and @is_idle(mirror.id)
+  proved require @is_sound() and @is_free(mirror.id)
   claim @has_only_assigned(old self, mirror.id)
   claim result or identical(self, old self)
   claim result != (old self).has_no_work_waiting()
-  claim if result { not @is_idle(mirror.id) }
+  claim if result { not @is_free(mirror.id) }
   claim every i in 0..@mirrors.size {
     i == Int(mirror.id) or identical(@mirrors[i], (old @mirrors)[i])
   }
 
   if mirror.is_suspect {
-    @assign_refetch(mirror) or @assign_trial(mirror) or @assign_range(mirror)
+    @assign_refetch(mirror) or @assign_solo_block(mirror) or @assign_range(mirror)
   } else if @mirrors.any(other => other.is_suspect and other.is_active()) {
     // Refetches are left to the suspects for now, as only their copies can show who's at fault.
     @assign_range(mirror) or @assign_refetch(mirror)
@@ -386,7 +386,7 @@ fn Schedule.assign_work(edit self, mirror: Mirror) -> Bool {
 
 // Gives a mirror as many unassigned bytes as suit its pace.
 fn Schedule.assign_range(edit self, mirror: Mirror) -> Bool {
-  proved require @is_sound() and @is_idle(mirror.id)
+  proved require @is_sound() and @is_free(mirror.id)
   claim @has_only_assigned(old self, mirror.id)
   claim result or identical(self, old self)
 
@@ -405,7 +405,7 @@ fn Schedule.assign_range(edit self, mirror: Mirror) -> Bool {
 
 // Gives a mirror as many refetches as suit its pace, and at least one.
 fn Schedule.assign_refetch(edit self, mirror: Mirror) -> Bool {
-  proved require @is_sound() and @is_idle(mirror.id)
+  proved require @is_sound() and @is_free(mirror.id)
   claim @has_only_assigned(old self, mirror.id)
   claim result or identical(self, old self)
 
@@ -418,10 +418,10 @@ fn Schedule.assign_refetch(edit self, mirror: Mirror) -> Bool {
   true
 }
 
-// Gives a suspect a fresh block to itself. Otherwise a liar whose requests are smaller than a block
-// could spoil one block after another, and never be blamed.
-fn Schedule.assign_trial(edit self, mirror: Mirror) -> Bool {
-  proved require @is_sound() and @is_idle(mirror.id)
+// Gives a suspect a solo block, which is a fresh one that it has to itself. Otherwise a liar whose
+// requests are smaller than a block could spoil one block after another, and never be blamed.
+fn Schedule.assign_solo_block(edit self, mirror: Mirror) -> Bool {
+  proved require @is_sound() and @is_free(mirror.id)
   claim @has_only_assigned(old self, mirror.id)
   claim result or identical(self, old self)
 
@@ -437,8 +437,8 @@ fn Schedule.assign_trial(edit self, mirror: Mirror) -> Bool {
 
 // Has a mirror help with the job that would finish last, of those that it can speed up.
 fn Schedule.assign_tail(edit self, taker: Mirror, edit ledger: Ledger) {
-  proved require @accounts_for(ledger) and @is_idle(taker.id)
-  claim @accounts_for(ledger) and @keeps_others_idle(old self, taker.id)
+  proved require @accounts_for(ledger) and @is_free(taker.id)
+  claim @accounts_for(ledger) and @starts_no_other_job(old self, taker.id)
   claim @reserves_no_more_blocks(old self)
   claim @reopens_nothing(old self)
   claim identical(ledger.pending, old ledger.pending) and @mixes_no_more_than(old self)
@@ -459,15 +459,15 @@ fn Schedule.move_tail(
   tail: Range,
   edit ledger: Ledger,
 ) {
-  proved require @accounts_for(ledger) and @is_idle(taker) and 0 <= Int(holder) < @mirrors.size
+  proved require @accounts_for(ledger) and @is_free(taker) and 0 <= Int(holder) < @mirrors.size
   proved require @mirrors[Int(holder)].job is some(held) and held.can_give_up(tail, @file)
-  claim @accounts_for(ledger) and @keeps_others_idle(old self, taker)
+  claim @accounts_for(ledger) and @starts_no_other_job(old self, taker)
   claim @reserves_no_more_blocks(old self)
   claim @reopens_nothing(old self)
   claim identical(ledger.pending, old ledger.pending) and @mixes_no_more_than(old self)
   claim (old self).explains_discards(old ledger, ledger)
 
-  job = @mirror(holder).open_job()
+  job = @mirror(holder).current_job()
   @mirror(holder).give_up(tail.start, @now)
   if job.request is some(request) and @is_open(request) {
     @orders.push(:shorten(request, tail.start))
@@ -510,8 +510,8 @@ fn Schedule.order_job(edit self, id: MirrorId, range: Range, is_single_source: B
 
 // Gives a job that has stalled a new request. The time since then counts against its mirror's pace.
 fn Schedule.continue_job(edit self, id: MirrorId) {
-  request = @order_fetch(id, @mirror(id).open_job().remaining)
-  @mirror(id).open_job().request = request
+  request = @order_fetch(id, @mirror(id).current_job().remaining)
+  @mirror(id).current_job().request = request
   @mirror(id).meter.record_silence(@now)
   @mirror(id).meter.start_request(@now)
 }
@@ -521,11 +521,11 @@ fn Schedule.reserve_block(edit self, id: MirrorId) {
   proved require @is_sound() and 0 <= Int(id) < @mirrors.size
   proved require @mirrors[Int(id)].job is some(job) and job.is_single_source
 
-  remaining = @mirror(id).open_job().remaining
+  remaining = @mirror(id).current_job().remaining
   end = @file.block_at(remaining.start).end
   @refetches.add(Range { start: end, end: remaining.end })
-  @mirror(id).open_job().remaining.end = end
-  @mirror(id).open_job().request = none
+  @mirror(id).current_job().remaining.end = end
+  @mirror(id).current_job().request = none
 }
 
 fn Schedule.order_fetch(edit self, id: MirrorId, range: Range) -> RequestId {

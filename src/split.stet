@@ -56,7 +56,7 @@ type Forecast {
 }
 
 fn Forecast.new(holder: Mirror, taker: Mirror, options: Options, now: Time) -> Forecast {
-  bytes_left = holder.open_job().remaining.size()
+  bytes_left = holder.current_job().remaining.size()
   if bytes_left == 0 { panic("a job ends with its last byte") }
   holder_pace = holder.meter.pace_at(now)
   is_guess = is_due_for_try(taker.meter, now)

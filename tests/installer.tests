@@ -31,8 +31,8 @@ pub type Installer {
   blocks: List<Block>,
   ever_failed: Set<Int> = Set(),
   ever_suspected: Set<MirrorId> = Set(),
-  // The blocks that one of those was asked for by themselves, which may need a single mirror.
-  trials: Set<Int> = Set(),
+  // The blocks that one of those was asked for by themselves, which may be solo blocks.
+  solo_blocks: Set<Int> = Set(),
   // How many times each mirror has been replaced, and the requests to the servers that are gone.
   servers: Map<MirrorId, Int> = Map(),
   withdrawn: Set<RequestId> = Set(),
@@ -54,7 +54,7 @@ pub fn Installer.start_over(edit self, file: File) {
   @disk = List.filled(file.size, none)
   @blocks = new_blocks(file)
   @ever_failed = Set()
-  @trials = Set()
+  @solo_blocks = Set()
 }
 
 // Saves the download and resumes it, after the disk has lost these bytes.
@@ -209,15 +209,17 @@ pub fn Installer.ended_well(self, liars: [MirrorId]) -> Bool {
     and @blamed.all(mirror => liars.has(mirror))
 }
 
-// No kept byte is fetched again, unless it was in a suspect's unfinished block.
+// No kept byte is fetched again, unless it was in an unfinished solo block.
 fn Installer.judge_fetch(edit self, mirror: MirrorId, range: Range) {
   for at in range.start..range.end {
-    if @disk[at] is some(byte) and byte.mirror is none { expect @trials.has(at / @file.block_size) }
+    if @disk[at] is some(byte) and byte.mirror is none {
+      expect @solo_blocks.has(at / @file.block_size)
+    }
   }
 
   is_block = range.start % @file.block_size == 0
     and range.end == min(range.start + @file.block_size, @file.size)
-  if is_block and @ever_suspected.has(mirror) { @trials.add(range.start / @file.block_size) }
+  if is_block and @ever_suspected.has(mirror) { @solo_blocks.add(range.start / @file.block_size) }
 }
 
 fn Installer.begin_check(edit self, check: Check) {

@@ -38,7 +38,7 @@ test "an outage costs a refetch no more than its mirror's rests" (seed: u32) {
   file = File { size: seconds * mib, block_size: seconds * mib, version: "v1" }
   servers = [Server { pace: 200 * mib, lies: true }, Server { ..steady, fault: :goes_out(spells) }]
 
-  // The mirror is tried again after 2 s, and then after 4 s more. The liar needs 3 s at most to
+  // The mirror is asked again after 2 s, and then after 4 s more. The liar needs 3 s at most to
   // spoil the block, and the mirror may meet one more outage than its share.
   away = if spells.length < 2s { 2.5s } else { 6.5s }
   limit = spells.period * (seconds * 1000) / (spells.period - away).ms() + 3s + away
@@ -82,7 +82,7 @@ test "more mirrors take about as long as one, whenever their link pauses or is o
   server = Server { ..steady, fault }
   count = 2 + rng.below(7)
 
-  // A longer refetch isn't well under way after 30 s, when an idle mirror is due for another try.
+  // A longer refetch isn't well under way after 30 s, when a free mirror is due for another try.
   seconds = 1 + rng.below(100)
   alone = time_to_finish(lost_block(seconds, [server]), 1h)
 
@@ -107,8 +107,8 @@ test "a mirror that lets a refetch down is waited for as long as it had worked" 
   var servers = List.filled(2, steady)
   servers[rng.below(2)].later = (worked, fault)
 
-  // It may take 15 s to tell that the last bytes aren't coming. The other mirror has been idle, so
-  // it isn't trusted to beat a crawl that will end within eight times as long as the work took.
+  // It may take 15 s to tell that the last bytes aren't coming. The other mirror is due for a try,
+  // so it isn't trusted to beat a crawl that will end within eight times as long as the work took.
   limit = worked * (if fault is :slows_down(_, _) { 10 } else { 2 }) + 1s * seconds + 15s
   expect time_to_finish(lost_block(seconds, servers), limit) < limit
 }

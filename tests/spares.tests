@@ -57,7 +57,7 @@ test "a spare that has recovered is at work after half a minute" (seed: u32) {
   fault: Fault = if rng.below(2) == 0 { out } else { :slows_down(0s, draw_size(edit rng, kib, 8)) }
   recovers = Server { ..spare, fault, later: (6s, :no_fault) }
 
-  // It may be at work until just after it has recovered, and it's then left idle.
+  // It may be at work until just after it has recovered, and it's then left without any.
   limit = 10s + 30s + time_to_help(spare)
   expect time_to_finish(throttled(draw_size(edit rng, 16 * kib, 7), recovers), limit) < limit
 }
