@@ -15,8 +15,10 @@ import ./src/ledger { Check, Ledger, Verdict }
 import ./src/meter { Time }
 import ./src/mirror { RequestId, Standing }
 import ./src/options { Options }
+import ./src/order { Order }
 import ./src/record { BadRecord, Record }
-import ./src/schedule { Order, Refusal, Schedule }
+import ./src/refusal { Refusal }
+import ./src/schedule { Schedule }
 
 // What to do about some bytes that have arrived.
 pub data Receipt {

@@ -1,48 +1,19 @@
 // Decides which mirror fetches what. Each missing byte is in exactly one place: `unassigned`,
 // `refetches`, or one mirror's job. accounting.stet states that for the prover.
 
-import ./byte_set { ByteSet, Offset, Range }
+import ./byte_set { ByteSet, Range }
 import ./file { File }
 import ./history { Event, MirrorId, is_from }
 import ./ledger { Ledger }
 import ./meter { Time }
 import ./mirror { Job, Mirror, RequestId, Standing }
 import ./options { Options, least_worth_asking }
+import ./order { Order, OrderQueue }
 import ./record { Record, SavedMirror, max_count }
+import ./refusal { Refusal }
 import ./split { tail_to_move }
 
 part accounting
-
-// Something for the installer to do.
-pub type Order =
-  // Request this range from the mirror `request.mirror`.
-  | fetch(request: RequestId, range: Range)
-  // Stop this request at `end`, since another mirror will fetch the rest. Its receipts follow suit.
-  | shorten(request: RequestId, end: Offset)
-  // Close this request. Anything more that it delivers is ignored.
-  | cancel(RequestId)
-
-fn Order.request(self) -> RequestId {
-  match self {
-    :fetch(request, _) | :shorten(request, _) | :cancel(request) => request
-  }
-}
-
-// Why a call was refused. It has changed nothing.
-pub type Refusal =
-  // This Director has no such mirror.
-  | unknown_mirror(MirrorId)
-  // A request's bytes have to be reported in order, and this is the next one that it needs.
-  | skipped_bytes(next: Offset)
-
-Refusal is Shown {
-  fn text(self) -> Text {
-    match self {
-      :unknown_mirror(id) => "there's no mirror {Int(id)}"
-      :skipped_bytes(next) => "the range skips byte {next}, which the request needs next"
-    }
-  }
-}
 
 pub type Schedule {
   file: File,
@@ -51,8 +22,7 @@ pub type Schedule {
   unassigned: ByteSet,
   // Whole blocks that are each waiting to be fetched from a single source.
   refetches: ByteSet = ByteSet(),
-  // The orders that the installer hasn't been given yet.
-  orders: List<Order> = [],
+  orders: OrderQueue = OrderQueue(),
   next_request: Int = 0,
   now: Time = 0s,
 }
@@ -221,7 +191,7 @@ pub fn Schedule.plan(edit self, edit ledger: Ledger, now: Time) -> List<Order> {
     if not @assign_work(mirror) { @assign_tail(mirror, edit ledger) }
   }
 
-  replace(edit @orders, [])
+  @orders.take_all()
 }
 
 // Moves a mirror's job on, and returns the part of the received range that it was waiting for.
@@ -470,7 +440,7 @@ fn Schedule.move_tail(
   job = @mirror(holder).current_job()
   @mirror(holder).give_up(tail.start, @now)
   if job.request is some(request) and @is_open(request) {
-    @orders.push(:shorten(request, tail.start))
+    @orders.shorten(request, tail.start)
   } else {
     @order_cancel(job)
   }
@@ -531,17 +501,12 @@ fn Schedule.reserve_block(edit self, id: MirrorId) {
 fn Schedule.order_fetch(edit self, id: MirrorId, range: Range) -> RequestId {
   request = RequestId { mirror: id, number: @next_request }
   @next_request += 1
-  @orders.push(:fetch(request, range))
+  @orders.fetch(request, range)
   request
 }
 
-// Withdraws the waiting orders for a job's request, and has the installer close it if it was ever
-// given it.
 fn Schedule.order_cancel(edit self, job: Job) {
-  request = job.request else return
-  was_given = not @orders.any(order => order is :fetch(id, _) and id == request)
-  @orders.retain(order => order.request() != request)
-  if was_given { @orders.push(:cancel(request)) }
+  if job.request is some(request) { @orders.cancel(request) }
 }
 
 // Takes a mirror's job away, so that others can be given what remains of it.
