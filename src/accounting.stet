@@ -10,6 +10,21 @@ pub spec fn Schedule.accounts_for(self, ledger: Ledger) -> Bool {
     and every byte: Int { ledger.missing.has(byte) == @needs(byte) }
 }
 
+// What each change that edits the ledger has to preserve. The two still agree on what's missing, no
+// check has begun or ended, no block has gained a source, and nothing has been discarded apart from
+// the unfinished blocks of single-source jobs.
+pub spec fn Schedule.stays_in_step(
+  self,
+  ledger: Ledger,
+  before: Schedule,
+  ledger_before: Ledger,
+) -> Bool {
+  @accounts_for(ledger)
+    and identical(ledger.pending, ledger_before.pending)
+    and @mixes_no_more_than(before)
+    and before.explains_discards(ledger_before, ledger)
+}
+
 pub spec fn Schedule.needs(self, byte: Int) -> Bool { @is_waiting(byte) or @is_requested(byte) }
 
 pub spec fn Schedule.is_waiting(self, byte: Int) -> Bool {
@@ -22,6 +37,28 @@ pub spec fn Schedule.is_requested(self, byte: Int) -> Bool {
 
 pub spec fn Schedule.has_no_work_waiting(self) -> Bool {
   every byte: Int { not @is_waiting(byte) }
+}
+
+pub spec fn Schedule.latest_time(self) -> Time { @now }
+
+pub spec fn Schedule.is_blamed(self, index: Int) -> Bool {
+  0 <= index < @mirrors.size and @mirrors[index].standing is :blamed
+}
+
+// A mirror's standing, or none if there's no such mirror.
+pub spec fn Schedule.standing_of(self, id: MirrorId) -> Standing? {
+  if 0 <= Int(id) < @mirrors.size { @mirrors[Int(id)].standing } else { none }
+}
+
+// Whether each mirror stands as it did, apart from the one that's named.
+pub spec fn Schedule.keeps_standings(self, before: Schedule, but: MirrorId?) -> Bool {
+  before.mirrors.size <= @mirrors.size and every i in 0..before.mirrors.size {
+    but == MirrorId(i) or @mirrors[i].standing == before.mirrors[i].standing
+  }
+}
+
+pub spec fn Schedule.has_same_mirrors(self, before: Schedule) -> Bool {
+  identical(@mirrors, before.mirrors)
 }
 
 // Whether a mirror is active, has no job and isn't resting.
@@ -216,7 +253,7 @@ spec fn Schedule.has_mirrors_of(self, record: Record) -> Bool {
 }
 
 // Whether only the unfinished blocks of single-source jobs have gone missing again.
-pub spec fn Schedule.explains_discards(self, before: Ledger, after: Ledger) -> Bool {
+spec fn Schedule.explains_discards(self, before: Ledger, after: Ledger) -> Bool {
   every byte: Int {
     if after.missing.has(byte) { before.missing.has(byte) or @has_begun_with(byte) }
   }

@@ -107,13 +107,11 @@ pub fn Schedule.add_mirror(edit self) -> MirrorId {
 // Cancels a mirror's job, and gives its number to an untried mirror.
 pub fn Schedule.replace_mirror(edit self, id: MirrorId, edit ledger: Ledger) {
   proved require @accounts_for(ledger)
-  claim @accounts_for(ledger) and @has_only_replaced(old self, id)
+  claim @stays_in_step(ledger, old self, old ledger)
+  claim @has_only_replaced(old self, id)
   claim every byte: Int {
     ledger.missing.has(byte) == ((old ledger).missing.has(byte) or (old self).is_begun_by(byte, id))
   }
-
-  claim identical(ledger.pending, old ledger.pending) and @mixes_no_more_than(old self)
-  claim (old self).explains_discards(old ledger, ledger)
 
   @cancel_job(id, edit ledger)
   @mirror(id) = Mirror { id }
@@ -131,28 +129,6 @@ pub fn Schedule.is_open(self, request: RequestId) -> Bool {
   @mirror(request.mirror).is_working_on(request)
 }
 
-pub spec fn Schedule.latest_time(self) -> Time { @now }
-
-pub spec fn Schedule.is_blamed(self, index: Int) -> Bool {
-  0 <= index < @mirrors.size and @mirrors[index].standing is :blamed
-}
-
-// A mirror's standing, or none if there's no such mirror.
-pub spec fn Schedule.standing_of(self, id: MirrorId) -> Standing? {
-  if 0 <= Int(id) < @mirrors.size { @mirrors[Int(id)].standing } else { none }
-}
-
-// Whether each mirror stands as it did, apart from the one that's named.
-pub spec fn Schedule.keeps_standings(self, before: Schedule, but: MirrorId?) -> Bool {
-  before.mirrors.size <= @mirrors.size and every i in 0..before.mirrors.size {
-    but == MirrorId(i) or @mirrors[i].standing == before.mirrors[i].standing
-  }
-}
-
-pub spec fn Schedule.has_same_mirrors(self, before: Schedule) -> Bool {
-  identical(@mirrors, before.mirrors)
-}
-
 pub fn Schedule.has_active_mirror(self) -> Bool {
   claim result == any mirror in @mirrors { mirror.standing is :active }
 
@@ -162,9 +138,7 @@ pub fn Schedule.has_active_mirror(self) -> Bool {
 // Finds work for each free mirror, and returns all the orders that are waiting.
 pub fn Schedule.plan(edit self, edit ledger: Ledger, now: Time) -> List<Order> {
   proved require @accounts_for(ledger)
-  claim @accounts_for(ledger)
-  claim identical(ledger.pending, old ledger.pending) and @mixes_no_more_than(old self)
-  claim (old self).explains_discards(old ledger, ledger)
+  claim @stays_in_step(ledger, old self, old ledger)
   claim @has_no_work_waiting() or not @has_free_mirror(now)
   claim @has_no_reserved_block_waiting(now)
   claim (old self).has_free_mirror(max(now, old @now)) or ledger.missing == old ledger.missing
@@ -229,8 +203,7 @@ pub fn Schedule.advance(edit self, id: MirrorId, received: Range, now: Time) -> 
 // first stall, and after a later one the block is reserved for it.
 pub fn Schedule.stall(edit self, id: MirrorId, edit ledger: Ledger, now: Time) {
   proved require @accounts_for(ledger)
-  claim @accounts_for(ledger)
-  claim identical(ledger.pending, old ledger.pending) and @mixes_no_more_than(old self)
+  claim @stays_in_step(ledger, old self, old ledger)
   claim every byte: Int { ledger.missing.has(byte) == (old ledger).missing.has(byte) }
   claim if (old self).asks_only_active_mirrors() { @asks_only_active_mirrors() }
 
@@ -248,9 +221,7 @@ pub fn Schedule.stall(edit self, id: MirrorId, edit ledger: Ledger, now: Time) {
 
 pub fn Schedule.set_aside(edit self, id: MirrorId, reason: Standing, edit ledger: Ledger) {
   proved require @accounts_for(ledger)
-  claim @accounts_for(ledger)
-  claim identical(ledger.pending, old ledger.pending) and @mixes_no_more_than(old self)
-  claim (old self).explains_discards(old ledger, ledger)
+  claim @stays_in_step(ledger, old self, old ledger)
   claim @keeps_standings(old self, but: id) and @reopens_nothing(old self)
   claim if (old self).asks_only_active_mirrors() { @asks_only_active_mirrors() }
 
@@ -305,9 +276,8 @@ fn Schedule.smallest_request(self, mirror: Mirror) -> Int {
 // its block once another mirror is free to take it.
 fn Schedule.settle_reserved_blocks(edit self, edit ledger: Ledger) {
   proved require @accounts_for(ledger)
-  claim @accounts_for(ledger) and @reopens_nothing(old self)
-  claim identical(ledger.pending, old ledger.pending) and @mixes_no_more_than(old self)
-  claim (old self).explains_discards(old ledger, ledger)
+  claim @stays_in_step(ledger, old self, old ledger)
+  claim @reopens_nothing(old self)
   claim if (old self).asks_only_active_mirrors() { @asks_only_active_mirrors() }
   claim @now == old @now and @has_free_mirror(@now) == (old self).has_free_mirror(@now)
   claim @has_no_reserved_block_waiting(@now)
@@ -408,11 +378,10 @@ fn Schedule.assign_solo_block(edit self, mirror: Mirror) -> Bool {
 // Has a mirror help with the job that would finish last, of those that it can speed up.
 fn Schedule.assign_tail(edit self, taker: Mirror, edit ledger: Ledger) {
   proved require @accounts_for(ledger) and @is_free(taker.id)
-  claim @accounts_for(ledger) and @starts_no_other_job(old self, taker.id)
+  claim @stays_in_step(ledger, old self, old ledger)
+  claim @starts_no_other_job(old self, taker.id)
   claim @reserves_no_more_blocks(old self)
   claim @reopens_nothing(old self)
-  claim identical(ledger.pending, old ledger.pending) and @mixes_no_more_than(old self)
-  claim (old self).explains_discards(old ledger, ledger)
   claim if (old self).has_no_work_waiting() { @has_no_work_waiting() }
 
   offers = @mirrors.filter_map(
@@ -431,11 +400,10 @@ fn Schedule.move_tail(
 ) {
   proved require @accounts_for(ledger) and @is_free(taker) and 0 <= Int(holder) < @mirrors.size
   proved require @mirrors[Int(holder)].job is some(held) and held.can_give_up(tail, @file)
-  claim @accounts_for(ledger) and @starts_no_other_job(old self, taker)
+  claim @stays_in_step(ledger, old self, old ledger)
+  claim @starts_no_other_job(old self, taker)
   claim @reserves_no_more_blocks(old self)
   claim @reopens_nothing(old self)
-  claim identical(ledger.pending, old ledger.pending) and @mixes_no_more_than(old self)
-  claim (old self).explains_discards(old ledger, ledger)
 
   job = @mirror(holder).current_job()
   @mirror(holder).give_up(tail.start, @now)
@@ -512,9 +480,7 @@ fn Schedule.order_cancel(edit self, job: Job) {
 // Takes a mirror's job away, so that others can be given what remains of it.
 fn Schedule.release_job(edit self, id: MirrorId, edit ledger: Ledger) {
   proved require @accounts_for(ledger)
-  claim @accounts_for(ledger)
-  claim identical(ledger.pending, old ledger.pending) and @mixes_no_more_than(old self)
-  claim (old self).explains_discards(old ledger, ledger)
+  claim @stays_in_step(ledger, old self, old ledger)
 
   job = @mirror(id).job.take() else return
   if job.is_single_source {
@@ -527,9 +493,7 @@ fn Schedule.release_job(edit self, id: MirrorId, edit ledger: Ledger) {
 
 fn Schedule.cancel_job(edit self, id: MirrorId, edit ledger: Ledger) {
   proved require @accounts_for(ledger)
-  claim @accounts_for(ledger)
-  claim identical(ledger.pending, old ledger.pending) and @mixes_no_more_than(old self)
-  claim (old self).explains_discards(old ledger, ledger)
+  claim @stays_in_step(ledger, old self, old ledger)
 
   if @mirror(id).job is some(job) { @order_cancel(job) }
   @release_job(id, edit ledger)
