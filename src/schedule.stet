@@ -13,7 +13,7 @@ import ./record { Record, SavedMirror, max_count }
 import ./refusal { Refusal }
 import ./split { tail_to_move }
 
-part accounting
+part accounting, saving, stalls
 
 pub type Schedule {
   file: File,
@@ -29,73 +29,6 @@ pub type Schedule {
 
 pub fn Schedule.new(file: File, options: Options) -> Schedule {
   Schedule { file, options, unassigned: ByteSet.of(file.whole()) }
-}
-
-// Resumes from a record, with no request open and nothing known of any mirror's pace.
-pub fn Schedule.resume(record: Record, ledger: Ledger, options: Options) -> Schedule {
-  proved require record.is_sound() and ledger.file == record.file and ledger.kept == record.kept
-  proved require every byte in 0..ledger.file.size {
-    ledger.missing.has(byte) or ledger.kept.has(byte)
-  }
-
-  claim result.accounts_for(ledger) and result.is_resumed_from(record)
-
-  var mirrors = List<Mirror>()
-  for i, saved in record.mirrors {
-    invariant mirrors.size == i and every k, mirror in mirrors {
-      Int(mirror.id) == k
-        and mirror.job is none
-        and mirror.standing == if record.mirrors[k].is_blamed { Standing.blamed } else { :active }
-        and mirror.is_suspect == record.mirrors[k].is_suspect
-    }
-
-    standing: Standing = if saved.is_blamed { :blamed } else { :active }
-    mirrors.push(Mirror { id: MirrorId(i), standing, is_suspect: saved.is_suspect })
-  }
-
-  Schedule {
-    file: record.file,
-    options,
-    mirrors,
-    unassigned: ledger.missing.without(record.refetches),
-    refetches: record.refetches,
-    next_request: record.next_request,
-  }
-}
-
-// Records the download as it would be if every mirror's job were released.
-pub fn Schedule.record(self, ledger: Ledger) -> Record {
-  proved require @accounts_for(ledger)
-  claim result.is_sound() and @is_saved_as(result, ledger)
-
-  var refetches = @refetches
-  for at, mirror in @mirrors {
-    invariant @file.is_whole_blocks(refetches)
-    invariant every byte: Int {
-      refetches.has(byte)
-        == (@refetches.has(byte) or any i in 0..at {
-          @mirrors[i].job is some(job)
-            and job.is_single_source
-            and @file.block_start(job.remaining.start) <= byte < job.remaining.end
-        })
-    }
-
-    if mirror.job is some(job) and job.is_single_source {
-      refetches.add(job.unfinished_blocks(@file))
-    }
-  }
-
-  Record {
-    file: @file,
-    kept: ByteSet.of(@file.whole()).without(ledger.missing).without(refetches),
-    refetches,
-    mirrors: @mirrors.map(mirror => SavedMirror {
-      is_blamed: mirror.standing is :blamed,
-      is_suspect: mirror.is_suspect,
-    }),
-    next_request: @next_request,
-    next_check: ledger.next_check,
-  }
 }
 
 pub fn Schedule.add_mirror(edit self) -> MirrorId {
@@ -198,27 +131,6 @@ pub fn Schedule.advance(edit self, id: MirrorId, received: Range, now: Time) -> 
   Range { start: remaining.start, end }
 }
 
-// Ends a mirror's request. It isn't made to give up a block that another mirror would have to begin
-// again, or one that often drops its connection might never finish. It continues at once after a
-// first stall, and after a later one the block is reserved for it.
-pub fn Schedule.stall(edit self, id: MirrorId, edit ledger: Ledger, now: Time) {
-  proved require @accounts_for(ledger)
-  claim @stays_in_step(ledger, old self, old ledger)
-  claim every byte: Int { ledger.missing.has(byte) == (old ledger).missing.has(byte) }
-  claim if (old self).asks_only_active_mirrors() { @asks_only_active_mirrors() }
-
-  @set_time(now)
-  @mirror(id).record_stall(@options, @now)
-  if not @mirror(id).current_job().has_progress_to_lose(@file) {
-    @mirror(id).record_loss()
-    @release_job(id, edit ledger)
-  } else if @mirror(id).stalls == 1 and @mirror(id).is_active() {
-    @continue_job(id)
-  } else {
-    @reserve_block(id)
-  }
-}
-
 pub fn Schedule.set_aside(edit self, id: MirrorId, reason: Standing, edit ledger: Ledger) {
   proved require @accounts_for(ledger)
   claim @stays_in_step(ledger, old self, old ledger)
@@ -270,37 +182,6 @@ fn Schedule.smallest_request(self, mirror: Mirror) -> Int {
   is_lone = @refetches.is_empty() and mirror.meter.delay > 0s
   if is_lone or not mirror.current_job().is_single_source { return @options.min_request }
   max(@options.min_request, @file.block_size)
-}
-
-// Has each mirror that has rested continue with its reserved block. One that was set aside loses
-// its block once another mirror is free to take it.
-fn Schedule.settle_reserved_blocks(edit self, edit ledger: Ledger) {
-  proved require @accounts_for(ledger)
-  claim @stays_in_step(ledger, old self, old ledger)
-  claim @reopens_nothing(old self)
-  claim if (old self).asks_only_active_mirrors() { @asks_only_active_mirrors() }
-  claim @now == old @now and @has_free_mirror(@now) == (old self).has_free_mirror(@now)
-  claim @has_no_reserved_block_waiting(@now)
-  claim @has_free_mirror(@now) or ledger.missing == old ledger.missing
-
-  has_taker = @mirrors.any(mirror => mirror.is_free(@now))
-  for i in 0..@mirrors.size {
-    invariant has_taker or ledger.missing == old ledger.missing
-    invariant every k, mirror in @mirrors {
-      mirror.is_free(@now) == (old @mirrors)[k].is_free(@now)
-        and if k < i {
-          not mirror.is_due_to_continue(@now)
-            and (mirror.is_active() or mirror.job is none or not has_taker)
-        }
-    }
-
-    id = MirrorId(i)
-    if @mirror(id).is_due_to_continue(@now) {
-      @continue_job(id)
-    } else if has_taker and not @mirror(id).is_active() {
-      @release_job(id, edit ledger)
-    }
-  }
 }
 
 // Gives a mirror work that nobody has, and returns whether there was any.
@@ -444,26 +325,6 @@ fn Schedule.start_job(edit self, id: MirrorId, range: Range, is_single_source: B
 fn Schedule.order_job(edit self, id: MirrorId, range: Range, is_single_source: Bool) -> Job {
   request = @order_fetch(id, range)
   Job { request, remaining: range, is_single_source, started: @now }
-}
-
-// Gives a job that has stalled a new request. The time since then counts against its mirror's pace.
-fn Schedule.continue_job(edit self, id: MirrorId) {
-  request = @order_fetch(id, @mirror(id).current_job().remaining)
-  @mirror(id).current_job().request = request
-  @mirror(id).meter.record_silence(@now)
-  @mirror(id).meter.start_request(@now)
-}
-
-// Reserves the block that a mirror has begun, with no request. Others can have its later blocks.
-fn Schedule.reserve_block(edit self, id: MirrorId) {
-  proved require @is_sound() and 0 <= Int(id) < @mirrors.size
-  proved require @mirrors[Int(id)].job is some(job) and job.is_single_source
-
-  remaining = @mirror(id).current_job().remaining
-  end = @file.block_at(remaining.start).end
-  @refetches.add(Range { start: end, end: remaining.end })
-  @mirror(id).current_job().remaining.end = end
-  @mirror(id).current_job().request = none
 }
 
 fn Schedule.order_fetch(edit self, id: MirrorId, range: Range) -> RequestId {
