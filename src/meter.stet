@@ -16,7 +16,7 @@ const shortest_time = 1ms
 const shelf_life = 30s
 
 // A longer delay earns no larger requests, and is never assumed until a reply has shown it.
-const longest_delay = 5s
+pub const longest_delay = 5s
 
 // How many reports of bytes the latest request has had, and how long the first one took to come.
 type Reports = no_reports | one_report(wait: Duration) | several_reports
@@ -64,13 +64,11 @@ pub fn Meter.record(edit self, bytes: Offset, now: Time) {
   @add(bytes, elapsed.float_seconds(), now)
 }
 
-// Records a reply that came in one report, which doesn't show where its delay ended. A small one's
-// whole wait is taken as the delay, since only a larger request can show otherwise.
-pub fn Meter.record_whole(edit self, bytes: Offset, is_small: Bool, now: Time) {
-  wait = (now - @read_at).clamp(0s, longest_delay)
-  if is_small or wait < @delay { @delay = wait }
-  @reports = :one_report(wait)
-  @add_first(bytes, @delay, now)
+// Records a reply that came in one report. That doesn't show its delay, so the caller gives one.
+pub fn Meter.record_whole(edit self, bytes: Offset, delay: Time, now: Time) {
+  @delay = delay
+  @reports = :one_report(now - @read_at)
+  @add_first(bytes, delay, now)
 }
 
 // Records that nothing has arrived since the last reading. A mirror's usual delay doesn't count.

@@ -47,16 +47,8 @@ test "a silence only lowers the pace once the usual delay is over" {
 test "a reply that's too short to time doesn't lower the pace" {
   var meter = distant()
   meter.start_request(20s)
-  meter.record_whole(1, is_small: true, now: 23s)
+  meter.record_whole(1, delay: 3s, now: 23s)
   expect meter.delay == 3s and meter.pace() > 990.0
-}
-
-test "a larger reply that's reported whole can only shorten the delay" {
-  (took, delay) = each((1s, 1s), (4s, 3s))
-  var meter = distant()
-  meter.start_request(20s)
-  meter.record_whole(1000, is_small: false, now: 20s + took)
-  expect meter.delay == delay
 }
 
 test "a trickle doesn't pass for a delay" {

@@ -154,30 +154,31 @@ pub fn Mirror.start_tail(edit self, job: Job, now: Time) {
 
 pub fn Mirror.is_on_try(self) -> Bool { @try_stage.goes_on(@meter) }
 
-// Records that the job's bytes have arrived as far as `end`. A whole reply of up to `small` bytes
-// is taken as all delay.
-pub fn Mirror.deliver(edit self, end: Offset, small: Int, now: Time) {
-  require @job is some(open) and open.remaining.start < end
+// Records that a part of the reply has arrived, as far as `end`.
+pub fn Mirror.deliver(edit self, end: Offset, now: Time) {
+  require @job is some(job) and job.remaining.start < end
 
-  job = @current_job()
-  bytes = end - job.remaining.start
+  bytes = end - @current_job().remaining.start
   seconds = (now - @meter.read_at).float_seconds()
-  if @meter.is_waiting() and end >= job.remaining.end {
-    @meter.record_whole(bytes, is_small: bytes <= small, now: now)
-  } else {
-    @meter.record(bytes, now)
-  }
-
+  @meter.record(bytes, now)
   @stalls = 0
-  if end < job.remaining.end {
-    @current_job().remaining.start = end
-    @current_job().record(bytes, seconds, @meter.pace(), now)
-  } else {
-    if job.is_single_source { @is_suspect = false }
-    @losses = 0
-    @times_outrun = 0
-    @job = none
-  }
+  if end >= @current_job().remaining.end { return @finish_job() }
+  @current_job().remaining.start = end
+  @current_job().record(bytes, seconds, @meter.pace(), now)
+}
+
+// Records that all of the reply has arrived at once, after what's taken to be this delay.
+pub fn Mirror.deliver_whole(edit self, delay: Time, now: Time) {
+  @meter.record_whole(@current_job().remaining.size(), delay, now)
+  @stalls = 0
+  @finish_job()
+}
+
+fn Mirror.finish_job(edit self) {
+  if @current_job().is_single_source { @is_suspect = false }
+  @losses = 0
+  @times_outrun = 0
+  @job = none
 }
 
 pub fn Mirror.record_stall(edit self, options: Options, now: Time) {

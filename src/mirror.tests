@@ -17,7 +17,7 @@ test "a mirror that was outrun is given twice as long, until it finishes a job" 
   expect not mirror.has_had_time(taker, Options {}, 999ms)
   expect mirror.has_had_time(taker, Options {}, 1s)
 
-  mirror.deliver(9, small: 9, now: 0s)
+  if each(false, true) { mirror.deliver(9, 0s) } else { mirror.deliver_whole(delay: 0s, now: 0s) }
   mirror.start(job, 0s)
   expect mirror.has_had_time(taker, Options {}, 500ms)
 }

@@ -13,6 +13,7 @@ import ./order { Order, OrderQueue }
 import ./record { Record, SavedMirror, max_count }
 import ./refusal { Refusal }
 import ./split { tail_to_move }
+import ./whole_reply { delay_after_whole_reply, is_whole_reply }
 
 part accounting, planning, saving, stalls
 
@@ -95,7 +96,14 @@ pub fn Schedule.advance(edit self, id: MirrorId, received: Range, now: Time) -> 
   if end <= remaining.start { return none }
 
   @set_time(now)
-  @mirror(id).deliver(end, @smallest_request(@mirror(id)), @now)
+  if is_whole_reply(@mirror(id), end) {
+    has_refetches_waiting = not @refetches.is_empty()
+    delay = delay_after_whole_reply(@mirror(id), has_refetches_waiting, @file, @options, @now)
+    @mirror(id).deliver_whole(delay, @now)
+  } else {
+    @mirror(id).deliver(end, @now)
+  }
+
   Range { start: remaining.start, end }
 }
 
@@ -143,14 +151,6 @@ pub fn Schedule.suspect(edit self, id: MirrorId) { @mirror(id).is_suspect = true
 
 // Reports from several threads can arrive a little out of order, so time never moves back.
 fn Schedule.set_time(edit self, now: Time) { @now = max(@now, now) }
-
-// The size that a mirror's requests would be stuck at, if its delay were taken for slowness. A lone
-// refetch doesn't count once the delay is known, or it would make a slow mirror look distant.
-fn Schedule.smallest_request(self, mirror: Mirror) -> Int {
-  is_lone = @refetches.is_empty() and mirror.meter.delay > 0s
-  if is_lone or not mirror.current_job().is_single_source { return @options.min_request }
-  max(@options.min_request, @file.block_size)
-}
 
 fn Schedule.order_fetch(edit self, id: MirrorId, range: Range) -> RequestId {
   request = RequestId { mirror: id, number: @next_request }
