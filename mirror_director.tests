@@ -10,13 +10,15 @@ data Fetch { request: RequestId, range: Range }
 
 fn span(start: Offset, end: Offset) -> Range { Range { start, end } }
 
-// A download of version "v1", in blocks of 100 bytes.
-fn download(size: Offset, mirrors: Int, min_request: Positive = 100) -> Director {
-  download_with(size, mirrors, Options { min_request, max_request: 5000 })
+fn file_of(size: Offset, version: Str = "v1") -> File { File { size, block_size: 100, version } }
+
+fn requests_from(min_request: Positive, up_to: Positive = 5000) -> Options {
+  Options { min_request, max_request: up_to }
 }
 
-fn download_with(size: Offset, mirrors: Int, options: Options) -> Director {
-  var director = Director(File { size, block_size: 100, version: "v1" }, options)
+// A download of version "v1", in blocks of 100 bytes.
+fn download(size: Offset, mirrors: Int, options: Options = requests_from(100)) -> Director {
+  var director = Director(file_of(size), options)
   for _ in 0..mirrors { _ = director.add_mirror() }
   director
 }
@@ -53,7 +55,7 @@ fn summary(fetches: [Fetch]) -> List<(MirrorId, Int, Int)> {
 }
 
 test "each mirror gets one range at a time, which ends with a block" {
-  var director = download(1000, 2, min_request: 250)
+  var director = download(1000, 2, requests_from(250))
   fetches = director.fetches()
   expect summary(fetches) == [(ann, 0, 200), (bob, 200, 400)]
   expect director.plan(0s).is_empty()
@@ -104,22 +106,20 @@ test "a request holds two seconds of its mirror's work, within the limits" {
 }
 
 test "a request holds as much of its mirror's work as `request_time` says" {
-  var director = download_with(100_000, 1, Options { min_request: 100, request_time: 10s })
+  var director = download(100_000, 1, Options { min_request: 100, request_time: 10s })
   _ = director.stream(director.fetches(), 0s, 500ms)
   expect summary(director.fetches(500ms)) == [(ann, 100, 2100)]
 }
 
 test "a small reply that's reported whole is taken as all delay, up to five seconds" {
   (took, next) = each((1s, 5000), (5s, 5000), (10s, 2500), (30s, 1000))
-  options = Options { min_request: 1000 }
-  var director = Director(File { size: 100_000, block_size: 100, version: "v1" }, options)
-  _ = director.add_mirror()
+  var director = download(100_000, 1, Options { min_request: 1000 })
   _ = director.deliver(director.fetches()[0], took)
   expect director.fetches(took)[0].range.size() == next
 }
 
 test "a lone refetch that's reported whole doesn't lengthen a delay that's known" {
-  var director = download(10_000, 1, min_request: 50)
+  var director = download(10_000, 1, requests_from(50))
   _ = director.deliver(director.fetches()[0], 1s)
   checks = director.deliver(director.fetches(1s)[0], 2s)
   _ = director.checked(checks[0], false)
@@ -172,7 +172,7 @@ test "a mirror rests for longer after each stall, and is set aside after the fif
 }
 
 test "rests and the limit on stalls follow `first_rest` and `max_stalls`" {
-  var director = download_with(100, 1, Options { first_rest: 3s, max_stalls: 3 })
+  var director = download(100, 1, Options { first_rest: 3s, max_stalls: 3 })
   var request = director.fetches()[0].request
   for (stall, retry) in [(1s, 4s), (5s, 11s)] {
     director.stalled(request, stall)
@@ -224,7 +224,7 @@ test "starting over leaves nothing of the old version" {
   _ = director.received(before[2].request, "v2", span(0, 0), 0s)
   expect director.plan(0s).has(:cancel(before[2].request))
 
-  director.start_over(File { size: 200, block_size: 100, version: "v2" })
+  director.start_over(file_of(200, "v2"))
   expect director.verified_bytes() == 0 and director.standing(MirrorId(2)) == :active
   orders = director.plan(0s)
   expect orders.has(:cancel(before[3].request))
@@ -238,7 +238,7 @@ test "starting over leaves nothing of the old version" {
 
 // Has ann and bob each supply half of the first block, which then fails its check.
 fn after_mixed_failure(size: Offset, mirrors: Int) -> Director {
-  var director = download(size, 2, min_request: 50)
+  var director = download(size, 2, requests_from(50))
   checks = director.stream(director.fetches(), 0s, 2s)
   expect director.checked(checks[0], false) == :suspected([ann, bob])
   for _ in 2..mirrors { _ = director.add_mirror() }
@@ -246,7 +246,7 @@ fn after_mixed_failure(size: Offset, mirrors: Int) -> Director {
 }
 
 test "a mirror that supplied a whole bad block is blamed, and its other work is reassigned" {
-  var director = download(300, 2, min_request: 300)
+  var director = download(300, 2, requests_from(300))
   request = director.fetches()[0].request
   check = director.received(request, "v1", span(0, 150), 0s).checks[0]
   expect director.checked(check, false) == :blamed(ann) and director.standing(ann) == :blamed
@@ -287,14 +287,14 @@ test "a refetch that's cut off is continued by its mirror, or else begun again b
 }
 
 test "bad blocks that are side by side are refetched in one request" {
-  var director = download(350, 2, min_request: 400)
+  var director = download(350, 2, requests_from(400))
   for check in director.deliver(director.fetches()[0]) { _ = director.checked(check, false) }
   expect summary(director.fetches()) == [(bob, 0, 350)]
 }
 
 // After 10 s, ann is free and has shown this pace. Bob has delivered 1000..1100 of 1000..2000.
 fn with_slow_bob(ann_pace: Int) -> (Director, RequestId) {
-  var director = download(2000, 2, min_request: 1000)
+  var director = download(2000, 2, requests_from(1000))
   [first, second] = director.fetches() else panic("two mirrors")
   _ = director.stream([first], 0s, 1000s / ann_pace)
   _ = director.received(second.request, "v1", span(1000, 1100), 10s)
@@ -313,7 +313,7 @@ test "a faster mirror takes a tail that lets both finish together" {
 
 test "a faster mirror takes nothing from one that would finish before it answered" {
   (delay, splits) = each((0s, 1), (3s, 0))
-  var director = download(2000, 2, min_request: 1000)
+  var director = download(2000, 2, requests_from(1000))
   [first, second] = director.fetches() else panic("two mirrors")
   _ = director.stream([first], delay, delay + 1s)
 
@@ -323,7 +323,7 @@ test "a faster mirror takes nothing from one that would finish before it answere
 }
 
 test "a slower mirror takes nothing" {
-  var director = download(1100, 2, min_request: 1000)
+  var director = download(1100, 2, requests_from(1000))
   [long, short] = director.fetches() else panic("two mirrors")
   _ = director.deliver(short, 10s)
   _ = director.received(long.request, "v1", span(0, 110), 10s)
@@ -345,7 +345,7 @@ test "a silent mirror loses its whole range to an untried one, once it has had i
 }
 
 test "a silent mirror has as long as `patience` says" {
-  var director = download_with(100, 2, Options { patience: 2s })
+  var director = download(100, 2, Options { patience: 2s })
   [silent] = director.fetches() else panic("one fetch")
   expect summary([silent]) == [(ann, 0, 100)] and director.plan(1999ms).is_empty()
   [:cancel(canceled), :fetch(next, range)] = director.plan(2s) else panic("a takeover")
@@ -387,7 +387,7 @@ test "a silent mirror is left its block until it has been silent for as long as 
 }
 
 test "a silent mirror that's left its block still loses the later ones" {
-  var director = download(300, 2, min_request: 300)
+  var director = download(300, 2, requests_from(300))
   for check in director.deliver(director.fetches()[0]) { _ = director.checked(check, false) }
   refetch = director.fetches()[0]
   _ = director.stream([Fetch { ..refetch, range: span(0, 90) }], 0s, 10s)
@@ -396,7 +396,7 @@ test "a silent mirror that's left its block still loses the later ones" {
 }
 
 test "the range that would finish last is the one that's split" {
-  var director = download(3000, 3, min_request: 1000)
+  var director = download(3000, 3, requests_from(1000))
   fetches = director.fetches()
   _ = director.deliver(fetches[0], 1s)
   _ = director.received(fetches[1].request, "v1", span(1000, 1500), 10s)
@@ -413,7 +413,7 @@ test "a tail is no larger than its taker's pace has earned" {
 }
 
 test "a try's second tail is as large as the pace of its first has earned" {
-  var director = download_with(10_000, 1, Options { min_request: 100, max_request: 10_000 })
+  var director = download(10_000, 1, requests_from(100, up_to: 10_000))
   _ = director.deliver(director.fetches()[0])
   slow = director.fetches()[0]
   expect slow.range == span(100, 10_000)
@@ -428,7 +428,7 @@ test "a try's second tail is as large as the pace of its first has earned" {
 }
 
 test "a refetch waits for a busy suspect while others have work to do" {
-  var director = download(1000, 2, min_request: 50)
+  var director = download(1000, 2, requests_from(50))
   checks = director.stream(director.fetches(), 0s, 2s)
   expect summary(director.fetches(2s)) == [(ann, 100, 150), (bob, 150, 200)]
   _ = director.checked(checks[0], false)
@@ -443,9 +443,7 @@ test "a suspect goes back to ordinary requests once it has supplied a whole bloc
 }
 
 test "a mirror that's set aside by a stall isn't asked to continue its refetch" {
-  var director =
-    Director(File { size: 100, block_size: 100, version: "v1" }, Options { max_stalls: 1 })
-  _ = director.add_mirror()
+  var director = download(100, 1, Options { max_stalls: 1 })
   _ = director.checked(director.deliver(director.fetches()[0])[0], false)
   _ = director.add_mirror()
   request = director.fetches()[0].request
@@ -455,7 +453,7 @@ test "a mirror that's set aside by a stall isn't asked to continue its refetch" 
 }
 
 test "a suspect gets the last refetch, though another mirror is faster" {
-  var director = download(150, 3, min_request: 50)
+  var director = download(150, 3, requests_from(50))
   [first, second, third] = director.fetches() else panic("three mirrors")
   _ = director.deliver(third, 100ms)
   checks = director.deliver(first, 2s) + director.deliver(second, 2s)
@@ -464,7 +462,7 @@ test "a suspect gets the last refetch, though another mirror is faster" {
 }
 
 test "finishing an ordinary range doesn't clear a suspect" {
-  var director = download(1000, 2, min_request: 50)
+  var director = download(1000, 2, requests_from(50))
   [first, second] = director.fetches() else panic("two mirrors")
   checks = director.deliver(first, 2s) + director.deliver(second, 2s)
   ordinary = director.fetches(2s)[0]
@@ -513,7 +511,7 @@ fn with_both_set_aside() -> Director {
 
 test "starting over doesn't reinstate a blamed or an unresponsive mirror" {
   var director = with_both_set_aside()
-  director.start_over(File { size: 200, block_size: 100, version: "v2" })
+  director.start_over(file_of(200, "v2"))
   expect director.standing(ann) == :unresponsive and director.standing(bob) == :blamed
 }
 
@@ -547,45 +545,37 @@ test "a refetch of the old version isn't continued after starting over" {
   request = director.fetches(2s)[0].request
   _ = director.received(request, "v1", span(0, 30), 2s)
   director.stalled(request, 2s)
-  director.start_over(File { size: 10, block_size: 100, version: "v2" })
+  director.start_over(file_of(10, "v2"))
   expect summary(director.fetches(2s)) == [(bob, 0, 10)]
 }
 
-const file_a = File { size: 400, block_size: 100, version: "v1" }
+const four_blocks = file_of(400)
 
-// A record, with a request and the checks that were handed out before it was saved.
-data Saved { record: List<u8>, request: RequestId, checks: List<Check> }
-
-fn download_a(options: Options = Options {}, mirrors: Int = 1) -> Director {
-  var director = Director(file_a, options)
-  for _ in 0..mirrors { _ = director.add_mirror() }
-  director
-}
-
-// Ann has delivered 0..250. The first block has passed, and the second's check isn't answered.
-fn partway_a() -> (Director, RequestId, List<Check>) {
-  var director = download_a()
+// A download of `four_blocks`, whose one mirror was asked for all of it and has delivered 0..250.
+// The first block has passed, and the second's check isn't answered.
+fn partway() -> (Director, RequestId, List<Check>) {
+  var director = download(400, 1, Options {})
   request = director.fetches()[0].request
   checks = director.received(request, "v1", span(0, 250), 0s).checks
   _ = director.checked(checks[0], true)
   (director, request, checks)
 }
 
-fn saved_a() -> Saved {
-  (director, request, checks) = partway_a()
-  Saved { record: director.save(), request, checks }
-}
+fn saved_partway() -> List<u8> { partway().0.save() }
 
-fn resumed_a() -> Director { Director.resume(saved_a().record, file_a, Options {}) }
+fn resumed_partway() -> Director { resume(saved_partway()) }
+
+fn resume(record: [u8]) -> Director { Director.resume(record, four_blocks, Options {}) }
 
 fn Director.restarted(self) -> Director {
-  Director.resume(@save(), @ledger.file, Options { min_request: 50, max_request: 50 })
+  Director.resume(@save(), @ledger.file, requests_from(50, up_to: 50))
 }
 
 fn blocks_of(checks: [Check]) -> List<Range> { checks.map(check => check.block) }
 
-// Takes the rechecks of a download like A and fetches the rest. Returns its four checks, in order.
-fn Director.fill_a(edit self) -> List<Check> {
+// Takes the rechecks of a download that was resumed partway, and fetches the rest. Returns its four
+// checks, in order.
+fn Director.recheck_and_fetch_rest(edit self) -> List<Check> {
   expect @status() == :downloading and @verified_bytes() == 0
   [:fetch(request, range)] = @plan(0s) else panic("one fetch")
   expect range == span(250, 400)
@@ -599,8 +589,9 @@ fn Director.fill_a(edit self) -> List<Check> {
   first + second + rest
 }
 
-fn Director.finish_a(edit self, last: Int) {
-  var checks = @fill_a()
+// Completes such a download, and answers the check of the block `last` after the others.
+fn Director.expect_to_finish(edit self, last: Int) {
+  var checks = @recheck_and_fetch_rest()
   checks.swap(last, 3)
   for check in checks[..3] { expect @checked(check, true) == :verified }
   expect @status() == :downloading and @verified_bytes() == 300
@@ -608,21 +599,21 @@ fn Director.finish_a(edit self, last: Int) {
 }
 
 test "a resumed download fetches what's missing, and is complete once every block passes again" {
-  var director = resumed_a()
-  director.finish_a(last: each(0..4))
+  var director = resumed_partway()
+  director.expect_to_finish(last: each(0..4))
 }
 
 test "a record that the first version wrote still opens" {
   hex = "869c26718338affac078c7a9fd02a102fb58888e0000a102241ff461"
     + "18fa000160837a05e6e8fcfa1864427631199001c6b91071"
   record = codec.from_hex(hex) else panic("it's hex")
-  var director = Director.resume(record, file_a, Options {})
-  director.finish_a(last: 3)
+  var director = resume(record)
+  director.expect_to_finish(last: 3)
 }
 
 test "a bad block with a kept byte is lost, and only its refetch can be blamed" {
-  var director = resumed_a()
-  checks = director.fill_a()
+  var director = resumed_partway()
+  checks = director.recheck_and_fetch_rest()
   expect director.checked(checks[0], false) == :lost and director.checked(checks[2], false) == :lost
   expect director.standing(ann) == :active and not director.schedule.mirror(ann).is_suspect
   refetches = director.fetches()
@@ -631,54 +622,52 @@ test "a bad block with a kept byte is lost, and only its refetch can be blamed" 
 }
 
 test "requests and checks from before the save are over" {
-  earlier = saved_a()
-  var director = resumed_a()
+  (_, request, checks) = partway()
+  var director = resumed_partway()
   _ = director.plan(0s)
   _ = director.rechecks(each(1, 2))
-  expect director.received(earlier.request, "v1", span(250, 300), 0s) == Receipt {}
-  for check in earlier.checks { expect director.checked(check, true) == :outdated }
+  expect director.received(request, "v1", span(250, 300), 0s) == Receipt {}
+  for check in checks { expect director.checked(check, true) == :outdated }
 }
 
 test "a resumed download that's saved again loses nothing" {
-  var director = resumed_a()
+  var director = resumed_partway()
   _ = director.plan(0s)
   expect director.checked(director.rechecks(1)[0], true) == :verified
-  director = Director.resume(director.save(), file_a, Options {})
-  director.finish_a(last: each(0..4))
+  director = resume(director.save())
+  director.expect_to_finish(last: each(0..4))
 }
 
 test "starting over discards the kept bytes and their rechecks" {
-  var director = resumed_a()
+  var director = resumed_partway()
   _ = director.plan(0s)
   recheck = director.rechecks(1)[0]
-  director.start_over(File { ..file_a, version: "v2" })
+  director.start_over(File { ..four_blocks, version: "v2" })
   expect director.checked(recheck, true) == :outdated and director.rechecks(10).is_empty()
   expect summary(director.fetches()) == [(ann, 0, 400)]
 }
 
 test "a record of another file is refused" {
   file = each(
-    File { ..file_a, version: "v2" },
-    File { ..file_a, size: 401 },
-    File { ..file_a, block_size: 50 },
+    File { ..four_blocks, version: "v2" },
+    File { ..four_blocks, size: 401 },
+    File { ..four_blocks, block_size: 50 },
   )
-  expect Director.resume(saved_a().record, file, Options {}) fails :other_file
+  expect Director.resume(saved_partway(), file, Options {}) fails :other_file
 }
 
 test "a record that's cut short, added to or changed in one byte is damaged" {
-  record = saved_a().record
+  record = saved_partway()
   for at in 0..record.size {
-    expect Director.resume(record[..at], file_a, Options {}) fails :damaged
+    expect resume(record[..at]) fails :damaged
     for flipped in 1..=255 {
       var changed = copy record
       changed[at] ^= u8(flipped)
-      expect Director.resume(changed, file_a, Options {}) fails :damaged
+      expect resume(changed) fails :damaged
     }
   }
 
-  for added in 0..=255 {
-    expect Director.resume(record + [u8(added)], file_a, Options {}) fails :damaged
-  }
+  for added in 0..=255 { expect resume(record + [u8(added)]) fails :damaged }
 }
 
 test "only blame keeps a mirror from work after a resume, when the clock begins again" {
@@ -771,7 +760,7 @@ test "a record that's forged with a right checksum is refused, or else can be fi
 }
 
 test "a replacement goes on from the old mirror's bytes, and the old request is ignored" {
-  var (director, withdrawn, earlier) = partway_a()
+  var (director, withdrawn, earlier) = partway()
   director.replace_mirror(ann)
   expect director.status() == :downloading and director.verified_bytes() == 100
   [:cancel(canceled), :fetch(request, range)] = director.plan(0s) else panic("a cancel and a fetch")
@@ -792,7 +781,7 @@ test "a replacement goes on from the old mirror's bytes, and the old request is 
 }
 
 test "replacing a mirror that has another version gets a stuck download going" {
-  var director = download_a()
+  var director = download(400, 1, Options {})
   _ = director.received(director.fetches()[0].request, "v0", span(0, 0), 0s)
   expect director.status() == :stuck
   director.replace_mirror(ann)
@@ -802,7 +791,7 @@ test "replacing a mirror that has another version gets a stuck download going" {
 
 test "a replacement has no stalls or rest, and is only set aside by its own fifth stall" {
   (stalls, status) = each((4, Status.downloading), (5, Status.stuck))
-  var director = download_a()
+  var director = download(400, 1, Options {})
   for minute in 1..=stalls {
     director.stalled(director.fetches(1m * minute)[0].request, 1m * minute)
   }
@@ -836,7 +825,7 @@ test "a replacement doesn't inherit the old mirror's pace" {
 }
 
 test "a suspect's replacement isn't a suspect" {
-  var director = download_a(Options { min_request: 50, max_request: 50 }, mirrors: 2)
+  var director = download(400, 2, requests_from(50, up_to: 50))
   checks = director.stream(director.fetches(), 0s, 0s)
   expect director.checked(checks[0], false) == :suspected([ann, bob])
   director.replace_mirror(ann)
@@ -846,7 +835,7 @@ test "a suspect's replacement isn't a suspect" {
 }
 
 test "replacing a mirror twice cancels once, and leaves the other mirrors and numbers alone" {
-  var director = download_a(Options { min_request: 100, max_request: 100 }, mirrors: 2)
+  var director = download(400, 2, requests_from(100, up_to: 100))
   [first, second] = director.fetches() else panic("two mirrors")
   for stranger in [MirrorId(2), MirrorId(-1)] {
     expect director.replace_mirror(stranger) fails :unknown_mirror(_)
@@ -861,7 +850,7 @@ test "replacing a mirror twice cancels once, and leaves the other mirrors and nu
 }
 
 test "a record has the mirror that was in each place when it was saved" {
-  var director = download_a()
+  var director = download(400, 1, Options {})
   checks = director.deliver(director.fetches()[0])
   expect director.checked(checks[0], false) == :blamed(ann)
   for check in checks[1..] { expect director.checked(check, true) == :verified }
@@ -869,9 +858,9 @@ test "a record has the mirror that was in each place when it was saved" {
   director.replace_mirror(ann)
 
   if each(false, true) {
-    director = Director.resume(director.save(), file_a, Options {})
+    director = resume(director.save())
   } else {
-    director = Director.resume(before, file_a, Options {})
+    director = resume(before)
     expect director.standing(ann) == :blamed and director.status() == :stuck
     director.replace_mirror(ann)
   }
@@ -882,7 +871,7 @@ test "a record has the mirror that was in each place when it was saved" {
 }
 
 test "a complete download stays complete when a mirror is replaced" {
-  var director = download_a()
+  var director = download(400, 1, Options {})
   for check in director.deliver(director.fetches()[0]) { _ = director.checked(check, true) }
   director.replace_mirror(ann)
   expect director.status() == :complete and director.verified_bytes() == 400
@@ -890,7 +879,7 @@ test "a complete download stays complete when a mirror is replaced" {
 }
 
 test "a replacement only answers for the bytes that it sent itself" {
-  var (director, _, earlier) = partway_a()
+  var (director, _, earlier) = partway()
   director.replace_mirror(ann)
   fetch = director.fetches()[0]
   expect director.checked(earlier[1], false) == :suspected([])
@@ -964,7 +953,7 @@ test "a reserved block is begun again after a replacement or a restart" {
 }
 
 test "only the block that a resting mirror has begun is reserved for it" {
-  var director = download(300, 2, min_request: 300)
+  var director = download(300, 2, requests_from(300))
   for check in director.deliver(director.fetches()[0]) { _ = director.checked(check, false) }
   request = director.fetches()[0].request
   _ = director.received(request, "v1", span(0, 130), 0s)
@@ -978,7 +967,7 @@ test "only the block that a resting mirror has begun is reserved for it" {
 // Ann, the only mirror, has sent 0..130 of a refetch of both blocks, and stalled twice at 0 s. This
 // also returns the first block's check.
 fn with_second_block_reserved() -> (Director, Check) {
-  var director = download_with(200, 1, Options {})
+  var director = download(200, 1, Options {})
   for check in director.deliver(director.fetches()[0]) { _ = director.checked(check, false) }
   director.replace_mirror(ann)
   refetches = director.fetches()
@@ -1001,14 +990,14 @@ test "a mirror that's blamed loses its reserved block, and has no request to can
 
 test "starting over discards a reserved block, and doesn't end its mirror's rest" {
   var (director, check) = with_second_block_reserved()
-  director.start_over(File { size: 150, block_size: 100, version: "v2" })
+  director.start_over(file_of(150, "v2"))
   expect director.checked(check, each(true, false)) == :outdated
   expect director.plan(1999ms).is_empty()
   expect summary(director.fetches(2s)) == [(ann, 0, 150)]
 }
 
 test "a suspect continues with its solo block after a rest, and answers for it" {
-  var director = download_with(200, 2, Options { min_request: 50, max_request: 50 })
+  var director = download(200, 2, requests_from(50, up_to: 50))
   checks = director.stream(director.fetches(), 0s, 0s)
   expect director.checked(checks[0], false) == :suspected([ann, bob])
   fetches = director.fetches()
