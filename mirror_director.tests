@@ -50,6 +50,13 @@ fn Director.stream(edit self, fetches: [Fetch], start: Time, end: Time) -> List<
   checks
 }
 
+// Delivers a request as far as `end`, and then stalls. Returns the checks that follow.
+fn Director.stall_at(edit self, fetch: Fetch, end: Offset, now: Time = 0s) -> List<Check> {
+  checks = @received(fetch.request, "v1", span(fetch.range.start, end), now).checks
+  @stalled(fetch.request, now)
+  checks
+}
+
 fn summary(fetches: [Fetch]) -> List<(MirrorId, Int, Int)> {
   fetches.map(fetch => (fetch.request.mirror, Int(fetch.range.start), Int(fetch.range.end)))
 }
@@ -245,6 +252,26 @@ fn after_mixed_failure(size: Offset, mirrors: Int) -> Director {
   director
 }
 
+// The file is that one block. Ann was asked for it again at 2 s, and has sent this much by `now`.
+fn with_refetch_begun(sent: Offset = 30, now: Time = 2s) -> (Director, RequestId) {
+  var director = after_mixed_failure(100, 2)
+  request = director.fetches(2s)[0].request
+  _ = director.received(request, "v1", span(0, sent), now)
+  (director, request)
+}
+
+// That refetch has stalled after 30 bytes, at 2 s.
+fn with_refetch_stalled() -> Director {
+  var (director, request) = with_refetch_begun()
+  director.stalled(request, 2s)
+  director
+}
+
+// Has the mirror that's asked first deliver the whole file, and fails each block.
+fn Director.spoil_file(edit self) {
+  for check in @deliver(@fetches()[0]) { _ = @checked(check, false) }
+}
+
 test "a mirror that supplied a whole bad block is blamed, and its other work is reassigned" {
   var director = download(300, 2, requests_from(300))
   request = director.fetches()[0].request
@@ -271,10 +298,7 @@ test "if the refetch passes, the other suspect is judged on a solo block" {
 }
 
 test "a refetch that's cut off is continued by its mirror, or else begun again by another" {
-  var director = after_mixed_failure(100, 2)
-  request = director.fetches(2s)[0].request
-  _ = director.received(request, "v1", span(0, 30), 2s)
-  director.stalled(request, 2s)
+  var director = with_refetch_stalled()
   rest = director.fetches(2s)
   expect summary(rest) == [(ann, 30, 100)]
 
@@ -288,7 +312,7 @@ test "a refetch that's cut off is continued by its mirror, or else begun again b
 
 test "bad blocks that are side by side are refetched in one request" {
   var director = download(350, 2, requests_from(400))
-  for check in director.deliver(director.fetches()[0]) { _ = director.checked(check, false) }
+  director.spoil_file()
   expect summary(director.fetches()) == [(bob, 0, 350)]
 }
 
@@ -362,9 +386,7 @@ test "a mirror that was once slow is tried again after half a minute" {
 }
 
 test "a slow refetch is never split within its block, but is begun again" {
-  var director = after_mixed_failure(100, 2)
-  request = director.fetches(2s)[0].request
-  _ = director.received(request, "v1", span(0, 10), 12s)
+  var (director, request) = with_refetch_begun(sent: 10, now: 12s)
   again = director.fetches(12s)
   expect summary(again) == [(bob, 0, 100)]
   expect director.received(request, "v1", span(10, 100), 13s) == Receipt {}
@@ -372,9 +394,7 @@ test "a slow refetch is never split within its block, but is begun again" {
 }
 
 test "a refetch that's well under way isn't thrown away on a guess" {
-  var director = after_mixed_failure(100, 2)
-  request = director.fetches(2s)[0].request
-  _ = director.received(request, "v1", span(0, 30), 40s)
+  var (director, _) = with_refetch_begun(sent: 30, now: 40s)
   expect director.plan(40s).is_empty()
 }
 
@@ -388,7 +408,7 @@ test "a silent mirror is left its block until it has been silent for as long as 
 
 test "a silent mirror that's left its block still loses the later ones" {
   var director = download(300, 2, requests_from(300))
-  for check in director.deliver(director.fetches()[0]) { _ = director.checked(check, false) }
+  director.spoil_file()
   refetch = director.fetches()[0]
   _ = director.stream([Fetch { ..refetch, range: span(0, 90) }], 0s, 10s)
   director.replace_mirror(ann)
@@ -444,11 +464,9 @@ test "a suspect goes back to ordinary requests once it has supplied a whole bloc
 
 test "a mirror that's set aside by a stall isn't asked to continue its refetch" {
   var director = download(100, 1, Options { max_stalls: 1 })
-  _ = director.checked(director.deliver(director.fetches()[0])[0], false)
+  director.spoil_file()
   _ = director.add_mirror()
-  request = director.fetches()[0].request
-  _ = director.received(request, "v1", span(0, 30), 0s)
-  director.stalled(request, 0s)
+  _ = director.stall_at(director.fetches()[0], 30)
   expect director.plan(0s).is_empty() and director.status() == :stuck
 }
 
@@ -490,9 +508,7 @@ test "a mirror that drops an ordinary range loses its turn" {
   [first, second] = director.fetches() else panic("two mirrors")
   _ = director.deliver(first, 1s)
   _ = director.deliver(second, 2s)
-  request = director.fetches(2s)[0].request
-  _ = director.received(request, "v1", span(200, 210), 2s)
-  director.stalled(request, 2s)
+  _ = director.stall_at(director.fetches(2s)[0], 210, 2s)
   expect summary(director.fetches(3s)) == [(bob, 210, 300)]
 }
 
@@ -523,10 +539,7 @@ test "a mirror that's reinstated works at once, and its stalls are counted afres
 }
 
 test "a refetch that's continued shows its mirror's delay, like any other request" {
-  var director = after_mixed_failure(100, 2)
-  request = director.fetches(2s)[0].request
-  _ = director.received(request, "v1", span(0, 30), 2s)
-  director.stalled(request, 2s)
+  var director = with_refetch_stalled()
   _ = director.stream(director.fetches(2s), 5s, 6s)
   expect director.schedule.mirror(ann).meter.delay == 3s
 }
@@ -541,10 +554,7 @@ test "a gap that isn't worth a mirror's delay is left to the one that dropped it
 }
 
 test "a refetch of the old version isn't continued after starting over" {
-  var director = after_mixed_failure(100, 2)
-  request = director.fetches(2s)[0].request
-  _ = director.received(request, "v1", span(0, 30), 2s)
-  director.stalled(request, 2s)
+  var director = with_refetch_stalled()
   director.start_over(file_of(10, "v2"))
   expect summary(director.fetches(2s)) == [(bob, 0, 10)]
 }
@@ -692,8 +702,7 @@ test "only blame keeps a mirror from work after a resume, when the clock begins 
 }
 
 test "a refetch that's saved partway is begun again, still from a single mirror" {
-  var director = after_mixed_failure(100, 2)
-  _ = director.received(director.fetches(2s)[0].request, "v1", span(0, 30), 2s)
+  var (director, _) = with_refetch_begun()
   for _ in 0..each(1, 2) { director = director.restarted() }
   expect director.rechecks(10).is_empty()
   [:fetch(request, range)] = director.plan(0s) else panic("one fetch")
@@ -891,9 +900,7 @@ test "a replacement only answers for the bytes that it sent itself" {
 }
 
 test "a refetch is begun again by its mirror's replacement, even if it was about to be continued" {
-  var director = after_mixed_failure(100, 2)
-  withdrawn = director.fetches(2s)[0].request
-  _ = director.received(withdrawn, "v1", span(0, 30), 2s)
+  var (director, withdrawn) = with_refetch_begun()
   if each(false, true) { director.stalled(withdrawn, 2s) }
   for mirror in [ann, bob] { director.replace_mirror(mirror) }
   again = director.fetches(2s)
@@ -909,18 +916,24 @@ test "a refetch that fails after its mirror was replaced is fetched whole once m
   expect summary(director.fetches(2s)) == [(bob, 0, 100)]
 }
 
+// Has a single-source job stall at `end`, be asked at once for the rest, and stall again, all at
+// 0 s. Its block is then reserved. Returns the checks of the bytes that it delivered.
+fn Director.stall_twice_at(edit self, fetch: Fetch, end: Offset) -> List<Check> {
+  checks = @stall_at(fetch, end)
+  [rest] = @fetches() else panic("one fetch")
+  expect rest.request.mirror == fetch.request.mirror and rest.range == span(end, fetch.range.end)
+  @stalled(rest.request, 0s)
+  checks
+}
+
 // Ann, the only mirror, has sent 90 bytes of a refetch. She has then stalled twice, at 0 s.
 fn with_reserved_block() -> Director {
   var director = download(100, 1)
-  _ = director.checked(director.deliver(director.fetches()[0])[0], false)
+  director.spoil_file()
   director.replace_mirror(ann)
   refetches = director.fetches()
   expect summary(refetches) == [(ann, 0, 100)]
-  _ = director.received(refetches[0].request, "v1", span(0, 90), 0s)
-  director.stalled(refetches[0].request, 0s)
-  rest = director.fetches()
-  expect summary(rest) == [(ann, 90, 100)]
-  director.stalled(rest[0].request, 0s)
+  _ = director.stall_twice_at(refetches[0], 90)
   director
 }
 
@@ -954,11 +967,8 @@ test "a reserved block is begun again after a replacement or a restart" {
 
 test "only the block that a resting mirror has begun is reserved for it" {
   var director = download(300, 2, requests_from(300))
-  for check in director.deliver(director.fetches()[0]) { _ = director.checked(check, false) }
-  request = director.fetches()[0].request
-  _ = director.received(request, "v1", span(0, 130), 0s)
-  director.stalled(request, 0s)
-  director.stalled(director.fetches()[0].request, 0s)
+  director.spoil_file()
+  _ = director.stall_twice_at(director.fetches()[0], 130)
   director.reinstate(ann)
   expect summary(director.fetches()) == [(ann, 200, 300)]
   expect summary(director.fetches(2s)) == [(bob, 130, 200)]
@@ -968,15 +978,12 @@ test "only the block that a resting mirror has begun is reserved for it" {
 // also returns the first block's check.
 fn with_second_block_reserved() -> (Director, Check) {
   var director = download(200, 1, Options {})
-  for check in director.deliver(director.fetches()[0]) { _ = director.checked(check, false) }
+  director.spoil_file()
   director.replace_mirror(ann)
   refetches = director.fetches()
   expect summary(refetches) == [(ann, 0, 200)]
-  check = director.received(refetches[0].request, "v1", span(0, 130), 0s).checks[0]
-  director.stalled(refetches[0].request, 0s)
-  rest = director.fetches()
-  expect summary(rest) == [(ann, 130, 200)] and check.block == span(0, 100)
-  director.stalled(rest[0].request, 0s)
+  check = director.stall_twice_at(refetches[0], 130)[0]
+  expect check.block == span(0, 100)
   (director, check)
 }
 
@@ -1002,12 +1009,7 @@ test "a suspect continues with its solo block after a rest, and answers for it" 
   expect director.checked(checks[0], false) == :suspected([ann, bob])
   fetches = director.fetches()
   expect summary(fetches) == [(ann, 0, 100), (bob, 100, 200)]
-  _ = director.received(fetches[1].request, "v1", span(100, 130), 0s)
-  director.stalled(fetches[1].request, 0s)
-  rest = director.fetches()
-  expect summary(rest) == [(bob, 130, 200)]
-  director.stalled(rest[0].request, 0s)
-
+  _ = director.stall_twice_at(fetches[1], 130)
   expect director.plan(1999ms).is_empty()
   again = director.fetches(2s)
   expect summary(again) == [(bob, 130, 200)]
