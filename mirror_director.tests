@@ -3,47 +3,62 @@ import crc
 import ./src/byte_set { Offset }
 import ./src/file { Positive }
 
-const ann = MirrorId(0)
-const bob = MirrorId(1)
+pub const ann = MirrorId(0)
+pub const bob = MirrorId(1)
 
-data Fetch { request: RequestId, range: Range }
+pub data Fetch { request: RequestId, range: Range }
 
-fn span(start: Offset, end: Offset) -> Range { Range { start, end } }
+pub fn span(start: Offset, end: Offset) -> Range { Range { start, end } }
 
-fn file_of(size: Offset, version: Str = "v1") -> File { File { size, block_size: 100, version } }
+// The mirror, start and end of each fetch.
+pub fn summary(fetches: [Fetch]) -> List<(MirrorId, Int, Int)> {
+  fetches.map(fetch => (fetch.request.mirror, Int(fetch.range.start), Int(fetch.range.end)))
+}
 
-fn requests_from(min_request: Positive, up_to: Positive = 5000) -> Options {
+pub fn blocks_of(checks: [Check]) -> List<Range> { checks.map(check => check.block) }
+
+pub fn file_of(size: Offset, version: Str = "v1") -> File {
+  File { size, block_size: 100, version }
+}
+
+pub fn requests_from(min_request: Positive, up_to: Positive = 5000) -> Options {
   Options { min_request, max_request: up_to }
 }
 
 // A download of version "v1", in blocks of 100 bytes.
-fn download(size: Offset, mirrors: Int, options: Options = requests_from(100)) -> Director {
+pub fn download(size: Offset, mirrors: Int, options: Options = requests_from(100)) -> Director {
   var director = Director(file_of(size), options)
   for _ in 0..mirrors { _ = director.add_mirror() }
   director
 }
 
-fn Director.fetches(edit self, now: Time = 0s) -> List<Fetch> {
-  @plan(now).filter_map(order => if order is :fetch(request, range) {
+// Plans, and returns just the fetches.
+pub fn plan_fetches(edit director: Director, now: Time = 0s) -> List<Fetch> {
+  director.plan(now).filter_map(order => if order is :fetch(request, range) {
     Fetch { request, range }
   } else {
     none
   })
 }
 
+// Plans, and returns the first fetch that's ordered.
+pub fn next_fetch(edit director: Director, now: Time = 0s) -> Fetch {
+  plan_fetches(edit director, now)[0]
+}
+
 // Delivers all of a request, and returns the checks that follow.
-fn Director.deliver(edit self, fetch: Fetch, now: Time = 0s) -> List<Check> {
-  @received(fetch.request, "v1", fetch.range, now).checks
+pub fn deliver(edit director: Director, fetch: Fetch, now: Time = 0s) -> List<Check> {
+  director.received(fetch.request, "v1", fetch.range, now).checks
 }
 
 // Delivers requests steadily and side by side, as mirrors with no delay would.
-fn Director.stream(edit self, fetches: [Fetch], start: Time, end: Time) -> List<Check> {
+pub fn stream(edit director: Director, fetches: [Fetch], start: Time, end: Time) -> List<Check> {
   var checks = List<Check>()
   for halves in 1..=2 {
     now = start + (end - start) * halves / 2
     for fetch in fetches {
       range = span(fetch.range.start, fetch.range.start + fetch.range.size() * halves / 2)
-      checks += @received(fetch.request, "v1", range, now).checks
+      checks += director.received(fetch.request, "v1", range, now).checks
     }
   }
 
@@ -51,27 +66,57 @@ fn Director.stream(edit self, fetches: [Fetch], start: Time, end: Time) -> List<
 }
 
 // Delivers a request as far as `end`, and then stalls. Returns the checks that follow.
-fn Director.stall_at(edit self, fetch: Fetch, end: Offset, now: Time = 0s) -> List<Check> {
-  checks = @received(fetch.request, "v1", span(fetch.range.start, end), now).checks
-  @stalled(fetch.request, now)
+pub fn stall_at(edit director: Director, fetch: Fetch, end: Offset, now: Time = 0s) -> List<Check> {
+  checks = director.received(fetch.request, "v1", span(fetch.range.start, end), now).checks
+  director.stalled(fetch.request, now)
   checks
 }
 
-fn summary(fetches: [Fetch]) -> List<(MirrorId, Int, Int)> {
-  fetches.map(fetch => (fetch.request.mirror, Int(fetch.range.start), Int(fetch.range.end)))
+// Has a single-source job stall at `end`, be asked at once for the rest, and stall again, all at
+// 0 s. Its block is then reserved. Returns the checks of the bytes that it delivered.
+pub fn stall_twice_at(edit director: Director, fetch: Fetch, end: Offset) -> List<Check> {
+  checks = stall_at(edit director, fetch, end)
+  [rest] = plan_fetches(edit director) else panic("one fetch")
+  expect rest.request.mirror == fetch.request.mirror and rest.range == span(end, fetch.range.end)
+  director.stalled(rest.request, 0s)
+  checks
+}
+
+// Has the mirror that's asked first deliver the whole file, and fails each block.
+pub fn spoil_file(edit director: Director) {
+  for check in deliver(edit director, next_fetch(edit director)) {
+    _ = director.checked(check, false)
+  }
+}
+
+// Saves a download, and resumes it with requests of 50 bytes.
+pub fn restarted(director: Director) -> Director {
+  Director.resume(director.save(), director.ledger.file, requests_from(50, up_to: 50))
+}
+
+pub fn measured_delay(director: Director, mirror: MirrorId) -> Time {
+  director.schedule.mirror(mirror).meter.delay
+}
+
+pub fn is_suspect(director: Director, mirror: MirrorId) -> Bool {
+  director.schedule.mirror(mirror).is_suspect
+}
+
+pub fn mark_as_blamed(edit director: Director, mirror: MirrorId) {
+  director.schedule.mirror(mirror).standing = :blamed
 }
 
 test "each mirror gets one range at a time, which ends with a block" {
   var director = download(1000, 2, requests_from(250))
-  fetches = director.fetches()
+  fetches = plan_fetches(edit director)
   expect summary(fetches) == [(ann, 0, 200), (bob, 200, 400)]
   expect director.plan(0s).is_empty()
 }
 
 test "a file is only complete once its last check passes" {
   var director = download(150, 2)
-  [first, second] = director.fetches() else panic("two mirrors")
-  checks = director.deliver(second) + director.deliver(first)
+  [first, second] = plan_fetches(edit director) else panic("two mirrors")
+  checks = deliver(edit director, second) + deliver(edit director, first)
   expect director.status() == :downloading and director.plan(0s).is_empty()
   expect director.checked(checks[0], true) == :verified
   expect director.status() == :downloading and director.verified_bytes() == 50
@@ -86,7 +131,7 @@ test "an empty file is complete from the start" {
 
 test "bytes that are repeated, or weren't asked for, aren't written" {
   var director = download(1000, 2)
-  request = director.fetches()[1].request
+  request = plan_fetches(edit director)[1].request
   expect director.received(request, "v1", span(0, 100), 0s) == Receipt { wants_more: true }
   expect director.received(request, "v1", span(0, 130), 0s).write == span(100, 130)
   last = director.received(request, "v1", span(120, 999), 0s)
@@ -96,7 +141,7 @@ test "bytes that are repeated, or weren't asked for, aren't written" {
 
 test "a report that skips bytes, or names an unknown mirror, is refused" {
   var director = download(1000, 1)
-  request = director.fetches()[0].request
+  request = next_fetch(edit director).request
   expect director.received(request, "v1", span(1, 9), 0s) fails :skipped_bytes(0)
   stranger = RequestId { ..request, mirror: each(bob, MirrorId(-1)) }
   expect director.received(stranger, "v1", span(0, 9), 0s) fails :unknown_mirror(_)
@@ -105,69 +150,69 @@ test "a report that skips bytes, or names an unknown mirror, is refused" {
 
 test "a request holds two seconds of its mirror's work, within the limits" {
   var director = download(100_000, 3)
-  fetches = director.fetches()
-  _ = director.deliver(fetches[0], 1ms)
-  _ = director.deliver(fetches[1], 250ms)
-  _ = director.stream([fetches[2]], 0s, 10s)
-  expect director.fetches(10s).map(fetch => fetch.range.size()) == [5000, 800, 100]
+  fetches = plan_fetches(edit director)
+  _ = deliver(edit director, fetches[0], 1ms)
+  _ = deliver(edit director, fetches[1], 250ms)
+  _ = stream(edit director, [fetches[2]], 0s, 10s)
+  expect plan_fetches(edit director, 10s).map(fetch => fetch.range.size()) == [5000, 800, 100]
 }
 
 test "a request holds as much of its mirror's work as `request_time` says" {
   var director = download(100_000, 1, Options { min_request: 100, request_time: 10s })
-  _ = director.stream(director.fetches(), 0s, 500ms)
-  expect summary(director.fetches(500ms)) == [(ann, 100, 2100)]
+  _ = stream(edit director, plan_fetches(edit director), 0s, 500ms)
+  expect summary(plan_fetches(edit director, 500ms)) == [(ann, 100, 2100)]
 }
 
 test "a small reply that's reported whole is taken as all delay, up to five seconds" {
   (took, next) = each((1s, 5000), (5s, 5000), (10s, 2500), (30s, 1000))
   var director = download(100_000, 1, Options { min_request: 1000 })
-  _ = director.deliver(director.fetches()[0], took)
-  expect director.fetches(took)[0].range.size() == next
+  _ = deliver(edit director, next_fetch(edit director), took)
+  expect next_fetch(edit director, took).range.size() == next
 }
 
 test "a lone refetch that's reported whole doesn't lengthen a delay that's known" {
   var director = download(10_000, 1, requests_from(50))
-  _ = director.deliver(director.fetches()[0], 1s)
-  checks = director.deliver(director.fetches(1s)[0], 2s)
+  _ = deliver(edit director, next_fetch(edit director), 1s)
+  checks = deliver(edit director, next_fetch(edit director, 1s), 2s)
   _ = director.checked(checks[0], false)
   director.reinstate(ann)
-  refetch = director.fetches(2s)[0]
-  _ = director.deliver(refetch, 6s)
-  expect refetch.range == span(0, 100) and director.schedule.mirror(ann).meter.delay == 1s
+  refetch = next_fetch(edit director, 2s)
+  _ = deliver(edit director, refetch, 6s)
+  expect refetch.range == span(0, 100) and measured_delay(director, ann) == 1s
 }
 
 test "the last range goes to the fastest mirror" {
   var director = download(300, 2)
-  fetches = director.fetches()
-  _ = director.deliver(fetches[1], 1s)
-  _ = director.deliver(fetches[0], 2s)
-  expect summary(director.fetches(2s)) == [(bob, 200, 300)]
+  fetches = plan_fetches(edit director)
+  _ = deliver(edit director, fetches[1], 1s)
+  _ = deliver(edit director, fetches[0], 2s)
+  expect summary(plan_fetches(edit director, 2s)) == [(bob, 200, 300)]
 }
 
 test "a time that's earlier than the last one counts as the last one" {
   var director = download(100_000, 1)
-  fetch = director.fetches(10s)[0]
+  fetch = next_fetch(edit director, 10s)
   _ = director.plan(10.25s)
-  _ = director.deliver(fetch, 0s)
-  expect director.fetches()[0].range.size() == 800
+  _ = deliver(edit director, fetch, 0s)
+  expect next_fetch(edit director).range.size() == 800
 }
 
 test "after a stall, another mirror gets the rest of the range, and late bytes aren't written" {
   var director = download(100, 2)
-  request = director.fetches()[0].request
+  request = next_fetch(edit director).request
   _ = director.received(request, "v1", span(0, 40), 1s)
   director.stalled(request, 5s)
-  expect summary(director.fetches(5s)) == [(bob, 40, 100)]
+  expect summary(plan_fetches(edit director, 5s)) == [(bob, 40, 100)]
   expect director.received(request, "v1", span(40, 100), 6s) == Receipt {}
 }
 
 test "a mirror rests for longer after each stall, and is set aside after the fifth" {
-  var director = download(100, 1), request = director.fetches()[0].request
+  var director = download(100, 1), request = next_fetch(edit director).request
   for (stall, retry) in [(0s, 1s), (1s, 3s), (3s, 7s), (7s, 15s)] {
     director.stalled(request, stall)
     director.stalled(request, stall)  // A second report of the same stall doesn't count.
     expect director.plan(retry - 1us).is_empty() and director.status() == :downloading
-    request = director.fetches(retry)[0].request
+    request = next_fetch(edit director, retry).request
   }
 
   director.stalled(request, 15s)
@@ -175,16 +220,17 @@ test "a mirror rests for longer after each stall, and is set aside after the fif
   expect director.plan(1h).is_empty() and director.status() == :stuck
 
   director.reinstate(ann)
-  expect director.status() == :downloading and summary(director.fetches(1h)) == [(ann, 0, 100)]
+  expect director.status() == :downloading
+    and summary(plan_fetches(edit director, 1h)) == [(ann, 0, 100)]
 }
 
 test "rests and the limit on stalls follow `first_rest` and `max_stalls`" {
   var director = download(100, 1, Options { first_rest: 3s, max_stalls: 3 })
-  var request = director.fetches()[0].request
+  var request = next_fetch(edit director).request
   for (stall, retry) in [(1s, 4s), (5s, 11s)] {
     director.stalled(request, stall)
     expect director.plan(retry - 1ms).is_empty()
-    request = director.fetches(retry)[0].request
+    request = next_fetch(edit director, retry).request
   }
 
   director.stalled(request, 12s)
@@ -195,7 +241,7 @@ test "a mirror that delivers something between its stalls stays active" {
   var director = download(100, 1)
   for byte in 0..20 {
     now = 1s * byte
-    request = director.fetches(now)[0].request
+    request = next_fetch(edit director, now).request
     expect director.received(request, "v1", span(byte, byte + 1), now).write is not none
     director.stalled(request, now)
   }
@@ -214,7 +260,7 @@ test "a download with no mirrors is stuck until one is added" {
 
 test "a mirror that changes version is set aside, and only its earlier bytes stay" {
   var director = download(100, 2)
-  request = director.fetches()[0].request
+  request = next_fetch(edit director).request
   _ = director.received(request, "v1", span(0, 40), 0s)
   label = each("v2", "V1", "v1 ", "")
   expect director.received(request, label, each(span(40, 100), span(0, 0)), 0s) == Receipt {}
@@ -225,9 +271,9 @@ test "a mirror that changes version is set aside, and only its earlier bytes sta
 
 test "starting over leaves nothing of the old version" {
   var director = download(400, 4)
-  before = director.fetches()
-  expect director.checked(director.deliver(before[0])[0], true) == :verified
-  late_check = director.deliver(before[1])[0]
+  before = plan_fetches(edit director)
+  expect director.checked(deliver(edit director, before[0])[0], true) == :verified
+  late_check = deliver(edit director, before[1])[0]
   _ = director.received(before[2].request, "v2", span(0, 0), 0s)
   expect director.plan(0s).has(:cancel(before[2].request))
 
@@ -246,7 +292,7 @@ test "starting over leaves nothing of the old version" {
 // Has ann and bob each supply half of the first block, which then fails its check.
 fn after_mixed_failure(size: Offset, mirrors: Int) -> Director {
   var director = download(size, 2, requests_from(50))
-  checks = director.stream(director.fetches(), 0s, 2s)
+  checks = stream(edit director, plan_fetches(edit director), 0s, 2s)
   expect director.checked(checks[0], false) == :suspected([ann, bob])
   for _ in 2..mirrors { _ = director.add_mirror() }
   director
@@ -255,7 +301,7 @@ fn after_mixed_failure(size: Offset, mirrors: Int) -> Director {
 // The file is that one block. Ann was asked for it again at 2 s, and has sent this much by `now`.
 fn with_refetch_begun(sent: Offset = 30, now: Time = 2s) -> (Director, RequestId) {
   var director = after_mixed_failure(100, 2)
-  request = director.fetches(2s)[0].request
+  request = next_fetch(edit director, 2s).request
   _ = director.received(request, "v1", span(0, sent), now)
   (director, request)
 }
@@ -267,14 +313,9 @@ fn with_refetch_stalled() -> Director {
   director
 }
 
-// Has the mirror that's asked first deliver the whole file, and fails each block.
-fn Director.spoil_file(edit self) {
-  for check in @deliver(@fetches()[0]) { _ = @checked(check, false) }
-}
-
 test "a mirror that supplied a whole bad block is blamed, and its other work is reassigned" {
   var director = download(300, 2, requests_from(300))
-  request = director.fetches()[0].request
+  request = next_fetch(edit director).request
   check = director.received(request, "v1", span(0, 150), 0s).checks[0]
   expect director.checked(check, false) == :blamed(ann) and director.standing(ann) == :blamed
   [:cancel(canceled), :fetch(next, range)] = director.plan(0s) else panic("a cancel and a fetch")
@@ -284,43 +325,43 @@ test "a mirror that supplied a whole bad block is blamed, and its other work is 
 test "a mixed bad block is refetched whole by a suspect, who's blamed if it fails again" {
   var director = after_mixed_failure(1000, 3)
   expect director.standing(ann) == :active and director.standing(bob) == :active
-  fetches = director.fetches(2s)
+  fetches = plan_fetches(edit director, 2s)
   expect summary(fetches) == [(ann, 0, 100), (bob, 100, 200), (MirrorId(2), 200, 250)]
-  expect director.checked(director.deliver(fetches[0], 3s)[0], false) == :blamed(ann)
+  expect director.checked(deliver(edit director, fetches[0], 3s)[0], false) == :blamed(ann)
 }
 
 test "if the refetch passes, the other suspect is judged on a solo block" {
   var director = after_mixed_failure(1000, 2)
-  [refetch, solo] = director.fetches(2s) else panic("two mirrors")
-  expect director.checked(director.deliver(refetch, 6s)[0], true) == :verified
+  [refetch, solo] = plan_fetches(edit director, 2s) else panic("two mirrors")
+  expect director.checked(deliver(edit director, refetch, 6s)[0], true) == :verified
   expect director.standing(bob) == :active
-  expect director.checked(director.deliver(solo, 6s)[0], false) == :blamed(bob)
+  expect director.checked(deliver(edit director, solo, 6s)[0], false) == :blamed(bob)
 }
 
 test "a refetch that's cut off is continued by its mirror, or else begun again by another" {
   var director = with_refetch_stalled()
-  rest = director.fetches(2s)
+  rest = plan_fetches(edit director, 2s)
   expect summary(rest) == [(ann, 30, 100)]
 
   // The block is reserved for her at first, but nothing more comes from her.
   director.stalled(rest[0].request, 2s)
   expect director.plan(2s).is_empty()
-  again = director.fetches(12s)
+  again = plan_fetches(edit director, 12s)
   expect summary(again) == [(bob, 0, 100)]
-  expect director.checked(director.deliver(again[0], 13s)[0], false) == :blamed(bob)
+  expect director.checked(deliver(edit director, again[0], 13s)[0], false) == :blamed(bob)
 }
 
 test "bad blocks that are side by side are refetched in one request" {
   var director = download(350, 2, requests_from(400))
-  director.spoil_file()
-  expect summary(director.fetches()) == [(bob, 0, 350)]
+  spoil_file(edit director)
+  expect summary(plan_fetches(edit director)) == [(bob, 0, 350)]
 }
 
 // After 10 s, ann is free and has shown this pace. Bob has delivered 1000..1100 of 1000..2000.
 fn with_slow_bob(ann_pace: Int) -> (Director, RequestId) {
   var director = download(2000, 2, requests_from(1000))
-  [first, second] = director.fetches() else panic("two mirrors")
-  _ = director.stream([first], 0s, 1000s / ann_pace)
+  [first, second] = plan_fetches(edit director) else panic("two mirrors")
+  _ = stream(edit director, [first], 0s, 1000s / ann_pace)
   _ = director.received(second.request, "v1", span(1000, 1100), 10s)
   (director, second.request)
 }
@@ -338,18 +379,18 @@ test "a faster mirror takes a tail that lets both finish together" {
 test "a faster mirror takes nothing from one that would finish before it answered" {
   (delay, splits) = each((0s, 1), (3s, 0))
   var director = download(2000, 2, requests_from(1000))
-  [first, second] = director.fetches() else panic("two mirrors")
-  _ = director.stream([first], delay, delay + 1s)
+  [first, second] = plan_fetches(edit director) else panic("two mirrors")
+  _ = stream(edit director, [first], delay, delay + 1s)
 
   // Bob needs 2.5 s more.
   _ = director.received(second.request, "v1", span(1000, 1800), 10s)
-  expect director.fetches(10s).size == splits
+  expect plan_fetches(edit director, 10s).size == splits
 }
 
 test "a slower mirror takes nothing" {
   var director = download(1100, 2, requests_from(1000))
-  [long, short] = director.fetches() else panic("two mirrors")
-  _ = director.deliver(short, 10s)
+  [long, short] = plan_fetches(edit director) else panic("two mirrors")
+  _ = deliver(edit director, short, 10s)
   _ = director.received(long.request, "v1", span(0, 110), 10s)
   expect director.plan(10s).is_empty()
 }
@@ -362,7 +403,7 @@ test "a range that's nearly done isn't split" {
 
 test "a silent mirror loses its whole range to an untried one, once it has had its time" {
   var director = download(100, 2)
-  request = director.fetches()[0].request
+  request = next_fetch(edit director).request
   expect director.plan(499ms).is_empty()
   [:cancel(canceled), :fetch(next, range)] = director.plan(500ms) else panic("a takeover")
   expect canceled == request and next.mirror == bob and range == span(0, 100)
@@ -370,7 +411,7 @@ test "a silent mirror loses its whole range to an untried one, once it has had i
 
 test "a silent mirror has as long as `patience` says" {
   var director = download(100, 2, Options { patience: 2s })
-  [silent] = director.fetches() else panic("one fetch")
+  [silent] = plan_fetches(edit director) else panic("one fetch")
   expect summary([silent]) == [(ann, 0, 100)] and director.plan(1999ms).is_empty()
   [:cancel(canceled), :fetch(next, range)] = director.plan(2s) else panic("a takeover")
   expect canceled == silent.request and next.mirror == bob and range == span(0, 100)
@@ -378,19 +419,19 @@ test "a silent mirror has as long as `patience` says" {
 
 test "a mirror that was once slow is tried again after half a minute" {
   var director = download(100, 2)
-  director.stalled(director.fetches()[0].request, 1s)
-  request = director.fetches(1s)[0].request
+  director.stalled(next_fetch(edit director).request, 1s)
+  request = next_fetch(edit director, 1s).request
   _ = director.received(request, "v1", span(0, 10), 30s)
   expect director.plan(30s).is_empty()
-  expect director.fetches(31s).map(fetch => fetch.request.mirror) == [ann]
+  expect plan_fetches(edit director, 31s).map(fetch => fetch.request.mirror) == [ann]
 }
 
 test "a slow refetch is never split within its block, but is begun again" {
   var (director, request) = with_refetch_begun(sent: 10, now: 12s)
-  again = director.fetches(12s)
+  again = plan_fetches(edit director, 12s)
   expect summary(again) == [(bob, 0, 100)]
   expect director.received(request, "v1", span(10, 100), 13s) == Receipt {}
-  expect director.checked(director.deliver(again[0], 13s)[0], false) == :blamed(bob)
+  expect director.checked(deliver(edit director, again[0], 13s)[0], false) == :blamed(bob)
 }
 
 test "a refetch that's well under way isn't thrown away on a guess" {
@@ -400,42 +441,42 @@ test "a refetch that's well under way isn't thrown away on a guess" {
 
 test "a silent mirror is left its block until it has been silent for as long as it sent" {
   var director = after_mixed_failure(100, 2)
-  refetch = director.fetches(2s)[0]
-  _ = director.stream([Fetch { ..refetch, range: span(0, 90) }], 2s, 12s)
+  refetch = next_fetch(edit director, 2s)
+  _ = stream(edit director, [Fetch { ..refetch, range: span(0, 90) }], 2s, 12s)
   expect director.plan(21.9s).is_empty()
-  expect summary(director.fetches(22s)) == [(bob, 0, 100)]
+  expect summary(plan_fetches(edit director, 22s)) == [(bob, 0, 100)]
 }
 
 test "a silent mirror that's left its block still loses the later ones" {
   var director = download(300, 2, requests_from(300))
-  director.spoil_file()
-  refetch = director.fetches()[0]
-  _ = director.stream([Fetch { ..refetch, range: span(0, 90) }], 0s, 10s)
+  spoil_file(edit director)
+  refetch = next_fetch(edit director)
+  _ = stream(edit director, [Fetch { ..refetch, range: span(0, 90) }], 0s, 10s)
   director.replace_mirror(ann)
-  expect summary(director.fetches(19s)) == [(ann, 100, 300)]
+  expect summary(plan_fetches(edit director, 19s)) == [(ann, 100, 300)]
 }
 
 test "the range that would finish last is the one that's split" {
   var director = download(3000, 3, requests_from(1000))
-  fetches = director.fetches()
-  _ = director.deliver(fetches[0], 1s)
+  fetches = plan_fetches(edit director)
+  _ = deliver(edit director, fetches[0], 1s)
   _ = director.received(fetches[1].request, "v1", span(1000, 1500), 10s)
   _ = director.received(fetches[2].request, "v1", span(2000, 2100), 10s)
-  expect director.fetches(10s).map(fetch => fetch.range.end) == [3000]
+  expect plan_fetches(edit director, 10s).map(fetch => fetch.range.end) == [3000]
 }
 
 test "a tail is no larger than its taker's pace has earned" {
   var director = download(5100, 1)
-  _ = director.deliver(director.fetches()[0])
-  expect summary(director.fetches()) == [(ann, 100, 5100)]
+  _ = deliver(edit director, next_fetch(edit director))
+  expect summary(plan_fetches(edit director)) == [(ann, 100, 5100)]
   _ = director.add_mirror()
-  expect summary(director.fetches(20s)) == [(bob, 5000, 5100)]
+  expect summary(plan_fetches(edit director, 20s)) == [(bob, 5000, 5100)]
 }
 
 test "a try's second tail is as large as the pace of its first has earned" {
   var director = download(10_000, 1, requests_from(100, up_to: 10_000))
-  _ = director.deliver(director.fetches()[0])
-  slow = director.fetches()[0]
+  _ = deliver(edit director, next_fetch(edit director))
+  slow = next_fetch(edit director)
   expect slow.range == span(100, 10_000)
   _ = director.received(slow.request, "v1", span(100, 200), 20s)
   _ = director.add_mirror()
@@ -443,83 +484,83 @@ test "a try's second tail is as large as the pace of its first has earned" {
     [:shorten(shortened, at), :fetch(request, range)] = director.plan(now) else panic("a split")
     expect shortened == slow.request and at == start
     expect request.mirror == bob and range == span(start, end)
-    _ = director.stream([Fetch { request, range }], now, now + 500ms)
+    _ = stream(edit director, [Fetch { request, range }], now, now + 500ms)
   }
 }
 
 test "a refetch waits for a busy suspect while others have work to do" {
   var director = download(1000, 2, requests_from(50))
-  checks = director.stream(director.fetches(), 0s, 2s)
-  expect summary(director.fetches(2s)) == [(ann, 100, 150), (bob, 150, 200)]
+  checks = stream(edit director, plan_fetches(edit director), 0s, 2s)
+  expect summary(plan_fetches(edit director, 2s)) == [(ann, 100, 150), (bob, 150, 200)]
   _ = director.checked(checks[0], false)
   newcomer = director.add_mirror()
-  expect summary(director.fetches(2s)) == [(newcomer, 200, 250)]
+  expect summary(plan_fetches(edit director, 2s)) == [(newcomer, 200, 250)]
 }
 
 test "a suspect goes back to ordinary requests once it has supplied a whole block" {
   var director = after_mixed_failure(1000, 2)
-  _ = director.stream([director.fetches(2s)[0]], 2s, 6s)
-  expect summary(director.fetches(6s)) == [(ann, 200, 250)]
+  _ = stream(edit director, [next_fetch(edit director, 2s)], 2s, 6s)
+  expect summary(plan_fetches(edit director, 6s)) == [(ann, 200, 250)]
 }
 
 test "a mirror that's set aside by a stall isn't asked to continue its refetch" {
   var director = download(100, 1, Options { max_stalls: 1 })
-  director.spoil_file()
+  spoil_file(edit director)
   _ = director.add_mirror()
-  _ = director.stall_at(director.fetches()[0], 30)
+  _ = stall_at(edit director, next_fetch(edit director), 30)
   expect director.plan(0s).is_empty() and director.status() == :stuck
 }
 
 test "a suspect gets the last refetch, though another mirror is faster" {
   var director = download(150, 3, requests_from(50))
-  [first, second, third] = director.fetches() else panic("three mirrors")
-  _ = director.deliver(third, 100ms)
-  checks = director.deliver(first, 2s) + director.deliver(second, 2s)
+  [first, second, third] = plan_fetches(edit director) else panic("three mirrors")
+  _ = deliver(edit director, third, 100ms)
+  checks = deliver(edit director, first, 2s) + deliver(edit director, second, 2s)
   _ = director.checked(checks[0], false)
-  expect summary(director.fetches(2s)) == [(ann, 0, 100)]
+  expect summary(plan_fetches(edit director, 2s)) == [(ann, 0, 100)]
 }
 
 test "finishing an ordinary range doesn't clear a suspect" {
   var director = download(1000, 2, requests_from(50))
-  [first, second] = director.fetches() else panic("two mirrors")
-  checks = director.deliver(first, 2s) + director.deliver(second, 2s)
-  ordinary = director.fetches(2s)[0]
+  [first, second] = plan_fetches(edit director) else panic("two mirrors")
+  checks = deliver(edit director, first, 2s) + deliver(edit director, second, 2s)
+  ordinary = next_fetch(edit director, 2s)
   _ = director.checked(checks[0], false)
-  _ = director.deliver(ordinary, 4s)
-  expect summary(director.fetches(4s)) == [(ann, 0, 100)]
+  _ = deliver(edit director, ordinary, 4s)
+  expect summary(plan_fetches(edit director, 4s)) == [(ann, 0, 100)]
 }
 
 test "a refetch doesn't wait for suspects that have been set aside" {
   var director = after_mixed_failure(1000, 3)
-  fetches = director.fetches(2s)
+  fetches = plan_fetches(edit director, 2s)
   for fetch in fetches[..2] { _ = director.received(fetch.request, "v2", span(0, 0), 2s) }
-  _ = director.stream([fetches[2]], 2s, 4s)
-  expect summary(director.fetches(4s)) == [(MirrorId(2), 0, 100)]
+  _ = stream(edit director, [fetches[2]], 2s, 4s)
+  expect summary(plan_fetches(edit director, 4s)) == [(MirrorId(2), 0, 100)]
 }
 
 test "a refetch that stalls before its first byte goes to another mirror" {
   var director = after_mixed_failure(100, 2)
-  director.stalled(director.fetches(2s)[0].request, 2s)
-  expect summary(director.fetches(2s)) == [(bob, 0, 100)]
+  director.stalled(next_fetch(edit director, 2s).request, 2s)
+  expect summary(plan_fetches(edit director, 2s)) == [(bob, 0, 100)]
 }
 
 test "a mirror that drops an ordinary range loses its turn" {
   var director = download(300, 2)
-  [first, second] = director.fetches() else panic("two mirrors")
-  _ = director.deliver(first, 1s)
-  _ = director.deliver(second, 2s)
-  _ = director.stall_at(director.fetches(2s)[0], 210, 2s)
-  expect summary(director.fetches(3s)) == [(bob, 210, 300)]
+  [first, second] = plan_fetches(edit director) else panic("two mirrors")
+  _ = deliver(edit director, first, 1s)
+  _ = deliver(edit director, second, 2s)
+  _ = stall_at(edit director, next_fetch(edit director, 2s), 210, 2s)
+  expect summary(plan_fetches(edit director, 3s)) == [(bob, 210, 300)]
 }
 
 // Bob has been blamed, and ann has stalled five times by 4 minutes.
 fn with_both_set_aside() -> Director {
   var director = download(200, 2)
-  [first, second] = director.fetches() else panic("two mirrors")
-  _ = director.checked(director.deliver(second)[0], false)
+  [first, second] = plan_fetches(edit director) else panic("two mirrors")
+  _ = director.checked(deliver(edit director, second)[0], false)
   director.stalled(first.request, 0s)
   for minute in 1..=4 {
-    director.stalled(director.fetches(1m * minute)[0].request, 1m * minute)
+    director.stalled(next_fetch(edit director, 1m * minute).request, 1m * minute)
   }
 
   director
@@ -534,29 +575,29 @@ test "starting over doesn't reinstate a blamed or an unresponsive mirror" {
 test "a mirror that's reinstated works at once, and its stalls are counted afresh" {
   var director = with_both_set_aside()
   director.reinstate(ann)
-  director.stalled(director.fetches(4m)[0].request, 4m)
+  director.stalled(next_fetch(edit director, 4m).request, 4m)
   expect director.standing(ann) == :active
 }
 
 test "a refetch that's continued shows its mirror's delay, like any other request" {
   var director = with_refetch_stalled()
-  _ = director.stream(director.fetches(2s), 5s, 6s)
-  expect director.schedule.mirror(ann).meter.delay == 3s
+  _ = stream(edit director, plan_fetches(edit director, 2s), 5s, 6s)
+  expect measured_delay(director, ann) == 3s
 }
 
 test "a gap that isn't worth a mirror's delay is left to the one that dropped it" {
   var director = download(10_000, 2)
-  [first, second] = director.fetches() else panic("two mirrors")
-  _ = director.stream([Fetch { ..first, range: span(0, 90) }, second], 1s, 2s)
+  [first, second] = plan_fetches(edit director) else panic("two mirrors")
+  _ = stream(edit director, [Fetch { ..first, range: span(0, 90) }, second], 1s, 2s)
   director.stalled(first.request, 2s)
-  expect director.fetches(2s)[0].range.start == 200
-  expect summary(director.fetches(3s)) == [(ann, 90, 100)]
+  expect next_fetch(edit director, 2s).range.start == 200
+  expect summary(plan_fetches(edit director, 3s)) == [(ann, 90, 100)]
 }
 
 test "a refetch of the old version isn't continued after starting over" {
   var director = with_refetch_stalled()
   director.start_over(file_of(10, "v2"))
-  expect summary(director.fetches(2s)) == [(bob, 0, 10)]
+  expect summary(plan_fetches(edit director, 2s)) == [(bob, 0, 10)]
 }
 
 const four_blocks = file_of(400)
@@ -565,7 +606,7 @@ const four_blocks = file_of(400)
 // The first block has passed, and the second's check isn't answered.
 fn partway() -> (Director, RequestId, List<Check>) {
   var director = download(400, 1, Options {})
-  request = director.fetches()[0].request
+  request = next_fetch(edit director).request
   checks = director.received(request, "v1", span(0, 250), 0s).checks
   _ = director.checked(checks[0], true)
   (director, request, checks)
@@ -577,40 +618,34 @@ fn resumed_partway() -> Director { resume(saved_partway()) }
 
 fn resume(record: [u8]) -> Director { Director.resume(record, four_blocks, Options {}) }
 
-fn Director.restarted(self) -> Director {
-  Director.resume(@save(), @ledger.file, requests_from(50, up_to: 50))
-}
-
-fn blocks_of(checks: [Check]) -> List<Range> { checks.map(check => check.block) }
-
 // Takes the rechecks of a download that was resumed partway, and fetches the rest. Returns its four
 // checks, in order.
-fn Director.recheck_and_fetch_rest(edit self) -> List<Check> {
-  expect @status() == :downloading and @verified_bytes() == 0
-  [:fetch(request, range)] = @plan(0s) else panic("one fetch")
+fn recheck_and_fetch_rest(edit director: Director) -> List<Check> {
+  expect director.status() == :downloading and director.verified_bytes() == 0
+  [:fetch(request, range)] = director.plan(0s) else panic("one fetch")
   expect range == span(250, 400)
-  expect @rechecks(0).is_empty() and @rechecks(Int.min_value()).is_empty()
-  first = @rechecks(1)
-  second = @rechecks(10)
+  expect director.rechecks(0).is_empty() and director.rechecks(Int.min_value()).is_empty()
+  first = director.rechecks(1)
+  second = director.rechecks(10)
   expect blocks_of(first) == [span(0, 100)] and blocks_of(second) == [span(100, 200)]
-  expect @rechecks(10).is_empty()
-  rest = @deliver(Fetch { request, range })
+  expect director.rechecks(10).is_empty()
+  rest = deliver(edit director, Fetch { request, range })
   expect blocks_of(rest) == [span(200, 300), span(300, 400)]
   first + second + rest
 }
 
 // Completes such a download, and answers the check of the block `last` after the others.
-fn Director.expect_to_finish(edit self, last: Int) {
-  var checks = @recheck_and_fetch_rest()
+fn expect_to_finish(edit director: Director, last: Int) {
+  var checks = recheck_and_fetch_rest(edit director)
   checks.swap(last, 3)
-  for check in checks[..3] { expect @checked(check, true) == :verified }
-  expect @status() == :downloading and @verified_bytes() == 300
-  expect @checked(checks[3], true) == :verified and @status() == :complete
+  for check in checks[..3] { expect director.checked(check, true) == :verified }
+  expect director.status() == :downloading and director.verified_bytes() == 300
+  expect director.checked(checks[3], true) == :verified and director.status() == :complete
 }
 
 test "a resumed download fetches what's missing, and is complete once every block passes again" {
   var director = resumed_partway()
-  director.expect_to_finish(last: each(0..4))
+  expect_to_finish(edit director, last: each(0..4))
 }
 
 test "a record that the first version wrote still opens" {
@@ -618,17 +653,17 @@ test "a record that the first version wrote still opens" {
     + "18fa000160837a05e6e8fcfa1864427631199001c6b91071"
   record = codec.from_hex(hex) else panic("it's hex")
   var director = resume(record)
-  director.expect_to_finish(last: 3)
+  expect_to_finish(edit director, last: 3)
 }
 
 test "a bad block with a kept byte is lost, and only its refetch can be blamed" {
   var director = resumed_partway()
-  checks = director.recheck_and_fetch_rest()
+  checks = recheck_and_fetch_rest(edit director)
   expect director.checked(checks[0], false) == :lost and director.checked(checks[2], false) == :lost
-  expect director.standing(ann) == :active and not director.schedule.mirror(ann).is_suspect
-  refetches = director.fetches()
+  expect director.standing(ann) == :active and not is_suspect(director, ann)
+  refetches = plan_fetches(edit director)
   expect summary(refetches) == [(ann, 0, 100)]
-  expect director.checked(director.deliver(refetches[0])[0], false) == :blamed(ann)
+  expect director.checked(deliver(edit director, refetches[0])[0], false) == :blamed(ann)
 }
 
 test "requests and checks from before the save are over" {
@@ -645,7 +680,7 @@ test "a resumed download that's saved again loses nothing" {
   _ = director.plan(0s)
   expect director.checked(director.rechecks(1)[0], true) == :verified
   director = resume(director.save())
-  director.expect_to_finish(last: each(0..4))
+  expect_to_finish(edit director, last: each(0..4))
 }
 
 test "starting over discards the kept bytes and their rechecks" {
@@ -654,7 +689,7 @@ test "starting over discards the kept bytes and their rechecks" {
   recheck = director.rechecks(1)[0]
   director.start_over(File { ..four_blocks, version: "v2" })
   expect director.checked(recheck, true) == :outdated and director.rechecks(10).is_empty()
-  expect summary(director.fetches()) == [(ann, 0, 400)]
+  expect summary(plan_fetches(edit director)) == [(ann, 0, 400)]
 }
 
 test "a record of another file is refused" {
@@ -684,67 +719,68 @@ test "only blame keeps a mirror from work after a resume, when the clock begins 
   file = File { size: 1 << 30, block_size: 1 << 20, version: "v1" }
   var director = Director(file, Options { min_request: 1 << 20, max_stalls: 2 })
   ids = List.filled_by(4, _ => director.add_mirror())
-  fetches = director.fetches(59m)
-  _ = director.checked(director.deliver(fetches[0], 59m)[0], false)
+  fetches = plan_fetches(edit director, 59m)
+  _ = director.checked(deliver(edit director, fetches[0], 59m)[0], false)
   _ = director.received(fetches[2].request, "v0", span(0, 0), 59m)
   director.stalled(fetches[1].request, 59m)
-  director.stalled(director.fetches(1h)[0].request, 1h)
+  director.stalled(next_fetch(edit director, 1h).request, 1h)
   director.stalled(fetches[3].request, 1h)
   expect ids.map(id => director.standing(id))
     == [:blamed, :unresponsive, :other_version("v0"), :active]
 
   director = Director.resume(director.save(), file, Options {})
   expect ids.map(id => director.standing(id)) == [:blamed, :active, :active, :active]
-  expect director.fetches(0s).map(fetch => fetch.request.mirror) == ids[1..]
+  expect plan_fetches(edit director, 0s).map(fetch => fetch.request.mirror) == ids[1..]
   expect director.add_mirror() == MirrorId(4)
   director.reinstate(ann)
-  expect director.fetches(0s).map(fetch => fetch.request.mirror) == [ann, MirrorId(4)]
+  expect plan_fetches(edit director, 0s).map(fetch => fetch.request.mirror) == [ann, MirrorId(4)]
 }
 
 test "a refetch that's saved partway is begun again, still from a single mirror" {
   var (director, _) = with_refetch_begun()
-  for _ in 0..each(1, 2) { director = director.restarted() }
+  for _ in 0..each(1, 2) { director = restarted(director) }
   expect director.rechecks(10).is_empty()
   [:fetch(request, range)] = director.plan(0s) else panic("one fetch")
   expect range == span(0, 100)
-  check = director.deliver(Fetch { request, range })[0]
+  check = deliver(edit director, Fetch { request, range })[0]
   expect director.checked(check, false) == :blamed(request.mirror)
 }
 
 test "suspects are still given whole blocks after a resume" {
-  var director = after_mixed_failure(1000, 3).restarted()
-  expect summary(director.fetches()) == [(ann, 0, 100), (bob, 100, 200), (MirrorId(2), 200, 250)]
+  var director = restarted(after_mixed_failure(1000, 3))
+  expect summary(plan_fetches(edit director))
+    == [(ann, 0, 100), (bob, 100, 200), (MirrorId(2), 200, 250)]
 }
 
 test "a solo block that's saved partway is begun again, and a full refetch is kept" {
   var director = after_mixed_failure(200, 2)
-  [refetch, solo] = director.fetches(2s) else panic("two mirrors")
-  _ = director.deliver(refetch, 2s)
+  [refetch, solo] = plan_fetches(edit director, 2s) else panic("two mirrors")
+  _ = deliver(edit director, refetch, 2s)
   _ = director.received(solo.request, "v1", span(100, 130), 2s)
-  director = director.restarted()
+  director = restarted(director)
   expect blocks_of(director.rechecks(10)) == [span(0, 100)]
 
   // Ann has finished a block of her own, so only bob is still a suspect.
-  expect summary(director.fetches()) == [(bob, 100, 200)]
+  expect summary(plan_fetches(edit director)) == [(bob, 100, 200)]
 }
 
 test "a resumed download with no active mirror is only stuck once a byte is missing" {
   var director = download(100, 1)
-  _ = director.deliver(director.fetches()[0])
-  director.schedule.mirror(ann).standing = :blamed
-  director = director.restarted()
+  _ = deliver(edit director, next_fetch(edit director))
+  mark_as_blamed(edit director, ann)
+  director = restarted(director)
   expect director.status() == :downloading
   expect director.checked(director.rechecks(1)[0], false) == :lost and director.status() == :stuck
 }
 
 test "an empty file resumes as complete" {
-  var director = download(0, each(0, 1)).restarted()
+  var director = restarted(download(0, each(0, 1)))
   expect director.status() == :complete and director.rechecks(1).is_empty()
 }
 
 test "a record that's forged with a right checksum is refused, or else can be finished" {
   var earlier = after_mixed_failure(450, 3)
-  _ = earlier.deliver(earlier.fetches(2s)[2], 2s)
+  _ = deliver(edit earlier, plan_fetches(edit earlier, 2s)[2], 2s)
   record = earlier.save()
   var finished = 0
   for at in 0..record.size - 4 {
@@ -752,11 +788,11 @@ test "a record that's forged with a right checksum is refused, or else can be fi
       var forged = copy record[..record.size - 4]
       forged[at] = u8(byte)
       forged.put_le32(crc.crc32(0, forged))
-      var director = Director.resume(forged, earlier.ledger.file, Options {}) catch _ { continue }
+      var director = Director.resume(forged, file_of(450), Options {}) catch _ { continue }
       _ = director.add_mirror()
       for _ in 0..3 {
         var checks = director.rechecks(10)
-        for fetch in director.fetches() { checks += director.deliver(fetch) }
+        for fetch in plan_fetches(edit director) { checks += deliver(edit director, fetch) }
         for check in checks { expect director.checked(check, true) == :verified }
       }
 
@@ -783,7 +819,7 @@ test "a replacement goes on from the old mirror's bytes, and the old request is 
     expect director.standing(ann) == :active and director.plan(0s).is_empty()
   }
 
-  checks = director.deliver(Fetch { request, range })
+  checks = deliver(edit director, Fetch { request, range })
   expect blocks_of(checks) == [span(200, 300), span(300, 400)]
   for check in checks + [earlier[1]] { expect director.checked(check, true) == :verified }
   expect director.status() == :complete
@@ -791,25 +827,25 @@ test "a replacement goes on from the old mirror's bytes, and the old request is 
 
 test "replacing a mirror that has another version gets a stuck download going" {
   var director = download(400, 1, Options {})
-  _ = director.received(director.fetches()[0].request, "v0", span(0, 0), 0s)
+  _ = director.received(next_fetch(edit director).request, "v0", span(0, 0), 0s)
   expect director.status() == :stuck
   director.replace_mirror(ann)
   expect director.status() == :downloading and director.standing(ann) == :active
-  expect summary(director.fetches()) == [(ann, 0, 400)]
+  expect summary(plan_fetches(edit director)) == [(ann, 0, 400)]
 }
 
 test "a replacement has no stalls or rest, and is only set aside by its own fifth stall" {
   (stalls, status) = each((4, Status.downloading), (5, Status.stuck))
   var director = download(400, 1, Options {})
   for minute in 1..=stalls {
-    director.stalled(director.fetches(1m * minute)[0].request, 1m * minute)
+    director.stalled(next_fetch(edit director, 1m * minute).request, 1m * minute)
   }
 
   expect director.plan(1m * stalls).is_empty() and director.status() == status
   director.replace_mirror(ann)
   for minute in stalls..stalls + 5 {
     expect director.status() == :downloading and director.standing(ann) == :active
-    fetches = director.fetches(1m * minute)
+    fetches = plan_fetches(edit director, 1m * minute)
     expect summary(fetches) == [(ann, 0, 400)]
     director.stalled(fetches[0].request, 1m * minute)
   }
@@ -822,20 +858,23 @@ test "a replacement doesn't inherit the old mirror's pace" {
   _ = director.add_mirror()
   var now = 0s
   while now < 10s {
-    fetches = director.fetches(now)
+    fetches = plan_fetches(edit director, now)
     end = now + 1s * fetches[0].range.size() / (50 << 20)
-    _ = director.stream(fetches, now, end)
+    _ = stream(edit director, fetches, now, end)
     now = end
   }
 
-  if each(false, true) { expect director.fetches(now)[0].range.size() > (90 << 20) }
+  if each(false, true) {
+    expect next_fetch(edit director, now).range.size() > (90 << 20)
+  }
+
   director.replace_mirror(ann)
-  expect director.fetches(now).map(fetch => fetch.range.size()) == [256 << 10]
+  expect plan_fetches(edit director, now).map(fetch => fetch.range.size()) == [256 << 10]
 }
 
 test "a suspect's replacement isn't a suspect" {
   var director = download(400, 2, requests_from(50, up_to: 50))
-  checks = director.stream(director.fetches(), 0s, 0s)
+  checks = stream(edit director, plan_fetches(edit director), 0s, 0s)
   expect director.checked(checks[0], false) == :suspected([ann, bob])
   director.replace_mirror(ann)
   [:fetch(first, refetch), :fetch(second, range)] = director.plan(0s) else panic("two fetches")
@@ -845,7 +884,7 @@ test "a suspect's replacement isn't a suspect" {
 
 test "replacing a mirror twice cancels once, and leaves the other mirrors and numbers alone" {
   var director = download(400, 2, requests_from(100, up_to: 100))
-  [first, second] = director.fetches() else panic("two mirrors")
+  [first, second] = plan_fetches(edit director) else panic("two mirrors")
   for stranger in [MirrorId(2), MirrorId(-1)] {
     expect director.replace_mirror(stranger) fails :unknown_mirror(_)
   }
@@ -860,7 +899,7 @@ test "replacing a mirror twice cancels once, and leaves the other mirrors and nu
 
 test "a record has the mirror that was in each place when it was saved" {
   var director = download(400, 1, Options {})
-  checks = director.deliver(director.fetches()[0])
+  checks = deliver(edit director, next_fetch(edit director))
   expect director.checked(checks[0], false) == :blamed(ann)
   for check in checks[1..] { expect director.checked(check, true) == :verified }
   before = director.save()
@@ -881,7 +920,10 @@ test "a record has the mirror that was in each place when it was saved" {
 
 test "a complete download stays complete when a mirror is replaced" {
   var director = download(400, 1, Options {})
-  for check in director.deliver(director.fetches()[0]) { _ = director.checked(check, true) }
+  for check in deliver(edit director, next_fetch(edit director)) {
+    _ = director.checked(check, true)
+  }
+
   director.replace_mirror(ann)
   expect director.status() == :complete and director.verified_bytes() == 400
   expect director.plan(0s).is_empty()
@@ -890,11 +932,11 @@ test "a complete download stays complete when a mirror is replaced" {
 test "a replacement only answers for the bytes that it sent itself" {
   var (director, _, earlier) = partway()
   director.replace_mirror(ann)
-  fetch = director.fetches()[0]
+  fetch = next_fetch(edit director)
   expect director.checked(earlier[1], false) == :suspected([])
-  expect director.standing(ann) == :active and not director.schedule.mirror(ann).is_suspect
+  expect director.standing(ann) == :active and not is_suspect(director, ann)
 
-  [mixed, own] = director.deliver(fetch) else panic("its request is still open")
+  [mixed, own] = deliver(edit director, fetch) else panic("its request is still open")
   expect director.checked(mixed, false) == :suspected([ann]) and director.standing(ann) == :active
   expect director.checked(own, false) == :blamed(ann)
 }
@@ -903,86 +945,79 @@ test "a refetch is begun again by its mirror's replacement, even if it was about
   var (director, withdrawn) = with_refetch_begun()
   if each(false, true) { director.stalled(withdrawn, 2s) }
   for mirror in [ann, bob] { director.replace_mirror(mirror) }
-  again = director.fetches(2s)
+  again = plan_fetches(edit director, 2s)
   expect summary(again) == [(ann, 0, 100)]
-  expect director.checked(director.deliver(again[0], 3s)[0], false) == :blamed(ann)
+  expect director.checked(deliver(edit director, again[0], 3s)[0], false) == :blamed(ann)
 }
 
 test "a refetch that fails after its mirror was replaced is fetched whole once more" {
   var director = after_mixed_failure(100, 2)
-  check = director.deliver(director.fetches(2s)[0], 2s)[0]
+  check = deliver(edit director, next_fetch(edit director, 2s), 2s)[0]
   director.replace_mirror(ann)
   expect director.checked(check, false) == :suspected([]) and director.standing(ann) == :active
-  expect summary(director.fetches(2s)) == [(bob, 0, 100)]
-}
-
-// Has a single-source job stall at `end`, be asked at once for the rest, and stall again, all at
-// 0 s. Its block is then reserved. Returns the checks of the bytes that it delivered.
-fn Director.stall_twice_at(edit self, fetch: Fetch, end: Offset) -> List<Check> {
-  checks = @stall_at(fetch, end)
-  [rest] = @fetches() else panic("one fetch")
-  expect rest.request.mirror == fetch.request.mirror and rest.range == span(end, fetch.range.end)
-  @stalled(rest.request, 0s)
-  checks
+  expect summary(plan_fetches(edit director, 2s)) == [(bob, 0, 100)]
 }
 
 // Ann, the only mirror, has sent 90 bytes of a refetch. She has then stalled twice, at 0 s.
 fn with_reserved_block() -> Director {
   var director = download(100, 1)
-  director.spoil_file()
+  spoil_file(edit director)
   director.replace_mirror(ann)
-  refetches = director.fetches()
+  refetches = plan_fetches(edit director)
   expect summary(refetches) == [(ann, 0, 100)]
-  _ = director.stall_twice_at(refetches[0], 90)
+  _ = stall_twice_at(edit director, refetches[0], 90)
   director
 }
 
 test "a mirror continues with its reserved block after its rest, and answers for it" {
   var director = with_reserved_block()
   expect director.plan(2s - 1us).is_empty()
-  rest = director.fetches(2s)
+  rest = plan_fetches(edit director, 2s)
   expect summary(rest) == [(ann, 90, 100)]
-  expect director.checked(director.deliver(rest[0], 2s)[0], false) == :blamed(ann)
+  expect director.checked(deliver(edit director, rest[0], 2s)[0], false) == :blamed(ann)
 }
 
 test "a block is reserved for an unresponsive mirror until another is free to take it" {
   var director = with_reserved_block()
-  for now in [2s, 6s, 14s] { director.stalled(director.fetches(now)[0].request, now) }
+  for now in [2s, 6s, 14s] {
+    director.stalled(next_fetch(edit director, now).request, now)
+  }
+
   expect director.plan(1m).is_empty() and director.status() == :stuck
   if each(false, true) {
     director.reinstate(ann)
-    expect summary(director.fetches(1m)) == [(ann, 90, 100)]
+    expect summary(plan_fetches(edit director, 1m)) == [(ann, 90, 100)]
   } else {
     _ = director.add_mirror()
-    expect summary(director.fetches(1m)) == [(bob, 0, 100)]
+    expect summary(plan_fetches(edit director, 1m)) == [(bob, 0, 100)]
   }
 }
 
 test "a reserved block is begun again after a replacement or a restart" {
   var director = with_reserved_block()
-  if each(false, true) { director.replace_mirror(ann) } else { director = director.restarted() }
+  if each(false, true) { director.replace_mirror(ann) } else { director = restarted(director) }
   [:fetch(_, range)] = director.plan(0s) else panic("a fetch, and nothing to cancel")
   expect range == span(0, 100)
 }
 
 test "only the block that a resting mirror has begun is reserved for it" {
   var director = download(300, 2, requests_from(300))
-  director.spoil_file()
-  _ = director.stall_twice_at(director.fetches()[0], 130)
+  spoil_file(edit director)
+  _ = stall_twice_at(edit director, next_fetch(edit director), 130)
   director.reinstate(ann)
-  expect summary(director.fetches()) == [(ann, 200, 300)]
-  expect summary(director.fetches(2s)) == [(bob, 130, 200)]
+  expect summary(plan_fetches(edit director)) == [(ann, 200, 300)]
+  expect summary(plan_fetches(edit director, 2s)) == [(bob, 130, 200)]
 }
 
 // Ann, the only mirror, has sent 0..130 of a refetch of both blocks, and stalled twice at 0 s. This
 // also returns the first block's check.
 fn with_second_block_reserved() -> (Director, Check) {
   var director = download(200, 1, Options {})
-  director.spoil_file()
+  spoil_file(edit director)
   director.replace_mirror(ann)
-  refetches = director.fetches()
+  refetches = plan_fetches(edit director)
   expect summary(refetches) == [(ann, 0, 200)]
-  check = director.stall_twice_at(refetches[0], 130)[0]
+  check = stall_twice_at(edit director, refetches[0], 130)[0]
   expect check.block == span(0, 100)
   (director, check)
 }
@@ -992,7 +1027,7 @@ test "a mirror that's blamed loses its reserved block, and has no request to can
   expect director.checked(check, false) == :blamed(ann)
   expect director.plan(0s).is_empty() and director.status() == :stuck
   director.reinstate(ann)
-  expect summary(director.fetches()) == [(ann, 0, 200)]
+  expect summary(plan_fetches(edit director)) == [(ann, 0, 200)]
 }
 
 test "starting over discards a reserved block, and doesn't end its mirror's rest" {
@@ -1000,18 +1035,18 @@ test "starting over discards a reserved block, and doesn't end its mirror's rest
   director.start_over(file_of(150, "v2"))
   expect director.checked(check, each(true, false)) == :outdated
   expect director.plan(1999ms).is_empty()
-  expect summary(director.fetches(2s)) == [(ann, 0, 150)]
+  expect summary(plan_fetches(edit director, 2s)) == [(ann, 0, 150)]
 }
 
 test "a suspect continues with its solo block after a rest, and answers for it" {
   var director = download(200, 2, requests_from(50, up_to: 50))
-  checks = director.stream(director.fetches(), 0s, 0s)
+  checks = stream(edit director, plan_fetches(edit director), 0s, 0s)
   expect director.checked(checks[0], false) == :suspected([ann, bob])
-  fetches = director.fetches()
+  fetches = plan_fetches(edit director)
   expect summary(fetches) == [(ann, 0, 100), (bob, 100, 200)]
-  _ = director.stall_twice_at(fetches[1], 130)
+  _ = stall_twice_at(edit director, fetches[1], 130)
   expect director.plan(1999ms).is_empty()
-  again = director.fetches(2s)
+  again = plan_fetches(edit director, 2s)
   expect summary(again) == [(bob, 130, 200)]
-  expect director.checked(director.deliver(again[0], 2s)[0], false) == :blamed(bob)
+  expect director.checked(deliver(edit director, again[0], 2s)[0], false) == :blamed(bob)
 }
