@@ -1,7 +1,14 @@
+// Tests the plainest downloads call by call. tests/calls/ has a file for each other subject, and
+// those import the helpers below, which are here because some read a Director's private fields.
+
 import codec
 import crc
 import ./src/byte_set { Offset }
 import ./src/file { Positive }
+import ./tests/calls/setups {
+  after_mixed_failure, four_blocks, partway, with_both_set_aside, with_refetch_begun,
+  with_refetch_stalled, with_reserved_block, with_second_block_reserved,
+}
 
 pub const ann = MirrorId(0)
 pub const bob = MirrorId(1)
@@ -289,30 +296,6 @@ test "starting over leaves nothing of the old version" {
   expect checks[1].block == late_check.block and director.checked(late_check, true) == :outdated
 }
 
-// Has ann and bob each supply half of the first block, which then fails its check.
-fn after_mixed_failure(size: Offset, mirrors: Int) -> Director {
-  var director = download(size, 2, requests_from(50))
-  checks = stream(edit director, plan_fetches(edit director), 0s, 2s)
-  expect director.checked(checks[0], false) == :suspected([ann, bob])
-  for _ in 2..mirrors { _ = director.add_mirror() }
-  director
-}
-
-// The file is that one block. Ann was asked for it again at 2 s, and has sent this much by `now`.
-fn with_refetch_begun(sent: Offset = 30, now: Time = 2s) -> (Director, RequestId) {
-  var director = after_mixed_failure(100, 2)
-  request = next_fetch(edit director, 2s).request
-  _ = director.received(request, "v1", span(0, sent), now)
-  (director, request)
-}
-
-// That refetch has stalled after 30 bytes, at 2 s.
-fn with_refetch_stalled() -> Director {
-  var (director, request) = with_refetch_begun()
-  director.stalled(request, 2s)
-  director
-}
-
 test "a mirror that supplied a whole bad block is blamed, and its other work is reassigned" {
   var director = download(300, 2, requests_from(300))
   request = next_fetch(edit director).request
@@ -553,19 +536,6 @@ test "a mirror that drops an ordinary range loses its turn" {
   expect summary(plan_fetches(edit director, 3s)) == [(bob, 210, 300)]
 }
 
-// Bob has been blamed, and ann has stalled five times by 4 minutes.
-fn with_both_set_aside() -> Director {
-  var director = download(200, 2)
-  [first, second] = plan_fetches(edit director) else panic("two mirrors")
-  _ = director.checked(deliver(edit director, second)[0], false)
-  director.stalled(first.request, 0s)
-  for minute in 1..=4 {
-    director.stalled(next_fetch(edit director, 1m * minute).request, 1m * minute)
-  }
-
-  director
-}
-
 test "starting over doesn't reinstate a blamed or an unresponsive mirror" {
   var director = with_both_set_aside()
   director.start_over(file_of(200, "v2"))
@@ -598,18 +568,6 @@ test "a refetch of the old version isn't continued after starting over" {
   var director = with_refetch_stalled()
   director.start_over(file_of(10, "v2"))
   expect summary(plan_fetches(edit director, 2s)) == [(bob, 0, 10)]
-}
-
-const four_blocks = file_of(400)
-
-// A download of `four_blocks`, whose one mirror was asked for all of it and has delivered 0..250.
-// The first block has passed, and the second's check isn't answered.
-fn partway() -> (Director, RequestId, List<Check>) {
-  var director = download(400, 1, Options {})
-  request = next_fetch(edit director).request
-  checks = director.received(request, "v1", span(0, 250), 0s).checks
-  _ = director.checked(checks[0], true)
-  (director, request, checks)
 }
 
 fn saved_partway() -> List<u8> { partway().0.save() }
@@ -958,17 +916,6 @@ test "a refetch that fails after its mirror was replaced is fetched whole once m
   expect summary(plan_fetches(edit director, 2s)) == [(bob, 0, 100)]
 }
 
-// Ann, the only mirror, has sent 90 bytes of a refetch. She has then stalled twice, at 0 s.
-fn with_reserved_block() -> Director {
-  var director = download(100, 1)
-  spoil_file(edit director)
-  director.replace_mirror(ann)
-  refetches = plan_fetches(edit director)
-  expect summary(refetches) == [(ann, 0, 100)]
-  _ = stall_twice_at(edit director, refetches[0], 90)
-  director
-}
-
 test "a mirror continues with its reserved block after its rest, and answers for it" {
   var director = with_reserved_block()
   expect director.plan(2s - 1us).is_empty()
@@ -1007,19 +954,6 @@ test "only the block that a resting mirror has begun is reserved for it" {
   director.reinstate(ann)
   expect summary(plan_fetches(edit director)) == [(ann, 200, 300)]
   expect summary(plan_fetches(edit director, 2s)) == [(bob, 130, 200)]
-}
-
-// Ann, the only mirror, has sent 0..130 of a refetch of both blocks, and stalled twice at 0 s. This
-// also returns the first block's check.
-fn with_second_block_reserved() -> (Director, Check) {
-  var director = download(200, 1, Options {})
-  spoil_file(edit director)
-  director.replace_mirror(ann)
-  refetches = plan_fetches(edit director)
-  expect summary(refetches) == [(ann, 0, 200)]
-  check = stall_twice_at(edit director, refetches[0], 130)[0]
-  expect check.block == span(0, 100)
-  (director, check)
 }
 
 test "a mirror that's blamed loses its reserved block, and has no request to cancel" {
