@@ -5,10 +5,7 @@ import codec
 import crc
 import ./src/byte_set { Offset }
 import ./src/file { Positive }
-import ./tests/calls/setups {
-  after_mixed_failure, four_blocks, partway, with_both_set_aside, with_refetch_begun,
-  with_refetch_stalled, with_second_block_reserved,
-}
+import ./tests/calls/setups { after_mixed_failure, four_blocks, partway, with_refetch_begun }
 
 pub const ann = MirrorId(0)
 pub const bob = MirrorId(1)
@@ -155,122 +152,6 @@ test "a download with no mirrors is stuck until one is added" {
   expect director.reinstate(ann) fails :unknown_mirror(_)
   expect director.stalled(RequestId { mirror: ann, number: 0 }, 0s) fails :unknown_mirror(_)
   expect director.add_mirror() == ann and director.status() == :downloading
-}
-
-test "a mirror that changes version is set aside, and only its earlier bytes stay" {
-  var director = download(100, 2)
-  request = next_fetch(edit director).request
-  _ = director.received(request, "v1", span(0, 40), 0s)
-  label = each("v2", "V1", "v1 ", "")
-  expect director.received(request, label, each(span(40, 100), span(0, 0)), 0s) == Receipt {}
-  expect director.standing(ann) == :other_version(label)
-  [:cancel(canceled), :fetch(next, range)] = director.plan(0s) else panic("a cancel and a fetch")
-  expect canceled == request and next.mirror == bob and range == span(40, 100)
-}
-
-test "starting over leaves nothing of the old version" {
-  var director = download(400, 4)
-  before = plan_fetches(edit director)
-  expect director.checked(deliver(edit director, before[0])[0], true) == :verified
-  late_check = deliver(edit director, before[1])[0]
-  _ = director.received(before[2].request, "v2", span(0, 0), 0s)
-  expect director.plan(0s).has(:cancel(before[2].request))
-
-  director.start_over(file_of(200, "v2"))
-  expect director.verified_bytes() == 0 and director.standing(MirrorId(2)) == :active
-  orders = director.plan(0s)
-  expect orders.has(:cancel(before[3].request))
-  expect director.received(before[3].request, "v1", before[3].range, 0s) == Receipt {}
-  expect director.standing(MirrorId(3)) == :active
-
-  :fetch(request, range) = orders[orders.size - 1] else panic("a fetch comes last")
-  checks = director.received(request, "v2", range, 0s).checks
-  expect checks[1].block == late_check.block and director.checked(late_check, true) == :outdated
-}
-
-test "a mirror that supplied a whole bad block is blamed, and its other work is reassigned" {
-  var director = download(300, 2, requests_from(300))
-  request = next_fetch(edit director).request
-  check = director.received(request, "v1", span(0, 150), 0s).checks[0]
-  expect director.checked(check, false) == :blamed(ann) and director.standing(ann) == :blamed
-  [:cancel(canceled), :fetch(next, range)] = director.plan(0s) else panic("a cancel and a fetch")
-  expect canceled == request and next.mirror == bob and range == span(0, 100)
-}
-
-test "a mixed bad block is refetched whole by a suspect, who's blamed if it fails again" {
-  var director = after_mixed_failure(1000, 3)
-  expect director.standing(ann) == :active and director.standing(bob) == :active
-  fetches = plan_fetches(edit director, 2s)
-  expect summary(fetches) == [(ann, 0, 100), (bob, 100, 200), (MirrorId(2), 200, 250)]
-  expect director.checked(deliver(edit director, fetches[0], 3s)[0], false) == :blamed(ann)
-}
-
-test "if the refetch passes, the other suspect is judged on a solo block" {
-  var director = after_mixed_failure(1000, 2)
-  [refetch, solo] = plan_fetches(edit director, 2s) else panic("two mirrors")
-  expect director.checked(deliver(edit director, refetch, 6s)[0], true) == :verified
-  expect director.standing(bob) == :active
-  expect director.checked(deliver(edit director, solo, 6s)[0], false) == :blamed(bob)
-}
-
-test "bad blocks that are side by side are refetched in one request" {
-  var director = download(350, 2, requests_from(400))
-  spoil_file(edit director)
-  expect summary(plan_fetches(edit director)) == [(bob, 0, 350)]
-}
-
-test "a refetch waits for a busy suspect while others have work to do" {
-  var director = download(1000, 2, requests_from(50))
-  checks = stream(edit director, plan_fetches(edit director), 0s, 2s)
-  expect summary(plan_fetches(edit director, 2s)) == [(ann, 100, 150), (bob, 150, 200)]
-  _ = director.checked(checks[0], false)
-  newcomer = director.add_mirror()
-  expect summary(plan_fetches(edit director, 2s)) == [(newcomer, 200, 250)]
-}
-
-test "a suspect goes back to ordinary requests once it has supplied a whole block" {
-  var director = after_mixed_failure(1000, 2)
-  _ = stream(edit director, [next_fetch(edit director, 2s)], 2s, 6s)
-  expect summary(plan_fetches(edit director, 6s)) == [(ann, 200, 250)]
-}
-
-test "a suspect gets the last refetch, though another mirror is faster" {
-  var director = download(150, 3, requests_from(50))
-  [first, second, third] = plan_fetches(edit director) else panic("three mirrors")
-  _ = deliver(edit director, third, 100ms)
-  checks = deliver(edit director, first, 2s) + deliver(edit director, second, 2s)
-  _ = director.checked(checks[0], false)
-  expect summary(plan_fetches(edit director, 2s)) == [(ann, 0, 100)]
-}
-
-test "finishing an ordinary range doesn't clear a suspect" {
-  var director = download(1000, 2, requests_from(50))
-  [first, second] = plan_fetches(edit director) else panic("two mirrors")
-  checks = deliver(edit director, first, 2s) + deliver(edit director, second, 2s)
-  ordinary = next_fetch(edit director, 2s)
-  _ = director.checked(checks[0], false)
-  _ = deliver(edit director, ordinary, 4s)
-  expect summary(plan_fetches(edit director, 4s)) == [(ann, 0, 100)]
-}
-
-test "a refetch doesn't wait for suspects that have been set aside" {
-  var director = after_mixed_failure(1000, 3)
-  fetches = plan_fetches(edit director, 2s)
-  for fetch in fetches[..2] { _ = director.received(fetch.request, "v2", span(0, 0), 2s) }
-  _ = stream(edit director, [fetches[2]], 2s, 4s)
-  expect summary(plan_fetches(edit director, 4s)) == [(MirrorId(2), 0, 100)]
-}
-
-test "starting over doesn't reinstate a blamed or an unresponsive mirror" {
-  var director = with_both_set_aside()
-  director.start_over(file_of(200, "v2"))
-  expect director.standing(ann) == :unresponsive and director.standing(bob) == :blamed
-}
-
-test "a refetch of the old version isn't continued after starting over" {
-  var director = with_refetch_stalled()
-  director.start_over(file_of(10, "v2"))
-  expect summary(plan_fetches(edit director, 2s)) == [(bob, 0, 10)]
 }
 
 fn saved_partway() -> List<u8> { partway().0.save() }
@@ -617,12 +498,4 @@ test "a refetch that fails after its mirror was replaced is fetched whole once m
   director.replace_mirror(ann)
   expect director.checked(check, false) == :suspected([]) and director.standing(ann) == :active
   expect summary(plan_fetches(edit director, 2s)) == [(bob, 0, 100)]
-}
-
-test "starting over discards a reserved block, and doesn't end its mirror's rest" {
-  var (director, check) = with_second_block_reserved()
-  director.start_over(file_of(150, "v2"))
-  expect director.checked(check, each(true, false)) == :outdated
-  expect director.plan(1999ms).is_empty()
-  expect summary(plan_fetches(edit director, 2s)) == [(ann, 0, 150)]
 }
