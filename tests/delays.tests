@@ -2,15 +2,9 @@
 
 import random
 import /src/byte_set { Offset, Range }
-import /src/file { File, Positive }
 import ./network {
-  Fault, Server, Setup, draw_size, kib, largest_request, mib, start_up_time, time_to_finish,
+  Fault, Server, Setup, draw_size, gib, kib, largest_request, mib, start_up_time, time_to_finish,
   whole_replies,
-}
-
-fn gibibyte(servers: List<Server>, block_size: Positive = mib) -> Setup {
-  file = File { size: 1024 * mib, block_size, version: "v1" }
-  Setup { file, servers, timeout: none, tick: 10ms }
 }
 
 test "two fast mirrors take little longer when they're slow to answer" {
@@ -18,7 +12,7 @@ test "two fast mirrors take little longer when they're slow to answer" {
   (delay, block_size, limit) =
     each((100ms, mib, 56s), (1s, mib, 80s), (1.5s, 16 * mib, 90s), (3s, mib, 120s))
   servers = List.filled(2, Server { pace: 10 * mib, delay })
-  expect time_to_finish(gibibyte(servers, block_size), 200s) <= limit
+  expect time_to_finish(Setup { size: gib, block_size, servers }, 200s) <= limit
 }
 
 test "more delay costs a little more time, with no cliff even past five seconds" {
@@ -26,17 +20,18 @@ test "more delay costs a little more time, with no cliff even past five seconds"
   servers = List.filled(2, Server { pace: 10 * mib, delay })
 
   // That's 52 s of sending for four fifths of the time, and ten delays in which to start and end.
-  expect time_to_finish(gibibyte(servers), 200s) <= 65s + delay * 10
+  expect time_to_finish(Setup { size: gib, servers }, 200s) <= 65s + delay * 10
 }
 
 test "a fast mirror that's far away is used beside a slow one nearby" {
   servers = [Server { pace: 20 * mib, delay: 1.2s }, Server { pace: mib, delay: 50ms }]
-  expect time_to_finish(gibibyte(servers), 200s) <= 80s
+  expect time_to_finish(Setup { size: gib, servers }, 200s) <= 80s
 }
 
 test "a distant mirror that slows down loses its tail" {
   far = Server { pace: 20 * mib, delay: 1.5s, fault: :slows_down(30s, 20 * kib) }
-  expect time_to_finish(gibibyte([far, Server { pace: 10 * mib, delay: 50ms }]), 200s) <= 75s
+  servers = [far, Server { pace: 10 * mib, delay: 50ms }]
+  expect time_to_finish(Setup { size: gib, servers }, 200s) <= 75s
 }
 
 test "a distant mirror isn't kept busy with what flaky ones leave behind" {
@@ -44,13 +39,12 @@ test "a distant mirror isn't kept busy with what flaky ones leave behind" {
   servers = List.filled(3, flaky) + [Server { pace: 10 * mib, delay: 1.5s }]
 
   // It would need 130 s alone.
-  expect time_to_finish(gibibyte(servers), 1h) <= 145s
+  expect time_to_finish(Setup { size: gib, servers }, 1h) <= 145s
 }
 
 test "a mirror that's really slow gets the smallest requests" {
-  file = File { size: 8 * mib, block_size: mib, version: "v1" }
   servers = [Server { pace: 100 * kib, delay: 50ms }]
-  expect largest_request(Setup { file, servers, timeout: none, tick: 10ms }, 200s) == 256 * kib
+  expect largest_request(Setup { size: 8 * mib, servers }, 200s) == 256 * kib
 }
 
 // One steady mirror of 16 KiB to 256 MiB a second, with a delay of up to 5 s, and a file that takes
@@ -59,8 +53,7 @@ fn draw_download(edit rng: random.Rng) -> Setup {
   server = Server { pace: draw_size(edit rng, 16 * kib, 14), delay: 10ms * rng.below(501) }
   size = server.pace * 300
   block_size = max(size / 10_000, draw_size(edit rng, kib, 20))
-  file = File { size, block_size, version: "v1" }
-  Setup { file, servers: [server], timeout: none, tick: 10ms * (1 + rng.below(25)) }
+  Setup { size, block_size, servers: [server], tick: 10ms * (1 + rng.below(25)) }
 }
 
 // The time that the first mirror may take if it's to send for all but `1 / parts` of it, as far as
@@ -68,14 +61,13 @@ fn draw_download(edit rng: random.Rng) -> Setup {
 fn time_allowed(setup: Setup, parts: Int) -> Duration {
   server = setup.servers[0]
   wait = server.delay + setup.tick
-  sending = 1s * setup.file.size / server.pace
-  sending + max(sending / (parts - 1), wait * setup.file.size.ceil_div(256 * mib)) + wait * 10
+  sending = 1s * setup.size / server.pace
+  sending + max(sending / (parts - 1), wait * setup.size.ceil_div(256 * mib)) + wait * 10
 }
 
 test "large blocks don't cut a distant mirror's requests in half" {
-  file = File { size: 18_000 * mib, block_size: each(130, 260) * mib, version: "v1" }
   servers = [Server { pace: 60 * mib, delay: 3.4s }]
-  setup = Setup { file, servers, timeout: none, tick: 100ms }
+  setup = Setup { size: 18_000 * mib, block_size: each(130, 260) * mib, servers, tick: 100ms }
   expect time_to_finish(setup, 1h) < time_allowed(setup, parts: 3)
 }
 
@@ -107,17 +99,16 @@ test "it's sending for half of its time if replies are reported in large pieces"
 test "a slow mirror that answers at once gets small requests, in pieces of any size" (seed: u32) {
   var rng = random.new(seed)
   server = Server { pace: draw_size(edit rng, 3 * kib, 5), delay: 10ms * rng.below(11) }
-  file = File { size: 2 * mib, block_size: mib, version: "v1" }
   tick = 50ms * (1 + rng.below(20))
   least_report = 1 << rng.below(17)
-  setup = Setup { file, servers: [server], timeout: none, tick, least_report }
+  setup = Setup { size: 2 * mib, servers: [server], tick, least_report }
   expect largest_request(setup, 1h) == 256 * kib
 }
 
 test "a slow mirror gets five times the smallest request at most, if replies are reported whole" {
-  file = File { size: 8 * mib, block_size: each(kib, mib, 16 * mib), version: "v1" }
   servers = [Server { pace: each(5, 50, 100) * kib, delay: 50ms }]
-  setup = Setup { file, servers, timeout: none, tick: 10ms, least_report: whole_replies }
+  block_size = each(kib, mib, 16 * mib)
+  setup = Setup { size: 8 * mib, block_size, servers, least_report: whole_replies }
 
   // The real delay is a part of the wait, which adds 2% at the highest of these paces.
   expect largest_request(setup, 1h) <= 5 * 256 * kib * 103 / 100
@@ -128,8 +119,7 @@ test "a distant mirror never holds up one that's nearby" (seed: u32) {
   var rng = random.new(seed)
   near = Server { pace: draw_size(edit rng, 256 * kib, 8), delay: 50ms }
   far = Server { pace: draw_size(edit rng, 256 * kib, 9), delay: 10ms * rng.below(501) }
-  file = File { size: near.pace * (1 + rng.below(60)), block_size: mib, version: "v1" }
-  setup = Setup { file, servers: [near, far], timeout: none, tick: 50ms }
+  setup = Setup { size: near.pace * (1 + rng.below(60)), servers: [near, far], tick: 50ms }
 
   // A range isn't split in its first 500 ms, nor to save less than that, and a split has its delay.
   alone = time_to_finish(Setup { ..setup, servers: [near] }, 200s)
@@ -147,8 +137,7 @@ test "a distant mirror is sending for half of its time beside mirrors that stall
     servers.push(Server { pace, delay: 20ms * (1 << rng.below(7)), fault })
   }
 
-  file = File { size: far.pace * 300, block_size: mib, version: "v1" }
-  setup = Setup { file, servers, timeout: 30s, tick: 100ms }
+  setup = Setup { size: far.pace * 300, servers, timeout: 30s, tick: 100ms }
   limit = time_allowed(setup, parts: 2)
   expect time_to_finish(setup, limit) < limit
 }
@@ -156,7 +145,8 @@ test "a distant mirror is sending for half of its time beside mirrors that stall
 test "a fast, distant mirror earns large requests though its connections begin slowly" {
   (round_trip, limit) =
     each((200ms, 200s), (250ms, 200s), (300ms, 200s), (400ms, 200s), (600ms, 240s))
-  setup = Setup { ..gibibyte([Server { pace: 10 * mib, round_trip }]), largest_report: 16 * kib }
+  servers = [Server { pace: 10 * mib, round_trip }]
+  setup = Setup { size: gib, servers, largest_report: 16 * kib }
   expect time_to_finish(setup, limit) < limit
 }
 
@@ -172,9 +162,8 @@ test "a mirror that begins slowly is used near its pace, whatever its round trip
   server = draw_slow_starter(edit rng)
   size = server.pace * 600
   block_size = max(size / 5000, draw_size(edit rng, kib, 16))
-  file = File { size, block_size, version: "v1" }
   largest_report = max(server.pace / 100, draw_size(edit rng, kib, 10))
-  setup = Setup { file, servers: [server], timeout: none, tick: 50ms, largest_report }
+  setup = Setup { size, block_size, servers: [server], tick: 50ms, largest_report }
 
   // Each request loses this much, so the mirror is to do as well as one with such a delay.
   delay = start_up_time(server)
@@ -185,8 +174,7 @@ test "a mirror that begins slowly is used near its pace, whatever its round trip
 test "a slow mirror gets small requests, though its connections begin slowly too" (seed: u32) {
   var rng = random.new(seed)
   server = Server { pace: draw_size(edit rng, 3 * kib, 4), round_trip: 10ms * (1 + rng.below(30)) }
-  file = File { size: 2 * mib, block_size: mib, version: "v1" }
-  setup = Setup { file, servers: [server], timeout: none, tick: 50ms, largest_report: 16 * kib }
+  setup = Setup { size: 2 * mib, servers: [server], tick: 50ms, largest_report: 16 * kib }
   expect largest_request(setup, 1h) == 256 * kib
 }
 
@@ -198,14 +186,14 @@ fn after_deletion(setup: Setup, kept: Offset) -> Setup {
 test "a distant mirror fetches a lost file as fast as a new one, if replies are reported whole" {
   (delay, block_size, percent, limit) =
     each((1s, mib, 100, 160s), (3s, mib, 100, 175s), (1s, 4 * mib, 100, 160s), (1s, mib, 90, 160s))
-  new = gibibyte([Server { pace: 10 * mib, delay }], block_size)
+  new = Setup { size: gib, block_size, servers: [Server { pace: 10 * mib, delay }] }
   setup = Setup { ..new, least_report: whole_replies, plans_first: each(false, true) }
-  expect time_to_finish(after_deletion(setup, 1024 * mib * percent / 100), limit) < limit
+  expect time_to_finish(after_deletion(setup, gib * percent / 100), limit) < limit
 }
 
 test "a distant mirror fetches a lost file quickly, if each block arrives in one report" {
-  setup = gibibyte([Server { pace: 110 * mib, delay: 1s }])
-  expect time_to_finish(after_deletion(setup, 1024 * mib), 25s) < 25s
+  setup = Setup { size: gib, servers: [Server { pace: 110 * mib, delay: 1s }] }
+  expect time_to_finish(after_deletion(setup, gib), 25s) < 25s
 }
 
 test "a steady mirror is used as well for a lost file as for a new one" (seed: u32) {
@@ -220,8 +208,8 @@ test "a steady mirror is used as well for a lost file as for a new one" (seed: u
   rechecks = 100 << rng.below(8)
   plans_first = rng.below(2) == 0
   setup = Setup { ..draw_download(edit rng), least_report, rechecks, plans_first }
-  size = setup.file.size
-  kept = if rng.below(2) == 0 { size } else { setup.file.block_start(rng.below(size)) }
+  size = setup.size
+  kept = if rng.below(2) == 0 { size } else { setup.file().block_start(rng.below(size)) }
 
   // Whole blocks may only fill half of the largest request.
   wait = setup.servers[0].delay + setup.tick
@@ -232,7 +220,6 @@ test "a steady mirror is used as well for a lost file as for a new one" (seed: u
 test "a slow mirror that answers at once is asked for a lost file a block at a time" (seed: u32) {
   var rng = random.new(seed)
   server = Server { pace: draw_size(edit rng, 16 * kib, 4), delay: 10ms * rng.below(11) }
-  file = File { size: 8 * mib, block_size: mib, version: "v1" }
-  setup = Setup { file, servers: [server], timeout: none, tick: 50ms }
-  expect largest_request(after_deletion(setup, file.size), 1h) == mib
+  setup = Setup { size: 8 * mib, servers: [server], tick: 50ms }
+  expect largest_request(after_deletion(setup, setup.size), 1h) == mib
 }

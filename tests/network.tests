@@ -3,7 +3,7 @@
 import random
 import /mirror_director { Director }
 import /src/byte_set { ByteSet, Offset, Range }
-import /src/file { File }
+import /src/file { File, Positive }
 import /src/history { MirrorId }
 import /src/ledger { Check }
 import /src/meter { Time }
@@ -13,6 +13,7 @@ import /src/record { Record }
 
 pub const kib = 1024
 pub const mib = 1024 * kib
+pub const gib = 1024 * mib
 
 // Returns a number from `low` up to `low << doublings`, of which each doubling is as likely.
 pub fn draw_size(edit rng: random.Rng, low: Int, doublings: Int) -> Int {
@@ -95,12 +96,14 @@ data Connection {
 }
 
 pub data Setup {
-  file: File,
+  size: Offset,
+  block_size: Positive = mib,
   servers: List<Server>,
   // The installer reports a stall after this much silence, or else never.
-  timeout: Duration?,
-  tick: Duration,
-  // The installer holds back fewer bytes than this, unless they end the reply.
+  timeout: Duration? = none,
+  // It reports what has arrived, and calls `plan`, this often.
+  tick: Duration = 10ms,
+  // It holds back fewer bytes than this, unless they end the reply.
   least_report: Int = 1,
   // It reports more bytes than this in several pieces.
   largest_report: Int = Int.max_value(),
@@ -111,6 +114,18 @@ pub data Setup {
   // It answers this many rechecks before each call of `plan`, or else after it.
   rechecks: Int = Int.max_value(),
   plans_first: Bool = false,
+}
+
+pub fn Setup.file(self) -> File { File { size: @size, block_size: @block_size, version: "v1" } }
+
+// A download of a file that's a single block.
+pub fn one_block(
+  size: Positive,
+  servers: List<Server>,
+  timeout: Duration? = none,
+  tick: Duration = 10ms,
+) -> Setup {
+  Setup { size, block_size: size, servers, timeout, tick }
 }
 
 pub const whole_replies = Int.max_value()
@@ -141,9 +156,9 @@ pub fn blamed(setup: Setup, limit: Duration) -> List<Int> {
 }
 
 fn start(setup: Setup) -> Director {
-  if setup.kept == 0 { return Director(setup.file, Options {}) }
+  if setup.kept == 0 { return Director(setup.file(), Options {}) }
   record = Record {
-    file: setup.file,
+    file: setup.file(),
     kept: ByteSet.of(Range { start: 0, end: setup.kept }),
     refetches: ByteSet(),
     mirrors: [],
@@ -151,7 +166,7 @@ fn start(setup: Setup) -> Director {
     next_check: 0,
   }
 
-  Director.resume(record.encode(), setup.file, Options {})
+  Director.resume(record.encode(), setup.file(), Options {})
 }
 
 fn run(setup: Setup, limit: Duration) -> Download {
@@ -223,7 +238,7 @@ fn Download.serve(edit self, connection: Connection) {
     return @open.push(connection)
   }
 
-  block_size = @setup.file.block_size
+  block_size = @setup.block_size
   size = match fault {
     :no_fault | :goes_out(_) => full_pace
     :pauses(spells) => if spells.has(@now) { 0 } else { full_pace }

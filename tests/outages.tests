@@ -1,28 +1,27 @@
 // Times refetches of large blocks from mirrors that pause or are out, with the default options.
 
 import random
-import /src/byte_set { Offset, Range }
-import /src/file { File }
-import ./network { Fault, Server, Setup, Spells, blamed, kib, mib, time_to_finish }
+import /src/byte_set { Range }
+import /src/file { Positive }
+import ./network { Fault, Server, Setup, Spells, blamed, gib, kib, mib, one_block, time_to_finish }
 
 const first_byte = Range { start: 0, end: 1 }
 const steady = Server { pace: mib, delay: 50ms }
 
-// A block takes a steady mirror 64 s.
-fn gibibyte(servers: List<Server>) -> Setup {
-  file = File { size: 1024 * mib, block_size: 64 * mib, version: "v1" }
-  Setup { file, servers, timeout: none, tick: 10ms }
+// A file of 1 GiB, each of whose blocks takes a steady mirror 64 s.
+fn in_large_blocks(servers: List<Server>) -> Setup {
+  Setup { size: gib, block_size: 64 * mib, servers }
 }
 
 test "a mirror that's out for a moment each minute makes up for a liar" {
   honest = Server { ..steady, fault: :goes_out(Spells { length: 200ms }) }
-  setup = gibibyte([honest, Server { pace: 10 * mib, delay: 50ms, lies: true }])
+  setup = in_large_blocks([honest, Server { pace: 10 * mib, delay: 50ms, lies: true }])
   expect time_to_finish(setup, 1300s) < 1300s and blamed(setup, 1300s) == [1]
 }
 
 test "two mirrors that are out together finish a refetch" {
   servers = List.filled(2, Server { ..steady, fault: :goes_out(Spells { length: 2s }) })
-  expect time_to_finish(Setup { ..gibibyte(servers), spoiled: first_byte }, 750s) < 750s
+  expect time_to_finish(Setup { ..in_large_blocks(servers), spoiled: first_byte }, 750s) < 750s
 }
 
 // Spells of up to 5 s, which come every 20 to 80 s.
@@ -35,24 +34,24 @@ test "an outage costs a refetch no more than its mirror's rests" (seed: u32) {
   var rng = random.new(seed)
   spells = draw_spells(edit rng)
   seconds = 1 + rng.below(300)
-  file = File { size: seconds * mib, block_size: seconds * mib, version: "v1" }
   servers = [Server { pace: 200 * mib, lies: true }, Server { ..steady, fault: :goes_out(spells) }]
 
   // The mirror is asked again after 2 s, and then after 4 s more. The liar needs 3 s at most to
   // spoil the block, and the mirror may meet one more outage than its share.
   away = if spells.length < 2s { 2.5s } else { 6.5s }
   limit = spells.period * (seconds * 1000) / (spells.period - away).ms() + 3s + away
-  expect time_to_finish(Setup { file, servers, timeout: none, tick: 50ms }, limit) < limit
+  setup = one_block(seconds * mib, servers, tick: 50ms)
+  expect time_to_finish(setup, limit) < limit
 }
 
 // A resumed download that has lost just its first block.
 fn with_lost_block(setup: Setup) -> Setup {
-  Setup { ..setup, kept: setup.file.size, spoiled: first_byte }
+  Setup { ..setup, kept: setup.size, spoiled: first_byte }
 }
 
 test "equal mirrors that pause together don't take a refetch from each other" {
   pausing = Server { ..steady, fault: :pauses(Spells { length: 5s }) }
-  setup = with_lost_block(gibibyte(List.filled(each(1, 2, 4, 8), pausing)))
+  setup = with_lost_block(in_large_blocks(List.filled(each(1, 2, 4, 8), pausing)))
   expect time_to_finish(setup, 100s) < 100s
 }
 
@@ -63,15 +62,14 @@ test "a mirror that dies near the end of a refetch still loses it" {
   // Either of them may have the refetch by then.
   var servers = List.filled(2, steady)
   servers[each(0, 1)].later = (55s, fault)
-  expect time_to_finish(with_lost_block(gibibyte(servers)), limit) < limit
+  expect time_to_finish(with_lost_block(in_large_blocks(servers)), limit) < limit
 }
 
 // One lost block, which takes a steady mirror this long.
 fn lost_block(seconds: Int, servers: List<Server>) -> Setup {
   require 1 <= seconds <= 1000
 
-  file = File { size: seconds * mib, block_size: seconds * mib, version: "v1" }
-  with_lost_block(Setup { file, servers, timeout: none, tick: 50ms })
+  with_lost_block(one_block(seconds * mib, servers, tick: 50ms))
 }
 
 test "more mirrors take about as long as one, whenever their link pauses or is out" (seed: u32) {
@@ -115,10 +113,9 @@ test "a mirror that lets a refetch down is waited for as long as it had worked" 
 
 // A file of one block, which a steady liar is slow to spoil and an honest mirror could fetch
 // sooner.
-fn beside_slow_liar(size: Offset, liar_pace: Int, honest: Server) -> Setup {
-  file = File { size, block_size: max(size, 1), version: "v1" }
+fn beside_slow_liar(size: Positive, liar_pace: Int, honest: Server) -> Setup {
   liar = Server { pace: liar_pace, delay: 320ms, lies: true }
-  Setup { file, servers: [liar, honest], timeout: 30s, tick: 100ms }
+  one_block(size, [liar, honest], timeout: 30s, tick: 100ms)
 }
 
 test "a mirror isn't set aside because its tries each meet another short outage" {

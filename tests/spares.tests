@@ -1,14 +1,12 @@
 // Times downloads in which a spare mirror can help one that's throttled, with the default options.
 
 import random
-import /src/file { File }
 import ./network { Fault, Server, Setup, Spells, draw_size, kib, mib, time_to_finish }
 
 // The first mirror has been asked for all the rest of the file by 3 s, when it slows to this pace.
 fn throttled(pace: Int, spare: Server) -> Setup {
-  file = File { size: 600 * mib, block_size: mib, version: "v1" }
   first = Server { pace: 150 * mib, delay: 50ms, fault: :slows_down(3s, pace) }
-  Setup { file, servers: [first, spare], timeout: none, tick: 10ms }
+  Setup { size: 600 * mib, servers: [first, spare] }
 }
 
 const fast = Server { pace: 100 * mib, delay: 50ms }
@@ -33,8 +31,7 @@ fn draw_spare(edit rng: random.Rng) -> Server {
 // How long a spare may take to end the download once it's due for a try. That's twice what it needs
 // alone for the most that the first mirror can hold, and the time until that can be split.
 fn time_to_help(spare: Server) -> Duration {
-  file = File { size: 256 * mib, block_size: mib, version: "v1" }
-  time_to_finish(Setup { file, servers: [spare], timeout: none, tick: 10ms }, 1h) * 2 + 1s
+  time_to_finish(Setup { size: 256 * mib, servers: [spare] }, 1h) * 2 + 1s
 }
 
 test "a spare that's added is soon at work, whatever the busy mirror's pace" (seed: u32) {
