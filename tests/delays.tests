@@ -1,7 +1,6 @@
 // Times downloads from mirrors that take a while to answer, with the default options.
 
 import random
-import /src/byte_set { Offset, Range }
 import ./network {
   Fault, Server, Setup, draw_size, gib, kib, largest_request, mib, start_up_time, time_to_finish,
   whole_replies,
@@ -178,22 +177,18 @@ test "a slow mirror gets small requests, though its connections begin slowly too
   expect largest_request(setup, 1h) == 256 * kib
 }
 
-// Resumes a download that had this many bytes, after its file has been deleted.
-fn after_deletion(setup: Setup, kept: Offset) -> Setup {
-  Setup { ..setup, kept, spoiled: Range { start: 0, end: kept } }
-}
-
 test "a distant mirror fetches a lost file as fast as a new one, if replies are reported whole" {
   (delay, block_size, percent, limit) =
     each((1s, mib, 100, 160s), (3s, mib, 100, 175s), (1s, 4 * mib, 100, 160s), (1s, mib, 90, 160s))
   new = Setup { size: gib, block_size, servers: [Server { pace: 10 * mib, delay }] }
   setup = Setup { ..new, least_report: whole_replies, plans_first: each(false, true) }
-  expect time_to_finish(after_deletion(setup, gib * percent / 100), limit) < limit
+  lost = gib * percent / 100
+  expect time_to_finish(setup.after_losing(lost, kept: lost), limit) < limit
 }
 
 test "a distant mirror fetches a lost file quickly, if each block arrives in one report" {
   setup = Setup { size: gib, servers: [Server { pace: 110 * mib, delay: 1s }] }
-  expect time_to_finish(after_deletion(setup, gib), 25s) < 25s
+  expect time_to_finish(setup.after_losing(gib), 25s) < 25s
 }
 
 test "a steady mirror is used as well for a lost file as for a new one" (seed: u32) {
@@ -209,17 +204,17 @@ test "a steady mirror is used as well for a lost file as for a new one" (seed: u
   plans_first = rng.below(2) == 0
   setup = Setup { ..draw_download(edit rng), least_report, rechecks, plans_first }
   size = setup.size
-  kept = if rng.below(2) == 0 { size } else { setup.file().block_start(rng.below(size)) }
+  lost = if rng.below(2) == 0 { size } else { setup.file().block_start(rng.below(size)) }
 
   // Whole blocks may only fill half of the largest request.
   wait = setup.servers[0].delay + setup.tick
   limit = time_allowed(setup, parts) + wait * (size / (256 * mib))
-  expect time_to_finish(after_deletion(setup, kept), limit) < limit
+  expect time_to_finish(setup.after_losing(lost, kept: lost), limit) < limit
 }
 
 test "a slow mirror that answers at once is asked for a lost file a block at a time" (seed: u32) {
   var rng = random.new(seed)
   server = Server { pace: draw_size(edit rng, 16 * kib, 4), delay: 10ms * rng.below(11) }
   setup = Setup { size: 8 * mib, servers: [server], tick: 50ms }
-  expect largest_request(after_deletion(setup, setup.size), 1h) == mib
+  expect largest_request(setup.after_losing(setup.size), 1h) == mib
 }

@@ -33,7 +33,9 @@ pub type Fault =
   | cuts_blocks_short
   // It closes each connection after this many bytes.
   | drops_after(Int)
-  // It can't be reached during these spells, so each request to it is reported as a stall.
+  // It can't be reached, so each request to it is reported as a stall.
+  | unreachable
+  // It's out during these spells.
   | goes_out(Spells)
   // Nothing arrives during these spells, and it then goes on where it stopped.
   | pauses(Spells)
@@ -107,8 +109,9 @@ pub data Setup {
   least_report: Int = 1,
   // It reports more bytes than this in several pieces.
   largest_report: Int = Int.max_value(),
-  // The blocks with these bytes fail their first check, whoever sent them.
-  spoiled: Range = Range { start: 0, end: 0 },
+  // The blocks that hold this many of the file's first bytes fail their first check, whoever sent
+  // them.
+  spoiled: Offset = 0,
   // The download is resumed with this many of the file's first bytes kept.
   kept: Offset = 0,
   // It answers this many rechecks before each call of `plan`, or else after it.
@@ -117,6 +120,12 @@ pub data Setup {
 }
 
 pub fn Setup.file(self) -> File { File { size: @size, block_size: @block_size, version: "v1" } }
+
+// The same download, resumed after the disk has lost this many of the file's first bytes. Its
+// record has all of the file, unless `kept` says less.
+pub fn Setup.after_losing(self, lost: Offset, kept: Offset? = none) -> Setup {
+  Setup { ..self, kept: kept else @size, spoiled: lost }
+}
 
 // A download of a file that's a single block.
 pub fn one_block(
@@ -170,7 +179,8 @@ fn start(setup: Setup) -> Director {
 }
 
 fn run(setup: Setup, limit: Duration) -> Download {
-  var download = Download { setup, director: start(setup), spoiled: ByteSet.of(setup.spoiled) }
+  spoiled = ByteSet.of(Range { start: 0, end: setup.spoiled })
+  var download = Download { setup, director: start(setup), spoiled }
   while download.director.status() != :complete {
     if download.now >= limit { return download }
     download.add_mirrors()
@@ -226,7 +236,7 @@ fn Download.follow_orders(edit self) {
 fn Download.serve(edit self, connection: Connection) {
   server = @setup.servers[Int(connection.request.mirror)]
   fault = server.fault_at(@now)
-  if fault is :goes_out(spells) and spells.has(@now) {
+  if fault is :unreachable or (fault is :goes_out(spells) and spells.has(@now)) {
     return @director.stalled(connection.request, @now)
   }
 
@@ -240,7 +250,7 @@ fn Download.serve(edit self, connection: Connection) {
 
   block_size = @setup.block_size
   size = match fault {
-    :no_fault | :goes_out(_) => full_pace
+    :no_fault | :unreachable | :goes_out(_) => full_pace
     :pauses(spells) => if spells.has(@now) { 0 } else { full_pace }
     :goes_silent(since) => if @now <= since { full_pace } else { 0 }
     :trickles(since) => if @now <= since { full_pace } else { Int(@now - connection.heard >= 10s) }

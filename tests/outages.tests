@@ -1,11 +1,9 @@
 // Times refetches of large blocks from mirrors that pause or are out, with the default options.
 
 import random
-import /src/byte_set { Range }
 import /src/file { Positive }
 import ./network { Fault, Server, Setup, Spells, blamed, gib, kib, mib, one_block, time_to_finish }
 
-const first_byte = Range { start: 0, end: 1 }
 const steady = Server { pace: mib, delay: 50ms }
 
 // A file of 1 GiB, each of whose blocks takes a steady mirror 64 s.
@@ -21,7 +19,7 @@ test "a mirror that's out for a moment each minute makes up for a liar" {
 
 test "two mirrors that are out together finish a refetch" {
   servers = List.filled(2, Server { ..steady, fault: :goes_out(Spells { length: 2s }) })
-  expect time_to_finish(Setup { ..in_large_blocks(servers), spoiled: first_byte }, 750s) < 750s
+  expect time_to_finish(Setup { ..in_large_blocks(servers), spoiled: 1 }, 750s) < 750s
 }
 
 // Spells of up to 5 s, which come every 20 to 80 s.
@@ -44,32 +42,19 @@ test "an outage costs a refetch no more than its mirror's rests" (seed: u32) {
   expect time_to_finish(setup, limit) < limit
 }
 
-// A resumed download that has lost just its first block.
-fn with_lost_block(setup: Setup) -> Setup {
-  Setup { ..setup, kept: setup.size, spoiled: first_byte }
-}
-
 test "equal mirrors that pause together don't take a refetch from each other" {
   pausing = Server { ..steady, fault: :pauses(Spells { length: 5s }) }
-  setup = with_lost_block(in_large_blocks(List.filled(each(1, 2, 4, 8), pausing)))
+  setup = in_large_blocks(List.filled(each(1, 2, 4, 8), pausing)).after_losing(1)
   expect time_to_finish(setup, 100s) < 100s
 }
 
 test "a mirror that dies near the end of a refetch still loses it" {
-  out = Fault.goes_out(Spells { length: 1m })
-  (fault, limit) = each((Fault.goes_silent(55s), 240s), (out, 150s))
+  (fault, limit) = each((Fault.goes_silent(55s), 240s), (Fault.unreachable, 150s))
 
   // Either of them may have the refetch by then.
   var servers = List.filled(2, steady)
   servers[each(0, 1)].later = (55s, fault)
-  expect time_to_finish(with_lost_block(in_large_blocks(servers)), limit) < limit
-}
-
-// One lost block, which takes a steady mirror this long.
-fn lost_block(seconds: Int, servers: List<Server>) -> Setup {
-  require 1 <= seconds <= 1000
-
-  with_lost_block(one_block(seconds * mib, servers, tick: 50ms))
+  expect time_to_finish(in_large_blocks(servers).after_losing(1), limit) < limit
 }
 
 test "more mirrors take about as long as one, whenever their link pauses or is out" (seed: u32) {
@@ -82,12 +67,13 @@ test "more mirrors take about as long as one, whenever their link pauses or is o
 
   // A longer refetch isn't well under way after 30 s, when a free mirror is due for another try.
   seconds = 1 + rng.below(100)
-  alone = time_to_finish(lost_block(seconds, [server]), 1h)
+  setup = one_block(seconds * mib, List.filled(count, server), tick: 50ms).after_losing(1)
+  alone = time_to_finish(Setup { ..setup, servers: [server] }, 1h)
 
   // Each mirror has one try. A spell may cost progress that's no longer than itself and the rest
   // after it, and that may bring one more spell into the download.
   limit = alone + 1s * count + (spells.length + 4s) * 2
-  expect time_to_finish(lost_block(seconds, List.filled(count, server)), limit) < limit
+  expect time_to_finish(setup, limit) < limit
 }
 
 test "a mirror that lets a refetch down is waited for as long as it had worked" (seed: u32) {
@@ -104,11 +90,12 @@ test "a mirror that lets a refetch down is waited for as long as it had worked" 
 
   var servers = List.filled(2, steady)
   servers[rng.below(2)].later = (worked, fault)
+  setup = one_block(seconds * mib, servers, tick: 50ms).after_losing(1)
 
   // It may take 15 s to tell that the last bytes aren't coming. The other mirror is due for a try,
   // so it isn't trusted to beat a crawl that will end within eight times as long as the work took.
   limit = worked * (if fault is :slows_down(_, _) { 10 } else { 2 }) + 1s * seconds + 15s
-  expect time_to_finish(lost_block(seconds, servers), limit) < limit
+  expect time_to_finish(setup, limit) < limit
 }
 
 // A file of one block, which a steady liar is slow to spoil and an honest mirror could fetch

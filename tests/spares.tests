@@ -1,7 +1,7 @@
 // Times downloads in which a spare mirror can help one that's throttled, with the default options.
 
 import random
-import ./network { Fault, Server, Setup, Spells, draw_size, kib, mib, time_to_finish }
+import ./network { Fault, Server, Setup, draw_size, kib, mib, time_to_finish }
 
 // The first mirror has been asked for all the rest of the file by 3 s, when it slows to this pace.
 fn throttled(pace: Int, spare: Server) -> Setup {
@@ -17,7 +17,7 @@ test "a fast spare that's added takes over from a throttled mirror" {
 }
 
 test "a fast spare that was out at first is tried again" {
-  spare = Server { ..fast, fault: :goes_out(Spells { length: 1m }), later: (6s, :no_fault) }
+  spare = Server { ..fast, fault: :unreachable, later: (6s, :no_fault) }
   expect time_to_finish(throttled(600 * kib, spare), 60s) < 60s
 }
 
@@ -50,8 +50,12 @@ test "a spare that has recovered is at work after half a minute" (seed: u32) {
   set_time_limit(120s)
   var rng = random.new(seed)
   spare = draw_spare(edit rng)
-  out = Fault.goes_out(Spells { length: 1m })
-  fault: Fault = if rng.below(2) == 0 { out } else { :slows_down(0s, draw_size(edit rng, kib, 8)) }
+  fault: Fault = if rng.below(2) == 0 {
+    :unreachable
+  } else {
+    :slows_down(0s, draw_size(edit rng, kib, 8))
+  }
+
   recovers = Server { ..spare, fault, later: (6s, :no_fault) }
 
   // It may be at work until just after it has recovered, and it's then left without any.
