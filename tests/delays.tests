@@ -1,10 +1,8 @@
 // Times downloads from mirrors that take a while to answer, with the default options.
 
 import random
-import ./network {
-  Fault, Server, Setup, draw_size, gib, kib, largest_request, mib, start_up_time, time_to_finish,
-  whole_replies,
-}
+import ./network { Setup, draw_size, gib, kib, largest_request, mib, time_to_finish, whole_replies }
+import ./server { Fault, Server, start_up_time }
 
 test "two fast mirrors take little longer when they're slow to answer" {
   // Sending the bytes takes 52 s.

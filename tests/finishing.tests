@@ -3,7 +3,8 @@
 
 import random
 import /src/meter { Time }
-import ./network { Fault, Server, Setup, kib, mib, one_block, time_to_finish }
+import ./network { Setup, kib, mib, one_block, time_to_finish }
+import ./server { Fault, Server }
 
 test "silent suspects don't take the last bytes from one another" {
   honest = Server { pace: 10 * mib }

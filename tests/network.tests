@@ -10,6 +10,7 @@ import /src/meter { Time }
 import /src/mirror { RequestId }
 import /src/options { Options }
 import /src/record { Record }
+import ./server { Connection, Server }
 
 pub const kib = 1024
 pub const mib = 1024 * kib
@@ -19,82 +20,6 @@ pub const gib = 1024 * mib
 pub fn draw_size(edit rng: random.Rng, low: Int, doublings: Int) -> Int {
   floor = low << rng.below(doublings)
   floor + rng.below(floor)
-}
-
-pub type Fault =
-  | no_fault
-  // From this time on, it keeps its connections open and sends nothing.
-  | goes_silent(Time)
-  // From this time on, it sends a byte every 10 s, which is too often for a timeout.
-  | trickles(Time)
-  // From this time on, it sends at this pace.
-  | slows_down(Time, pace: Int)
-  // It closes the connection whenever it gets to a block's last byte.
-  | cuts_blocks_short
-  // It closes each connection after this many bytes.
-  | drops_after(Int)
-  // It can't be reached, so each request to it is reported as a stall.
-  | unreachable
-  // It's out during these spells.
-  | goes_out(Spells)
-  // Nothing arrives during these spells, and it then goes on where it stopped.
-  | pauses(Spells)
-
-// The last `length` of each period, or that much `earlier`.
-pub data Spells { length: Duration, period: Duration = 1m, earlier: Duration = 0s }
-
-fn Spells.has(self, now: Time) -> Bool {
-  (now + @earlier).ms() % @period.ms() >= (@period - @length).ms()
-}
-
-pub data Server {
-  // In bytes per second.
-  pace: Int,
-  delay: Duration = 80ms,
-  // If it has a round trip, its connections begin as TCP's do, in place of that delay. The first
-  // bytes come together after `handshake` round trips, and twice as many after each further one.
-  round_trip: Duration? = none,
-  handshake: Int = 2,
-  lies: Bool = false,
-  fault: Fault = :no_fault,
-  // After this time, it has this fault instead.
-  later: (Time, Fault)? = none,
-  // When it's added, which is never before the servers that are listed before it.
-  joins: Time = 0s,
-}
-
-fn Server.fault_at(self, now: Time) -> Fault {
-  if @later is some((since, fault)) and now > since { fault } else { @fault }
-}
-
-// How many bytes a connection with this round trip has sent by this age.
-fn Server.sent_by(self, age: Duration, round_trip: Duration) -> Int {
-  var sent = 0, burst = 14_600, due = round_trip * @handshake
-  while due <= age {
-    if burst >= @pace * round_trip.ms() / 1000 { return sent + @pace * (age - due).ms() / 1000 }
-    sent += burst
-    burst *= 2
-    due += round_trip
-  }
-
-  sent
-}
-
-// How much longer a large request takes than its bytes would at the server's pace.
-pub fn start_up_time(server: Server) -> Duration {
-  round_trip = server.round_trip else return server.delay
-  1m - 1s * server.sent_by(1m, round_trip) / server.pace
-}
-
-// The bytes before `next` have arrived, and those before `reported` have been reported.
-data Connection {
-  request: RequestId,
-  start: Offset,
-  reported: Offset,
-  next: Offset,
-  end: Offset,
-  opened: Time,
-  heard: Time,
 }
 
 pub data Setup {
@@ -234,66 +159,43 @@ fn Download.follow_orders(edit self) {
 
 // Runs a connection for one tick, and puts it back if it's still open.
 fn Download.serve(edit self, connection: Connection) {
-  server = @setup.servers[Int(connection.request.mirror)]
-  fault = server.fault_at(@now)
-  if fault is :unreachable or (fault is :goes_out(spells) and spells.has(@now)) {
-    return @director.stalled(connection.request, @now)
+  match @server_of(connection.request).activity(connection, @setup.block_size, @setup.tick, @now) {
+    :sends(bytes) =>
+      @receive(Connection { ..connection, next: connection.next + bytes, heard: @now })
+    :closes => @director.stalled(connection.request, @now)
+    :silent if @has_timed_out(connection) => @director.stalled(connection.request, @now)
+    :silent | :in_delay => @open.push(connection)
   }
+}
 
-  age = @now - connection.opened
-  var full_pace = server.pace * @setup.tick.ms() / 1000
-  if server.round_trip is some(round_trip) {
-    full_pace = server.sent_by(age, round_trip) - server.sent_by(age - @setup.tick, round_trip)
-  } else if age <= server.delay {
+fn Download.server_of(self, request: RequestId) -> Server { @setup.servers[Int(request.mirror)] }
+
+fn Download.has_timed_out(self, connection: Connection) -> Bool {
+  @setup.timeout is some(timeout) and @now - connection.heard >= timeout
+}
+
+// Reports what has arrived in pieces of the setup's sizes, and puts the connection back unless a
+// receipt says to stop reading.
+fn Download.receive(edit self, connection: Connection) {
+  var start = connection.reported
+  if connection.next - start < @setup.least_report and connection.next < connection.end {
     return @open.push(connection)
   }
 
-  block_size = @setup.block_size
-  size = match fault {
-    :no_fault | :unreachable | :goes_out(_) => full_pace
-    :pauses(spells) => if spells.has(@now) { 0 } else { full_pace }
-    :goes_silent(since) => if @now <= since { full_pace } else { 0 }
-    :trickles(since) => if @now <= since { full_pace } else { Int(@now - connection.heard >= 10s) }
-    :slows_down(since, pace) => if @now <= since {
-      full_pace
-    } else {
-      pace * @setup.tick.ms() / 1000
-    }
-    :cuts_blocks_short => min(full_pace, block_size - 1 - connection.next % block_size)
-    :drops_after(limit) => (connection.start + limit - connection.next).clamp(0, full_pace)
-  }
-
-  if size == 0 {
-    is_timed_out = @setup.timeout is some(timeout) and @now - connection.heard >= timeout
-    if is_timed_out or fault is :cuts_blocks_short | :drops_after(_) {
-      @director.stalled(connection.request, @now)
-    } else {
-      @open.push(connection)
-    }
-
-    return
-  }
-
-  range = Range { start: connection.reported, end: connection.next + size }
-  if range.size() < @setup.least_report and range.end < connection.end {
-    return @open.push(Connection { ..connection, next: range.end, heard: @now })
-  }
-
-  var start = range.start
-  while start < range.end {
-    end = start + min(range.end - start, @setup.largest_report)
-    if not @report(connection.request, Range { start, end }, server.lies) { return }
+  while start < connection.next {
+    end = start + min(connection.next - start, @setup.largest_report)
+    if not @report(connection.request, Range { start, end }) { return }
     start = end
   }
 
-  @open.push(Connection { ..connection, reported: range.end, next: range.end, heard: @now })
+  @open.push(Connection { ..connection, reported: connection.next })
 }
 
 // Reports some bytes and answers their checks. Returns whether to read on.
-fn Download.report(edit self, request: RequestId, range: Range, is_wrong: Bool) -> Bool {
+fn Download.report(edit self, request: RequestId, range: Range) -> Bool {
   receipt = @director.received(request, "v1", range, @now)
   if receipt.write is some(write) {
-    if is_wrong { @corrupt.add(write) } else { @corrupt.remove(write) }
+    if @server_of(request).lies { @corrupt.add(write) } else { @corrupt.remove(write) }
   }
 
   for check in receipt.checks { @answer(check) }

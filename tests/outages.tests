@@ -2,7 +2,8 @@
 
 import random
 import /src/file { Positive }
-import ./network { Fault, Server, Setup, Spells, blamed, gib, kib, mib, one_block, time_to_finish }
+import ./network { Setup, blamed, gib, kib, mib, one_block, time_to_finish }
+import ./server { Fault, Server, Spells }
 
 const steady = Server { pace: mib, delay: 50ms }
 

@@ -1,7 +1,8 @@
 // Times downloads in which a spare mirror can help one that's throttled, with the default options.
 
 import random
-import ./network { Fault, Server, Setup, draw_size, kib, mib, time_to_finish }
+import ./network { Setup, draw_size, kib, mib, time_to_finish }
+import ./server { Fault, Server }
 
 // The first mirror has been asked for all the rest of the file by 3 s, when it slows to this pace.
 fn throttled(pace: Int, spare: Server) -> Setup {
