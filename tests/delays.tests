@@ -1,7 +1,10 @@
 // Times downloads from mirrors that take a while to answer, with the default options.
 
 import random
-import ./network { Setup, draw_size, gib, kib, largest_request, mib, time_to_finish, whole_replies }
+import ./network {
+  Setup, draw_size, gib, kib, largest_request, mib, time_and_tick_loss, time_to_finish,
+  whole_replies,
+}
 import ./server { Fault, Server, start_up_time }
 
 test "two fast mirrors take little longer when they're slow to answer" {
@@ -68,12 +71,24 @@ test "large blocks don't cut a distant mirror's requests in half" {
   expect time_to_finish(setup, 1h) < time_allowed(setup, parts: 3)
 }
 
-test "a steady mirror is sending for two thirds of its time, whatever its delay" (seed: u32) {
-  set_time_limit(120s)
+// A request that ends partway through a tick loses the rest of it, which isn't held against the
+// mirror. That's for one tick in each second of sending at most, so tiny requests aren't excused.
+fn expect_sending_for_two_thirds(seed: u32) {
   var rng = random.new(seed)
   setup = draw_download(edit rng)
   limit = time_allowed(setup, parts: 3)
-  expect time_to_finish(setup, limit) < limit
+  most_excused = setup.tick * (setup.size / setup.servers[0].pace)
+  (time, lost_to_ticks) = time_and_tick_loss(setup, limit + most_excused)
+  expect time < limit + min(lost_to_ticks, most_excused)
+}
+
+test "a steady mirror is sending for two thirds of its time, whatever its delay" (seed: u32) {
+  set_time_limit(120s)
+  expect_sending_for_two_thirds(seed)
+}
+
+test "that holds for a mirror whose requests each lose most of a 230 ms tick" {
+  expect_sending_for_two_thirds(4053534029)
 }
 
 test "it's sending for half of its time if replies are only reported whole" (seed: u32) {

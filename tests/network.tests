@@ -73,11 +73,19 @@ type Download {
   corrupt: ByteSet = ByteSet(),
   spoiled: ByteSet,
   largest_request: Int = 0,
+  lost_to_ticks: Duration = 0s,
 }
 
 // Returns how long the download takes, or the limit if it isn't complete by then.
 pub fn time_to_finish(setup: Setup, limit: Duration) -> Duration {
   min(run(setup, limit).now, limit)
+}
+
+// Returns that time, and how much of it was the rest of a tick in which a request had already
+// ended.
+pub fn time_and_tick_loss(setup: Setup, limit: Duration) -> (Duration, Duration) {
+  download = run(setup, limit)
+  (min(download.now, limit), download.lost_to_ticks)
 }
 
 // Returns the size of the largest request that's made by the limit.
@@ -160,8 +168,7 @@ fn Download.follow_orders(edit self) {
 // Runs a connection for one tick, and puts it back if it's still open.
 fn Download.serve(edit self, connection: Connection) {
   match @server_of(connection.request).activity(connection, @setup.block_size, @setup.tick, @now) {
-    :sends(bytes) =>
-      @receive(Connection { ..connection, next: connection.next + bytes, heard: @now })
+    :sends(bytes) => @receive(connection, bytes)
     :closes => @director.stalled(connection.request, @now)
     :silent if @has_timed_out(connection) => @director.stalled(connection.request, @now)
     :silent | :in_delay => @open.push(connection)
@@ -174,21 +181,24 @@ fn Download.has_timed_out(self, connection: Connection) -> Bool {
   @setup.timeout is some(timeout) and @now - connection.heard >= timeout
 }
 
-// Reports what has arrived in pieces of the setup's sizes, and puts the connection back unless a
-// receipt says to stop reading.
-fn Download.receive(edit self, connection: Connection) {
+// Takes in a tick's bytes, and reports what has arrived in pieces of the setup's sizes. The
+// connection is put back unless a receipt says to stop reading.
+fn Download.receive(edit self, connection: Connection, bytes: Int) {
+  next = connection.next + bytes
+  @lost_to_ticks += @setup.tick * (next - connection.end).clamp(0, bytes) / bytes
+
   var start = connection.reported
-  if connection.next - start < @setup.least_report and connection.next < connection.end {
-    return @open.push(connection)
+  if next - start < @setup.least_report and next < connection.end {
+    return @open.push(Connection { ..connection, next, heard: @now })
   }
 
-  while start < connection.next {
-    end = start + min(connection.next - start, @setup.largest_report)
+  while start < next {
+    end = start + min(next - start, @setup.largest_report)
     if not @report(connection.request, Range { start, end }) { return }
     start = end
   }
 
-  @open.push(Connection { ..connection, reported: connection.next })
+  @open.push(Connection { ..connection, reported: next, next, heard: @now })
 }
 
 // Reports some bytes and answers their checks. Returns whether to read on.
