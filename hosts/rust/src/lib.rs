@@ -1,22 +1,22 @@
 //! A small installer. Each request has a thread that reads it, and one loop talks to the Director
 //! and writes the file, so that the writes happen in the order of their receipts.
 
+mod connection;
 pub mod simulated;
 
 use std::collections::HashMap;
 use std::error::Error;
 use std::io::{self, Read, Seek, SeekFrom, Write};
-use std::sync::atomic::{AtomicBool, Ordering};
-use std::sync::mpsc::{sync_channel, SyncSender};
+use std::sync::mpsc::sync_channel;
 use std::sync::Arc;
-use std::thread;
 use std::time::{Duration, Instant};
 
 use stet_mirror_director::{
-    Check, Director, File, MirrorId, Options, Order, Range, RequestId, Standing, Status, Verdict,
+    Check, Director, File, MirrorId, Options, Order, Range, Standing, Status, Verdict,
 };
 
-const CHUNK_SIZE: usize = 16 * 1024;
+use connection::{connect, Event};
+
 const TICK: Duration = Duration::from_millis(50);
 const SAVE_INTERVAL: Duration = Duration::from_secs(1);
 
@@ -64,39 +64,6 @@ pub struct Outcome {
     pub status: Status,
     pub standings: Vec<Standing>,
     pub bytes_written: Vec<usize>,
-}
-
-enum Event {
-    Chunk { version: String, start: i64, bytes: Vec<u8> },
-    Ended,
-}
-
-/// Dropping this stops the thread that's reading a request.
-struct Connection(Arc<AtomicBool>);
-
-impl Drop for Connection {
-    fn drop(&mut self) {
-        self.0.store(true, Ordering::Relaxed);
-    }
-}
-
-/// Dropping this reports the end of a request, even if its thread has panicked.
-struct Reporter {
-    request: RequestId,
-    events: SyncSender<(RequestId, Event)>,
-}
-
-impl Reporter {
-    fn send(&self, event: Event) {
-        // This only fails once the download is over.
-        let _ = self.events.send((self.request, event));
-    }
-}
-
-impl Drop for Reporter {
-    fn drop(&mut self) {
-        self.send(Event::Ended);
-    }
 }
 
 /// Downloads a file to `disk`. `is_good` checks a block, given its index and its bytes.
@@ -235,31 +202,4 @@ fn answer(
         verdict => log(format!("block {index} is bad: {verdict:?}")),
     }
     Ok(())
-}
-
-fn connect(
-    mirror: Arc<dyn Mirror>,
-    request: RequestId,
-    range: Range,
-    events: SyncSender<(RequestId, Event)>,
-) -> Connection {
-    let is_closed = Arc::new(AtomicBool::new(false));
-    let connection = Connection(is_closed.clone());
-    thread::spawn(move || {
-        // An error is reported as an early end.
-        let reporter = Reporter { request, events };
-        if let Ok(Reply { version, mut body }) = mirror.get(range) {
-            // The label goes first, since no bytes may follow.
-            let mut start = range.start;
-            reporter.send(Event::Chunk { version: version.clone(), start, bytes: Vec::new() });
-            while !is_closed.load(Ordering::Relaxed) && start < range.end {
-                let mut bytes = vec![0; CHUNK_SIZE];
-                let Ok(size @ 1..) = body.read(&mut bytes) else { break };
-                bytes.truncate(size);
-                reporter.send(Event::Chunk { version: version.clone(), start, bytes });
-                start += size as i64;
-            }
-        }
-    });
-    connection
 }
