@@ -7,6 +7,7 @@ use stet_mirror_director::stet::Micros;
 use stet_mirror_director::{Director, File, MirrorId, Options, Order, Range, Status, Verdict};
 
 const MIB: i64 = 1 << 20;
+const TICK_MS: i64 = 100;
 
 fn file(size: i64, block_size: i64) -> File {
     File { size, block_size, version: "v1".into() }
@@ -20,16 +21,17 @@ fn director(size: i64, block_size: i64, options: &Options, mirrors: usize) -> Di
     director
 }
 
-#[test]
-fn a_tebibyte_from_sixteen_mirrors_takes_close_to_the_ideal_time() {
-    const SIZE: i64 = 1 << 40;
-    const TICK_MS: i64 = 100;
-    let per_tick: Vec<i64> = (0..16).map(|i| 500 << i).collect(); // 5 KB/s to 164 MB/s
-    let mut director = director(SIZE, MIB, &Options::with_defaults(), per_tick.len());
+fn resume(record: &[u8], size: i64, block_size: i64) -> Director {
+    Director::resume(record, &file(size, block_size), &Options::with_defaults()).unwrap()
+}
+
+/// Has each mirror send this many bytes in each tick, from time zero until `goal` bytes are
+/// verified. Returns how many ticks that took, and how many bytes were written.
+fn fetch(director: &mut Director, goal: i64, per_tick: impl Fn(MirrorId) -> i64) -> (i64, i64) {
     let mut open = BTreeMap::new();
     let (mut ticks, mut written) = (0, 0);
-
-    while director.status().unwrap() == Status::Downloading {
+    while director.verified_bytes().unwrap() < goal {
+        assert_eq!(director.status().unwrap(), Status::Downloading);
         for order in director.plan(Micros::from_millis(ticks * TICK_MS)).unwrap() {
             match order {
                 Order::Fetch { request, range } => drop(open.insert(request, range.start)),
@@ -41,7 +43,7 @@ fn a_tebibyte_from_sixteen_mirrors_takes_close_to_the_ideal_time() {
         ticks += 1;
         let now = Micros::from_millis(ticks * TICK_MS);
         open.retain(|request, next| {
-            let range = Range { start: *next, end: *next + per_tick[request.mirror.0 as usize] };
+            let range = Range { start: *next, end: *next + per_tick(request.mirror) };
             let receipt = director.received(request, "v1", &range, now).unwrap();
             written += receipt.write.map_or(0, |write| write.end - write.start);
             for check in receipt.checks {
@@ -51,7 +53,20 @@ fn a_tebibyte_from_sixteen_mirrors_takes_close_to_the_ideal_time() {
             receipt.wants_more
         });
     }
+    (ticks, written)
+}
 
+/// Fetches from mirrors of 100 MB/s each.
+fn fetch_evenly(director: &mut Director, goal: i64) {
+    fetch(director, goal, |_| 10_000_000);
+}
+
+#[test]
+fn a_tebibyte_from_sixteen_mirrors_takes_close_to_the_ideal_time() {
+    const SIZE: i64 = 1 << 40;
+    let per_tick: Vec<i64> = (0..16).map(|i| 500 << i).collect(); // 5 KB/s to 164 MB/s
+    let mut director = director(SIZE, MIB, &Options::with_defaults(), per_tick.len());
+    let (ticks, written) = fetch(&mut director, SIZE, |mirror| per_tick[mirror.0 as usize]);
     assert_eq!((director.status().unwrap(), written), (Status::Complete, SIZE));
     // A request lasts 16 ticks or more, and only its last can be partly idle.
     let ideal = SIZE / per_tick.iter().sum::<i64>();
@@ -81,36 +96,6 @@ fn every_other_block_fails_after_the_whole_file_has_arrived() {
         }
     }
     assert_eq!(director.status().unwrap(), Status::Complete);
-}
-
-/// Has each mirror send 10 MB every 100 ms, from time zero until `goal` bytes are verified.
-fn fetch_evenly(director: &mut Director, goal: i64) {
-    let mut open = BTreeMap::new();
-    let mut now = Micros(0);
-    while director.verified_bytes().unwrap() < goal {
-        for order in director.plan(now).unwrap() {
-            match order {
-                Order::Fetch { request, range } => drop(open.insert(request, range.start)),
-                Order::Shorten { .. } => {}
-                Order::Cancel(request) => drop(open.remove(&request)),
-            }
-        }
-
-        now.0 += 100_000;
-        open.retain(|request, next| {
-            let range = Range { start: *next, end: *next + 10_000_000 };
-            let receipt = director.received(request, "v1", &range, now).unwrap();
-            for check in receipt.checks {
-                assert_eq!(director.checked(&check, true).unwrap(), Verdict::Verified);
-            }
-            *next = range.end;
-            receipt.wants_more
-        });
-    }
-}
-
-fn resume(record: &[u8], size: i64, block_size: i64) -> Director {
-    Director::resume(record, &file(size, block_size), &Options::with_defaults()).unwrap()
 }
 
 #[test]
