@@ -18,6 +18,11 @@ use stet_mirror_director::{
 
 use connection::{connect, Connection, Event};
 
+/// Has `cargo test` run the examples in README.md.
+#[cfg(doctest)]
+#[doc = include_str!("../../../README.md")]
+struct Readme;
+
 const TICK: Duration = Duration::from_millis(50);
 const SAVE_INTERVAL: Duration = Duration::from_secs(1);
 
