@@ -137,7 +137,7 @@ test "a solo block that's saved partway is begun again, and a full refetch is ke
   director = restarted(director)
   expect blocks_of(director.rechecks(10)) == [span(0, 100)]
 
-  // Ann has finished a block of her own, so only bob is still a suspect.
+  // Ann has finished a refetch, so only bob is still a suspect.
   expect summary(plan_fetches(edit director)) == [(bob, 100, 200)]
 }
 

@@ -19,7 +19,8 @@ pub fn after_mixed_failure(size: Offset, mirrors: Int) -> Director {
   director
 }
 
-// The file is that one block. Ann was asked for it again at 2 s, and has sent this much by `now`.
+// The same failure, in a file of one block. Ann was asked for the refetch at 2 s, and has sent this
+// much of it by `now`.
 pub fn with_refetch_begun(sent: Offset = 30, now: Time = 2s) -> (Director, RequestId) {
   var director = after_mixed_failure(100, 2)
   request = next_fetch(edit director, 2s).request
