@@ -19,9 +19,17 @@ pub fn Schedule.plan(edit self, edit ledger: Ledger, now: Time) -> List<Order> {
   // There may not be work for all of them.
   var free = @mirrors.filter(mirror => mirror.is_free(@now))
   free.sort_by(mirror => mirror.place_in_line())
+
+  // If the loop runs at all, no block is still reserved for a mirror that's set aside.
+  prove free.is_empty() == not @has_free_mirror(@now)
+  prove free.is_empty() or every mirror in @mirrors {
+    mirror.job is none or mirror.job?.request is not none or mirror.standing is :active
+  }
+
   for at, mirror in free {
     // A mirror is still free when its turn comes, so a new job never replaces an open one.
     invariant every k in at..free.size { @is_free(free[k].id) }
+    invariant not free.is_empty() or identical(self, settled)
     invariant @reserves_no_more_blocks(settled) and @keeps_standings(settled, but: none)
     invariant @has_no_work_waiting() or every other in @mirrors {
       if other.is_free(now) {
